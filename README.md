@@ -1,0 +1,3 @@
+# Name Variation Verdicts
+
+A stateless UDP server that judges whether two written names could be the same.

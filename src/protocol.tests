@@ -1,0 +1,29 @@
+fn ask(request: Str) -> Text { answer(request) else "no reply" }
+
+test "a reply has the request's id" {
+  expect ask(`{"id":"7","compare":["Meena","Meena"]}`) == `{"id":"7","verdict":"match"}`
+}
+
+test "a malformed request is refused, with its id" {
+  rest = each(`"Meena"`, `[]`, `["Meena"]`, `["A","B","C"]`, `["A",7]`, `null`, `["A","B"],"x":1`)
+  expect ask(`{"id":"7","compare":` + rest + "}").starts_with(`{"id":"7","error":"bad_request"`)
+}
+
+test "a request needs an id" {
+  id = each("", `"id":"",`, `"id":7,`, "\"id\":\"{"x".repeat(65)}\",")
+  expect ask("\{{id}\"compare\":[\"A\",\"B\"]}").starts_with(`{"error":"bad_request"`)
+}
+
+test "a datagram that isn't a request gets no reply" {
+  expect answer(each("", "hello", "[]", `"compare"`, `{"id":"7"}`, `{"compare":[`)) is none
+}
+
+test "a reply is never answered" (id: Text, names: List<Text>) {
+  reply = ask("\{\"id\":{json.quote(id)},\"compare\":{json.encode(names)}}")
+  expect reply != "no reply"
+  expect answer(reply) is none
+}
+
+test "any bytes get JSON or nothing" (datagram: List<u8>) {
+  if answer(datagram) is some(reply) { _ = json.parse(reply) }
+}
