@@ -1,6 +1,7 @@
 // The JSON that terminals send and receive.
 
 import json { Json }
+import ./names { Name }
 
 const max_id_bytes = 64
 
@@ -16,13 +17,22 @@ fn bad_request(id: Id?) -> Refusal {
   Refusal { id, error: "bad_request", message }
 }
 
+fn read_name(id: Id, side: Str, text: Str) -> Name fails Refusal {
+  names.parse(text) catch problem {
+    fail Refusal { id, error: problem.name, message: "the {side} name {problem.message}" }
+  }
+}
+
 fn reply_to(message: json.Node) -> Reply fails Refusal {
   request = message.decode_strict<Request>() catch _ {
     fail bad_request(message.at("id").decode<Id>() catch _ { fail bad_request(none) })
   }
 
-  [left, right] = request.compare[..] else fail bad_request(request.id)
-  Reply { id: request.id, verdict: if left == right { "match" } else { "needs_review" } }
+  [left_text, right_text] = request.compare[..] else fail bad_request(request.id)
+  left = read_name(request.id, "left", left_text)
+  right = read_name(request.id, "right", right_text)
+  is_same = left.parts.map(part => part.letters) == right.parts.map(part => part.letters)
+  Reply { id: request.id, verdict: if is_same { "match" } else { "needs_review" } }
 }
 
 // Returns none unless the datagram is a JSON object with a member "compare". No reply has one, so

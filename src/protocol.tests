@@ -9,6 +9,11 @@ test "a malformed request is refused, with its id" {
   expect ask(`{"id":"7","compare":` + rest + "}").starts_with(`{"id":"7","error":"bad_request"`)
 }
 
+test "a name that can't be read is refused, with the side that it's on" {
+  expect ask(`{"id":"7","compare":["Meena","."]}`)
+    == `{"id":"7","error":"empty_name","message":"the right name has no letters"}`
+}
+
 test "a request needs an id" {
   id = each("", `"id":"",`, `"id":7,`, "\"id\":\"{"x".repeat(65)}\",")
   expect ask("\{{id}\"compare\":[\"A\",\"B\"]}").starts_with(`{"error":"bad_request"`)

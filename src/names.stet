@@ -1,0 +1,59 @@
+// Splits a written name into its parts.
+
+import unicode
+
+pub const max_bytes = 400
+
+// The search for the best pairing can take twice as long with each further part.
+pub const max_parts = 12
+
+pub table Problem     | message: Str {
+  empty_name          | "has no letters"
+  name_too_long       | "has more than 400 bytes"
+  too_many_parts      | "has more than 12 parts"
+  unsupported_writing | "has a digit, a symbol or a letter that isn't from a to z"
+}
+
+pub data Part {
+  written: Text,  // as the clerk typed it
+  letters: Text,  // only a to z, with no accents
+} where not letters.is_empty()
+
+pub data Name { parts: List<Part> } where 1 <= parts.size <= max_parts
+
+fn is_separator(c: Char) -> Bool {
+  c.is_space() or c is '.' | ',' | '(' | ')' or unicode.category(c) is :dash_punctuation
+}
+
+fn is_apostrophe(c: Char) -> Bool { c is '\'' | '`' | '‘' | '’' | 'ʼ' }
+
+fn is_accent(c: Char) -> Bool { c is '\u{300}'..='\u{36f}' }
+
+// Another script is refused, since comparing it letter by letter with a romanized name would
+// wrongly call the two different.
+fn plain_letters(written: Str) -> Text fails Problem {
+  var letters = ""
+  for c in unicode.fold_full(unicode.nfkd(written)).chars {
+    if c is 'a'..='z' {
+      letters.push_char(c)
+    } else if not (is_accent(c) or is_apostrophe(c) or unicode.is_default_ignorable(c)) {
+      fail :unsupported_writing
+    }
+  }
+
+  letters
+}
+
+pub fn parse(text: Str) -> Name fails Problem {
+  if text.size > max_bytes { fail :name_too_long }
+
+  var parts = List<Part>()
+  for written in unicode.split_where(text, c => is_separator(c)) {
+    letters = plain_letters(written)
+    if not letters.is_empty() { parts.push(Part { written, letters }) }
+  }
+
+  if parts.is_empty() { fail :empty_name }
+  if parts.size > max_parts { fail :too_many_parts }
+  Name { parts }
+}

@@ -1,0 +1,42 @@
+fn letters_of(text: Str) -> Text { parse(text).parts.map(part => part.letters).join(" ") }
+
+test "spaces, dots, commas, dashes and brackets separate parts" {
+  expect letters_of("  R.K.Varnekar ") == "r k varnekar"
+  expect letters_of("Varnekar,Meena-Rani (Tara)") == "varnekar meena rani tara"
+  expect letters_of("Meena\u{a0}Rani\u{2013}Tara\tDevi\n") == "meena rani tara devi"
+}
+
+test "case, accents, apostrophes and invisible characters don't count" {
+  expect letters_of("ŚĀNTĀ Me\u{301}e\u{200d}na") == "santa meena"
+  expect letters_of("D'Varna D’Varna '") == "dvarna dvarna"
+  expect parse("D'Varna").parts[0].written == "D'Varna"
+}
+
+test "a name with no letters is refused" {
+  expect parse(each("", " ", ". , -", "'")) fails :empty_name
+}
+
+test "what can't be compared is refused, and never dropped" {
+  text = each("मीना", "Meena 2", "Ravi S/O Mohan", "Ravi @ Raju", "Ra\0vi")
+  expect parse(text) fails :unsupported_writing
+}
+
+test "a name may be as large as the limits, and no larger" {
+  expect parse("a".repeat(400)).parts.size == 1
+  expect parse("a".repeat(401)) fails :name_too_long
+  expect parse("a ".repeat(12)).parts.size == 12
+  expect parse("a ".repeat(13)) fails :too_many_parts
+}
+
+type Letter = u8 where 'a' <= it <= 'z'
+
+test "any single word is a name" (first: Letter, rest: List<Letter>) {
+  var word = "{Char(first)}"
+  for letter in rest.first_items(max_bytes - 1) { word.push(letter) }
+  expect letters_of(word) == word
+}
+
+test "any text is refused, or gives plain letters" (text: Text) {
+  name = parse(text) catch _ { return }
+  expect name.parts.all(part => part.letters.bytes.all(c => c is 'a'..='z'))
+}
