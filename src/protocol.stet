@@ -1,7 +1,9 @@
 // The JSON that terminals send and receive.
 
 import json { Json }
-import ./names { Name }
+import ./judge { Judgment }
+import ./names { Name, Part }
+import ./pairings { Pairing }
 
 const max_id_bytes = 64
 
@@ -9,7 +11,19 @@ const max_id_bytes = 64
 type Id = Text where 1 <= it.size <= max_id_bytes
 
 data Request is Json { id: Id, compare: List<Text> }
-data Reply is Json { id: Id, verdict: Text }
+
+// Some parts of each name, as they were written.
+data Sides is Json { left: List<Text>, right: List<Text> }
+data ShownPairing is Json { left: List<Text>, right: List<Text>, how: Text }
+
+data Reply is Json {
+  id: Id,
+  verdict: Text,
+  reason: Text,
+  pairings: List<ShownPairing>,
+  unpaired: Sides,
+}
+
 data Refusal is Json { id: Id?, error: Text, message: Text }
 
 fn bad_request(id: Id?) -> Refusal {
@@ -23,6 +37,39 @@ fn read_name(id: Id, side: Str, text: Str) -> Name fails Refusal {
   }
 }
 
+fn as_written(parts: [Part]) -> List<Text> { parts.map(part => part.written) }
+
+fn show_pairing(left: Name, right: Name, pairing: Pairing) -> ShownPairing {
+  ShownPairing {
+    left: as_written(pairing.left.parts_of(left)),
+    right: as_written(pairing.right.parts_of(right)),
+    how: pairing.how.name,
+  }
+}
+
+fn left_over(name: Name, is_paired: fn(Int) -> Bool) -> List<Part> {
+  var parts = List<Part>()
+  for position, part in name.parts {
+    if not is_paired(position) { parts.push(part) }
+  }
+
+  parts
+}
+
+fn show(id: Id, left: Name, right: Name, judgment: Judgment) -> Reply {
+  Judgment { reason, alignment } = judgment
+  in_order = alignment.pairings.sorted_by(pairing => pairing.left.start)
+  left_rest = left_over(left, position => alignment.uses_left(position))
+  right_rest = left_over(right, position => alignment.uses_right(position))
+  Reply {
+    id,
+    verdict: reason.verdict.label,
+    reason: reason.name,
+    pairings: in_order.map(pairing => show_pairing(left, right, pairing)),
+    unpaired: Sides { left: as_written(left_rest), right: as_written(right_rest) },
+  }
+}
+
 fn reply_to(message: json.Node) -> Reply fails Refusal {
   request = message.decode_strict<Request>() catch _ {
     fail bad_request(message.at("id").decode<Id>() catch _ { fail bad_request(none) })
@@ -31,8 +78,7 @@ fn reply_to(message: json.Node) -> Reply fails Refusal {
   [left_text, right_text] = request.compare[..] else fail bad_request(request.id)
   left = read_name(request.id, "left", left_text)
   right = read_name(request.id, "right", right_text)
-  is_same = left.parts.map(part => part.letters) == right.parts.map(part => part.letters)
-  Reply { id: request.id, verdict: if is_same { "match" } else { "needs_review" } }
+  show(request.id, left, right, judge.compare(left, right))
 }
 
 // Returns none unless the datagram is a JSON object with a member "compare". No reply has one, so

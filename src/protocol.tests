@@ -1,7 +1,16 @@
 fn ask(request: Str) -> Text { answer(request) else "no reply" }
 
-test "a reply has the request's id" {
-  expect ask(`{"id":"7","compare":["Meena","Meena"]}`) == `{"id":"7","verdict":"match"}`
+test "a reply has the request's id, the verdict and how the parts were paired" {
+  expect ask(`{"id":"7","compare":["Varnekar, Meena Rani","MEENA VARNEKAR"]}`)
+    == `{"id":"7","verdict":"needs_review","reason":"extra_parts","pairings":[`
+      + `{"left":["Varnekar"],"right":["VARNEKAR"],"how":"same"},`
+      + `{"left":["Meena"],"right":["MEENA"],"how":"same"}],`
+      + `"unpaired":{"left":["Rani"],"right":[]}}`
+}
+
+test "each verdict has its word" {
+  expect ask(`{"id":"7","compare":["Meena","Meena"]}`).contains(`"verdict":"match"`)
+  expect ask(`{"id":"7","compare":["Meena","Tara"]}`).contains(`"verdict":"different"`)
 }
 
 test "a malformed request is refused, with its id" {

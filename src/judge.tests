@@ -1,0 +1,47 @@
+// All of these names are invented.
+
+// Judges the names both ways around.
+fn reason_for(left_text: Str, right_text: Str) -> Reason {
+  left = names.parse(left_text)
+  right = names.parse(right_text)
+  reason = compare(left, right).reason
+  expect compare(right, left).reason == reason
+  reason
+}
+
+fn words(parts: [names.Part]) -> Text { parts.map(part => part.written).join(" ") }
+
+// Describes the pairings in the order of the left name.
+fn paired(left_text: Str, right_text: Str) -> Text {
+  left = names.parse(left_text)
+  right = names.parse(right_text)
+  found = compare(left, right).alignment.pairings.sorted_by(pairing => pairing.left.start)
+  found
+    .map(it => "{words(it.left.parts_of(left))}={words(it.right.parts_of(right))} {it.how.name}")
+    .join(", ")
+}
+
+test "word order doesn't count" {
+  expect reason_for("Meena Rani Varnekar", "VARNEKAR, Meena Rani") == :all_parts_agree
+  expect paired("Meena Varnekar", "VARNEKAR Meena") == "Meena=Meena same, Varnekar=VARNEKAR same"
+}
+
+test "a person with just one name can match" {
+  expect reason_for("Meena", "MEENA") == :all_parts_agree
+  expect reason_for("Meena", "Meena Varnekar") == :extra_parts
+  expect reason_for("Meena", "Tara") == :parts_conflict
+}
+
+test "a missing middle name needs review" {
+  expect reason_for("Ravi Mohan Varnekar", "Ravi Varnekar") == :extra_parts
+}
+
+test "relatives who share all but one part are different" {
+  expect reason_for("Ravi Mohan Varnekar", "Dinesh Mohan Varnekar") == :parts_conflict
+  expect paired("Ravi Varnekar", "Dinesh Varnekar") == "Varnekar=Varnekar same"
+}
+
+test "one part can't answer for two" {
+  expect reason_for("Mohan Mohan", "Mohan") == :extra_parts
+  expect reason_for("Mohan Mohan Ravi", "Mohan Ravi Ravi") == :parts_conflict
+}

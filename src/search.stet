@@ -1,0 +1,77 @@
+// Finds the alignment with the best verdict. Taking the likeliest pairing first wouldn't do, since
+// it can use up the only partner that another part has.
+//
+// The search goes through the left name in order. What can still be paired depends only on which
+// parts of the right name are taken, so it keeps the cheapest draft for each such set.
+
+import ./alignments { Alignment }
+import ./names { Name }
+import ./pairings { Pairing, Span }
+import ./verdicts
+
+// Costs are compared field by field. Of two drafts that take the same parts of the right name, the
+// cheaper must never end with a worse verdict, so this order has to follow `verdicts.decide`.
+data Cost is Ordered {
+  unpaired: Int = 0,  // in the left name
+}
+
+fn Cost.plus(self, other: Cost) -> Cost { Cost { unpaired: @unpaired + other.unpaired } }
+
+data Draft { alignment: Alignment, cost: Cost }
+
+// A key has a bit for each part of the right name that's taken.
+type Drafts = Map<u32, Draft>
+
+fn bits_of(span: Span) -> u32 { (u32(1) << span.end) - (u32(1) << span.start) }
+
+fn is_cheapest(drafts: Drafts, taken: u32, cost: Cost) -> Bool {
+  rival = drafts.get(taken) else return true
+  cost < rival.cost
+}
+
+fn extend_by_pairing(edit extended: Drafts, drafts: Drafts, pairing: Pairing, added: Cost) {
+  for taken_before, draft in drafts {
+    if not draft.alignment.has_room_for(pairing) { continue }
+    taken = taken_before | bits_of(pairing.right)
+    cost = draft.cost.plus(added)
+    if not is_cheapest(extended, taken, cost) { continue }
+
+    var alignment = copy draft.alignment
+    alignment.add(pairing)
+    extended[taken] = Draft { alignment, cost }
+  }
+}
+
+fn extend_by_skipping(edit extended: Drafts, drafts: Drafts, added: Cost) {
+  for taken, draft in drafts {
+    cost = draft.cost.plus(added)
+    if is_cheapest(extended, taken, cost) { extended[taken] = Draft { ..draft, cost } }
+  }
+}
+
+// Among drafts with the same verdict, the one that pairs the most is the best to show.
+fn final_rank(left: Name, right: Name, draft: Draft) -> (Int, Cost) {
+  unpaired = verdicts.count_unpaired(right, position => draft.alignment.uses_right(position))
+  verdict = verdicts.decide(left, right, draft.alignment).verdict
+  (verdict.rank, draft.cost.plus(Cost { unpaired }))
+}
+
+pub fn best_alignment(left: Name, right: Name, candidates: [Pairing]) -> Alignment {
+  // Item n has the drafts that have dealt with the first n parts of the left name.
+  var stages = List.filled(left.parts.size + 1, Map<u32, Draft>())
+  stages[0][0] = Draft { alignment: Alignment.new(), cost: Cost {} }
+  for position in 0..left.parts.size {
+    drafts = replace(edit stages[position], Map<u32, Draft>())
+    for pairing in candidates {
+      if pairing.left.start != position { continue }
+      extend_by_pairing(edit stages[pairing.left.end], drafts, pairing, Cost {})
+    }
+
+    extend_by_skipping(edit stages[position + 1], drafts, Cost { unpaired: 1 })
+  }
+
+  finished = stages[left.parts.size].values()
+  best = finished.min_by(draft => final_rank(left, right, draft))
+    else panic("the draft that pairs nothing is always there")
+  best.alignment
+}
