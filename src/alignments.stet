@@ -21,6 +21,10 @@ pub fn Alignment.add(edit self, pairing: Pairing) {
   @pairings.push(pairing)
 }
 
+pub fn Alignment.mirrored(self) -> Alignment {
+  Alignment { pairings: @pairings.map(pairing => pairing.mirrored()) }
+}
+
 pub fn Alignment.uses_left(self, position: Int) -> Bool {
   @pairings.any(pairing => pairing.left.has(position))
 }

@@ -45,3 +45,10 @@ test "one part can't answer for two" {
   expect reason_for("Mohan Mohan", "Mohan") == :extra_parts
   expect reason_for("Mohan Mohan Ravi", "Mohan Ravi Ravi") == :parts_conflict
 }
+
+test "swapping the names mirrors the pairings, even where there's a tie" {
+  left = names.parse("Mohan Ravi Mohan")
+  right = names.parse("Ravi Mohan Mohan Ravi")
+  expect compare(left, right).alignment.pairings
+    == compare(right, left).alignment.pairings.map(pairing => pairing.mirrored())
+}

@@ -14,9 +14,9 @@ pub table Problem     | message: Str {
   unsupported_writing | "has a digit, a symbol or a letter that isn't from a to z"
 }
 
-pub data Part {
-  written: Text,  // as the clerk typed it
+pub data Part is Ordered {
   letters: Text,  // only a to z, with no accents
+  written: Text,  // as the clerk typed it
 } where not letters.is_empty()
 
 pub data Name { parts: List<Part> } where 1 <= parts.size <= max_parts

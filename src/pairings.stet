@@ -15,6 +15,8 @@ pub type How = same
 
 pub data Pairing { left: Span, right: Span, how: How }
 
+pub fn Pairing.mirrored(self) -> Pairing { Pairing { left: @right, right: @left, how: @how } }
+
 pub fn candidates(left: Name, right: Name) -> List<Pairing> {
   var found = List<Pairing>()
   for i, left_part in left.parts {
