@@ -22,6 +22,9 @@ pub fn Alignment.add(edit self, pairing: Pairing) {
 }
 
 pub fn Alignment.mirrored(self) -> Alignment {
+  claim every position: Int { result.uses_left(position) == @uses_right(position) }
+  claim every position: Int { result.uses_right(position) == @uses_left(position) }
+
   Alignment { pairings: @pairings.map(pairing => pairing.mirrored()) }
 }
 

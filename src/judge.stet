@@ -2,11 +2,23 @@
 
 import ./alignments { Alignment }
 import ./names { Name }
-import ./pairings
+import ./pairings { Span }
 import ./search
 import ./verdicts { Reason }
 
 pub data Judgment { reason: Reason, alignment: Alignment }
+
+spec fn has_only_initials(name: Name) -> Bool {
+  every part in name.parts { part.letters.size == 1 or part.could_be_initials }
+}
+
+spec fn has_word(name: Name, span: Span) -> Bool {
+  any position in 0..name.parts.size {
+    span.has(position)
+      and name.parts[position].letters.size > 1
+      and not name.parts[position].could_be_initials
+  }
+}
 
 fn compare_in_order(left: Name, right: Name) -> Judgment {
   alignment = search.best_alignment(left, right, pairings.candidates(left, right))
@@ -16,6 +28,23 @@ fn compare_in_order(left: Name, right: Name) -> Judgment {
 // Several alignments can be equally good. Searching in a fixed order means that swapping the names
 // changes neither the verdict nor which of them the clerk is shown.
 pub fn compare(left: Name, right: Name) -> Judgment {
+  // Initials alone never produce a full match.
+  claim if has_only_initials(left) or has_only_initials(right) {
+    result.reason.verdict != :full_match
+  }
+
+  // Nor do they where each name has a word, but those words aren't paired with each other.
+  claim if result.reason.verdict == :full_match {
+    any pairing in result.alignment.pairings {
+      pairing.how != :initial and has_word(left, pairing.left) and has_word(right, pairing.right)
+    }
+  }
+
+  // A match overlooks no part of either name.
+  claim if result.reason.verdict == :full_match {
+    verdicts.overlooks_nothing(left, right, result.alignment)
+  }
+
   if left.parts <= right.parts { return compare_in_order(left, right) }
   swapped = compare_in_order(right, left)
   Judgment { reason: swapped.reason, alignment: swapped.alignment.mirrored() }

@@ -52,3 +52,28 @@ test "swapping the names mirrors the pairings, even where there's a tie" {
   expect compare(left, right).alignment.pairings
     == compare(right, left).alignment.pairings.map(pairing => pairing.mirrored())
 }
+
+test "an initial stands for a word in a match only beside two full words" {
+  expect reason_for("Ravi M. Varnekar", "Ravi Mohan Varnekar") == :all_parts_agree
+  expect reason_for("R. Varnekar", "Ravi Varnekar") == :too_few_full_words
+  expect reason_for("Th. Meena", "Meena Thangam") == :too_few_full_words
+  expect reason_for("D. Varnekar", "Ravi Varnekar") == :parts_conflict
+}
+
+test "the same initials beside the same word match" {
+  expect reason_for("K. Meena", "Meena K") == :all_parts_agree
+  expect reason_for("K. Meena", "Meena R") == :parts_conflict
+}
+
+test "initials alone never match" {
+  expect reason_for("R. M. V.", "R. M. V.") == :initials_only
+  expect reason_for("R. M. V.", "Ravi Mohan Varnekar") == :initials_only
+  expect reason_for("Ravi V.", "R. Varnekar") == :initials_only
+  expect reason_for("AKV", "AKV") == :initials_only
+}
+
+test "an initial doesn't take the word that a full word needs" {
+  expect paired("M. Mohan Ravi", "Mohan Madhav Ravi")
+    == "M=Madhav initial, Mohan=Mohan same, Ravi=Ravi same"
+  expect reason_for("M. Mohan Ravi", "Mohan Madhav Ravi") == :all_parts_agree
+}

@@ -15,9 +15,12 @@ pub table Problem     | message: Str {
 }
 
 pub data Part is Ordered {
-  letters: Text,  // only a to z, with no accents
-  written: Text,  // as the clerk typed it
-} where not letters.is_empty()
+  letters: Text,            // only a to z, with no accents
+  written: Text,            // as the clerk typed it
+  could_be_initials: Bool,  // as "R" and "RK" could
+} where not letters.is_empty(), letters.size > 1 or could_be_initials
+
+pub fn Part.is_full_word(self) -> Bool { not @could_be_initials }
 
 pub data Name { parts: List<Part> } where 1 <= parts.size <= max_parts
 
@@ -44,13 +47,24 @@ fn plain_letters(written: Str) -> Text fails Problem {
   letters
 }
 
+fn is_vowel(letter: u8) -> Bool { letter is 'a' | 'e' | 'i' | 'o' | 'u' | 'y' }
+
+// Many documents are all in capitals, so only a word's shape can tell "APJ" from "RAM".
+fn looks_like_initials(letters: Str) -> Bool {
+  if letters.size <= 2 { return true }
+  if is_vowel(letters[0]) and letters.ends_with("sh") { return false }  // as in "Ansh"
+  not letters.bytes[1..].any(letter => is_vowel(letter))
+}
+
 pub fn parse(text: Str) -> Name fails Problem {
   if text.size > max_bytes { fail :name_too_long }
 
   var parts = List<Part>()
   for written in unicode.split_where(text, c => is_separator(c)) {
     letters = plain_letters(written)
-    if not letters.is_empty() { parts.push(Part { written, letters }) }
+    if letters.is_empty() { continue }
+    could_be_initials = looks_like_initials(letters)
+    parts.push(Part { letters, written, could_be_initials })
   }
 
   if parts.is_empty() { fail :empty_name }

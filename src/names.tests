@@ -12,6 +12,11 @@ test "case, accents, apostrophes and invisible characters don't count" {
   expect parse("D'Varna").parts[0].written == "D'Varna"
 }
 
+test "initials are told from words by their shape" {
+  expect parse("R RK AK APJ pvsr AVSN").parts.all(part => part.could_be_initials)
+  expect parse("RAM Anu Sri Ansh Lyn Amit").parts.all(part => part.is_full_word())
+}
+
 test "a name with no letters is refused" {
   expect parse(each("", " ", ". , -", "'")) fails :empty_name
 }

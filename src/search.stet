@@ -12,10 +12,25 @@ import ./verdicts
 // Costs are compared field by field. Of two drafts that take the same parts of the right name, the
 // cheaper must never end with a worse verdict, so this order has to follow `verdicts.decide`.
 data Cost is Ordered {
-  unpaired: Int = 0,  // in the left name
+  unpaired: Int = 0,     // parts of the left name
+  written_out: Int = 0,  // negated, since more is better
+  initials: Int = 0,
 }
 
-fn Cost.plus(self, other: Cost) -> Cost { Cost { unpaired: @unpaired + other.unpaired } }
+fn Cost.plus(self, other: Cost) -> Cost {
+  Cost {
+    unpaired: @unpaired + other.unpaired,
+    written_out: @written_out + other.written_out,
+    initials: @initials + other.initials,
+  }
+}
+
+fn cost_of(left: Name, right: Name, pairing: Pairing) -> Cost {
+  Cost {
+    written_out: if pairing.is_written_out(left, right) { -1 } else { 0 },
+    initials: if pairing.how is :initial { 1 } else { 0 },
+  }
+}
 
 data Draft { alignment: Alignment, cost: Cost }
 
@@ -64,7 +79,8 @@ pub fn best_alignment(left: Name, right: Name, candidates: [Pairing]) -> Alignme
     drafts = replace(edit stages[position], Map<u32, Draft>())
     for pairing in candidates {
       if pairing.left.start != position { continue }
-      extend_by_pairing(edit stages[pairing.left.end], drafts, pairing, Cost {})
+      cost = cost_of(left, right, pairing)
+      extend_by_pairing(edit stages[pairing.left.end], drafts, pairing, cost)
     }
 
     extend_by_skipping(edit stages[position + 1], drafts, Cost { unpaired: 1 })

@@ -10,11 +10,16 @@ pub table Verdict | label: Str     | rank: Int {
   different       | "different"    | 2
 }
 
-pub table Reason  | verdict: Verdict {
-  all_parts_agree | :full_match
-  extra_parts     | :needs_review
-  parts_conflict  | :different
+pub table Reason     | verdict: Verdict {
+  all_parts_agree    | :full_match
+  extra_parts        | :needs_review
+  initials_only      | :needs_review
+  too_few_full_words | :needs_review
+  parts_conflict     | :different
 }
+
+// "R. Varnekar" could be anyone in Ravi Varnekar's family, so one word isn't enough.
+const full_words_beside_an_initial = 2
 
 // Counts the parts that a match would need a partner for, and that have none.
 pub fn count_unpaired(name: Name, is_paired: fn(Int) -> Bool) -> Int {
@@ -26,10 +31,22 @@ pub fn count_unpaired(name: Name, is_paired: fn(Int) -> Bool) -> Int {
   count
 }
 
+pub spec fn overlooks_nothing(left: Name, right: Name, alignment: Alignment) -> Bool {
+  (every position in 0..left.parts.size { alignment.uses_left(position) })
+    and (every position in 0..right.parts.size { alignment.uses_right(position) })
+}
+
 pub fn decide(left: Name, right: Name, alignment: Alignment) -> Reason {
+  claim if result.verdict == :full_match { overlooks_nothing(left, right, alignment) }
+
   left_has_more = count_unpaired(left, position => alignment.uses_left(position)) > 0
   right_has_more = count_unpaired(right, position => alignment.uses_right(position)) > 0
   if left_has_more and right_has_more { return :parts_conflict }
   if left_has_more or right_has_more { return :extra_parts }
+
+  written_out = alignment.pairings.count(pairing => pairing.is_written_out(left, right))
+  if written_out == 0 { return :initials_only }
+  relies_on_initial = alignment.pairings.any(pairing => pairing.how is :initial)
+  if relies_on_initial and written_out < full_words_beside_an_initial { return :too_few_full_words }
   :all_parts_agree
 }
