@@ -2,7 +2,8 @@
 
 import ./alignments { Alignment }
 import ./names { Name }
-import ./pairings { Span }
+import ./pairings
+import ./runs { Span }
 import ./search
 import ./verdicts { Reason }
 

@@ -77,3 +77,28 @@ test "an initial doesn't take the word that a full word needs" {
     == "M=Madhav initial, Mohan=Mohan same, Ravi=Ravi same"
   expect reason_for("M. Mohan Ravi", "Mohan Madhav Ravi") == :all_parts_agree
 }
+
+test "words may be joined or split" {
+  expect paired("Ravi Mohan Varnekar", "Varnekar Ravimohan")
+    == "Ravi Mohan=Ravimohan joined, Varnekar=Varnekar same"
+  expect reason_for("Venkata Naga Tara Devi", "Venkatanagataradevi") == :all_parts_agree
+  expect reason_for("Venkata Mohanrao", "Venkatamohan Rao") == :all_parts_agree
+  expect reason_for("Devi, Tara", "Taradevi") == :all_parts_agree
+  expect reason_for("Om Mohan", "Ommohan") == :all_parts_agree
+}
+
+test "a part that's been joined can't be paired again" {
+  expect reason_for("Ravi Mohan", "Ravimohan Mohan") == :extra_parts
+  expect reason_for("Ravi Mohan Rao", "Ravimohan Mohanrao") == :parts_conflict
+}
+
+test "an initial that's joined to a word needs review" {
+  expect reason_for("V. Arun", "Varun") == :doubtful_pairing
+  expect reason_for("Kamal A. Varnekar", "Kamala Varnekar") == :doubtful_pairing
+  expect reason_for("A. N. U.", "Anu") == :doubtful_pairing
+}
+
+test "joining initials doesn't make a word of them" {
+  expect reason_for("R. M. V.", "RMV") == :initials_only
+  expect reason_for("R. M. Varnekar", "RM Varnekar") == :all_parts_agree
+}

@@ -1,17 +1,15 @@
 // Finds every way in which parts of one name could stand for parts of the other.
 
-import ./names { Name, Part }
+import ./names { Name }
+import ./runs { Run, Span }
 
-// Neighboring parts of a name, by position. `end` isn't included.
-pub data Span { start: Int, end: Int } where 0 <= start < end <= names.max_parts
-
-pub fn Span.has(self, position: Int) -> Bool { @start <= position < @end }
-
-pub fn Span.overlaps(self, other: Span) -> Bool { @start < other.end and other.start < @end }
-
-pub fn Span.parts_of(self, name: Name) -> [Part] { name.parts[@start..@end] }
-
-pub type How = same | initial
+// A doubtful pairing is one for a person to look at.
+pub table How    | is_doubtful: Bool {
+  same           | false
+  joined         | false
+  initial        | false
+  joined_initial | true
+}
 
 pub data Pairing { left: Span, right: Span, how: How }
 
@@ -25,26 +23,43 @@ pub fn Pairing.is_written_out(self, left: Name, right: Name) -> Bool {
 }
 
 // An initial may have two letters, as "Th." does for "Thangam".
-fn is_initial_of(initial: Part, word: Part) -> Bool {
-  initial.could_be_initials and word.is_full_word() and word.letters.starts_with(initial.letters)
+fn is_initial_of(initial: Run, word: Run) -> Bool {
+  initial.is_one_part()
+    and initial.is_all_initials()
+    and word.is_one_part()
+    and not word.is_all_initials()
+    and word.letters.starts_with(initial.letters)
 }
 
-fn relate(left: Part, right: Part) -> How? {
-  if left.letters == right.letters { return :same }
+fn relate_same_letters(left: Run, right: Run) -> How {
+  if left.is_one_part() and right.is_one_part() { return :same }
+  if left.is_all_initials() and right.is_all_initials() { return :joined }
+
+  // "D Varna" may well be "D'Varna", but "V. Arun" is seldom "Varun".
+  if left.has_lone_letter() or right.has_lone_letter() { :joined_initial } else { :joined }
+}
+
+// Runs that begin with the same part are paired piece by piece, and not as a whole.
+fn begin_alike(left: Run, right: Run) -> Bool {
+  not left.is_one_part()
+    and not right.is_one_part()
+    and left.parts[0].letters == right.parts[0].letters
+}
+
+fn relate(left: Run, right: Run) -> How? {
+  if begin_alike(left, right) { return none }
+  if left.letters == right.letters { return relate_same_letters(left, right) }
   if is_initial_of(left, right) or is_initial_of(right, left) { return :initial }
   none
 }
 
 pub fn candidates(left: Name, right: Name) -> List<Pairing> {
+  right_runs = runs.all_in(right)
   var found = List<Pairing>()
-  for i, left_part in left.parts {
-    for j, right_part in right.parts {
-      how = relate(left_part, right_part) else continue
-      found.push(Pairing {
-        left: Span { start: i, end: i + 1 },
-        right: Span { start: j, end: j + 1 },
-        how,
-      })
+  for left_run in runs.all_in(left) {
+    for right_run in right_runs {
+      how = relate(left_run, right_run) else continue
+      found.push(Pairing { left: left_run.span, right: right_run.span, how })
     }
   }
 

@@ -6,29 +6,36 @@
 
 import ./alignments { Alignment }
 import ./names { Name }
-import ./pairings { Pairing, Span }
+import ./pairings { Pairing }
+import ./runs { Span }
 import ./verdicts
 
 // Costs are compared field by field. Of two drafts that take the same parts of the right name, the
 // cheaper must never end with a worse verdict, so this order has to follow `verdicts.decide`.
 data Cost is Ordered {
-  unpaired: Int = 0,     // parts of the left name
+  unpaired: Int = 0,  // parts of the left name
+  doubts: Int = 0,
   written_out: Int = 0,  // negated, since more is better
   initials: Int = 0,
+  pairings: Int = 0,  // negated, since small pairings are the easiest to read
 }
 
 fn Cost.plus(self, other: Cost) -> Cost {
   Cost {
     unpaired: @unpaired + other.unpaired,
+    doubts: @doubts + other.doubts,
     written_out: @written_out + other.written_out,
     initials: @initials + other.initials,
+    pairings: @pairings + other.pairings,
   }
 }
 
 fn cost_of(left: Name, right: Name, pairing: Pairing) -> Cost {
   Cost {
+    doubts: if pairing.how.is_doubtful { 1 } else { 0 },
     written_out: if pairing.is_written_out(left, right) { -1 } else { 0 },
     initials: if pairing.how is :initial { 1 } else { 0 },
+    pairings: -1,
   }
 }
 

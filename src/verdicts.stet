@@ -13,6 +13,7 @@ pub table Verdict | label: Str     | rank: Int {
 pub table Reason     | verdict: Verdict {
   all_parts_agree    | :full_match
   extra_parts        | :needs_review
+  doubtful_pairing   | :needs_review
   initials_only      | :needs_review
   too_few_full_words | :needs_review
   parts_conflict     | :different
@@ -43,6 +44,7 @@ pub fn decide(left: Name, right: Name, alignment: Alignment) -> Reason {
   right_has_more = count_unpaired(right, position => alignment.uses_right(position)) > 0
   if left_has_more and right_has_more { return :parts_conflict }
   if left_has_more or right_has_more { return :extra_parts }
+  if alignment.pairings.any(pairing => pairing.how.is_doubtful) { return :doubtful_pairing }
 
   written_out = alignment.pairings.count(pairing => pairing.is_written_out(left, right))
   if written_out == 0 { return :initials_only }
