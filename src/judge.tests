@@ -102,3 +102,18 @@ test "joining initials doesn't make a word of them" {
   expect reason_for("R. M. V.", "RMV") == :initials_only
   expect reason_for("R. M. Varnekar", "RM Varnekar") == :all_parts_agree
 }
+
+test "initials may be run together" {
+  expect paired("RM Varnekar", "Ravi Mohan Varnekar")
+    == "RM=Ravi Mohan initial, Varnekar=Varnekar same"
+  expect reason_for("RM Varnekar", "R. Mohan Varnekar") == :too_few_full_words
+  expect reason_for("AKV Tara Devi", "Anil Kiran Varnekar Tara Devi") == :all_parts_agree
+  expect reason_for("RM", "Ravi Mohan") == :initials_only
+}
+
+test "initials that are run together need review if only some have partners" {
+  expect reason_for("RM Varnekar", "Ravi Varnekar") == :doubtful_pairing
+  expect reason_for("SS Varnekar", "S Varnekar") == :doubtful_pairing
+  expect reason_for("RM Varnekar", "MR Varnekar") == :doubtful_pairing
+  expect reason_for("RM Varnekar", "DK Varnekar") == :parts_conflict
+}

@@ -9,6 +9,7 @@ pub table How    | is_doubtful: Bool {
   joined         | false
   initial        | false
   joined_initial | true
+  some_initials  | true
 }
 
 pub data Pairing { left: Span, right: Span, how: How }
@@ -22,13 +23,26 @@ pub fn Pairing.is_written_out(self, left: Name, right: Name) -> Bool {
     and @right.parts_of(right).any(part => part.is_full_word())
 }
 
-// An initial may have two letters, as "Th." does for "Thangam".
-fn is_initial_of(initial: Run, word: Run) -> Bool {
-  initial.is_one_part()
-    and initial.is_all_initials()
-    and word.is_one_part()
-    and not word.is_all_initials()
-    and word.letters.starts_with(initial.letters)
+// Initials may be run together, as in "RM" for "Ravi Mohan". One may also have two letters, as
+// "Th." does for "Thangam".
+fn are_initials_of(short: Run, long: Run) -> Bool {
+  if not short.is_one_part() or not short.is_all_initials() or long.is_all_initials() {
+    return false
+  }
+
+  if long.is_one_part() {
+    long.letters.starts_with(short.letters)
+  } else {
+    short.letters == long.initials
+  }
+}
+
+// Whether initials that are run together include the other side's, as "RM" does for "Ravi".
+fn include_initials_of(short: Run, long: Run) -> Bool {
+  if not short.is_one_part() or not short.is_all_initials() { return false }
+  long.initials.bytes.all(letter => {
+    long.initials.bytes.count(it => it == letter) <= short.letters.bytes.count(it => it == letter)
+  })
 }
 
 fn relate_same_letters(left: Run, right: Run) -> How {
@@ -49,7 +63,8 @@ fn begin_alike(left: Run, right: Run) -> Bool {
 fn relate(left: Run, right: Run) -> How? {
   if begin_alike(left, right) { return none }
   if left.letters == right.letters { return relate_same_letters(left, right) }
-  if is_initial_of(left, right) or is_initial_of(right, left) { return :initial }
+  if are_initials_of(left, right) or are_initials_of(right, left) { return :initial }
+  if include_initials_of(left, right) or include_initials_of(right, left) { return :some_initials }
   none
 }
 

@@ -15,10 +15,20 @@ pub data Run {
   span: Span,
   parts: List<Part>,  // in the order that they're joined
   letters: Text,
+  initials: Text,  // "rmv" for both "Ravi Mohan Varnekar" and "RM Varnekar"
 } where not parts.is_empty()
 
+fn initials_of(part: Part) -> Text {
+  if part.could_be_initials { part.letters } else { part.letters.first_bytes(1) }
+}
+
 fn Run.new(span: Span, parts: [Part]) -> Run {
-  Run { span, parts, letters: parts.map(part => part.letters).join("") }
+  Run {
+    span,
+    parts,
+    letters: parts.map(part => part.letters).join(""),
+    initials: parts.map(part => initials_of(part)).join(""),
+  }
 }
 
 pub fn Run.is_one_part(self) -> Bool { @parts.size == 1 }
