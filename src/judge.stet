@@ -5,6 +5,7 @@ import ./names { Name }
 import ./pairings
 import ./runs { Span }
 import ./search
+import ./tables { Tables }
 import ./verdicts { Reason }
 
 pub data Judgment { reason: Reason, alignment: Alignment }
@@ -21,14 +22,14 @@ spec fn has_word(name: Name, span: Span) -> Bool {
   }
 }
 
-fn compare_in_order(left: Name, right: Name) -> Judgment {
-  alignment = search.best_alignment(left, right, pairings.candidates(left, right))
+fn compare_in_order(tables: Tables, left: Name, right: Name) -> Judgment {
+  alignment = search.best_alignment(left, right, pairings.candidates(tables, left, right))
   Judgment { reason: verdicts.decide(left, right, alignment), alignment }
 }
 
 // Several alignments can be equally good. Searching in a fixed order means that swapping the names
 // changes neither the verdict nor which of them the clerk is shown.
-pub fn compare(left: Name, right: Name) -> Judgment {
+pub fn compare(tables: Tables, left: Name, right: Name) -> Judgment {
   // Initials alone never produce a full match.
   claim if has_only_initials(left) or has_only_initials(right) {
     result.reason.verdict != :full_match
@@ -46,13 +47,13 @@ pub fn compare(left: Name, right: Name) -> Judgment {
     verdicts.overlooks_nothing(left, right, result.alignment)
   }
 
-  if left.parts <= right.parts { return compare_in_order(left, right) }
-  swapped = compare_in_order(right, left)
+  if left.parts <= right.parts { return compare_in_order(tables, left, right) }
+  swapped = compare_in_order(tables, right, left)
   Judgment { reason: swapped.reason, alignment: swapped.alignment.mirrored() }
 }
 
-pub proof fn swapping_never_changes_the_verdict(left: Name, right: Name) {
-  claim if compare(left, right) returns forward {
-    if compare(right, left) returns backward { forward.reason == backward.reason }
+pub proof fn swapping_never_changes_the_verdict(tables: Tables, left: Name, right: Name) {
+  claim if compare(tables, left, right) returns forward {
+    if compare(tables, right, left) returns backward { forward.reason == backward.reason }
   }
 }

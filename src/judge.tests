@@ -1,11 +1,12 @@
 // All of these names are invented.
+import ./helpers { shipped }
 
 // Judges the names both ways around.
 fn reason_for(left_text: Str, right_text: Str) -> Reason {
-  left = names.parse(left_text)
-  right = names.parse(right_text)
-  reason = compare(left, right).reason
-  expect compare(right, left).reason == reason
+  left = names.parse(shipped, left_text)
+  right = names.parse(shipped, right_text)
+  reason = compare(shipped, left, right).reason
+  expect compare(shipped, right, left).reason == reason
   reason
 }
 
@@ -13,9 +14,9 @@ fn words(parts: [names.Part]) -> Text { parts.map(part => part.written).join(" "
 
 // Describes the pairings in the order of the left name.
 fn paired(left_text: Str, right_text: Str) -> Text {
-  left = names.parse(left_text)
-  right = names.parse(right_text)
-  found = compare(left, right).alignment.pairings.sorted_by(pairing => pairing.left.start)
+  left = names.parse(shipped, left_text)
+  right = names.parse(shipped, right_text)
+  found = compare(shipped, left, right).alignment.pairings.sorted_by(pairing => pairing.left.start)
   found
     .map(it => "{words(it.left.parts_of(left))}={words(it.right.parts_of(right))} {it.how.name}")
     .join(", ")
@@ -47,10 +48,10 @@ test "one part can't answer for two" {
 }
 
 test "swapping the names mirrors the pairings, even where there's a tie" {
-  left = names.parse("Mohan Ravi Mohan")
-  right = names.parse("Ravi Mohan Mohan Ravi")
-  expect compare(left, right).alignment.pairings
-    == compare(right, left).alignment.pairings.map(pairing => pairing.mirrored())
+  left = names.parse(shipped, "Mohan Ravi Mohan")
+  right = names.parse(shipped, "Ravi Mohan Mohan Ravi")
+  expect compare(shipped, left, right).alignment.pairings
+    == compare(shipped, right, left).alignment.pairings.map(pairing => pairing.mirrored())
 }
 
 test "an initial stands for a word in a match only beside two full words" {
@@ -116,4 +117,28 @@ test "initials that are run together need review if only some have partners" {
   expect reason_for("SS Varnekar", "S Varnekar") == :doubtful_pairing
   expect reason_for("RM Varnekar", "MR Varnekar") == :doubtful_pairing
   expect reason_for("RM Varnekar", "DK Varnekar") == :parts_conflict
+}
+
+test "romanized spellings match by the rules and the rows of the tables" {
+  expect paired("Laxmi Warnekar", "Lakshmee Varnekar")
+    == "Laxmi=Lakshmee variant, Warnekar=Varnekar variant"
+  expect reason_for("Tara Chatterji", "Thara Chattopadhyay") == :all_parts_agree
+  expect reason_for("Om", "Aum") == :all_parts_agree
+}
+
+test "words may be joined and respelled at once" {
+  expect reason_for("Laxmi Mohan", "Lakshmimohan") == :all_parts_agree
+  expect reason_for("Mohammed Tanvir", "Muhammadtanweer") == :all_parts_agree
+}
+
+test "an initial follows its word's spelling" {
+  expect reason_for("Ravi Mohan W.", "Ravi Mohan Varnekar") == :all_parts_agree
+  expect reason_for("F. Mohan Varnekar", "Phani Mohan Varnekar") == :all_parts_agree
+  expect reason_for("P. Mohan Varnekar", "Phani Mohan Varnekar") == :all_parts_agree
+  expect reason_for("W. Meena", "V. Meena") == :doubtful_pairing
+}
+
+test "a spelling rule never swallows an initial" {
+  expect reason_for("R. Ravi", "Ravi") == :extra_parts
+  expect reason_for("SS Mohan Varnekar", "Sunil Mohan Varnekar") == :doubtful_pairing
 }

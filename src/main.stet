@@ -1,4 +1,4 @@
-// name-verdicts --listen HOST:PORT
+// name-verdicts --listen HOST:PORT --tables FILE
 //
 // A UDP server that judges whether two written names could be the same. Each request is one
 // datagram, and so is its reply. Nothing is kept between them, and no name is ever logged.
@@ -9,6 +9,7 @@ import net
 import serving
 import tasks
 import ./protocol
+import ./tables { Tables }
 
 // This is all that UDP can carry, so a name that's too long gets an error, and not silence.
 const max_datagram_size = 65_535
@@ -24,31 +25,37 @@ fn next_datagram(socket: net.Socket) -> tasks.Next<Datagram> {
   }
 }
 
-fn handle_datagram(socket: net.Socket, datagram: Datagram) {
-  reply = protocol.answer(datagram.bytes) else return
+fn handle_datagram(tables: Tables, socket: net.Socket, datagram: Datagram) {
+  reply = protocol.answer(tables, datagram.bytes) else return
   _ = Udp.reply(socket, datagram.sender, reply)  // If it isn't sent, the terminal asks again.
 }
 
 // Returns true if it was canceled, and false if the socket failed.
-fn serve(socket: net.Socket) -> Bool {
+fn serve(tables: Tables, socket: net.Socket) -> Bool {
   tasks.workers<Datagram>(
     limits: tasks.request_limits,
     () => next_datagram(socket),
-    datagram => handle_datagram(socket, datagram),
+    datagram => handle_datagram(tables, socket, datagram),
   )
   tasks.is_canceled()
 }
 
 data Options is cli.Cli {
   listen: net.Address,  // where terminals send their requests
+  tables: cli.File,     // the JSON file of titles, abbreviations and spelling variants
 }
 
-// The exit code is 2 for a bad option, and 1 for any other failure.
+// The exit code is 2 for a bad option or table, and 1 for any other failure.
 fn main() -> u8 {
   options = cli.read<Options>("name-verdicts") catch e { return cli.report(e) }
+  loaded = tables.parse(io.read(options.tables.path())) catch e {
+    return io.report(2, "name-verdicts: can't use the tables: {e}")
+  }
+
   _serving = serving.begin()
   socket = net.listen_udp(options.listen.host, options.listen.port)
   Console.line("listening on {options.listen}")
-  was_told_to_stop = tasks.cancel_when(() => serve(socket), () => { _ = Signal.wait_for_term() })
+  was_told_to_stop =
+    tasks.cancel_when(() => serve(loaded, socket), () => { _ = Signal.wait_for_term() })
   if was_told_to_stop { 0 } else { io.report(1, "name-verdicts: the socket failed") }
 }

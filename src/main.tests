@@ -1,10 +1,18 @@
 // These tests run the real main on a simulated network and clock.
-import server/scenarios { checkpoint, send_sigterm, udp_connect_to, write_bytes }
+import server/scenarios {
+  checkpoint, run_command, send_sigterm, udp_connect_to, write_bytes, write_file,
+}
+import ./helpers { shipped_file }
 
 with scenarios
 
 fn with_server(scenario: fn()) {
-  scenarios.run(main, settings: ["--listen", "127.0.0.1:8090"], scenario)
+  scenarios.run(
+    main,
+    settings: ["--listen", "127.0.0.1:8090", "--tables", "tables.json"],
+    files: [("tables.json", shipped_file.utf8_lossy())],
+    scenario,
+  )
 }
 
 // Sends a datagram, and returns the reply, or an empty text if there's none.
@@ -34,6 +42,21 @@ test "terminals that ask at once each get their own reply" {
     })
 
     for i, reply in replies { expect reply.starts_with("\{\"id\":\"{i}\",\"verdict\"") }
+  })
+}
+
+test "the server uses the tables that it was given" {
+  with_server(() => {
+    expect send("clerk", request("1", "Laxmi", "Lakshmi")).contains(`"how":"variant"`)
+  })
+}
+
+test "the server won't start without valid tables" {
+  with_server(() => {
+    write_file("bad.json", `{"variants":[["kr","kumar"]]}`)
+    bad = run_command("--listen 127.0.0.1:8091 --tables bad.json")
+    expect bad.exit_code == 2 and bad.stderr.contains("needs a vowel")
+    expect run_command("--listen 127.0.0.1:8091 --tables missing.json").exit_code == 2
   })
 }
 

@@ -1,6 +1,7 @@
 // Splits a written name into its parts.
 
 import unicode
+import ./tables { Tables, is_vowel }
 
 pub const max_bytes = 400
 
@@ -47,8 +48,6 @@ fn plain_letters(written: Str) -> Text fails Problem {
   letters
 }
 
-fn is_vowel(letter: u8) -> Bool { letter is 'a' | 'e' | 'i' | 'o' | 'u' | 'y' }
-
 // Many documents are all in capitals, so only a word's shape can tell "APJ" from "RAM".
 fn looks_like_initials(letters: Str) -> Bool {
   if letters.size <= 2 { return true }
@@ -56,14 +55,14 @@ fn looks_like_initials(letters: Str) -> Bool {
   not letters.bytes[1..].any(letter => is_vowel(letter))
 }
 
-pub fn parse(text: Str) -> Name fails Problem {
+pub fn parse(tables: Tables, text: Str) -> Name fails Problem {
   if text.size > max_bytes { fail :name_too_long }
 
   var parts = List<Part>()
   for written in unicode.split_where(text, c => is_separator(c)) {
     letters = plain_letters(written)
     if letters.is_empty() { continue }
-    could_be_initials = looks_like_initials(letters)
+    could_be_initials = looks_like_initials(letters) and not tables.lists_as_name(letters)
     parts.push(Part { letters, written, could_be_initials })
   }
 

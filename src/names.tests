@@ -1,4 +1,8 @@
-fn letters_of(text: Str) -> Text { parse(text).parts.map(part => part.letters).join(" ") }
+import ./helpers { shipped }
+
+fn letters_of(text: Str) -> Text {
+  parse(shipped, text).parts.map(part => part.letters).join(" ")
+}
 
 test "spaces, dots, commas, dashes and brackets separate parts" {
   expect letters_of("  R.K.Varnekar ") == "r k varnekar"
@@ -9,28 +13,28 @@ test "spaces, dots, commas, dashes and brackets separate parts" {
 test "case, accents, apostrophes and invisible characters don't count" {
   expect letters_of("ŚĀNTĀ Me\u{301}e\u{200d}na") == "santa meena"
   expect letters_of("D'Varna D’Varna '") == "dvarna dvarna"
-  expect parse("D'Varna").parts[0].written == "D'Varna"
+  expect parse(shipped, "D'Varna").parts[0].written == "D'Varna"
 }
 
 test "initials are told from words by their shape" {
-  expect parse("R RK AK APJ pvsr AVSN").parts.all(part => part.could_be_initials)
-  expect parse("RAM Anu Sri Ansh Lyn Amit").parts.all(part => part.is_full_word())
+  expect parse(shipped, "R RK AK APJ pvsr AVSN").parts.all(part => part.could_be_initials)
+  expect parse(shipped, "RAM Anu Sri Ansh Lyn Amit Om").parts.all(part => part.is_full_word())
 }
 
 test "a name with no letters is refused" {
-  expect parse(each("", " ", ". , -", "'")) fails :empty_name
+  expect parse(shipped, each("", " ", ". , -", "'")) fails :empty_name
 }
 
 test "what can't be compared is refused, and never dropped" {
   text = each("मीना", "Meena 2", "Ravi S/O Mohan", "Ravi @ Raju", "Ra\0vi")
-  expect parse(text) fails :unsupported_writing
+  expect parse(shipped, text) fails :unsupported_writing
 }
 
 test "a name may be as large as the limits, and no larger" {
-  expect parse("a".repeat(400)).parts.size == 1
-  expect parse("a".repeat(401)) fails :name_too_long
-  expect parse("a ".repeat(12)).parts.size == 12
-  expect parse("a ".repeat(13)) fails :too_many_parts
+  expect parse(shipped, "a".repeat(400)).parts.size == 1
+  expect parse(shipped, "a".repeat(401)) fails :name_too_long
+  expect parse(shipped, "a ".repeat(12)).parts.size == 12
+  expect parse(shipped, "a ".repeat(13)) fails :too_many_parts
 }
 
 type Letter = u8 where 'a' <= it <= 'z'
@@ -42,6 +46,6 @@ test "any single word is a name" (first: Letter, rest: List<Letter>) {
 }
 
 test "any text is refused, or gives plain letters" (text: Text) {
-  name = parse(text) catch _ { return }
+  name = parse(shipped, text) catch _ { return }
   expect name.parts.all(part => part.letters.bytes.all(c => c is 'a'..='z'))
 }

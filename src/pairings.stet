@@ -2,11 +2,13 @@
 
 import ./names { Name }
 import ./runs { Run, Span }
+import ./tables { Tables }
 
 // A doubtful pairing is one for a person to look at.
 pub table How    | is_doubtful: Bool {
   same           | false
   joined         | false
+  variant        | false
   initial        | false
   joined_initial | true
   some_initials  | true
@@ -30,18 +32,15 @@ fn are_initials_of(short: Run, long: Run) -> Bool {
     return false
   }
 
-  if long.is_one_part() {
-    long.letters.starts_with(short.letters)
-  } else {
-    short.letters == long.initials
-  }
+  if not long.is_one_part() { return short.initials == long.initials }
+  long.letters.starts_with(short.letters) or long.key.starts_with(short.initials)
 }
 
 // Whether initials that are run together include the other side's, as "RM" does for "Ravi".
 fn include_initials_of(short: Run, long: Run) -> Bool {
   if not short.is_one_part() or not short.is_all_initials() { return false }
   long.initials.bytes.all(letter => {
-    long.initials.bytes.count(it => it == letter) <= short.letters.bytes.count(it => it == letter)
+    long.initials.bytes.count(it => it == letter) <= short.initials.bytes.count(it => it == letter)
   })
 }
 
@@ -63,15 +62,16 @@ fn begin_alike(left: Run, right: Run) -> Bool {
 fn relate(left: Run, right: Run) -> How? {
   if begin_alike(left, right) { return none }
   if left.letters == right.letters { return relate_same_letters(left, right) }
+  if left.spellings.has_any(right.spellings) { return :variant }
   if are_initials_of(left, right) or are_initials_of(right, left) { return :initial }
   if include_initials_of(left, right) or include_initials_of(right, left) { return :some_initials }
   none
 }
 
-pub fn candidates(left: Name, right: Name) -> List<Pairing> {
-  right_runs = runs.all_in(right)
+pub fn candidates(tables: Tables, left: Name, right: Name) -> List<Pairing> {
+  right_runs = runs.all_in(tables, right)
   var found = List<Pairing>()
-  for left_run in runs.all_in(left) {
+  for left_run in runs.all_in(tables, left) {
     for right_run in right_runs {
       how = relate(left_run, right_run) else continue
       found.push(Pairing { left: left_run.span, right: right_run.span, how })

@@ -4,6 +4,7 @@ import json { Json }
 import ./judge { Judgment }
 import ./names { Name, Part }
 import ./pairings { Pairing }
+import ./tables { Tables }
 
 const max_id_bytes = 64
 
@@ -31,8 +32,8 @@ fn bad_request(id: Id?) -> Refusal {
   Refusal { id, error: "bad_request", message }
 }
 
-fn read_name(id: Id, side: Str, text: Str) -> Name fails Refusal {
-  names.parse(text) catch problem {
+fn read_name(tables: Tables, id: Id, side: Str, text: Str) -> Name fails Refusal {
+  names.parse(tables, text) catch problem {
     fail Refusal { id, error: problem.name, message: "the {side} name {problem.message}" }
   }
 }
@@ -70,21 +71,21 @@ fn show(id: Id, left: Name, right: Name, judgment: Judgment) -> Reply {
   }
 }
 
-fn reply_to(message: json.Node) -> Reply fails Refusal {
+fn reply_to(tables: Tables, message: json.Node) -> Reply fails Refusal {
   request = message.decode_strict<Request>() catch _ {
     fail bad_request(message.at("id").decode<Id>() catch _ { fail bad_request(none) })
   }
 
   [left_text, right_text] = request.compare[..] else fail bad_request(request.id)
-  left = read_name(request.id, "left", left_text)
-  right = read_name(request.id, "right", right_text)
-  show(request.id, left, right, judge.compare(left, right))
+  left = read_name(tables, request.id, "left", left_text)
+  right = read_name(tables, request.id, "right", right_text)
+  show(request.id, left, right, judge.compare(tables, left, right))
 }
 
 // Returns none unless the datagram is a JSON object with a member "compare". No reply has one, so
 // a forged sender can't set two servers answering each other forever.
-pub fn answer(datagram: [u8]) -> Text? {
+pub fn answer(tables: Tables, datagram: [u8]) -> Text? {
   message = json.parse(datagram) catch _ { return none }
   if message.root().get("compare") is none { return none }
-  json.encode(reply_to(message.root()) catch refusal { return json.encode(refusal) })
+  json.encode(reply_to(tables, message.root()) catch refusal { return json.encode(refusal) })
 }

@@ -1,4 +1,6 @@
-fn ask(request: Str) -> Text { answer(request) else "no reply" }
+import ./helpers { shipped }
+
+fn ask(request: Str) -> Text { answer(shipped, request) else "no reply" }
 
 test "a reply has the request's id, the verdict and how the parts were paired" {
   expect ask(`{"id":"7","compare":["Varnekar, Meena Rani","MEENA VARNEKAR"]}`)
@@ -29,15 +31,15 @@ test "a request needs an id" {
 }
 
 test "a datagram that isn't a request gets no reply" {
-  expect answer(each("", "hello", "[]", `"compare"`, `{"id":"7"}`, `{"compare":[`)) is none
+  expect answer(shipped, each("", "hello", "[]", `"compare"`, `{"id":"7"}`, `{"compare":[`)) is none
 }
 
 test "a reply is never answered" (id: Text, names: List<Text>) {
   reply = ask("\{\"id\":{json.quote(id)},\"compare\":{json.encode(names)}}")
   expect reply != "no reply"
-  expect answer(reply) is none
+  expect answer(shipped, reply) is none
 }
 
 test "any bytes get JSON or nothing" (datagram: List<u8>) {
-  if answer(datagram) is some(reply) { _ = json.parse(reply) }
+  if answer(shipped, datagram) is some(reply) { _ = json.parse(reply) }
 }

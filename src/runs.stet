@@ -1,6 +1,7 @@
 // The groups of neighboring parts that another document might write as one word.
 
 import ./names { Name, Part }
+import ./tables { Tables }
 
 // Neighboring parts of a name, by position. `end` isn't included.
 pub data Span { start: Int, end: Int } where 0 <= start < end <= names.max_parts
@@ -15,20 +16,45 @@ pub data Run {
   span: Span,
   parts: List<Part>,  // in the order that they're joined
   letters: Text,
-  initials: Text,  // "rmv" for both "Ravi Mohan Varnekar" and "RM Varnekar"
+  key: Text,                     // the letters after the spelling rules
+  initials: Text,                // "rmv" for both "Ravi Mohan Varnekar" and "RM Warnekar"
+  spellings: Set<Text> = Set(),  // the keys of the run and its variants
 } where not parts.is_empty()
 
-fn initials_of(part: Part) -> Text {
-  if part.could_be_initials { part.letters } else { part.letters.first_bytes(1) }
+fn letters_of(parts: [Part]) -> Text { parts.map(part => part.letters).join("") }
+
+// Each letter is respelled alone, or a rule for "ss" would make one initial of two.
+fn initials_of(tables: Tables, part: Part) -> Text {
+  letters = if part.could_be_initials { part.letters[..] } else { part.letters.first_bytes(1) }
+  letters.char_list().map(letter => tables.key_of("{letter}")).join("")
 }
 
-fn Run.new(span: Span, parts: [Part]) -> Run {
-  Run {
-    span,
-    parts,
-    letters: parts.map(part => part.letters).join(""),
-    initials: parts.map(part => initials_of(part)).join(""),
+// Returns the keys that result from replacing any one of the parts with one of its other forms.
+fn keys_with_one_replaced(
+  tables: Tables,
+  parts: [Part],
+  forms: fn(Part) -> List<Text>,
+) -> Set<Text> {
+  var keys = Set<Text>()
+  for at, part in parts {
+    for form in forms(part) {
+      keys.add(tables.key_of("{letters_of(parts[..at])}{form}{letters_of(parts[at + 1..])}"))
+    }
   }
+
+  keys
+}
+
+fn Run.new(tables: Tables, span: Span, parts: [Part]) -> Run {
+  letters = letters_of(parts)
+  initials = parts.map(part => initials_of(tables, part)).join("")
+  var run = Run { span, parts, letters, key: tables.key_of(letters), initials }
+
+  // Spelling rules are for words. The one for "rr" would make "Ravi" of "R. Ravi".
+  if run.has_lone_letter() or run.is_all_initials() { return run }
+  run.spellings = keys_with_one_replaced(tables, parts, part => tables.variants_of(part.letters))
+  run.spellings.add(run.key)
+  run
 }
 
 pub fn Run.is_one_part(self) -> Bool { @parts.size == 1 }
@@ -38,14 +64,14 @@ pub fn Run.is_all_initials(self) -> Bool { @parts.all(part => part.could_be_init
 pub fn Run.has_lone_letter(self) -> Bool { @parts.any(part => part.letters.size == 1) }
 
 // Two neighbors are also joined backward, since "Devi, Tara" may be "Taradevi".
-pub fn all_in(name: Name) -> List<Run> {
+pub fn all_in(tables: Tables, name: Name) -> List<Run> {
   var found = List<Run>()
   for start in 0..name.parts.size {
     for end in start + 1..=name.parts.size {
       span = Span { start, end }
       parts = span.parts_of(name)
-      found.push(Run(span, parts))
-      if parts.size == 2 { found.push(Run(span, parts.reversed())) }
+      found.push(Run(tables, span, parts))
+      if parts.size == 2 { found.push(Run(tables, span, parts.reversed())) }
     }
   }
 

@@ -1,9 +1,12 @@
 // A check of the built server over a real socket. It starts in an empty folder, with the program's
 // path in PROGRAM and a free port in PORT.
 import exec
+import io
 import net
 import settings
 import tasks
+
+const tables: [u8] = embed "../tables.json"
 
 fn ask(socket: net.Socket, request: Str) -> Text {
   if Udp.write(socket, request) is not :sent { panic("a request wasn't sent") }
@@ -21,13 +24,14 @@ fn check_reply(socket: net.Socket, left: Str, right: Str, expected: Str) {
 fn main() {
   program = Env.get("PROGRAM") else panic("PROGRAM isn't set")
   port = settings.port("PORT") else panic("PORT isn't set")
-  command = exec.any_program(program, ["--listen", "127.0.0.1:{port}"])
+  io.save("tables.json", tables)
+  command = exec.any_program(program, ["--listen", "127.0.0.1:{port}", "--tables", "tables.json"])
   :started(server) = exec.start(command, exec.Start { output: :pipe, error: :inherit })
     else panic("the server didn't start")
   if Exec.stream(server, :output)?.next() is none { panic("the server didn't start") }
   :ok(socket) = Udp.connect("127.0.0.1", port) else panic("there's no socket")
 
-  check_reply(socket, "Meena", "Meena", `"verdict":"match"`)
+  check_reply(socket, "Meena", "Mina", `"verdict":"match"`)
 
   if exec.stop(server, :term, 10s) is not :exited(0) { panic("the server didn't stop cleanly") }
 }

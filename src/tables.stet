@@ -1,0 +1,72 @@
+// The operator's tables. README.md describes their file.
+
+import json { Json }
+
+type Letters = Text
+  where not it.is_empty() and it.bytes.all(c => c is 'a'..='z'),
+    "must be letters from a to z, in lower case"
+
+data TablesFile is Json {
+  spellings: List<(Letters, Letters)> = [],
+  variants: List<List<Letters>> = [],
+}
+
+pub type Mistake = lengthens(Text) | has_no_vowel(Text) | in_two_rows(Text)
+
+pub Mistake is Shown {
+  fn text(self) -> LogLine {
+    match self {
+      :lengthens(letters) => "the spelling rule for {letters} makes it longer, so turn it around"
+      :has_no_vowel(word) => "the variant {word} needs a vowel and at least one more letter"
+      :in_two_rows(word) => "the variant {word} belongs to two rows, so merge them"
+    }
+  }
+}
+
+pub type Tables {
+  spellings: List<(Letters, Letters)>,
+  variant_rows: Map<Text, List<Letters>> = Map(),  // by the key of each word in the row
+}
+
+pub fn is_vowel(letter: u8) -> Bool { letter is 'a' | 'e' | 'i' | 'o' | 'u' | 'y' }
+
+// Applies the spelling rules in order. Spellings that have the same key are the same word.
+pub fn Tables.key_of(self, letters: Str) -> Text {
+  var key: Text = letters
+  for (from, to) in @spellings {
+    if key.contains(from) { key = key.replace(from, to) }
+  }
+
+  key
+}
+
+pub fn Tables.variants_of(self, letters: Str) -> List<Text> {
+  row = @variant_rows.get(@key_of(letters)) else return []
+  row.map(word => word)
+}
+
+pub fn Tables.lists_as_name(self, letters: Str) -> Bool { @variants_of(letters).has(letters) }
+
+fn Tables.add_variants(edit self, row: [Letters]) fails Mistake {
+  for word in row {
+    if word.size < 2 or not word.bytes.any(letter => is_vowel(letter)) { fail :has_no_vowel(word) }
+    if @variant_rows.has(@key_of(word)) { fail :in_two_rows(word) }
+  }
+
+  for word in row {
+    key = @key_of(word)
+    @variant_rows[key] = row
+  }
+}
+
+pub fn parse(source: [u8]) -> Tables {
+  file = json.decode_strict<TablesFile>(source)
+  for (from, to) in file.spellings {
+    if to.size > from.size { fail Mistake.lengthens(from) }
+  }
+
+  var tables = Tables { spellings: file.spellings }
+  for row in file.variants { tables.add_variants(row) }
+
+  tables
+}

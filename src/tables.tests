@@ -1,0 +1,25 @@
+test "spelling rules apply in order, wherever they fit" {
+  tables = parse(`{"spellings":[["tt","t"],["th","t"],["ee","i"]]}`)
+  expect tables.key_of("veetthalee") == "vitali"
+  expect parse("\{}").key_of("meena") == "meena"
+}
+
+test "a row of variants is found by any spelling of its words" {
+  tables = parse(`{"spellings":[["w","v"]],"variants":[["verma","varma"]]}`)
+  expect tables.variants_of("werma") == ["verma", "varma"]
+  expect tables.variants_of("sharma").is_empty()
+}
+
+test "a table that would mislead is refused" {
+  expect parse(`{"spellings":[["x","ks"]]}`) fails Mistake.lengthens("x")
+  expect parse(`{"variants":[["kr","kumar"]]}`) fails Mistake.has_no_vowel("kr")
+  expect parse(`{"variants":[["a","anil"]]}`) fails Mistake.has_no_vowel("a")
+  expect parse(
+    `{"spellings":[["w","v"]],"variants":[["varma","verma"],["warma","barma"]]}`
+  ) fails Mistake.in_two_rows("warma")
+}
+
+test "a malformed table is refused" {
+  source = each(`{"variant":[]}`, `{"variants":[["Om"]]}`, `{"spellings":[["h",""]]}`, "[")
+  expect parse(source) fails json.Error { .. }
+}
