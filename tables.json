@@ -1,4 +1,14 @@
 {
+  "abbreviations": {
+    "abd": ["abdul"],
+    "bhd": ["bahadur"],
+    "km": ["kumari"],
+    "kr": ["kumar"],
+    "md": ["mohammed"],
+    "mohd": ["mohammed"],
+    "pd": ["prasad"],
+    "sk": ["shaikh"]
+  },
   "spellings": [
     ["aa", "a"], ["ee", "i"], ["ii", "i"], ["oo", "u"], ["uu", "u"], ["ou", "au"], ["ow", "au"],
     ["ksh", "x"], ["ks", "x"], ["cch", "ch"], ["chh", "ch"], ["ph", "f"], ["w", "v"], ["q", "k"],

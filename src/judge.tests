@@ -142,3 +142,15 @@ test "a spelling rule never swallows an initial" {
   expect reason_for("R. Ravi", "Ravi") == :extra_parts
   expect reason_for("SS Mohan Varnekar", "Sunil Mohan Varnekar") == :doubtful_pairing
 }
+
+test "an abbreviation matches its word, in any spelling" {
+  expect paired("Md. Tanvir", "Muhammad Tanvir") == "Md=Muhammad abbreviation, Tanvir=Tanvir same"
+  expect reason_for("Md. Tanvir", "Mohd Tanvir") == :all_parts_agree
+  expect reason_for("Ravi Kr. Varnekar", "Ravikumar Varnekar") == :all_parts_agree
+}
+
+test "an abbreviation that looks like initials may be initials" {
+  expect reason_for("KR", "Kumar") == :initials_only
+  expect reason_for("SK Varnekar", "Sunil Kiran Varnekar") == :too_few_full_words
+  expect reason_for("K. R. Meena", "Kumar Meena") == :extra_parts
+}

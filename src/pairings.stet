@@ -9,6 +9,7 @@ pub table How    | is_doubtful: Bool {
   same           | false
   joined         | false
   variant        | false
+  abbreviation   | false
   initial        | false
   joined_initial | true
   some_initials  | true
@@ -18,7 +19,7 @@ pub data Pairing { left: Span, right: Span, how: How }
 
 pub fn Pairing.mirrored(self) -> Pairing { Pairing { left: @right, right: @left, how: @how } }
 
-// Whether this pairs real words on both sides, which initials or an abbreviation never do.
+// Whether this pairs real words on both sides, which initials never do.
 pub fn Pairing.is_written_out(self, left: Name, right: Name) -> Bool {
   @how is not :initial
     and @left.parts_of(left).any(part => part.is_full_word())
@@ -44,6 +45,11 @@ fn include_initials_of(short: Run, long: Run) -> Bool {
   })
 }
 
+// "Md" is short for "Mohammed", and for whatever "Mohd" is short for.
+fn abbreviates(short: Run, long: Run) -> Bool {
+  short.expansions.has_any(long.spellings) or short.expansions.has_any(long.expansions)
+}
+
 fn relate_same_letters(left: Run, right: Run) -> How {
   if left.is_one_part() and right.is_one_part() { return :same }
   if left.is_all_initials() and right.is_all_initials() { return :joined }
@@ -63,6 +69,7 @@ fn relate(left: Run, right: Run) -> How? {
   if begin_alike(left, right) { return none }
   if left.letters == right.letters { return relate_same_letters(left, right) }
   if left.spellings.has_any(right.spellings) { return :variant }
+  if abbreviates(left, right) or abbreviates(right, left) { return :abbreviation }
   if are_initials_of(left, right) or are_initials_of(right, left) { return :initial }
   if include_initials_of(left, right) or include_initials_of(right, left) { return :some_initials }
   none

@@ -16,9 +16,10 @@ pub data Run {
   span: Span,
   parts: List<Part>,  // in the order that they're joined
   letters: Text,
-  key: Text,                     // the letters after the spelling rules
-  initials: Text,                // "rmv" for both "Ravi Mohan Varnekar" and "RM Warnekar"
-  spellings: Set<Text> = Set(),  // the keys of the run and its variants
+  key: Text,                      // the letters after the spelling rules
+  initials: Text,                 // "rmv" for both "Ravi Mohan Varnekar" and "RM Warnekar"
+  spellings: Set<Text> = Set(),   // the keys of the run and its variants
+  expansions: Set<Text> = Set(),  // its keys with an abbreviation written out
 } where not parts.is_empty()
 
 fn letters_of(parts: [Part]) -> Text { parts.map(part => part.letters).join("") }
@@ -51,7 +52,9 @@ fn Run.new(tables: Tables, span: Span, parts: [Part]) -> Run {
   var run = Run { span, parts, letters, key: tables.key_of(letters), initials }
 
   // Spelling rules are for words. The one for "rr" would make "Ravi" of "R. Ravi".
-  if run.has_lone_letter() or run.is_all_initials() { return run }
+  if run.has_lone_letter() { return run }
+  run.expansions = keys_with_one_replaced(tables, parts, part => tables.expansions_of(part.letters))
+  if run.is_all_initials() { return run }
   run.spellings = keys_with_one_replaced(tables, parts, part => tables.variants_of(part.letters))
   run.spellings.add(run.key)
   run

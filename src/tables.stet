@@ -7,15 +7,17 @@ type Letters = Text
     "must be letters from a to z, in lower case"
 
 data TablesFile is Json {
+  abbreviations: Map<Text, List<Letters>> = Map(),
   spellings: List<(Letters, Letters)> = [],
   variants: List<List<Letters>> = [],
 }
 
-pub type Mistake = lengthens(Text) | has_no_vowel(Text) | in_two_rows(Text)
+pub type Mistake = bad_abbreviation(Text) | lengthens(Text) | has_no_vowel(Text) | in_two_rows(Text)
 
 pub Mistake is Shown {
   fn text(self) -> LogLine {
     match self {
+      :bad_abbreviation(short) => "the abbreviation {short} needs two or more letters from a to z"
       :lengthens(letters) => "the spelling rule for {letters} makes it longer, so turn it around"
       :has_no_vowel(word) => "the variant {word} needs a vowel and at least one more letter"
       :in_two_rows(word) => "the variant {word} belongs to two rows, so merge them"
@@ -24,6 +26,7 @@ pub Mistake is Shown {
 }
 
 pub type Tables {
+  abbreviations: Map<Text, List<Letters>>,
   spellings: List<(Letters, Letters)>,
   variant_rows: Map<Text, List<Letters>> = Map(),  // by the key of each word in the row
 }
@@ -47,6 +50,18 @@ pub fn Tables.variants_of(self, letters: Str) -> List<Text> {
 
 pub fn Tables.lists_as_name(self, letters: Str) -> Bool { @variants_of(letters).has(letters) }
 
+// Returns the words that an abbreviation can stand for, with their variants.
+pub fn Tables.expansions_of(self, letters: Str) -> List<Text> {
+  words = @abbreviations.get(letters) else return []
+  var expansions = List<Text>()
+  for word in words {
+    expansions.push(word)
+    expansions.append(@variants_of(word))
+  }
+
+  expansions
+}
+
 fn Tables.add_variants(edit self, row: [Letters]) fails Mistake {
   for word in row {
     if word.size < 2 or not word.bytes.any(letter => is_vowel(letter)) { fail :has_no_vowel(word) }
@@ -61,11 +76,15 @@ fn Tables.add_variants(edit self, row: [Letters]) fails Mistake {
 
 pub fn parse(source: [u8]) -> Tables {
   file = json.decode_strict<TablesFile>(source)
+  for short, _ in file.abbreviations {
+    if short.size < 2 or Letters.of(short) is none { fail Mistake.bad_abbreviation(short) }
+  }
+
   for (from, to) in file.spellings {
     if to.size > from.size { fail Mistake.lengthens(from) }
   }
 
-  var tables = Tables { spellings: file.spellings }
+  var tables = Tables { abbreviations: file.abbreviations, spellings: file.spellings }
   for row in file.variants { tables.add_variants(row) }
 
   tables

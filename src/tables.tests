@@ -11,6 +11,8 @@ test "a row of variants is found by any spelling of its words" {
 }
 
 test "a table that would mislead is refused" {
+  expect parse(`{"abbreviations":{"k":["kumar"]}}`) fails Mistake.bad_abbreviation("k")
+  expect parse(`{"abbreviations":{"Kr.":["kumar"]}}`) fails Mistake.bad_abbreviation("Kr.")
   expect parse(`{"spellings":[["x","ks"]]}`) fails Mistake.lengthens("x")
   expect parse(`{"variants":[["kr","kumar"]]}`) fails Mistake.has_no_vowel("kr")
   expect parse(`{"variants":[["a","anil"]]}`) fails Mistake.has_no_vowel("a")
