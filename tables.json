@@ -1,4 +1,9 @@
 {
+  "titles": {
+    "male": ["janab", "mr", "sh", "shree", "shri", "sree", "sri", "thiru"],
+    "female": ["km", "kum", "kumari", "miss", "mrs", "ms", "shrimati", "smt", "srimati", "tmt"],
+    "neutral": ["adv", "capt", "dr", "late", "mx", "prof"]
+  },
   "abbreviations": {
     "abd": ["abdul"],
     "bhd": ["bahadur"],

@@ -10,8 +10,10 @@ import ./verdicts { Reason }
 
 pub data Judgment { reason: Reason, alignment: Alignment }
 
-spec fn has_only_initials(name: Name) -> Bool {
-  every part in name.parts { part.letters.size == 1 or part.could_be_initials }
+spec fn has_only_initials_and_titles(name: Name) -> Bool {
+  every part in name.parts {
+    part.letters.size == 1 or part.could_be_initials or part.is_title
+  }
 }
 
 spec fn has_word(name: Name, span: Span) -> Bool {
@@ -19,6 +21,7 @@ spec fn has_word(name: Name, span: Span) -> Bool {
     span.has(position)
       and name.parts[position].letters.size > 1
       and not name.parts[position].could_be_initials
+      and not name.parts[position].is_title
   }
 }
 
@@ -31,7 +34,7 @@ fn compare_in_order(tables: Tables, left: Name, right: Name) -> Judgment {
 // changes neither the verdict nor which of them the clerk is shown.
 pub fn compare(tables: Tables, left: Name, right: Name) -> Judgment {
   // Initials alone never produce a full match.
-  claim if has_only_initials(left) or has_only_initials(right) {
+  claim if has_only_initials_and_titles(left) or has_only_initials_and_titles(right) {
     result.reason.verdict != :full_match
   }
 
@@ -42,12 +45,12 @@ pub fn compare(tables: Tables, left: Name, right: Name) -> Judgment {
     }
   }
 
-  // A match overlooks no part of either name.
+  // A match overlooks no part of either name, other than a title.
   claim if result.reason.verdict == :full_match {
     verdicts.overlooks_nothing(left, right, result.alignment)
   }
 
-  if left.parts <= right.parts { return compare_in_order(tables, left, right) }
+  if left <= right { return compare_in_order(tables, left, right) }
   swapped = compare_in_order(tables, right, left)
   Judgment { reason: swapped.reason, alignment: swapped.alignment.mirrored() }
 }

@@ -154,3 +154,36 @@ test "an abbreviation that looks like initials may be initials" {
   expect reason_for("SK Varnekar", "Sunil Kiran Varnekar") == :too_few_full_words
   expect reason_for("K. R. Meena", "Kumar Meena") == :extra_parts
 }
+
+test "titles are set aside" {
+  expect reason_for("Dr. (Mrs.) Meena Varnekar", "Smt Meena Varnekar") == :all_parts_agree
+  expect reason_for("Shri Ravi", "Ravi") == :all_parts_agree
+  expect paired("Dr. Meena", "Dr. Meena") == "Meena=Meena same"
+}
+
+test "a shared title is no evidence" {
+  expect reason_for("Shri Ravi", "Shri Dinesh") == :parts_conflict
+  expect reason_for("Shri R. V.", "Shri R. V.") == :initials_only
+  expect reason_for("Kumari T.", "T. Kumari") == :initials_only
+  expect reason_for("Shri R. Varnekar", "Shri Ravi Varnekar") == :too_few_full_words
+}
+
+test "a title may turn out to be part of the name" {
+  expect paired("Sri Devi", "Sreedevi") == "Sri Devi=Sreedevi variant"
+  expect reason_for("Kumari Tara", "Tara Kumari") == :all_parts_agree
+  expect reason_for("Km. Tara", "Tara Kumari") == :all_parts_agree
+  expect reason_for("MS VARNEKAR", "M. S. VARNEKAR") == :all_parts_agree
+  expect reason_for("Kumari", "Kumari") == :all_parts_agree
+}
+
+test "a title is never an initial, and never has one" {
+  expect reason_for("Dr. Tara Varnekar", "Drishti Tara Varnekar") == :extra_parts
+  expect reason_for("Dr. Tara Varnekar", "D. Tara Varnekar") == :extra_parts
+  expect reason_for("Mr. Ravi Varnekar", "Mohan Varnekar") == :parts_conflict
+}
+
+test "a man's title against a woman's needs review" {
+  expect reason_for("Mr. K. Varnekar", "Mrs. K. Varnekar") == :titles_conflict
+  expect reason_for("Dr. K. Varnekar", "Mrs. K. Varnekar") == :all_parts_agree
+  expect reason_for("Smt. Sri Tara", "Sri Tara") == :all_parts_agree
+}

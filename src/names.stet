@@ -1,7 +1,7 @@
 // Splits a written name into its parts.
 
 import unicode
-import ./tables { Tables, is_vowel }
+import ./tables { Tables, Title, is_vowel }
 
 pub const max_bytes = 400
 
@@ -19,14 +19,18 @@ pub data Part is Ordered {
   letters: Text,            // only a to z, with no accents
   written: Text,            // as the clerk typed it
   could_be_initials: Bool,  // as "R" and "RK" could
+  is_title: Bool,
 } where not letters.is_empty(), letters.size > 1 or could_be_initials
 
-pub fn Part.is_full_word(self) -> Bool { not @could_be_initials }
+pub fn Part.is_full_word(self) -> Bool { not @could_be_initials and not @is_title }
 
-pub data Name { parts: List<Part> } where 1 <= parts.size <= max_parts
+pub data Name is Ordered { parts: List<Part>, has_male_title: Bool, has_female_title: Bool }
+  where 1 <= parts.size <= max_parts
 
-fn is_separator(c: Char) -> Bool {
-  c.is_space() or c is '.' | ',' | '(' | ')' or unicode.category(c) is :dash_punctuation
+fn separates_phrases(c: Char) -> Bool { c is ',' | '(' | ')' }
+
+fn separates_parts(c: Char) -> Bool {
+  c.is_space() or c == '.' or unicode.category(c) is :dash_punctuation
 }
 
 fn is_apostrophe(c: Char) -> Bool { c is '\'' | '`' | '‘' | '’' | 'ʼ' }
@@ -55,18 +59,47 @@ fn looks_like_initials(letters: Str) -> Bool {
   not letters.bytes[1..].any(letter => is_vowel(letter))
 }
 
+// In "MS Varnekar" the capitals mark initials, but in "MS VARNEKAR" they say nothing.
+fn is_capitalized_as_initials(written: Str, whole_name: Str) -> Bool {
+  written.size == 2 and written == written.upper_ascii() and whole_name != whole_name.upper_ascii()
+}
+
+// A title has to lead its phrase, since "Kumari Tara" has one and "Tara Kumari" doesn't.
+fn parse_phrase(tables: Tables, phrase: Str, whole_name: Str) -> List<Part> fails Problem {
+  var parts = List<Part>()
+  for written in unicode.split_where(phrase, c => separates_parts(c)) {
+    letters = plain_letters(written)
+    if letters.is_empty() { continue }
+    could_be_initials = looks_like_initials(letters) and not tables.lists_as_name(letters)
+    is_title = tables.title_of(letters) is not none
+      and parts.all(part => part.is_title)
+      and not is_capitalized_as_initials(written, whole_name)
+    parts.push(Part { letters, written, could_be_initials, is_title })
+  }
+
+  parts
+}
+
+fn has_title(tables: Tables, parts: [Part], title: Title) -> Bool {
+  parts.any(part => part.is_title and tables.title_of(part.letters) == title)
+}
+
 pub fn parse(tables: Tables, text: Str) -> Name fails Problem {
   if text.size > max_bytes { fail :name_too_long }
 
   var parts = List<Part>()
-  for written in unicode.split_where(text, c => is_separator(c)) {
-    letters = plain_letters(written)
-    if letters.is_empty() { continue }
-    could_be_initials = looks_like_initials(letters) and not tables.lists_as_name(letters)
-    parts.push(Part { letters, written, could_be_initials })
+  for phrase in unicode.split_where(text, c => separates_phrases(c)) {
+    parts.append(parse_phrase(tables, phrase, text))
   }
 
   if parts.is_empty() { fail :empty_name }
   if parts.size > max_parts { fail :too_many_parts }
-  Name { parts }
+
+  // Someone's only name may be "Kumari".
+  if parts.all(part => part.is_title) { parts[parts.size - 1].is_title = false }
+  Name {
+    parts,
+    has_male_title: has_title(tables, parts, :male),
+    has_female_title: has_title(tables, parts, :female),
+  }
 }

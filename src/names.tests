@@ -21,6 +21,26 @@ test "initials are told from words by their shape" {
   expect parse(shipped, "RAM Anu Sri Ansh Lyn Amit Om").parts.all(part => part.is_full_word())
 }
 
+fn titles_in(text: Str) -> Text {
+  parse(shipped, text).parts.filter(part => part.is_title).map(part => part.written).join(" ")
+}
+
+test "a title leads the name, or follows a comma or a bracket" {
+  expect titles_in("Late Dr. Tara Kumari") == "Late Dr"
+  expect titles_in("Varnekar, Kumari Tara (Prof.)") == "Kumari Prof"
+}
+
+test "a name is never all titles" {
+  expect titles_in("Kumari") == ""
+  expect titles_in("Smt. Kumari") == "Smt"
+}
+
+test "two capitals among small letters are initials, and not a title" {
+  expect titles_in("MS Varnekar") == ""
+  expect titles_in("Ms Varnekar") == "Ms"
+  expect titles_in("MS VARNEKAR") == "MS"
+}
+
 test "a name with no letters is refused" {
   expect parse(shipped, each("", " ", ". , -", "'")) fails :empty_name
 }

@@ -19,7 +19,7 @@ pub data Pairing { left: Span, right: Span, how: How }
 
 pub fn Pairing.mirrored(self) -> Pairing { Pairing { left: @right, right: @left, how: @how } }
 
-// Whether this pairs real words on both sides, which initials never do.
+// Whether this pairs real words on both sides, and not just initials or titles.
 pub fn Pairing.is_written_out(self, left: Name, right: Name) -> Bool {
   @how is not :initial
     and @left.parts_of(left).any(part => part.is_full_word())
@@ -66,10 +66,13 @@ fn begin_alike(left: Run, right: Run) -> Bool {
 }
 
 fn relate(left: Run, right: Run) -> How? {
-  if begin_alike(left, right) { return none }
+  if begin_alike(left, right) or (left.is_all_titles() and right.is_all_titles()) { return none }
   if left.letters == right.letters { return relate_same_letters(left, right) }
   if left.spellings.has_any(right.spellings) { return :variant }
   if abbreviates(left, right) or abbreviates(right, left) { return :abbreviation }
+
+  // A title may turn out to be a word of the name, as in "Sri Devi", but "Dr" isn't for "Drishti".
+  if left.has_title() or right.has_title() { return none }
   if are_initials_of(left, right) or are_initials_of(right, left) { return :initial }
   if include_initials_of(left, right) or include_initials_of(right, left) { return :some_initials }
   none

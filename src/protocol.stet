@@ -23,6 +23,7 @@ data Reply is Json {
   reason: Text,
   pairings: List<ShownPairing>,
   unpaired: Sides,
+  titles: Sides,  // those that were set aside
 }
 
 data Refusal is Json { id: Id?, error: Text, message: Text }
@@ -57,6 +58,10 @@ fn left_over(name: Name, is_paired: fn(Int) -> Bool) -> List<Part> {
   parts
 }
 
+fn show_sides(left: [Part], right: [Part], is_shown: fn(Part) -> Bool) -> Sides {
+  Sides { left: as_written(left.filter(is_shown)), right: as_written(right.filter(is_shown)) }
+}
+
 fn show(id: Id, left: Name, right: Name, judgment: Judgment) -> Reply {
   Judgment { reason, alignment } = judgment
   in_order = alignment.pairings.sorted_by(pairing => pairing.left.start)
@@ -67,7 +72,8 @@ fn show(id: Id, left: Name, right: Name, judgment: Judgment) -> Reply {
     verdict: reason.verdict.label,
     reason: reason.name,
     pairings: in_order.map(pairing => show_pairing(left, right, pairing)),
-    unpaired: Sides { left: as_written(left_rest), right: as_written(right_rest) },
+    unpaired: show_sides(left_rest, right_rest, part => not part.is_title),
+    titles: show_sides(left_rest, right_rest, part => part.is_title),
   }
 }
 

@@ -3,11 +3,11 @@ import ./helpers { shipped }
 fn ask(request: Str) -> Text { answer(shipped, request) else "no reply" }
 
 test "a reply has the request's id, the verdict and how the parts were paired" {
-  expect ask(`{"id":"7","compare":["Varnekar, Meena Rani","MEENA VARNEKAR"]}`)
+  expect ask(`{"id":"7","compare":["Varnekar, Meena Rani","SMT MEENA VARNEKAR"]}`)
     == `{"id":"7","verdict":"needs_review","reason":"extra_parts","pairings":[`
       + `{"left":["Varnekar"],"right":["VARNEKAR"],"how":"same"},`
       + `{"left":["Meena"],"right":["MEENA"],"how":"same"}],`
-      + `"unpaired":{"left":["Rani"],"right":[]}}`
+      + `"unpaired":{"left":["Rani"],"right":[]},"titles":{"left":[],"right":["SMT"]}}`
 }
 
 test "each verdict has its word" {

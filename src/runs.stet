@@ -64,6 +64,10 @@ pub fn Run.is_one_part(self) -> Bool { @parts.size == 1 }
 
 pub fn Run.is_all_initials(self) -> Bool { @parts.all(part => part.could_be_initials) }
 
+pub fn Run.is_all_titles(self) -> Bool { @parts.all(part => part.is_title) }
+
+pub fn Run.has_title(self) -> Bool { @parts.any(part => part.is_title) }
+
 pub fn Run.has_lone_letter(self) -> Bool { @parts.any(part => part.letters.size == 1) }
 
 // Two neighbors are also joined backward, since "Devi, Tara" may be "Taradevi".

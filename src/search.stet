@@ -13,7 +13,7 @@ import ./verdicts
 // Costs are compared field by field. Of two drafts that take the same parts of the right name, the
 // cheaper must never end with a worse verdict, so this order has to follow `verdicts.decide`.
 data Cost is Ordered {
-  unpaired: Int = 0,  // parts of the left name
+  unpaired: Int = 0,  // parts of the left name, other than titles
   doubts: Int = 0,
   written_out: Int = 0,  // negated, since more is better
   initials: Int = 0,
@@ -90,7 +90,8 @@ pub fn best_alignment(left: Name, right: Name, candidates: [Pairing]) -> Alignme
       extend_by_pairing(edit stages[pairing.left.end], drafts, pairing, cost)
     }
 
-    extend_by_skipping(edit stages[position + 1], drafts, Cost { unpaired: 1 })
+    unpaired = if left.parts[position].is_title { 0 } else { 1 }
+    extend_by_skipping(edit stages[position + 1], drafts, Cost { unpaired })
   }
 
   finished = stages[left.parts.size].values()

@@ -6,17 +6,30 @@ type Letters = Text
   where not it.is_empty() and it.bytes.all(c => c is 'a'..='z'),
     "must be letters from a to z, in lower case"
 
+data TitleLists is Json {
+  male: List<Letters> = [],
+  female: List<Letters> = [],
+  neutral: List<Letters> = [],
+}
+
 data TablesFile is Json {
+  titles: TitleLists = TitleLists {},
   abbreviations: Map<Text, List<Letters>> = Map(),
   spellings: List<(Letters, Letters)> = [],
   variants: List<List<Letters>> = [],
 }
 
-pub type Mistake = bad_abbreviation(Text) | lengthens(Text) | has_no_vowel(Text) | in_two_rows(Text)
+pub type Mistake =
+  | repeated_title(Text)
+  | bad_abbreviation(Text)
+  | lengthens(Text)
+  | has_no_vowel(Text)
+  | in_two_rows(Text)
 
 pub Mistake is Shown {
   fn text(self) -> LogLine {
     match self {
+      :repeated_title(title) => "the title {title} is listed twice"
       :bad_abbreviation(short) => "the abbreviation {short} needs two or more letters from a to z"
       :lengthens(letters) => "the spelling rule for {letters} makes it longer, so turn it around"
       :has_no_vowel(word) => "the variant {word} needs a vowel and at least one more letter"
@@ -25,13 +38,18 @@ pub Mistake is Shown {
   }
 }
 
+pub type Title = male | female | neutral
+
 pub type Tables {
+  titles: Map<Text, Title> = Map(),
   abbreviations: Map<Text, List<Letters>>,
   spellings: List<(Letters, Letters)>,
   variant_rows: Map<Text, List<Letters>> = Map(),  // by the key of each word in the row
 }
 
 pub fn is_vowel(letter: u8) -> Bool { letter is 'a' | 'e' | 'i' | 'o' | 'u' | 'y' }
+
+pub fn Tables.title_of(self, letters: Str) -> Title? { @titles.get(letters) }
 
 // Applies the spelling rules in order. Spellings that have the same key are the same word.
 pub fn Tables.key_of(self, letters: Str) -> Text {
@@ -62,6 +80,13 @@ pub fn Tables.expansions_of(self, letters: Str) -> List<Text> {
   expansions
 }
 
+fn Tables.add_titles(edit self, words: [Letters], title: Title) fails Mistake {
+  for word in words {
+    if @titles.has(word) { fail :repeated_title(word) }
+    @titles[word] = title
+  }
+}
+
 fn Tables.add_variants(edit self, row: [Letters]) fails Mistake {
   for word in row {
     if word.size < 2 or not word.bytes.any(letter => is_vowel(letter)) { fail :has_no_vowel(word) }
@@ -85,6 +110,9 @@ pub fn parse(source: [u8]) -> Tables {
   }
 
   var tables = Tables { abbreviations: file.abbreviations, spellings: file.spellings }
+  tables.add_titles(file.titles.male, :male)
+  tables.add_titles(file.titles.female, :female)
+  tables.add_titles(file.titles.neutral, :neutral)
   for row in file.variants { tables.add_variants(row) }
 
   tables

@@ -11,6 +11,7 @@ test "a row of variants is found by any spelling of its words" {
 }
 
 test "a table that would mislead is refused" {
+  expect parse(`{"titles":{"male":["dr"],"neutral":["dr"]}}`) fails Mistake.repeated_title("dr")
   expect parse(`{"abbreviations":{"k":["kumar"]}}`) fails Mistake.bad_abbreviation("k")
   expect parse(`{"abbreviations":{"Kr.":["kumar"]}}`) fails Mistake.bad_abbreviation("Kr.")
   expect parse(`{"spellings":[["x","ks"]]}`) fails Mistake.lengthens("x")

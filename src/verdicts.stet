@@ -14,6 +14,7 @@ pub table Reason     | verdict: Verdict {
   all_parts_agree    | :full_match
   extra_parts        | :needs_review
   doubtful_pairing   | :needs_review
+  titles_conflict    | :needs_review
   initials_only      | :needs_review
   too_few_full_words | :needs_review
   parts_conflict     | :different
@@ -25,16 +26,30 @@ const full_words_beside_an_initial = 2
 // Counts the parts that a match would need a partner for, and that have none.
 pub fn count_unpaired(name: Name, is_paired: fn(Int) -> Bool) -> Int {
   var count = 0
-  for position in 0..name.parts.size {
-    if not is_paired(position) { count += 1 }
+  for position, part in name.parts {
+    if not part.is_title and not is_paired(position) { count += 1 }
   }
 
   count
 }
 
+fn is_titled_as_man(name: Name) -> Bool { name.has_male_title and not name.has_female_title }
+
+fn is_titled_as_woman(name: Name) -> Bool { name.has_female_title and not name.has_male_title }
+
+// "Mr. Varnekar" and "Mrs. Varnekar" are likely to be husband and wife.
+fn titles_conflict(left: Name, right: Name) -> Bool {
+  (is_titled_as_man(left) and is_titled_as_woman(right))
+    or (is_titled_as_woman(left) and is_titled_as_man(right))
+}
+
 pub spec fn overlooks_nothing(left: Name, right: Name, alignment: Alignment) -> Bool {
-  (every position in 0..left.parts.size { alignment.uses_left(position) })
-    and (every position in 0..right.parts.size { alignment.uses_right(position) })
+  (every position in 0..left.parts.size {
+    left.parts[position].is_title or alignment.uses_left(position)
+  })
+    and (every position in 0..right.parts.size {
+      right.parts[position].is_title or alignment.uses_right(position)
+    })
 }
 
 pub fn decide(left: Name, right: Name, alignment: Alignment) -> Reason {
@@ -45,6 +60,7 @@ pub fn decide(left: Name, right: Name, alignment: Alignment) -> Reason {
   if left_has_more and right_has_more { return :parts_conflict }
   if left_has_more or right_has_more { return :extra_parts }
   if alignment.pairings.any(pairing => pairing.how.is_doubtful) { return :doubtful_pairing }
+  if titles_conflict(left, right) { return :titles_conflict }
 
   written_out = alignment.pairings.count(pairing => pairing.is_written_out(left, right))
   if written_out == 0 { return :initials_only }
