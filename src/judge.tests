@@ -187,3 +187,20 @@ test "a man's title against a woman's needs review" {
   expect reason_for("Dr. K. Varnekar", "Mrs. K. Varnekar") == :all_parts_agree
   expect reason_for("Smt. Sri Tara", "Sri Tara") == :all_parts_agree
 }
+
+test "a close spelling that the tables don't know needs review" {
+  expect paired("Kamal Varnekar", "Kamala Vernakar")
+    == "Kamal=Kamala close_spelling, Varnekar=Vernakar close_spelling"
+  expect reason_for("Kamal Varnekar", "Kamala Varnekar") == :doubtful_pairing
+  expect reason_for("Laxmi", "Lakshmy") == :doubtful_pairing
+  expect reason_for("Ram Mohan", "Ramamohan") == :doubtful_pairing
+}
+
+test "a long shared word doesn't make the rest close" {
+  expect reason_for("Ram Varnekar", "Raj Varnekar") == :parts_conflict
+  expect reason_for("Varnekar K", "Varnekar R") == :parts_conflict
+}
+
+test "exact partners are preferred to close ones" {
+  expect reason_for("Kamal Kamala", "Kamala Kamal") == :all_parts_agree
+}

@@ -1,5 +1,6 @@
 // Finds every way in which parts of one name could stand for parts of the other.
 
+import ./closeness { are_close }
 import ./names { Name }
 import ./runs { Run, Span }
 import ./tables { Tables }
@@ -11,6 +12,7 @@ pub table How    | is_doubtful: Bool {
   variant        | false
   abbreviation   | false
   initial        | false
+  close_spelling | true
   joined_initial | true
   some_initials  | true
 }
@@ -50,6 +52,17 @@ fn abbreviates(short: Run, long: Run) -> Bool {
   short.expansions.has_any(long.spellings) or short.expansions.has_any(long.expansions)
 }
 
+// One side has to be a single word, or "Ram Mohan" would be close to "Raj Mohan".
+fn are_spelled_closely(left: Run, right: Run) -> Bool {
+  if not left.is_one_part() and not right.is_one_part() { return false }
+  if left.has_initials() or right.has_initials() { return false }
+  if left.is_all_titles() or right.is_all_titles() { return false }
+
+  // With two edits, a long word could swallow a short neighbor whole.
+  max_edits = if left.is_one_part() and right.is_one_part() { 2 } else { 1 }
+  are_close(left.letters, right.letters, max_edits) or are_close(left.key, right.key, max_edits)
+}
+
 fn relate_same_letters(left: Run, right: Run) -> How {
   if left.is_one_part() and right.is_one_part() { return :same }
   if left.is_all_initials() and right.is_all_initials() { return :joined }
@@ -70,6 +83,7 @@ fn relate(left: Run, right: Run) -> How? {
   if left.letters == right.letters { return relate_same_letters(left, right) }
   if left.spellings.has_any(right.spellings) { return :variant }
   if abbreviates(left, right) or abbreviates(right, left) { return :abbreviation }
+  if are_spelled_closely(left, right) { return :close_spelling }
 
   // A title may turn out to be a word of the name, as in "Sri Devi", but "Dr" isn't for "Drishti".
   if left.has_title() or right.has_title() { return none }

@@ -68,6 +68,8 @@ pub fn Run.is_all_titles(self) -> Bool { @parts.all(part => part.is_title) }
 
 pub fn Run.has_title(self) -> Bool { @parts.any(part => part.is_title) }
 
+pub fn Run.has_initials(self) -> Bool { @parts.any(part => part.could_be_initials) }
+
 pub fn Run.has_lone_letter(self) -> Bool { @parts.any(part => part.letters.size == 1) }
 
 // Two neighbors are also joined backward, since "Devi, Tara" may be "Taradevi".
