@@ -96,6 +96,7 @@ test "a part that's been joined can't be paired again" {
 test "an initial that's joined to a word needs review" {
   expect reason_for("V. Arun", "Varun") == :doubtful_pairing
   expect reason_for("Kamal A. Varnekar", "Kamala Varnekar") == :doubtful_pairing
+  expect reason_for("KR Ishan", "Krishan") == :doubtful_pairing
   expect reason_for("A. N. U.", "Anu") == :doubtful_pairing
 }
 
@@ -139,6 +140,7 @@ test "an initial follows its word's spelling" {
 }
 
 test "a spelling rule never swallows an initial" {
+  expect reason_for("Ravi EE", "Ravi") == :extra_parts
   expect reason_for("R. Ravi", "Ravi") == :extra_parts
   expect reason_for("SS Mohan Varnekar", "Sunil Mohan Varnekar") == :doubtful_pairing
 }

@@ -68,7 +68,7 @@ fn relate_same_letters(left: Run, right: Run) -> How {
   if left.is_all_initials() and right.is_all_initials() { return :joined }
 
   // "D Varna" may well be "D'Varna", but "V. Arun" is seldom "Varun".
-  if left.has_lone_letter() or right.has_lone_letter() { :joined_initial } else { :joined }
+  if left.has_initials() or right.has_initials() { :joined_initial } else { :joined }
 }
 
 // Runs that begin with the same part are paired piece by piece, and not as a whole.

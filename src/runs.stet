@@ -51,10 +51,11 @@ fn Run.new(tables: Tables, span: Span, parts: [Part]) -> Run {
   initials = parts.map(part => initials_of(tables, part)).join("")
   var run = Run { span, parts, letters, key: tables.key_of(letters), initials }
 
-  // Spelling rules are for words. The one for "rr" would make "Ravi" of "R. Ravi".
+  // The tables are for words. The rule for "rr" would make "Ravi" of "R. Ravi", and only an
+  // abbreviation can look like initials.
   if run.has_lone_letter() { return run }
   run.expansions = keys_with_one_replaced(tables, parts, part => tables.expansions_of(part.letters))
-  if run.is_all_initials() { return run }
+  if run.has_initials() { return run }
   run.spellings = keys_with_one_replaced(tables, parts, part => tables.variants_of(part.letters))
   run.spellings.add(run.key)
   run
@@ -70,7 +71,7 @@ pub fn Run.has_title(self) -> Bool { @parts.any(part => part.is_title) }
 
 pub fn Run.has_initials(self) -> Bool { @parts.any(part => part.could_be_initials) }
 
-pub fn Run.has_lone_letter(self) -> Bool { @parts.any(part => part.letters.size == 1) }
+fn Run.has_lone_letter(self) -> Bool { @parts.any(part => part.letters.size == 1) }
 
 // Two neighbors are also joined backward, since "Devi, Tara" may be "Taradevi".
 pub fn all_in(tables: Tables, name: Name) -> List<Run> {
