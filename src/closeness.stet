@@ -1,7 +1,11 @@
 // Spots spellings that the tables don't know, and slips of the keyboard.
 
 // An edit adds, drops or changes a letter, or swaps two neighbors.
-fn is_within_edits(a: [u8], b: [u8], edits: Int) -> Bool {
+pub type Edits = Int where 0 <= it <= 2
+
+fn is_within_edits(a: [u8], b: [u8], edits: Edits) -> Bool {
+  decreases edits
+
   if (a.size - b.size).abs() > edits { return false }
 
   var at = 0
@@ -18,12 +22,12 @@ fn is_within_edits(a: [u8], b: [u8], edits: Int) -> Bool {
 }
 
 // In a short word, one letter is the difference between "Ram" and "Raj".
-table allowed_edits(longer_size: Int) -> Int {
+table allowed_edits(longer_size: Int) -> Edits {
   0..=3 => 0
   4..=7 => 1
   else  => 2
 }
 
-pub fn are_close(a: Str, b: Str, max_edits: Int = 2) -> Bool {
+pub fn are_close(a: Str, b: Str, max_edits: Edits = 2) -> Bool {
   is_within_edits(a, b, min(max_edits, allowed_edits(max(a.size, b.size))))
 }

@@ -3,7 +3,6 @@
 import ./alignments { Alignment }
 import ./names { Name }
 import ./pairings
-import ./runs { Span }
 import ./search
 import ./tables { Tables }
 import ./verdicts { Reason }
@@ -13,15 +12,6 @@ pub data Judgment { reason: Reason, alignment: Alignment }
 spec fn has_only_initials_and_titles(name: Name) -> Bool {
   every part in name.parts {
     part.letters.size == 1 or part.could_be_initials or part.is_title
-  }
-}
-
-spec fn has_word(name: Name, span: Span) -> Bool {
-  any position in 0..name.parts.size {
-    span.has(position)
-      and name.parts[position].letters.size > 1
-      and not name.parts[position].could_be_initials
-      and not name.parts[position].is_title
   }
 }
 
@@ -40,15 +30,18 @@ pub fn compare(tables: Tables, left: Name, right: Name) -> Judgment {
 
   // Nor do they where each name has a word, but those words aren't paired with each other.
   claim if result.reason.verdict == :full_match {
-    any pairing in result.alignment.pairings {
-      pairing.how != :initial and has_word(left, pairing.left) and has_word(right, pairing.right)
-    }
+    verdicts.rests_on_a_word(left, right, result.alignment)
   }
 
   // A match overlooks no part of either name, other than a title.
   claim if result.reason.verdict == :full_match {
-    verdicts.overlooks_nothing(left, right, result.alignment)
+    verdicts.covers_left(left, result.alignment) and verdicts.covers_right(right, result.alignment)
   }
+
+  // Names are different just when each has a part left over, so a missing surname isn't enough.
+  claim (result.reason.verdict != :different)
+    == (verdicts.covers_left(left, result.alignment)
+      or verdicts.covers_right(right, result.alignment))
 
   if left <= right { return compare_in_order(tables, left, right) }
   swapped = compare_in_order(tables, right, left)

@@ -2,6 +2,7 @@
 
 import ./alignments { Alignment }
 import ./names { Name }
+import ./runs { Span }
 
 // A lower rank is better for the applicant.
 pub table Verdict | label: Str     | rank: Int {
@@ -43,17 +44,37 @@ fn titles_conflict(left: Name, right: Name) -> Bool {
     or (is_titled_as_woman(left) and is_titled_as_man(right))
 }
 
-pub spec fn overlooks_nothing(left: Name, right: Name, alignment: Alignment) -> Bool {
-  (every position in 0..left.parts.size {
-    left.parts[position].is_title or alignment.uses_left(position)
-  })
-    and (every position in 0..right.parts.size {
-      right.parts[position].is_title or alignment.uses_right(position)
-    })
+pub spec fn covers_left(left: Name, alignment: Alignment) -> Bool {
+  every position, part in left.parts { part.is_title or alignment.uses_left(position) }
+}
+
+pub spec fn covers_right(right: Name, alignment: Alignment) -> Bool {
+  every position, part in right.parts { part.is_title or alignment.uses_right(position) }
+}
+
+spec fn has_word(name: Name, span: Span) -> Bool {
+  any position, part in name.parts {
+    span.has(position)
+      and part.letters.size > 1
+      and not part.could_be_initials
+      and not part.is_title
+  }
+}
+
+pub spec fn rests_on_a_word(left: Name, right: Name, alignment: Alignment) -> Bool {
+  any pairing in alignment.pairings {
+    pairing.how != :initial and has_word(left, pairing.left) and has_word(right, pairing.right)
+  }
 }
 
 pub fn decide(left: Name, right: Name, alignment: Alignment) -> Reason {
-  claim if result.verdict == :full_match { overlooks_nothing(left, right, alignment) }
+  claim if result.verdict == :full_match { rests_on_a_word(left, right, alignment) }
+  claim if result.verdict == :full_match {
+    covers_left(left, alignment) and covers_right(right, alignment)
+  }
+
+  claim (result.verdict != :different)
+    == (covers_left(left, alignment) or covers_right(right, alignment))
 
   left_has_more = count_unpaired(left, position => alignment.uses_left(position)) > 0
   right_has_more = count_unpaired(right, position => alignment.uses_right(position)) > 0
