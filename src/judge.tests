@@ -1,4 +1,5 @@
 // All of these names are invented.
+import random
 import ./helpers { shipped }
 
 // Judges the names both ways around.
@@ -205,4 +206,32 @@ test "a long shared word doesn't make the rest close" {
 
 test "exact partners are preferred to close ones" {
   expect reason_for("Kamal Kamala", "Kamala Kamal") == :all_parts_agree
+}
+
+type Word = ravi | mohan | varnekar | tara | devi | om | tanvir | lakshmi | chatterjee
+type Words = List<Word> where 1 <= it.size <= names.max_parts
+
+fn written(name: [Word]) -> Text { name.map(word => word.name).join(" ") }
+
+test "a name matches itself in any order and in capitals" (name: Words, seed: u32) {
+  var shuffled: List<Word> = name
+  var rng = random.new(seed)
+  rng.shuffle(edit shuffled)
+  expect reason_for(written(name), written(shuffled).upper_ascii()) == :all_parts_agree
+}
+
+test "a name matches itself with its spaces left out" (name: Words) {
+  expect reason_for(written(name), written(name).replace(" ", "")) == :all_parts_agree
+}
+
+test "a first name alone is never different from the whole name" (name: Words) {
+  expect reason_for(name[0].name, written(name)).verdict != :different
+}
+
+test "a name's initials always need review" (name: Words, has_dots: Bool) {
+  initials = name.map(word => word.name.first_bytes(1).upper_ascii())
+  if not has_dots and initials.any(it => it == "O") { return }  // "ROM" is read as a word.
+  short = initials.join(if has_dots { "." } else { "" })
+  expect reason_for(short, written(name)) == :initials_only
+  expect reason_for(short, short) == :initials_only
 }

@@ -1,0 +1,79 @@
+// Compares the search with trying every alignment.
+import ./helpers { shipped }
+import ./pairings
+
+// These are few, and related in every way, so that pairings compete for the same parts.
+type Word =
+  | ravi
+  | rawi
+  | rani
+  | mohan
+  | ravimohan
+  | mohanrao
+  | rao
+  | r
+  | m
+  | rm
+  | md
+  | mohammed
+  | sri
+  | sriravi
+  | smt
+  | kumari
+
+type Words = List<Word> where 1 <= it.size <= 4
+
+fn name_of(words: [Word]) -> Name { names.parse(shipped, words.map(word => word.name).join(" ")) }
+
+fn shares_a_part(a: Pairing, b: Pairing) -> Bool {
+  any position in 0..names.max_parts {
+    (a.left.has(position) and b.left.has(position))
+      or (a.right.has(position) and b.right.has(position))
+  }
+}
+
+// Returns the best verdict's rank among all the ways to add some of `rest` to `chosen`.
+fn best_rank(left: Name, right: Name, chosen: Alignment, rest: [Pairing]) -> Int {
+  var best = verdicts.decide(left, right, chosen).verdict.rank
+  for at, pairing in rest {
+    if chosen.pairings.any(other => shares_a_part(other, pairing)) { continue }
+    var more = copy chosen
+    more.add(pairing)
+    best = min(best, best_rank(left, right, more, rest[at + 1..]))
+  }
+
+  best
+}
+
+fn searched_rank(left: Name, right: Name) -> Int {
+  found = best_alignment(left, right, pairings.candidates(shipped, left, right))
+  verdicts.decide(left, right, found).verdict.rank
+}
+
+// The search is run from both sides, so the order that `judge.compare` picks can't be hiding a
+// rule that's lopsided.
+fn expect_best(left: Name, right: Name) {
+  best = best_rank(left, right, Alignment.new(), pairings.candidates(shipped, left, right))
+  expect searched_rank(left, right) == best
+  expect searched_rank(right, left) == best
+}
+
+test "no alignment has a better verdict than the one that's found" (left: Words, right: Words) {
+  expect_best(name_of(left), name_of(right))
+}
+
+// Random names seldom come near a match, which is where the order of the costs matters.
+test "the same holds for all names of three words that are closely related" {
+  set_time_limit(120s)
+  related: List<Word> = [:ravi, :rani, :r, :mohan, :ravimohan, :sri]
+  var all = List<Name>()
+  for a in related {
+    for b in related {
+      for c in related { all.push(name_of([a, b, c])) }
+    }
+  }
+
+  for at, left in all {
+    for right in all[at..] { expect_best(left, right) }
+  }
+}
