@@ -121,6 +121,12 @@ test "initials that are run together need review if only some have partners" {
   expect reason_for("RM Varnekar", "DK Varnekar") == :parts_conflict
 }
 
+test "initials that happen to spell a word need review" {
+  expect paired("RAM Varnekar", "Ravi Anil Mohan Varnekar")
+    == "RAM=Ravi Anil Mohan possible_initials, Varnekar=Varnekar same"
+  expect reason_for("RAM Varnekar", "Ravi Anil Dinesh Varnekar") == :parts_conflict
+}
+
 test "romanized spellings match by the rules and the rows of the tables" {
   expect paired("Laxmi Warnekar", "Lakshmee Varnekar")
     == "Laxmi=Lakshmee variant, Warnekar=Varnekar variant"
@@ -228,10 +234,17 @@ test "a first name alone is never different from the whole name" (name: Words) {
   expect reason_for(name[0].name, written(name)).verdict != :different
 }
 
-test "a name's initials always need review" (name: Words, has_dots: Bool) {
+test "a name's initials never match, and are never different" (name: Words) {
   initials = name.map(word => word.name.first_bytes(1).upper_ascii())
-  if not has_dots and initials.any(it => it == "O") { return }  // "ROM" is read as a word.
-  short = initials.join(if has_dots { "." } else { "" })
-  expect reason_for(short, written(name)) == :initials_only
-  expect reason_for(short, short) == :initials_only
+  dotted = initials.join(".")
+  expect reason_for(dotted, written(name)) == :initials_only
+  expect reason_for(dotted, dotted) == :initials_only
+
+  run_together = initials.join("")
+  reason = reason_for(run_together, written(name))
+  expect reason.verdict == :needs_review
+  if not run_together.contains("O") {
+    expect reason == :initials_only
+    expect reason_for(run_together, run_together) == :initials_only
+  }
 }

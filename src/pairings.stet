@@ -6,15 +6,15 @@ import ./runs { Run, Span }
 import ./tables { Tables }
 
 // A doubtful pairing is one for a person to look at.
-pub table How    | is_doubtful: Bool {
-  same           | false
-  joined         | false
-  variant        | false
-  abbreviation   | false
-  initial        | false
-  close_spelling | true
-  joined_initial | true
-  some_initials  | true
+pub table How       | is_doubtful: Bool {
+  same              | false
+  joined            | false
+  variant           | false
+  abbreviation      | false
+  initial           | false
+  close_spelling    | true
+  joined_initial    | true
+  possible_initials | true
 }
 
 pub data Pairing { left: Span, right: Span, how: How }
@@ -45,6 +45,17 @@ fn include_initials_of(short: Run, long: Run) -> Bool {
   long.initials.bytes.all(letter => {
     long.initials.bytes.count(it => it == letter) <= short.initials.bytes.count(it => it == letter)
   })
+}
+
+// "RAM" is shaped like a word, but it may be "Ravi Anil Mohan".
+fn spells_initials_of(short: Run, long: Run) -> Bool {
+  short.is_one_part()
+    and short.letters.size == long.parts.size
+    and every at, part in long.parts { part.letters[0] == short.letters[at] }
+}
+
+fn may_be_initials_of(short: Run, long: Run) -> Bool {
+  include_initials_of(short, long) or spells_initials_of(short, long)
 }
 
 // "Md" is short for "Mohammed", and for whatever "Mohd" is short for.
@@ -88,7 +99,10 @@ fn relate(left: Run, right: Run) -> How? {
   // A title may turn out to be a word of the name, as in "Sri Devi", but "Dr" isn't for "Drishti".
   if left.has_title() or right.has_title() { return none }
   if are_initials_of(left, right) or are_initials_of(right, left) { return :initial }
-  if include_initials_of(left, right) or include_initials_of(right, left) { return :some_initials }
+  if may_be_initials_of(left, right) or may_be_initials_of(right, left) {
+    return :possible_initials
+  }
+
   none
 }
 
