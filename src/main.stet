@@ -4,6 +4,7 @@
 // datagram, and so is its reply. Nothing is kept between them, and no name is ever logged.
 
 import cli
+import cores
 import io
 import net
 import serving
@@ -13,6 +14,9 @@ import ./tables { Tables }
 
 // This is all that UDP can carry, so a name that's too long gets an error, and not silence.
 const max_datagram_size = 65_535
+
+// Under overload a request is dropped after this long, since its terminal will have asked again.
+const max_delay = 2s
 
 data Datagram { sender: net.Peer, bytes: List<u8> }
 
@@ -25,8 +29,13 @@ fn next_datagram(socket: net.Socket) -> tasks.Next<Datagram> {
   }
 }
 
+// Crafted names can take tens of milliseconds, so the work is kept off the core that receives.
 fn handle_datagram(tables: Tables, socket: net.Socket, datagram: Datagram) {
-  reply = protocol.answer(tables, datagram.bytes) else return
+  answered = tasks.limit_waits(max_delay, () => {
+    cores.compute(() => protocol.answer(tables, datagram.bytes))
+  })
+
+  some(some(reply)) = answered else return
   _ = Udp.reply(socket, datagram.sender, reply)  // If it isn't sent, the terminal asks again.
 }
 

@@ -52,11 +52,15 @@ fn is_cheapest(drafts: Drafts, taken: u32, cost: Cost) -> Bool {
 }
 
 fn extend_by_pairing(edit extended: Drafts, drafts: Drafts, pairing: Pairing, added: Cost) {
+  wanted = bits_of(pairing.right)
   for taken_before, draft in drafts {
-    if not draft.alignment.has_room_for(pairing) { continue }
-    taken = taken_before | bits_of(pairing.right)
+    if (taken_before & wanted) != 0 { continue }
+    taken = taken_before | wanted
     cost = draft.cost.plus(added)
     if not is_cheapest(extended, taken, cost) { continue }
+
+    // The test of the bits is a quick form of this one, on which the proof rests.
+    if not draft.alignment.has_room_for(pairing) { continue }
 
     var alignment = copy draft.alignment
     alignment.add(pairing)

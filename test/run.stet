@@ -21,6 +21,20 @@ fn check_reply(socket: net.Socket, left: Str, right: Str, expected: Str) {
   if not reply.contains(expected) { panic("expected {expected}, and got {reply}") }
 }
 
+// Parts that all pair with each other, alone and joined, are the search's worst case.
+fn check_largest_requests(socket: net.Socket) {
+  longest = "{"a".repeat(32)} ".repeat(11) + "a".repeat(37)
+  check_reply(socket, longest, longest, `"verdict":"match"`)
+
+  initials = "b bb bbb bbbb bbbbbb {"b".repeat(30)} ".repeat(2)
+  check_reply(socket, initials, initials, `"reason":"initials_only"`)
+
+  check_reply(socket, "a ".repeat(13), "Meena", `"error":"too_many_parts"`)
+
+  // The datagram is close to the most that UDP can carry.
+  check_reply(socket, "a".repeat(65_000), "Meena", `"error":"name_too_long"`)
+}
+
 fn main() {
   program = Env.get("PROGRAM") else panic("PROGRAM isn't set")
   port = settings.port("PORT") else panic("PORT isn't set")
@@ -32,6 +46,14 @@ fn main() {
   :ok(socket) = Udp.connect("127.0.0.1", port) else panic("there's no socket")
 
   check_reply(socket, "Meena", "Mina", `"verdict":"match"`)
+  check_largest_requests(socket)
+
+  // A burst small enough for the socket's buffer, so that none of it is lost.
+  _ = tasks.map_index(50, i => {
+    :ok(terminal) = Udp.connect("127.0.0.1", port) else panic("there's no socket")
+    name = "Meena{"h".repeat(i)}"
+    check_reply(terminal, name, name, "\"left\":[\"{name}\"]")
+  })
 
   if exec.stop(server, :term, 10s) is not :exited(0) { panic("the server didn't stop cleanly") }
 }
