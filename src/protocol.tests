@@ -43,3 +43,18 @@ test "a reply is never answered" (id: Text, names: List<Text>) {
 test "any bytes get JSON or nothing" (datagram: List<u8>) {
   if answer(shipped, datagram) is some(reply) { _ = json.parse(reply) }
 }
+
+type Word = ravi | mohan | ravimohan | rawi | rani | r | m | rm | md | mohammed | sri | kumari
+type Words = List<Word> where 1 <= it.size <= 6
+
+test "a reply shows each part exactly once" (left: Words, right: Words) {
+  left_words: List<Text> = left.map(word => "{word.name}")
+  right_words: List<Text> = right.map(word => "{word.name}")
+  request = Request { id: "7", compare: [left_words.join(" "), right_words.join(" ")] }
+  reply = json.decode<Reply>(ask(json.encode(request)))
+
+  shown_left = reply.pairings.flat_map(it => it.left) + reply.unpaired.left + reply.titles.left
+  shown_right = reply.pairings.flat_map(it => it.right) + reply.unpaired.right + reply.titles.right
+  expect shown_left.sorted() == left_words.sorted()
+  expect shown_right.sorted() == right_words.sorted()
+}
