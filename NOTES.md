@@ -6,6 +6,12 @@
   stand for a word in a match only beside two pairings of words that are written out.
 - **Is a changed surname a variation?** Here it isn't. "Sunita Sharma" and "Sunita Verma" are
   different, since nothing tells them from "Ramesh Kumar" and "Suresh Kumar".
+- **Which short words are initials?** A word of one or two letters could be, and so could one with
+  no vowel after its first letter ("APJ", but not "Ansh"), unless the variants list it. So "Jo"
+  alone needs review until it's listed. "MAK" can't be told from "RAM" and counts as a word, so it
+  matches "MAK", though it only gets a review against three words that it could stand for.
+- **Should other scripts, "S/O" and "@" be understood?** The spec speaks only of romanized names, so
+  they're refused with an error, and the clerk types just the name, in a to z.
 
 ## Rules that must always hold
 1. Swapping the two names never changes the verdict.
@@ -14,3 +20,20 @@
 4. Each part of a name is used in at most one pairing.
 5. A match never overlooks a part of either name, other than a title.
 6. Nobody is called different because the server paired the parts badly, when a better way exists.
+
+## Other rules
+- Spaces, dots, commas, dashes and round brackets separate parts. Case, accents, apostrophes and
+  invisible characters are ignored.
+- A listed title is a title only at the start of a name, or after a comma, a bracket or another
+  title. If every part is one, the last is the name.
+- Two capitals in a name that has small letters are initials and not a title, as in "MS Varnekar".
+  In "MS VARNEKAR" they're a title, so that matches "VARNEKAR".
+- A title that was set aside can hide a real word, so "Sri Devi" matches "Devi" as well as
+  "Sridevi". A title is never an initial, and no initial stands for one.
+- Only neighboring parts are joined, in their written order, or in either order if there are two.
+  In a joined word, the rows of variants or the abbreviations may replace one part.
+- An initial may be the first two letters of its word ("Th."), or the first letter of another
+  spelling ("F." for "Phani").
+- A spelling is close if it's one edit away and the longer word has 4 to 7 letters, or up to two
+  edits away with 8 or more. A word and several joined parts may differ by just one.
+- Among pairings with the same verdict, the reply shows one that leaves the fewest parts unpaired.
