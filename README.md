@@ -84,12 +84,12 @@ These are proved for any tables, and any two names once they've been split into 
   and a single letter is never a full word.
 - Each part is used in at most one pairing.
 - In a match, every part but a title is paired.
-- Names are called different only if each has a part left unpaired, so a missing surname is never
-  enough by itself.
+- Names are called different only if the chosen pairings leave a part of each name unpaired.
 
-The rest is only tested: that a single word is accepted as a name, how a name is split, which parts
-are taken for titles or run-together initials, which parts may be paired, that no other pairing has
-a better verdict (against trying them all), that judging never crashes, and the protocol.
+The rest is only tested: that a single word is accepted as a name and isn't called different from a
+longer name that has it, how a name is split, which parts are taken for titles or run-together
+initials, which parts may be paired, that no other choice of pairings has a better verdict (against
+trying them all), that judging never crashes, and the protocol.
 
 A usual request takes about 0.1 ms. The worst names that could be crafted took about 0.1 s.
 
