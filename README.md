@@ -68,7 +68,7 @@ an accent). An error is never a verdict on the person.
 They're read once, at the start. tables.json is a small set to begin from, which someone who knows
 the region's names should review. Each table is optional, and its entries are in lower-case a to z.
 
-- `titles` has the lists `male`, `female` and `neutral`.
+- `titles` has the lists `male`, `female` and `neutral`. A title has two or more letters.
 - `abbreviations` gives the words that each one can stand for.
 - `spellings` has rules such as `["ee", "i"]`. They're applied in order to both names, and none may
   make a word longer.

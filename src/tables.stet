@@ -20,6 +20,7 @@ data TablesFile is Json {
 }
 
 pub type Mistake =
+  | short_title(Text)
   | repeated_title(Text)
   | bad_abbreviation(Text)
   | lengthens(Text)
@@ -29,6 +30,7 @@ pub type Mistake =
 pub Mistake is Shown {
   fn text(self) -> LogLine {
     match self {
+      :short_title(title) => "the title {title} needs two or more letters, or it hides an initial"
       :repeated_title(title) => "the title {title} is listed twice"
       :bad_abbreviation(short) => "the abbreviation {short} needs two or more letters from a to z"
       :lengthens(letters) => "the spelling rule for {letters} makes it longer, so turn it around"
@@ -46,6 +48,9 @@ pub type Tables {
   spellings: List<(Letters, Letters)>,
   variant_rows: Map<Text, List<Letters>> = Map(),  // by the key of each word in the row
 }
+  // A single letter is an initial, so no table may make it a title or a name.
+  claim every title, _ in @titles { title.size >= 2 }
+  claim every _, row in @variant_rows { row.all(word => word.size >= 2) }
 
 pub fn is_vowel(letter: u8) -> Bool { letter is 'a' | 'e' | 'i' | 'o' | 'u' | 'y' }
 
@@ -82,6 +87,7 @@ pub fn Tables.expansions_of(self, letters: Str) -> List<Text> {
 
 fn Tables.add_titles(edit self, words: [Letters], title: Title) fails Mistake {
   for word in words {
+    if word.size < 2 { fail :short_title(word) }
     if @titles.has(word) { fail :repeated_title(word) }
     @titles[word] = title
   }

@@ -22,6 +22,11 @@ test "a table that would mislead is refused" {
   ) fails Mistake.in_two_rows("warma")
 }
 
+test "a title of one letter is refused, or \"A. Ravi\" would match \"Ravi\"" {
+  list = each("male", "female", "neutral")
+  expect parse("\{\"titles\":\{\"{list}\":[\"dr\",\"a\"]}}") fails Mistake.short_title("a")
+}
+
 test "a malformed table is refused" {
   source = each(`{"variant":[]}`, `{"variants":[["Om"]]}`, `{"spellings":[["h",""]]}`, "[")
   expect parse(source) fails json.Error { .. }
