@@ -10,12 +10,15 @@
   no vowel after its first letter ("APJ", but not "Ansh"), unless the variants list it. So "Jo"
   alone needs review until it's listed. "MAK" can't be told from "RAM" and counts as a word, so it
   matches "MAK", though it only gets a review against three words that it could stand for.
+- **Can a title be someone's only name?** Only if the variants list it too, as tables.json does for
+  "Kumari". Otherwise a name of just titles and initials needs review, even against itself, since
+  "Late" and "R. K. Prof" say no more than initials do.
 - **Should other scripts, "S/O" and "@" be understood?** The spec speaks only of romanized names, so
   they're refused with an error, and the clerk types just the name, in a to z.
 
 ## Rules that must always hold
 1. Swapping the two names never changes the verdict.
-2. Initials alone never produce a full match.
+2. Initials alone never produce a full match, and nor do initials and titles.
 3. Having no surname is never an error.
 4. Each part of a name is used in at most one pairing.
 5. A match never overlooks a part of either name, other than a title.
@@ -25,7 +28,7 @@
 - Spaces, dots, commas, dashes and round brackets separate parts. Case, accents, apostrophes and
   invisible characters are ignored.
 - A listed title is a title only at the start of a name, or after a comma, a bracket or another
-  title. If every part is one, the last is the name.
+  title. If every part is one, the last isn't set aside.
 - Two capitals in a name that has small letters are initials and not a title, as in "MS Varnekar".
   In "MS VARNEKAR" they're a title, so that matches "VARNEKAR".
 - A title that was set aside can hide a real word, so "Sri Devi" matches "Devi" as well as

@@ -40,7 +40,7 @@ The server finds the pairing of parts with the best verdict. The first `reason` 
 | `needs_review` | `extra_parts` | Just one has, as when a surname is missing |
 | `needs_review` | `doubtful_pairing` | A pairing is one of the last three kinds below |
 | `needs_review` | `titles_conflict` | One has a man's title, and the other a woman's |
-| `needs_review` | `initials_only` | No pairing has a full word on both sides |
+| `needs_review` | `initials_only` | No pairing has a full word on both sides, or a name has just initials and titles |
 | `needs_review` | `too_few_full_words` | An initial stands for a word, and only one pairing has full words |
 | `match` | `all_parts_agree` | None of those |
 
@@ -73,7 +73,8 @@ the region's names should review. Each table is optional, and its entries are in
 - `spellings` has rules such as `["ee", "i"]`. They're applied in order to both names, and none may
   make a word longer.
 - `variants` has rows of spellings that are the same name. A word belongs to one row. List a short
-  name such as "om" here, so that it isn't taken for initials.
+  name such as "om" here, so that it isn't taken for initials, and a title such as "kumari" if it
+  can be someone's only name.
 
 ## What's proved, and what's tested
 

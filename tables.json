@@ -31,6 +31,7 @@
     ["de", "dey"],
     ["hussain", "husain", "hussein", "hossain"],
     ["iyer", "aiyar", "ayyar"],
+    ["kumari"],
     ["mohammed", "mohammad", "muhammad", "muhammed"],
     ["mukherjee", "mukhopadhyay"],
     ["nair", "nayar"],

@@ -177,6 +177,19 @@ test "a shared title is no evidence" {
   expect reason_for("Shri R. Varnekar", "Shri Ravi Varnekar") == :too_few_full_words
 }
 
+test "titles alone never match, wherever they stand" {
+  expect reason_for("Late", "Late") == :initials_only
+  expect reason_for("Dr Prof", "Prof") == :initials_only
+  expect reason_for("R. K. Prof", "RK Prof") == :initials_only
+  expect reason_for("Shri", "Shrii") == :initials_only
+}
+
+test "a title counts as a word beside another, or if the variants list it" {
+  expect reason_for("Divya Sri K.", "Divya Sri Kondal") == :all_parts_agree
+  expect reason_for("Smt. Kumari", "Kumari") == :all_parts_agree
+  expect reason_for("K. Kumari", "K. Kumari") == :all_parts_agree
+}
+
 test "a title may turn out to be part of the name" {
   expect paired("Sri Devi", "Sreedevi") == "Sri Devi=Sreedevi variant"
   expect reason_for("Kumari Tara", "Tara Kumari") == :all_parts_agree

@@ -24,8 +24,12 @@ pub data Part is Ordered {
 
 pub fn Part.is_full_word(self) -> Bool { not @could_be_initials and not @is_title }
 
-pub data Name is Ordered { parts: List<Part>, has_male_title: Bool, has_female_title: Bool }
-  where 1 <= parts.size <= max_parts
+pub data Name is Ordered {
+  parts: List<Part>,
+  has_male_title: Bool,
+  has_female_title: Bool,
+  has_word: Bool,  // false if it has just initials and listed titles, wherever they stand
+} where 1 <= parts.size <= max_parts
 
 fn separates_phrases(c: Char) -> Bool { c is ',' | '(' | ')' }
 
@@ -84,6 +88,12 @@ fn has_title(tables: Tables, parts: [Part], title: Title) -> Bool {
   parts.any(part => part.is_title and tables.title_of(part.letters) == title)
 }
 
+// "Prof" isn't set aside in "R. K. Prof", but it's still no evidence of who this is.
+fn is_word(tables: Tables, part: Part) -> Bool {
+  part.is_full_word()
+    and (tables.title_of(part.letters) is none or tables.lists_as_name(part.letters))
+}
+
 pub fn parse(tables: Tables, text: Str) -> Name fails Problem {
   if text.size > max_bytes { fail :name_too_long }
 
@@ -101,5 +111,6 @@ pub fn parse(tables: Tables, text: Str) -> Name fails Problem {
     parts,
     has_male_title: has_title(tables, parts, :male),
     has_female_title: has_title(tables, parts, :female),
+    has_word: parts.any(part => is_word(tables, part)),
   }
 }

@@ -84,7 +84,7 @@ pub fn decide(left: Name, right: Name, alignment: Alignment) -> Reason {
   if titles_conflict(left, right) { return :titles_conflict }
 
   written_out = alignment.pairings.count(pairing => pairing.is_written_out(left, right))
-  if written_out == 0 { return :initials_only }
+  if written_out == 0 or not left.has_word or not right.has_word { return :initials_only }
   relies_on_initial = alignment.pairings.any(pairing => pairing.how is :initial)
   if relies_on_initial and written_out < full_words_beside_an_initial { return :too_few_full_words }
   :all_parts_agree
