@@ -34,7 +34,8 @@
 - A title that was set aside can hide a real word, so "Sri Devi" matches "Devi" as well as
   "Sridevi". A title is never an initial, and no initial stands for one.
 - Only neighboring parts are joined, in their written order, or in either order if there are two.
-  In a joined word, the rows of variants or the abbreviations may replace one part.
+  In a joined word, the rows of variants or the abbreviations may replace one part. If it also
+  takes in initials, it needs review.
 - An initial may be the first two letters of its word ("Th."), or the first letter of another
   spelling ("F." for "Phani").
 - A spelling is close if it's one edit away and the longer word has 4 to 7 letters, or up to two

@@ -158,6 +158,13 @@ test "an abbreviation matches its word, in any spelling" {
   expect reason_for("Ravi Kr. Varnekar", "Ravikumar Varnekar") == :all_parts_agree
 }
 
+test "initials that are joined to an abbreviation need review" {
+  expect reason_for("Tanvir Md. DH", "Tanvir Mohammed") == :doubtful_pairing
+  expect reason_for("Ravi Pd DH", "Ravi Prasad") == :doubtful_pairing
+  expect reason_for("Md Al Tanvir", "Mohammedaltanvir") == :doubtful_pairing
+  expect reason_for("Md. DH Tanvir", "Mohammed DH Tanvir") == :all_parts_agree
+}
+
 test "an abbreviation that looks like initials may be initials" {
   expect reason_for("KR", "Kumar") == :initials_only
   expect reason_for("SK Varnekar", "Sunil Kiran Varnekar") == :too_few_full_words

@@ -93,7 +93,11 @@ fn relate(left: Run, right: Run) -> How? {
   if begin_alike(left, right) or (left.is_all_titles() and right.is_all_titles()) { return none }
   if left.letters == right.letters { return relate_same_letters(left, right) }
   if left.spellings.has_any(right.spellings) { return :variant }
-  if abbreviates(left, right) or abbreviates(right, left) { return :abbreviation }
+  if abbreviates(left, right) or abbreviates(right, left) {
+    // The spelling rules can swallow such initials, and make "Mohammed" of "Md DH".
+    return if left.joins_initials or right.joins_initials { :joined_initial } else { :abbreviation }
+  }
+
   if are_spelled_closely(left, right) { return :close_spelling }
 
   // A title may turn out to be a word of the name, as in "Sri Devi", but "Dr" isn't for "Drishti".

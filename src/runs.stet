@@ -20,6 +20,7 @@ pub data Run {
   initials: Text,                 // "rmv" for both "Ravi Mohan Varnekar" and "RM Warnekar"
   spellings: Set<Text> = Set(),   // the keys of the run and its variants
   expansions: Set<Text> = Set(),  // its keys with an abbreviation written out
+  joins_initials: Bool = false,   // to an abbreviation, as "Md Al Amin" may
 } where not parts.is_empty()
 
 fn letters_of(parts: [Part]) -> Text { parts.map(part => part.letters).join("") }
@@ -46,6 +47,13 @@ fn keys_with_one_replaced(
   keys
 }
 
+fn has_initials_beside_abbreviation(tables: Tables, parts: [Part]) -> Bool {
+  any at, part in parts {
+    tables.is_abbreviation(part.letters)
+      and any other_at, other in parts { other_at != at and other.could_be_initials }
+  }
+}
+
 fn Run.new(tables: Tables, span: Span, parts: [Part]) -> Run {
   letters = letters_of(parts)
   initials = parts.map(part => initials_of(tables, part)).join("")
@@ -55,6 +63,7 @@ fn Run.new(tables: Tables, span: Span, parts: [Part]) -> Run {
   // abbreviation can look like initials.
   if run.has_lone_letter() { return run }
   run.expansions = keys_with_one_replaced(tables, parts, part => tables.expansions_of(part.letters))
+  run.joins_initials = has_initials_beside_abbreviation(tables, parts)
   if run.has_initials() { return run }
   run.spellings = keys_with_one_replaced(tables, parts, part => tables.variants_of(part.letters))
   run.spellings.add(run.key)

@@ -73,6 +73,8 @@ pub fn Tables.variants_of(self, letters: Str) -> List<Text> {
 
 pub fn Tables.lists_as_name(self, letters: Str) -> Bool { @variants_of(letters).has(letters) }
 
+pub fn Tables.is_abbreviation(self, letters: Str) -> Bool { @abbreviations.has(letters) }
+
 // Returns the words that an abbreviation can stand for, with their variants.
 pub fn Tables.expansions_of(self, letters: Str) -> List<Text> {
   words = @abbreviations.get(letters) else return []
