@@ -2,6 +2,7 @@
 
 import unicode
 import ./tables { Tables, Title, is_vowel }
+import ./words { is_plain, words_of }
 
 pub const max_bytes = 400
 
@@ -34,6 +35,9 @@ pub data Name is Ordered {
 fn separates_phrases(c: Char) -> Bool { c is ',' | '(' | ')' }
 
 fn separates_parts(c: Char) -> Bool {
+  claim if c is 'a'..='z' | 'A'..='Z' { not result }
+  claim if c is ' ' | '.' | '-' { result }
+
   c.is_space() or c == '.' or unicode.category(c) is :dash_punctuation
 }
 
@@ -44,6 +48,14 @@ fn is_accent(c: Char) -> Bool { c is '\u{300}'..='\u{36f}' }
 // Another script is refused, since comparing it letter by letter with a romanized name would
 // wrongly call the two different.
 fn plain_letters(written: Str) -> Text fails Problem {
+  claim if succeeds {
+    every c in result.bytes { c is 'a'..='z' }
+  }
+
+  claim if written.bytes.all(c => c.is_letter()) { succeeds and result == written.lower_ascii() }
+
+  if written.bytes.all(c => c.is_letter()) { return written.lower_ascii() }
+
   var letters = ""
   for c in unicode.fold_full(unicode.nfkd(written)).chars {
     if c is 'a'..='z' {
@@ -68,10 +80,26 @@ fn is_capitalized_as_initials(written: Str, whole_name: Str) -> Bool {
   written.size == 2 and written == written.upper_ascii() and whole_name != whole_name.upper_ascii()
 }
 
+// The parts are the text's words, in order, with none dropped or changed but for its case.
+pub spec fn are_the_words_of(parts: [Part], text: [u8]) -> Bool {
+  parts.map(part => part.written.bytes) == words_of(text)
+    and every part in parts { part.letters == part.written.lower_ascii() }
+}
+
 // A title has to lead its phrase, since "Kumari Tara" has one and "Tara Kumari" doesn't.
 fn parse_phrase(tables: Tables, phrase: Str, whole_name: Str) -> List<Part> fails Problem {
+  spec is_plain_phrase = every c in phrase.bytes { c.is_letter() or c is ' ' | '.' | '-' }
+  claim if is_plain_phrase { succeeds and are_the_words_of(result, phrase) }
+
   var parts = List<Part>()
-  for written in unicode.split_where(phrase, c => separates_parts(c)) {
+  pieces = words.split(phrase, c => separates_parts(c))
+  for at, written in pieces {
+    invariant if is_plain_phrase {
+      parts.map(part => part.written.bytes) == pieces[..at].flat_map(piece => words_of(piece))
+        and every part in parts { part.letters == part.written.lower_ascii() }
+    }
+
+    proof if is_plain_phrase { words.letters_are_one_word(written) }
     letters = plain_letters(written)
     if letters.is_empty() { continue }
     could_be_initials = looks_like_initials(letters) and not tables.lists_as_name(letters)
@@ -95,10 +123,23 @@ fn is_word(tables: Tables, part: Part) -> Bool {
 }
 
 pub fn parse(tables: Tables, text: Str) -> Name fails Problem {
+  // A plain name is refused only for its size, so never for having just one word.
+  claim if is_plain(text) {
+    succeeds == (text.size <= 400 and 1 <= words_of(text).size <= 12)
+  }
+
+  claim if is_plain(text) and succeeds { are_the_words_of(result.parts, text) }
+
   if text.size > max_bytes { fail :name_too_long }
 
   var parts = List<Part>()
-  for phrase in unicode.split_where(text, c => separates_phrases(c)) {
+  phrases = words.split(text, c => separates_phrases(c))
+  for at, phrase in phrases {
+    invariant if is_plain(text) {
+      parts.map(part => part.written.bytes) == phrases[..at].flat_map(it => words_of(it))
+        and every part in parts { part.letters == part.written.lower_ascii() }
+    }
+
     parts.append(parse_phrase(tables, phrase, text))
   }
 
@@ -113,4 +154,11 @@ pub fn parse(tables: Tables, text: Str) -> Name fails Problem {
     has_female_title: has_title(tables, parts, :female),
     has_word: parts.any(part => is_word(tables, part)),
   }
+}
+
+pub proof fn having_no_surname_is_never_an_error(tables: Tables, word: Str) {
+  require 1 <= word.size <= 400, every c in word.bytes { c.is_letter() }
+  claim parse(tables, word).parts.size == 1
+
+  words.letters_are_one_word(word)
 }

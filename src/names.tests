@@ -65,6 +65,23 @@ test "any single word is a name" (first: Letter, rest: List<Letter>) {
   expect letters_of(word) == word
 }
 
+// The apostrophe sends the word through Unicode's tables, which a word of a to z skips.
+test "a letter is read the same way with or without Unicode's tables" {
+  for code in 0..128 {
+    c = Char(u8(code))
+    if u8(code).is_letter() { expect plain_letters("{c}") == plain_letters("{c}'") }
+  }
+}
+
+// These are the accented letters that romanized Indian names commonly have.
+test "a single word with accents is a name" {
+  for letter in "āīūēōṛṝḷḹḻṅñṭḍṇśṣḥṃṁṟṉé".chars {
+    word = "M{letter}na"
+    expect parse(shipped, word).parts.size == 1
+    expect letters_of(unicode.upper(word)) == letters_of(word)
+  }
+}
+
 test "any text is refused, or gives plain letters" (text: Text) {
   name = parse(shipped, text) catch _ { return }
   expect name.parts.all(part => part.letters.bytes.all(c => c is 'a'..='z'))
