@@ -28,6 +28,8 @@ pub fn compare(tables: Tables, left: Name, right: Name) -> Judgment {
     result.reason.verdict != :full_match
   }
 
+  claim if not left.has_word or not right.has_word { result.reason.verdict != :full_match }
+
   // Nor do they where each name has a word, but those words aren't paired with each other.
   claim if result.reason.verdict == :full_match {
     verdicts.rests_on_a_word(left, right, result.alignment)

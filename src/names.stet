@@ -70,6 +70,8 @@ fn plain_letters(written: Str) -> Text fails Problem {
 
 // Many documents are all in capitals, so only a word's shape can tell "APJ" from "RAM".
 fn looks_like_initials(letters: Str) -> Bool {
+  claim result == is_shaped_like_initials(letters)
+
   if letters.size <= 2 { return true }
   if is_vowel(letters[0]) and letters.ends_with("sh") { return false }  // as in "Ansh"
   not letters.bytes[1..].any(letter => is_vowel(letter))
@@ -78,6 +80,27 @@ fn looks_like_initials(letters: Str) -> Bool {
 // In "MS Varnekar" the capitals mark initials, but in "MS VARNEKAR" they say nothing.
 fn is_capitalized_as_initials(written: Str, whole_name: Str) -> Bool {
   written.size == 2 and written == written.upper_ascii() and whole_name != whole_name.upper_ascii()
+}
+
+// The claims' own account of which short words are initials, from NOTES.md.
+spec fn is_shaped_like_initials(letters: [u8]) -> Bool {
+  size = letters.size
+  size <= 2
+    or ((every at in 1..size { letters[at] is not 'a' | 'e' | 'i' | 'o' | 'u' | 'y' })
+      and not (letters[0] is 'a' | 'e' | 'i' | 'o' | 'u' | 'y' and letters[size - 2..] == "sh"))
+}
+
+// This goes by the letters and the tables, and not by how a part was marked.
+pub spec fn is_initials_or_title(tables: Tables, letters: Str) -> Bool {
+  letters.size == 1
+    or ((is_shaped_like_initials(letters) or tables.title_of(letters) is not none)
+      and not tables.lists_as_name(letters))
+}
+
+pub spec fn is_marked_truly(tables: Tables, part: Part) -> Bool {
+  part.could_be_initials
+      == (is_shaped_like_initials(part.letters) and not tables.lists_as_name(part.letters))
+    and (not part.is_title or (part.letters.size > 1 and tables.title_of(part.letters) is not none))
 }
 
 // The parts are the text's words, in order, with none dropped or changed but for its case.
@@ -90,6 +113,9 @@ pub spec fn are_the_words_of(parts: [Part], text: [u8]) -> Bool {
 fn parse_phrase(tables: Tables, phrase: Str, whole_name: Str) -> List<Part> fails Problem {
   spec is_plain_phrase = every c in phrase.bytes { c.is_letter() or c is ' ' | '.' | '-' }
   claim if is_plain_phrase { succeeds and are_the_words_of(result, phrase) }
+  claim if succeeds {
+    every part in result { is_marked_truly(tables, part) }
+  }
 
   var parts = List<Part>()
   pieces = words.split(phrase, c => separates_parts(c))
@@ -129,6 +155,27 @@ pub fn parse(tables: Tables, text: Str) -> Name fails Problem {
   }
 
   claim if is_plain(text) and succeeds { are_the_words_of(result.parts, text) }
+
+  // The verdicts go by these marks.
+  claim if succeeds {
+    every part in result.parts { is_marked_truly(tables, part) }
+  }
+
+  claim if succeeds and result.has_word {
+    any part in result.parts { not is_initials_or_title(tables, part.letters) }
+  }
+
+  claim if succeeds {
+    result.has_male_title
+        == (any part in result.parts { part.is_title and tables.title_of(part.letters) == :male })
+      and result.has_female_title
+        == (any part in result.parts { part.is_title and tables.title_of(part.letters) == :female })
+  }
+
+  // Some part always needs a partner.
+  claim if succeeds {
+    any part in result.parts { not part.is_title }
+  }
 
   if text.size > max_bytes { fail :name_too_long }
 

@@ -68,6 +68,7 @@ pub spec fn rests_on_a_word(left: Name, right: Name, alignment: Alignment) -> Bo
 }
 
 pub fn decide(left: Name, right: Name, alignment: Alignment) -> Reason {
+  claim if result.verdict == :full_match { left.has_word and right.has_word }
   claim if result.verdict == :full_match { rests_on_a_word(left, right, alignment) }
   claim if result.verdict == :full_match {
     covers_left(left, alignment) and covers_right(right, alignment)
