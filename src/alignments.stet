@@ -24,6 +24,7 @@ pub fn Alignment.add(edit self, pairing: Pairing) {
 pub fn Alignment.mirrored(self) -> Alignment {
   claim every position: Int { result.uses_left(position) == @uses_right(position) }
   claim every position: Int { result.uses_right(position) == @uses_left(position) }
+  claim result.pairings == @pairings.map(pairing => pairing.mirrored())
   claim every pairing in @pairings { result.pairings.has(pairing.mirrored()) }
 
   Alignment { pairings: @pairings.map(pairing => pairing.mirrored()) }

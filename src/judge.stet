@@ -23,6 +23,20 @@ fn compare_in_order(tables: Tables, left: Name, right: Name) -> Judgment {
 // Several alignments can be equally good. Searching in a fixed order means that swapping the names
 // changes neither the verdict nor which of them the clerk is shown.
 pub fn compare(tables: Tables, left: Name, right: Name) -> Judgment {
+  claim result.reason == verdicts.first_reason_that_fits(left, right, result.alignment)
+
+  // A match is never one that a person should have looked at.
+  claim if result.reason.verdict == :full_match {
+    not verdicts.are_man_and_woman(left, right)
+      and every pairing in result.alignment.pairings { not verdicts.is_in_doubt(pairing) }
+  }
+
+  // A relative can share a word and an initial, so a match that uses an initial has two words.
+  claim if result.reason.verdict == :full_match
+      and result.alignment.pairings.any(pairing => pairing.how is :initial) {
+    result.alignment.pairings.count(pairing => verdicts.pairs_words(left, right, pairing)) >= 2
+  }
+
   // Initials alone never produce a full match.
   claim if has_only_initials_and_titles(left) or has_only_initials_and_titles(right) {
     result.reason.verdict != :full_match

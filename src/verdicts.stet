@@ -2,6 +2,7 @@
 
 import ./alignments { Alignment }
 import ./names { Name }
+import ./pairings { Pairing }
 import ./runs { Span }
 
 // A lower rank is better for the applicant.
@@ -61,13 +62,46 @@ spec fn has_word(name: Name, span: Span) -> Bool {
   }
 }
 
+pub spec fn pairs_words(left: Name, right: Name, pairing: Pairing) -> Bool {
+  pairing.how != :initial and has_word(left, pairing.left) and has_word(right, pairing.right)
+}
+
 pub spec fn rests_on_a_word(left: Name, right: Name, alignment: Alignment) -> Bool {
-  any pairing in alignment.pairings {
-    pairing.how != :initial and has_word(left, pairing.left) and has_word(right, pairing.right)
+  any pairing in alignment.pairings { pairs_words(left, right, pairing) }
+}
+
+pub spec fn is_in_doubt(pairing: Pairing) -> Bool {
+  pairing.how is :close_spelling | :joined_initial | :possible_initials
+}
+
+pub spec fn are_man_and_woman(left: Name, right: Name) -> Bool {
+  left.has_male_title != left.has_female_title
+    and right.has_male_title != right.has_female_title
+    and left.has_male_title != right.has_male_title
+}
+
+// The table of reasons in README.md, row by row.
+pub spec fn first_reason_that_fits(left: Name, right: Name, alignment: Alignment) -> Reason {
+  words = alignment.pairings.count(pairing => pairs_words(left, right, pairing))
+  if not covers_left(left, alignment) and not covers_right(right, alignment) {
+    :parts_conflict
+  } else if not covers_left(left, alignment) or not covers_right(right, alignment) {
+    :extra_parts
+  } else if alignment.pairings.any(pairing => is_in_doubt(pairing)) {
+    :doubtful_pairing
+  } else if are_man_and_woman(left, right) {
+    :titles_conflict
+  } else if words == 0 or not left.has_word or not right.has_word {
+    :initials_only
+  } else if words == 1 and alignment.pairings.any(pairing => pairing.how is :initial) {
+    :too_few_full_words
+  } else {
+    :all_parts_agree
   }
 }
 
 pub fn decide(left: Name, right: Name, alignment: Alignment) -> Reason {
+  claim result == first_reason_that_fits(left, right, alignment)
   claim if result.verdict == :full_match { left.has_word and right.has_word }
   claim if result.verdict == :full_match { rests_on_a_word(left, right, alignment) }
   claim if result.verdict == :full_match {
