@@ -21,7 +21,7 @@ pub data Part is Ordered {
   written: Text,            // as the clerk typed it
   could_be_initials: Bool,  // as "R" and "RK" could
   is_title: Bool,
-} where not letters.is_empty(), letters.size > 1 or could_be_initials
+} where not letters.is_empty(), letters.bytes.is_ascii(), letters.size > 1 or could_be_initials
 
 pub fn Part.is_full_word(self) -> Bool { not @could_be_initials and not @is_title }
 

@@ -1,6 +1,7 @@
 // The groups of neighboring parts that another document might write as one word.
 
 import ./names { Name, Part }
+import ./relations
 import ./tables { Tables }
 
 // Neighboring parts of a name, by position. `end` isn't included.
@@ -23,12 +24,53 @@ pub data Run {
   joins_initials: Bool = false,   // to an abbreviation, as "Md Al Amin" may
 } where not parts.is_empty()
 
-fn letters_of(parts: [Part]) -> Text { parts.map(part => part.letters).join("") }
+// Whether what the run has worked out is true of its parts.
+pub spec fn Run.follows(self, tables: Tables) -> Bool {
+  @letters.bytes == relations.joined(@parts)
+    and @key.bytes == tables.respelled(@letters)
+    and @initials.bytes == relations.initials(tables, @parts)
+    and (every key in @spellings { relations.are_spelled(tables, @parts, key) })
+    and (every key in @expansions { relations.are_short_for(tables, @parts, key) })
+    and (@joins_initials
+      or (@spellings.is_empty() and @expansions.is_empty())
+      or relations.abbreviate_only_words(tables, @parts))
+    and (not @joins_initials or @parts.any(part => part.could_be_initials))
+}
+
+pub spec fn Run.is_in(self, name: Name) -> Bool {
+  @span.end <= name.parts.size
+    and (@parts == name.parts[@span.start..@span.end]
+      or (@parts.size == 2 and @parts == name.parts[@span.start..@span.end].reversed()))
+}
+
+fn letters_of(parts: [Part]) -> Text {
+  claim result.bytes == relations.joined(parts)
+
+  parts.map(part => part.letters).join("")
+}
 
 // Each letter is respelled alone, or a rule for "ss" would make one initial of two.
-fn initials_of(tables: Tables, part: Part) -> Text {
-  letters = if part.could_be_initials { part.letters[..] } else { part.letters.first_bytes(1) }
-  letters.char_list().map(letter => tables.key_of("{letter}")).join("")
+fn initials_of(tables: Tables, parts: [Part]) -> Text {
+  claim result.bytes == relations.initials(tables, parts)
+
+  var initials = ""
+  for done, part in parts {
+    invariant initials.bytes == relations.initials(tables, parts[..done])
+
+    spec before = initials.bytes
+    count = if part.could_be_initials { part.letters.size } else { 1 }
+    for at in 0..count {
+      invariant initials.bytes
+        == before + part.letters.bytes[..at].flat_map(letter => tables.respelled([letter]))
+
+      prove part.letters.bytes[at..at + 1] == [part.letters[at]]
+      initials.add(tables.key_of(part.letters[at..at + 1]))
+    }
+
+    prove initials.bytes == before + relations.initials_in(tables, part)
+  }
+
+  initials
 }
 
 // Returns the keys that result from replacing any one of the parts with one of its other forms.
@@ -37,6 +79,12 @@ fn keys_with_one_replaced(
   parts: [Part],
   forms: fn(Part) -> List<Text>,
 ) -> Set<Text> {
+  claim every key in result {
+    any at, part in parts {
+      any form in forms(part) { key.bytes == relations.key_with(tables, parts, at, form) }
+    }
+  }
+
   var keys = Set<Text>()
   for at, part in parts {
     for form in forms(part) {
@@ -48,6 +96,8 @@ fn keys_with_one_replaced(
 }
 
 fn has_initials_beside_abbreviation(tables: Tables, parts: [Part]) -> Bool {
+  claim result == not relations.abbreviate_only_words(tables, parts)
+
   any at, part in parts {
     tables.is_abbreviation(part.letters)
       and any other_at, other in parts { other_at != at and other.could_be_initials }
@@ -55,8 +105,10 @@ fn has_initials_beside_abbreviation(tables: Tables, parts: [Part]) -> Bool {
 }
 
 fn Run.new(tables: Tables, span: Span, parts: [Part]) -> Run {
+  claim result.span == span and result.parts == parts and result.follows(tables)
+
   letters = letters_of(parts)
-  initials = parts.map(part => initials_of(tables, part)).join("")
+  initials = initials_of(tables, parts)
   var run = Run { span, parts, letters, key: tables.key_of(letters), initials }
 
   // The tables are for words. The rule for "rr" would make "Ravi" of "R. Ravi", and only an
@@ -84,6 +136,8 @@ fn Run.has_lone_letter(self) -> Bool { @parts.any(part => part.letters.size == 1
 
 // Two neighbors are also joined backward, since "Devi, Tara" may be "Taradevi".
 pub fn all_in(tables: Tables, name: Name) -> List<Run> {
+  claim every run in result { run.is_in(name) and run.follows(tables) }
+
   var found = List<Run>()
   for start in 0..name.parts.size {
     for end in start + 1..=name.parts.size {

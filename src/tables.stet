@@ -56,10 +56,34 @@ pub fn is_vowel(letter: u8) -> Bool { letter is 'a' | 'e' | 'i' | 'o' | 'u' | 'y
 
 pub fn Tables.title_of(self, letters: Str) -> Title? { @titles.get(letters) }
 
+spec fn after_rules(letters: [u8], rules: [(Letters, Letters)]) -> List<u8> {
+  (from, to) = rules.last() else return letters
+  after_rules(letters, rules[..rules.size - 1]).replace(from, to)
+}
+
+pub spec fn Tables.respelled(self, letters: [u8]) -> List<u8> { after_rules(letters, @spellings) }
+
+// Whether `word` is in the row of variants that has a spelling of `letters`.
+pub spec fn Tables.has_variant(self, letters: [u8], word: [u8]) -> Bool {
+  any key, row in @variant_rows {
+    key.bytes == @respelled(letters) and row.any(it => it.bytes == word)
+  }
+}
+
+// Whether `short` is listed as an abbreviation of `word`, or of a variant of it.
+pub spec fn Tables.has_expansion(self, short: Str, word: [u8]) -> Bool {
+  @abbreviations.get(short) is some(listed)
+    and listed.any(it => it.bytes == word or @has_variant(it, word))
+}
+
 // Applies the spelling rules in order. Spellings that have the same key are the same word.
 pub fn Tables.key_of(self, letters: Str) -> Text {
+  claim result.bytes == @respelled(letters)
+
   var key: Text = letters
-  for (from, to) in @spellings {
+  for at, (from, to) in @spellings {
+    invariant key.bytes == after_rules(letters, @spellings[..at])
+
     if key.contains(from) { key = key.replace(from, to) }
   }
 
@@ -67,6 +91,8 @@ pub fn Tables.key_of(self, letters: Str) -> Text {
 }
 
 pub fn Tables.variants_of(self, letters: Str) -> List<Text> {
+  claim every word in result { @has_variant(letters, word) }
+
   row = @variant_rows.get(@key_of(letters)) else return []
   row.map(word => word)
 }
@@ -77,6 +103,8 @@ pub fn Tables.is_abbreviation(self, letters: Str) -> Bool { @abbreviations.has(l
 
 // Returns the words that an abbreviation can stand for, with their variants.
 pub fn Tables.expansions_of(self, letters: Str) -> List<Text> {
+  claim every word in result { @has_expansion(letters, word) }
+
   words = @abbreviations.get(letters) else return []
   var expansions = List<Text>()
   for word in words {
