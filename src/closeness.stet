@@ -59,3 +59,15 @@ pub fn are_close(a: Str, b: Str, max_edits: Edits = 2) -> Bool {
 
   is_within_edits(a, b, min(max_edits, allowed_edits(max(a.size, b.size))))
 }
+
+pub proof fn edits_can_be_undone(a: [u8], b: [u8]) {
+  claim every edits in 0..=2 { can_be_edited(a, b, edits) == can_be_edited(b, a, edits) }
+
+  undone(a, b, 0)
+  undone(a, b, 1)
+  undone(a, b, 2)
+}
+
+proof fn undone(a: [u8], b: [u8], edits: Int) {
+  claim can_be_edited(a, b, edits) == can_be_edited(b, a, edits)
+}

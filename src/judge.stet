@@ -3,6 +3,7 @@
 import ./alignments { Alignment }
 import ./names { Name }
 import ./pairings
+import ./relations
 import ./search
 import ./tables { Tables }
 import ./verdicts { Reason }
@@ -16,6 +17,10 @@ spec fn has_only_initials_and_titles(name: Name) -> Bool {
 }
 
 fn compare_in_order(tables: Tables, left: Name, right: Name) -> Judgment {
+  claim every pairing in result.alignment.pairings {
+    relations.is_true(tables, left, right, pairing)
+  }
+
   alignment = search.best_alignment(left, right, pairings.candidates(tables, left, right))
   Judgment { reason: verdicts.decide(left, right, alignment), alignment }
 }
@@ -23,6 +28,10 @@ fn compare_in_order(tables: Tables, left: Name, right: Name) -> Judgment {
 // Several alignments can be equally good. Searching in a fixed order means that swapping the names
 // changes neither the verdict nor which of them the clerk is shown.
 pub fn compare(tables: Tables, left: Name, right: Name) -> Judgment {
+  claim every pairing in result.alignment.pairings {
+    relations.is_true(tables, left, right, pairing)
+  }
+
   claim result.reason == verdicts.first_reason_that_fits(left, right, result.alignment)
 
   // A match is never one that a person should have looked at.
@@ -61,6 +70,12 @@ pub fn compare(tables: Tables, left: Name, right: Name) -> Judgment {
 
   if left <= right { return compare_in_order(tables, left, right) }
   swapped = compare_in_order(tables, right, left)
+  prove every pairing in swapped.alignment.pairings {
+    relations.is_true(tables, left, right, pairing.mirrored())
+  } by {
+    relations.true_when_mirrored(tables, right, left, pairing)
+  }
+
   Judgment { reason: swapped.reason, alignment: swapped.alignment.mirrored() }
 }
 

@@ -2,6 +2,7 @@
 
 import ./closeness { are_close }
 import ./names { Name }
+import ./relations
 import ./runs { Run, Span }
 import ./tables { Tables }
 
@@ -31,6 +32,12 @@ pub fn Pairing.is_written_out(self, left: Name, right: Name) -> Bool {
 // Initials may be run together, as in "RM" for "Ravi Mohan". One may also have two letters, as
 // "Th." does for "Thangam".
 fn are_initials_of(short: Run, long: Run) -> Bool {
+  claim every tables: Tables {
+    if result and short.follows(tables) and long.follows(tables) {
+      relations.stand_for(tables, short.parts, long.parts)
+    }
+  }
+
   if not short.is_one_part() or not short.is_all_initials() or long.is_all_initials() {
     return false
   }
@@ -55,16 +62,34 @@ fn spells_initials_of(short: Run, long: Run) -> Bool {
 }
 
 fn may_be_initials_of(short: Run, long: Run) -> Bool {
+  claim every tables: Tables {
+    if result and short.follows(tables) and long.follows(tables) {
+      relations.may_stand_for(tables, short.parts, long.parts)
+    }
+  }
+
   include_initials_of(short, long) or spells_initials_of(short, long)
 }
 
 // "Md" is short for "Mohammed", and for whatever "Mohd" is short for.
 fn abbreviates(short: Run, long: Run) -> Bool {
+  claim every tables: Tables {
+    if result and short.follows(tables) and long.follows(tables) {
+      relations.abbreviate(tables, short.parts, long.parts)
+    }
+  }
+
   short.expansions.has_any(long.spellings) or short.expansions.has_any(long.expansions)
 }
 
 // One side has to be a single word, or "Ram Mohan" would be close to "Raj Mohan".
 fn are_spelled_closely(left: Run, right: Run) -> Bool {
+  claim every tables: Tables {
+    if result and left.follows(tables) and right.follows(tables) {
+      relations.are_close(tables, left.parts, right.parts)
+    }
+  }
+
   if not left.is_one_part() and not right.is_one_part() { return false }
   if left.has_initials() or right.has_initials() { return false }
   if left.is_all_titles() or right.is_all_titles() { return false }
@@ -90,6 +115,12 @@ fn begin_alike(left: Run, right: Run) -> Bool {
 }
 
 fn relate(left: Run, right: Run) -> How? {
+  claim every tables: Tables {
+    if left.follows(tables) and right.follows(tables) and result is some(how) {
+      relations.are_related(tables, how, left.parts, right.parts)
+    }
+  }
+
   if begin_alike(left, right) or (left.is_all_titles() and right.is_all_titles()) { return none }
   if left.letters == right.letters { return relate_same_letters(left, right) }
   if left.spellings.has_any(right.spellings) { return :variant }
@@ -111,11 +142,24 @@ fn relate(left: Run, right: Run) -> How? {
 }
 
 pub fn candidates(tables: Tables, left: Name, right: Name) -> List<Pairing> {
+  claim every pairing in result { relations.is_true(tables, left, right, pairing) }
+
   right_runs = runs.all_in(tables, right)
   var found = List<Pairing>()
   for left_run in runs.all_in(tables, left) {
+    invariant every pairing in found { relations.is_true(tables, left, right, pairing) }
+
     for right_run in right_runs {
+      invariant every pairing in found { relations.is_true(tables, left, right, pairing) }
+
       how = relate(left_run, right_run) else continue
+      prove relations.are_related(tables, how, left_run.parts, right_run.parts)
+      prove relations.is_true(tables, left, right, Pairing {
+        left: left_run.span,
+        right: right_run.span,
+        how,
+      })
+
       found.push(Pairing { left: left_run.span, right: right_run.span, how })
     }
   }

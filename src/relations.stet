@@ -1,7 +1,9 @@
-// What the tables say about some parts of a name. Only claims use this, so keep it apart from the
+// What each kind of pairing says about its parts. Only claims use this, so keep it apart from the
 // code in runs.stet and pairings.stet, which it checks.
 
-import ./names { Part }
+import ./closeness { is_a_slip }
+import ./names { Name, Part }
+import ./pairings { How, Pairing }
 import ./tables { Tables }
 
 pub spec fn joined(parts: [Part]) -> List<u8> { parts.flat_map(part => part.letters.bytes) }
@@ -47,4 +49,109 @@ pub spec fn abbreviate_only_words(tables: Tables, parts: [Part]) -> Bool {
       if other.could_be_initials and tables.is_abbreviation(part.letters) { other_at == at }
     }
   }
+}
+
+spec fn has_initials(parts: [Part]) -> Bool { parts.any(part => part.could_be_initials) }
+
+spec fn are_initials(parts: [Part]) -> Bool { parts.all(part => part.could_be_initials) }
+
+spec fn has_title(parts: [Part]) -> Bool { parts.any(part => part.is_title) }
+
+spec fn are_titles(parts: [Part]) -> Bool { parts.all(part => part.is_title) }
+
+pub spec fn are_variants(tables: Tables, a: [Part], b: [Part]) -> Bool {
+  any key: Text { are_spelled(tables, a, key) and are_spelled(tables, b, key) }
+}
+
+pub spec fn abbreviate(tables: Tables, short: [Part], long: [Part]) -> Bool {
+  any key: Text {
+    are_short_for(tables, short, key)
+      and (are_spelled(tables, long, key) or are_short_for(tables, long, key))
+  }
+}
+
+pub spec fn are_close(tables: Tables, a: [Part], b: [Part]) -> Bool {
+  max_edits = if a.size == 1 and b.size == 1 { 2 } else { 1 }
+  (a.size == 1 or b.size == 1)
+    and not (has_initials(a) or has_initials(b) or are_titles(a) or are_titles(b))
+    and (is_a_slip(joined(a), joined(b), max_edits)
+      or is_a_slip(tables.respelled(joined(a)), tables.respelled(joined(b)), max_edits))
+}
+
+pub spec fn stand_for(tables: Tables, short: [Part], long: [Part]) -> Bool {
+  short.size == 1
+    and are_initials(short)
+    and not are_initials(long)
+    and if long.size == 1 {
+      joined(short).is_prefix_of(joined(long))
+        or initials(tables, short).is_prefix_of(tables.respelled(joined(long)))
+    } else {
+      initials(tables, short) == initials(tables, long)
+    }
+}
+
+pub spec fn may_stand_for(tables: Tables, short: [Part], long: [Part]) -> Bool {
+  short.size == 1
+    and ((are_initials(short)
+        and initials(tables, long).all(letter => initials(tables, short).has(letter)))
+      or joined(short) == long.map(part => part.letters[0]))
+}
+
+pub spec fn are_related(tables: Tables, how: How, a: [Part], b: [Part]) -> Bool {
+  opaque
+  is_abbreviated = abbreviate(tables, a, b) or abbreviate(tables, b, a)
+  has_no_title = not has_title(a) and not has_title(b)
+  match how {
+    :same => a.size == 1 and b.size == 1 and joined(a) == joined(b)
+    :joined => (a.size > 1 or b.size > 1)
+      and joined(a) == joined(b)
+      and ((are_initials(a) and are_initials(b)) or not (has_initials(a) or has_initials(b)))
+    :variant => are_variants(tables, a, b)
+    :abbreviation =>
+      is_abbreviated and abbreviate_only_words(tables, a) and abbreviate_only_words(tables, b)
+    :initial => has_no_title and (stand_for(tables, a, b) or stand_for(tables, b, a))
+    :close_spelling => are_close(tables, a, b)
+    :joined_initial =>
+      (has_initials(a) or has_initials(b)) and (joined(a) == joined(b) or is_abbreviated)
+    :possible_initials =>
+      has_no_title and (may_stand_for(tables, a, b) or may_stand_for(tables, b, a))
+  }
+}
+
+// Parts are joined in their written order, or in either order if there are two.
+pub spec fn readings(parts: [Part]) -> List<List<Part>> {
+  if parts.size == 2 { [parts, parts.reversed()] } else { [parts] }
+}
+
+// Whether the pairing's parts are in the names, and its `how` is true of them.
+pub spec fn is_true(tables: Tables, left: Name, right: Name, pairing: Pairing) -> Bool {
+  opaque
+  pairing.left.end <= left.parts.size
+    and pairing.right.end <= right.parts.size
+    and any a in readings(left.parts[pairing.left.start..pairing.left.end]) {
+      any b in readings(right.parts[pairing.right.start..pairing.right.end]) {
+        are_related(tables, pairing.how, a, b)
+      }
+    }
+}
+
+pub proof fn true_when_mirrored(tables: Tables, left: Name, right: Name, pairing: Pairing) {
+  require is_true(tables, left, right, pairing)
+  claim is_true(tables, right, left, pairing.mirrored())
+
+  prove every a in readings(left.parts[pairing.left.start..pairing.left.end]) {
+    every b in readings(right.parts[pairing.right.start..pairing.right.end]) {
+      if are_related(tables, pairing.how, a, b) { are_related(tables, pairing.how, b, a) }
+    }
+  } by {
+    related_either_way(tables, pairing.how, a, b)
+  }
+}
+
+proof fn related_either_way(tables: Tables, how: How, a: [Part], b: [Part]) {
+  require are_related(tables, how, a, b)
+  claim are_related(tables, how, b, a) by { cases how }
+
+  closeness.edits_can_be_undone(joined(a), joined(b))
+  closeness.edits_can_be_undone(tables.respelled(joined(a)), tables.respelled(joined(b)))
 }

@@ -39,8 +39,7 @@ pub spec fn Run.follows(self, tables: Tables) -> Bool {
 
 pub spec fn Run.is_in(self, name: Name) -> Bool {
   @span.end <= name.parts.size
-    and (@parts == name.parts[@span.start..@span.end]
-      or (@parts.size == 2 and @parts == name.parts[@span.start..@span.end].reversed()))
+    and relations.readings(name.parts[@span.start..@span.end]).has(@parts)
 }
 
 fn letters_of(parts: [Part]) -> Text {

@@ -44,6 +44,12 @@ data Draft { alignment: Alignment, cost: Cost }
 // A key has a bit for each part of the right name that's taken.
 type Drafts = Map<u32, Draft>
 
+spec fn are_drawn_from(drafts: Drafts, candidates: [Pairing]) -> Bool {
+  every _, draft in drafts {
+    every pairing in draft.alignment.pairings { candidates.has(pairing) }
+  }
+}
+
 fn bits_of(span: Span) -> u32 { (u32(1) << span.end) - (u32(1) << span.start) }
 
 fn is_cheapest(drafts: Drafts, taken: u32, cost: Cost) -> Bool {
@@ -52,6 +58,14 @@ fn is_cheapest(drafts: Drafts, taken: u32, cost: Cost) -> Bool {
 }
 
 fn extend_by_pairing(edit extended: Drafts, drafts: Drafts, pairing: Pairing, added: Cost) {
+  claim every candidates: List<Pairing> {
+    if are_drawn_from(old extended, candidates)
+        and are_drawn_from(drafts, candidates)
+        and candidates.has(pairing) {
+      are_drawn_from(extended, candidates)
+    }
+  }
+
   wanted = bits_of(pairing.right)
   for taken_before, draft in drafts {
     if (taken_before & wanted) != 0 { continue }
@@ -69,6 +83,12 @@ fn extend_by_pairing(edit extended: Drafts, drafts: Drafts, pairing: Pairing, ad
 }
 
 fn extend_by_skipping(edit extended: Drafts, drafts: Drafts, added: Cost) {
+  claim every candidates: List<Pairing> {
+    if are_drawn_from(old extended, candidates) and are_drawn_from(drafts, candidates) {
+      are_drawn_from(extended, candidates)
+    }
+  }
+
   for taken, draft in drafts {
     cost = draft.cost.plus(added)
     if is_cheapest(extended, taken, cost) { extended[taken] = Draft { ..draft, cost } }
@@ -83,12 +103,18 @@ fn final_rank(left: Name, right: Name, draft: Draft) -> (Int, Cost) {
 }
 
 pub fn best_alignment(left: Name, right: Name, candidates: [Pairing]) -> Alignment {
+  claim every pairing in result.pairings { candidates.has(pairing) }
+
   // Item n has the drafts that have dealt with the first n parts of the left name.
   var stages = List.filled(left.parts.size + 1, Map<u32, Draft>())
   stages[0][0] = Draft { alignment: Alignment.new(), cost: Cost {} }
   for position in 0..left.parts.size {
+    invariant every stage in stages { are_drawn_from(stage, candidates) }
+
     drafts = replace(edit stages[position], Map<u32, Draft>())
     for pairing in candidates {
+      invariant every stage in stages { are_drawn_from(stage, candidates) }
+
       if pairing.left.start != position { continue }
       cost = cost_of(left, right, pairing)
       extend_by_pairing(edit stages[pairing.left.end], drafts, pairing, cost)
