@@ -4,7 +4,10 @@ import json { Json }
 import ./judge { Judgment }
 import ./names { Name, Part }
 import ./pairings { Pairing }
+import ./relations
 import ./tables { Tables }
+import ./verdicts
+import ./words { is_plain, words_of }
 
 const max_id_bytes = 64
 
@@ -50,6 +53,12 @@ fn show_pairing(left: Name, right: Name, pairing: Pairing) -> ShownPairing {
 }
 
 fn left_over(name: Name, is_paired: fn(Int) -> Bool) -> List<Part> {
+  claim every part in result {
+    any position, it in name.parts { it == part and not is_paired(position) }
+  }
+
+  claim every position, part in name.parts { is_paired(position) or result.has(part) }
+
   var parts = List<Part>()
   for position, part in name.parts {
     if not is_paired(position) { parts.push(part) }
@@ -62,7 +71,36 @@ fn show_sides(left: [Part], right: [Part], is_shown: fn(Part) -> Bool) -> Sides 
   Sides { left: as_written(left.filter(is_shown)), right: as_written(right.filter(is_shown)) }
 }
 
+spec fn is_shown_as(left: Name, right: Name, pairing: Pairing, shown: ShownPairing) -> Bool {
+  pairing.left.end <= left.parts.size
+    and pairing.right.end <= right.parts.size
+    and shown.left == left.parts[pairing.left.start..pairing.left.end].map(part => part.written)
+    and shown.right == right.parts[pairing.right.start..pairing.right.end].map(part => part.written)
+    and shown.how == pairing.how.name
+}
+
 fn show(id: Id, left: Name, right: Name, judgment: Judgment) -> Reply {
+  claim result.id == id and result.reason == judgment.reason.name
+  claim result.verdict == match judgment.reason.verdict {
+    :full_match => "match"
+    :needs_review => "needs_review"
+    :different => "different"
+  }
+
+  claim every shown in result.pairings {
+    any pairing in judgment.alignment.pairings { is_shown_as(left, right, pairing, shown) }
+  }
+
+  claim result.unpaired.left.is_empty() == verdicts.covers_left(left, judgment.alignment)
+  claim result.unpaired.right.is_empty() == verdicts.covers_right(right, judgment.alignment)
+  claim every word in result.titles.left {
+    left.parts.any(part => part.is_title and part.written == word)
+  }
+
+  claim every word in result.titles.right {
+    right.parts.any(part => part.is_title and part.written == word)
+  }
+
   Judgment { reason, alignment } = judgment
   in_order = alignment.pairings.sorted_by(pairing => pairing.left.start)
   left_rest = left_over(left, position => alignment.uses_left(position))
@@ -77,15 +115,95 @@ fn show(id: Id, left: Name, right: Name, judgment: Judgment) -> Reply {
   }
 }
 
+spec fn is_plain_name(text: Str) -> Bool {
+  is_plain(text) and text.size <= 400 and 1 <= words_of(text).size <= 12
+}
+
+// Whether a plain text has a word that's neither initials nor a title.
+spec fn has_a_word(tables: Tables, text: Str) -> Bool {
+  any word: Text {
+    words_of(text).has(word.bytes)
+      and word.size > 1
+      and not names.is_initials_or_title(tables, word.lower_ascii())
+  }
+}
+
+// These claims go from what the clerk typed to what the clerk reads.
+fn reply_for(tables: Tables, id: Id, left_text: Str, right_text: Str) -> Reply fails Refusal {
+  // Having no surname is never an error, since one word is enough.
+  claim if is_plain_name(left_text) and is_plain_name(right_text) { succeeds }
+  claim if fails refusal { refusal.id == id }
+  claim if succeeds { result.id == id }
+
+  // Initials and titles alone never match.
+  claim if succeeds and result.verdict == "match" {
+    (has_a_word(tables, left_text) or not is_plain(left_text))
+      and (has_a_word(tables, right_text) or not is_plain(right_text))
+  }
+
+  // A match shows nothing unpaired, and nothing in doubt.
+  claim if succeeds and result.verdict == "match" {
+    result.unpaired.left.is_empty()
+      and result.unpaired.right.is_empty()
+      and every shown in result.pairings {
+        shown.how != "close_spelling"
+          and shown.how != "joined_initial"
+          and shown.how != "possible_initials"
+      }
+  }
+
+  // A missing surname isn't enough to be called different.
+  claim if succeeds {
+    (result.verdict == "different")
+      == (not result.unpaired.left.is_empty() and not result.unpaired.right.is_empty())
+  }
+
+  // Names that can be read get the judge's verdict, with pairings that are true of their parts.
+  claim succeeds
+    == (names.parse(tables, left_text) succeeds and names.parse(tables, right_text) succeeds)
+
+  claim if succeeds {
+    left = names.parse(tables, left_text)
+    right = names.parse(tables, right_text)
+    reason = judge.compare(tables, left, right).reason
+    result.verdict == reason.verdict.label
+      and result.reason == reason.name
+      and every shown in result.pairings {
+        any pairing: Pairing {
+          is_shown_as(left, right, pairing, shown)
+            and relations.is_true(tables, left, right, pairing)
+        }
+      }
+  }
+
+  left = read_name(tables, id, "left", left_text)
+  right = read_name(tables, id, "right", right_text)
+  show(id, left, right, judge.compare(tables, left, right))
+}
+
+pub proof fn swapping_never_changes_the_reply(tables: Tables, id: Id, a: Str, b: Str) {
+  claim if reply_for(tables, id, a, b) returns forward {
+    if reply_for(tables, id, b, a) returns backward {
+      forward.verdict == backward.verdict and forward.reason == backward.reason
+    }
+  }
+
+  claim if reply_for(tables, id, a, b) fails _ { not (reply_for(tables, id, b, a) returns _) }
+
+  if names.parse(tables, a) returns left {
+    if names.parse(tables, b) returns right {
+      judge.swapping_never_changes_the_verdict(tables, left, right)
+    }
+  }
+}
+
 fn reply_to(tables: Tables, message: json.Node) -> Reply fails Refusal {
   request = message.decode_strict<Request>() catch _ {
     fail bad_request(message.at("id").decode<Id>() catch _ { fail bad_request(none) })
   }
 
   [left_text, right_text] = request.compare[..] else fail bad_request(request.id)
-  left = read_name(tables, request.id, "left", left_text)
-  right = read_name(tables, request.id, "right", right_text)
-  show(request.id, left, right, judge.compare(tables, left, right))
+  reply_for(tables, request.id, left_text, right_text)
 }
 
 // Returns none unless the datagram is a JSON object with a member "compare". No reply has one, so
