@@ -1,10 +1,14 @@
 // The JSON that terminals send and receive.
 
+part proofs/protocol
+
 import json { Json }
+import ./alignments { Alignment }
 import ./judge { Judgment }
 import ./names { Name, Part }
 import ./pairings { Pairing }
 import ./relations
+import ./runs { Span }
 import ./tables { Tables }
 import ./verdicts
 import ./words { is_plain, words_of }
@@ -42,33 +46,65 @@ fn read_name(tables: Tables, id: Id, side: Str, text: Str) -> Name fails Refusal
   }
 }
 
-fn as_written(parts: [Part]) -> List<Text> { parts.map(part => part.written) }
+fn show_span(name: Name, span: Span) -> List<Text> {
+  claim span.end <= name.parts.size
+    and result == name.parts[span.start..span.end].map(part => part.written)
+  claim every word: Text {
+    result.count_of(word) == times_in(name.parts, name.parts.size, span, word)
+  } by {
+    times_in_slice(name.parts, name.parts.size, span, word)
+  }
 
-fn show_pairing(left: Name, right: Name, pairing: Pairing) -> ShownPairing {
-  ShownPairing {
-    left: as_written(pairing.left.parts_of(left)),
-    right: as_written(pairing.right.parts_of(right)),
+  span.parts_of(name).map(part => part.written)
+}
+
+fn show_pairings(left: Name, right: Name, alignment: Alignment) -> List<ShownPairing> {
+  claim every shown in result {
+    any pairing in alignment.pairings { is_shown_as(left, right, pairing, shown) }
+  }
+
+  claim every word: Text {
+    result.sum(shown => shown.left.count_of(word))
+        == alignment.pairings.sum(it => times_in(left.parts, left.parts.size, it.left, word))
+      and result.sum(shown => shown.right.count_of(word))
+        == alignment.pairings.sum(it => times_in(right.parts, right.parts.size, it.right, word))
+  }
+
+  alignment.pairings.sorted_by(pairing => pairing.left.start).map(pairing => ShownPairing {
+    left: show_span(left, pairing.left),
+    right: show_span(right, pairing.right),
     how: pairing.how.name,
-  }
+  })
 }
 
-fn left_over(name: Name, is_paired: fn(Int) -> Bool) -> List<Part> {
-  claim every part in result {
-    any position, it in name.parts { it == part and not is_paired(position) }
+// The parts of one name that no pairing has, as they were written.
+data LeftOver { unpaired: List<Text> = [], titles: List<Text> = [] }
+
+fn left_over(name: Name, is_paired: fn(Int) -> Bool) -> LeftOver {
+  claim result.unpaired.is_empty()
+    == every at, part in name.parts { part.is_title or is_paired(at) }
+  claim every word in result.titles {
+    name.parts.any(part => part.is_title and part.written == word)
   }
 
-  claim every position, part in name.parts { is_paired(position) or result.has(part) }
+  claim every word: Text {
+    result.unpaired.count_of(word) + result.titles.count_of(word)
+      == range_list(0, name.parts.size)
+        .count(at => not is_paired(at) and name.parts[at].written == word)
+  }
 
-  var parts = List<Part>()
+  var rest = LeftOver {}
   for position, part in name.parts {
-    if not is_paired(position) { parts.push(part) }
+    invariant every word: Text {
+      rest.unpaired.count_of(word) + rest.titles.count_of(word)
+        == range_list(0, position).count(at => not is_paired(at) and name.parts[at].written == word)
+    }
+
+    if is_paired(position) { continue }
+    if part.is_title { rest.titles.push(part.written) } else { rest.unpaired.push(part.written) }
   }
 
-  parts
-}
-
-fn show_sides(left: [Part], right: [Part], is_shown: fn(Part) -> Bool) -> Sides {
-  Sides { left: as_written(left.filter(is_shown)), right: as_written(right.filter(is_shown)) }
+  rest
 }
 
 spec fn is_shown_as(left: Name, right: Name, pairing: Pairing, shown: ShownPairing) -> Bool {
@@ -77,6 +113,21 @@ spec fn is_shown_as(left: Name, right: Name, pairing: Pairing, shown: ShownPairi
     and shown.left == left.parts[pairing.left.start..pairing.left.end].map(part => part.written)
     and shown.right == right.parts[pairing.right.start..pairing.right.end].map(part => part.written)
     and shown.how == pairing.how.name
+}
+
+// Whether the reply has each part of each name exactly once: in one pairing, or unpaired, or as a
+// title.
+spec fn shows_each_part_once(reply: Reply, left: Name, right: Name) -> Bool {
+  every word: Text {
+    reply.pairings.sum(shown => shown.left.count_of(word))
+          + reply.unpaired.left.count_of(word)
+          + reply.titles.left.count_of(word)
+        == left.parts.count(part => part.written == word)
+      and reply.pairings.sum(shown => shown.right.count_of(word))
+          + reply.unpaired.right.count_of(word)
+          + reply.titles.right.count_of(word)
+        == right.parts.count(part => part.written == word)
+  }
 }
 
 fn show(id: Id, left: Name, right: Name, judgment: Judgment) -> Reply {
@@ -91,6 +142,7 @@ fn show(id: Id, left: Name, right: Name, judgment: Judgment) -> Reply {
     any pairing in judgment.alignment.pairings { is_shown_as(left, right, pairing, shown) }
   }
 
+  claim shows_each_part_once(result, left, right)
   claim result.unpaired.left.is_empty() == verdicts.covers_left(left, judgment.alignment)
   claim result.unpaired.right.is_empty() == verdicts.covers_right(right, judgment.alignment)
   claim every word in result.titles.left {
@@ -102,16 +154,16 @@ fn show(id: Id, left: Name, right: Name, judgment: Judgment) -> Reply {
   }
 
   Judgment { reason, alignment } = judgment
-  in_order = alignment.pairings.sorted_by(pairing => pairing.left.start)
   left_rest = left_over(left, position => alignment.uses_left(position))
   right_rest = left_over(right, position => alignment.uses_right(position))
+  proof pairings_add_up(left, right, alignment)
   Reply {
     id,
     verdict: reason.verdict.label,
     reason: reason.name,
-    pairings: in_order.map(pairing => show_pairing(left, right, pairing)),
-    unpaired: show_sides(left_rest, right_rest, part => not part.is_title),
-    titles: show_sides(left_rest, right_rest, part => part.is_title),
+    pairings: show_pairings(left, right, alignment),
+    unpaired: Sides { left: left_rest.unpaired, right: right_rest.unpaired },
+    titles: Sides { left: left_rest.titles, right: right_rest.titles },
   }
 }
 
@@ -168,6 +220,7 @@ fn reply_for(tables: Tables, id: Id, left_text: Str, right_text: Str) -> Reply f
     reason = judge.compare(tables, left, right).reason
     result.verdict == reason.verdict.label
       and result.reason == reason.name
+      and shows_each_part_once(result, left, right)
       and every shown in result.pairings {
         any pairing: Pairing {
           is_shown_as(left, right, pairing, shown)
