@@ -31,6 +31,18 @@ fn next_datagram(socket: net.Socket) -> tasks.Next<Datagram> {
 
 // Crafted names can take tens of milliseconds, so the work is kept off the core that receives.
 fn handle_datagram(tables: Tables, socket: net.Socket, datagram: Datagram) {
+  // A reply is about someone's name, so it goes only to the terminal that asked.
+  claim before Udp.reply(_, peer, bytes) {
+    peer == datagram.sender and any protocol.answer(_, asked) returned some(reply) {
+      asked == datagram.bytes and bytes == reply.bytes
+    }
+  }
+
+  // No name is logged, or kept in a file.
+  claim never uses Log
+  claim never uses Stdout
+  claim never uses files
+
   answered = tasks.limit_waits(max_delay, () => {
     cores.compute(() => protocol.answer(tables, datagram.bytes))
   })

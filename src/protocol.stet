@@ -251,6 +251,13 @@ pub proof fn swapping_never_changes_the_reply(tables: Tables, id: Id, a: Str, b:
 }
 
 fn reply_to(tables: Tables, message: json.Node) -> Reply fails Refusal {
+  claim if succeeds {
+    any json.Node.decode_strict<Request>(_) returned request {
+      request.compare.size == 2
+        and result == reply_for(tables, request.id, request.compare[0], request.compare[1])
+    }
+  }
+
   request = message.decode_strict<Request>() catch _ {
     fail bad_request(message.at("id").decode<Id>() catch _ { fail bad_request(none) })
   }
@@ -262,6 +269,12 @@ fn reply_to(tables: Tables, message: json.Node) -> Reply fails Refusal {
 // Returns none unless the datagram is a JSON object with a member "compare". No reply has one, so
 // a forged sender can't set two servers answering each other forever.
 pub fn answer(tables: Tables, datagram: [u8]) -> Text? {
+  // What's sent is the reply that the claims above are about, or else the refusal.
+  claim if result is some(text) {
+    (any reply_to(_, _) returned reply { json.spells(text, reply) })
+      or any reply_to(_, _) failed refusal { json.spells(text, refusal) }
+  }
+
   message = json.parse(datagram) catch _ { return none }
   if message.root().get("compare") is none { return none }
   json.encode(reply_to(tables, message.root()) catch refusal { return json.encode(refusal) })
