@@ -22,6 +22,10 @@ pub data Pairing { left: Span, right: Span, how: How }
 
 pub fn Pairing.mirrored(self) -> Pairing { Pairing { left: @right, right: @left, how: @how } }
 
+pub spec fn Pairing.fits(self, left: Name, right: Name) -> Bool {
+  @left.end <= left.parts.size and @right.end <= right.parts.size
+}
+
 // Whether this pairs real words on both sides, and not just initials or titles.
 pub fn Pairing.is_written_out(self, left: Name, right: Name) -> Bool {
   @how is not :initial

@@ -108,8 +108,7 @@ fn left_over(name: Name, is_paired: fn(Int) -> Bool) -> LeftOver {
 }
 
 spec fn is_shown_as(left: Name, right: Name, pairing: Pairing, shown: ShownPairing) -> Bool {
-  pairing.left.end <= left.parts.size
-    and pairing.right.end <= right.parts.size
+  pairing.fits(left, right)
     and shown.left == left.parts[pairing.left.start..pairing.left.end].map(part => part.written)
     and shown.right == right.parts[pairing.right.start..pairing.right.end].map(part => part.written)
     and shown.how == pairing.how.name
@@ -269,6 +268,9 @@ fn reply_to(tables: Tables, message: json.Node) -> Reply fails Refusal {
 // Returns none unless the datagram is a JSON object with a member "compare". No reply has one, so
 // a forged sender can't set two servers answering each other forever.
 pub fn answer(tables: Tables, datagram: [u8]) -> Text? {
+  // A panic would leave the clerk with no reply, however often the terminal asked.
+  claim never panics except ["deep recursion"]
+
   // What's sent is the reply that the claims above are about, or else the refusal.
   claim if result is some(text) {
     (any reply_to(_, _) returned reply { json.spells(text, reply) })

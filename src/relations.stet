@@ -126,8 +126,7 @@ pub spec fn readings(parts: [Part]) -> List<List<Part>> {
 // Whether the pairing's parts are in the names, and its `how` is true of them.
 pub spec fn is_true(tables: Tables, left: Name, right: Name, pairing: Pairing) -> Bool {
   opaque
-  pairing.left.end <= left.parts.size
-    and pairing.right.end <= right.parts.size
+  pairing.fits(left, right)
     and any a in readings(left.parts[pairing.left.start..pairing.left.end]) {
       any b in readings(right.parts[pairing.right.start..pairing.right.end]) {
         are_related(tables, pairing.how, a, b)

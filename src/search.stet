@@ -4,6 +4,8 @@
 // The search goes through the left name in order. What can still be paired depends only on which
 // parts of the right name are taken, so it keeps the cheapest draft for each such set.
 
+part proofs/search
+
 import ./alignments { Alignment }
 import ./names { Name }
 import ./pairings { Pairing }
@@ -30,10 +32,18 @@ fn Cost.plus(self, other: Cost) -> Cost {
   }
 }
 
-fn cost_of(left: Name, right: Name, pairing: Pairing) -> Cost {
+data Search { left: read Name, right: read Name, candidates: [Pairing] }
+
+spec fn Search.is_in_range(self) -> Bool {
+  every pairing in @candidates { pairing.fits(@left, @right) }
+}
+
+fn Search.cost_of(self, pairing: Pairing) -> Cost {
+  claim result.score() == @score_of(pairing) and result.is_within(1)
+
   Cost {
     doubts: if pairing.how.is_doubtful { 1 } else { 0 },
-    written_out: if pairing.is_written_out(left, right) { -1 } else { 0 },
+    written_out: if pairing.is_written_out(@left, @right) { -1 } else { 0 },
     initials: if pairing.how is :initial { 1 } else { 0 },
     pairings: -1,
   }
@@ -44,12 +54,6 @@ data Draft { alignment: Alignment, cost: Cost }
 // A key has a bit for each part of the right name that's taken.
 type Drafts = Map<u32, Draft>
 
-spec fn are_drawn_from(drafts: Drafts, candidates: [Pairing]) -> Bool {
-  every _, draft in drafts {
-    every pairing in draft.alignment.pairings { candidates.has(pairing) }
-  }
-}
-
 fn bits_of(span: Span) -> u32 { (u32(1) << span.end) - (u32(1) << span.start) }
 
 fn is_cheapest(drafts: Drafts, taken: u32, cost: Cost) -> Bool {
@@ -57,74 +61,102 @@ fn is_cheapest(drafts: Drafts, taken: u32, cost: Cost) -> Bool {
   cost < rival.cost
 }
 
-fn extend_by_pairing(edit extended: Drafts, drafts: Drafts, pairing: Pairing, added: Cost) {
-  claim every candidates: List<Pairing> {
-    if are_drawn_from(old extended, candidates)
-        and are_drawn_from(drafts, candidates)
-        and candidates.has(pairing) {
-      are_drawn_from(extended, candidates)
-    }
-  }
+fn Search.extend_by_pairing(self, edit extended: Drafts, drafts: Drafts, pairing: Pairing) {
+  proved require @is_in_range(), @candidates.has(pairing)
+  proved require @are_sound(drafts, pairing.left.start), @are_sound(extended, pairing.left.end)
+  claim @are_sound(extended, pairing.left.end)
 
   wanted = bits_of(pairing.right)
+  added = @cost_of(pairing)
   for taken_before, draft in drafts {
+    invariant @are_sound(extended, pairing.left.end)
+
     if (taken_before & wanted) != 0 { continue }
     taken = taken_before | wanted
     cost = draft.cost.plus(added)
     if not is_cheapest(extended, taken, cost) { continue }
 
-    // The test of the bits is a quick form of this one, on which the proof rests.
-    if not draft.alignment.has_room_for(pairing) { continue }
-
+    proof bits_tell_room(self, taken_before, draft, pairing, wanted)
     var alignment = copy draft.alignment
     alignment.add(pairing)
+    proof sound_after_pairing(self, taken_before, draft, pairing, wanted, Draft { alignment, cost })
     extended[taken] = Draft { alignment, cost }
   }
 }
 
-fn extend_by_skipping(edit extended: Drafts, drafts: Drafts, added: Cost) {
-  claim every candidates: List<Pairing> {
-    if are_drawn_from(old extended, candidates) and are_drawn_from(drafts, candidates) {
-      are_drawn_from(extended, candidates)
-    }
-  }
+fn Search.extend_by_skipping(self, edit extended: Drafts, drafts: Drafts, position: Int) {
+  proved require 0 <= position < @left.parts.size
+  proved require @are_sound(drafts, position), @are_sound(extended, position + 1)
+  claim @are_sound(extended, position + 1)
+  claim if drafts.has(0) { extended.has(0) }
 
+  added = Cost { unpaired: if @left.parts[position].is_title { 0 } else { 1 } }
   for taken, draft in drafts {
+    invariant @are_sound(extended, position + 1)
+    invariant if drafts.has(0) and not _rest.has(0) { extended.has(0) }
+
     cost = draft.cost.plus(added)
+    proof sound_after_skipping(self, taken, draft, position, Draft { ..draft, cost })
     if is_cheapest(extended, taken, cost) { extended[taken] = Draft { ..draft, cost } }
   }
 }
 
+// Item n of `stages` has the drafts that have dealt with the first n parts of the left name. This
+// moves those at `position` on, in every way that they can go.
+fn Search.advance(self, edit stages: List<Drafts>, position: Int) {
+  proved require @is_in_range(),
+    0 <= position < @left.parts.size,
+    stages.size == @left.parts.size + 1
+  proved require every size, stage in stages { @are_sound(stage, size) }
+  claim stages.size == (old stages).size
+  claim every size, stage in stages { @are_sound(stage, size) }
+  claim if (old stages)[position].has(0) { stages[position + 1].has(0) }
+
+  drafts = replace(edit stages[position], Map<u32, Draft>())
+  for pairing in @candidates {
+    invariant stages.size == (old stages).size
+    invariant every size, stage in stages { @are_sound(stage, size) }
+
+    if pairing.left.start != position { continue }
+    @extend_by_pairing(edit stages[pairing.left.end], drafts, pairing)
+  }
+
+  @extend_by_skipping(edit stages[position + 1], drafts, position)
+}
+
 // Among drafts with the same verdict, the one that pairs the most is the best to show.
 fn final_rank(left: Name, right: Name, draft: Draft) -> (Int, Cost) {
+  proved require draft.cost.is_within(names.max_parts)
+  proved require every pairing in draft.alignment.pairings { pairing.fits(left, right) }
+  claim never panics
+
   unpaired = verdicts.count_unpaired(right, position => draft.alignment.uses_right(position))
   verdict = verdicts.decide(left, right, draft.alignment).verdict
   (verdict.rank, draft.cost.plus(Cost { unpaired }))
 }
 
 pub fn best_alignment(left: Name, right: Name, candidates: [Pairing]) -> Alignment {
+  proved require every pairing in candidates { pairing.fits(left, right) }
+  claim never panics
   claim every pairing in result.pairings { candidates.has(pairing) }
 
-  // Item n has the drafts that have dealt with the first n parts of the left name.
+  search = Search { left, right, candidates }
   var stages = List.filled(left.parts.size + 1, Map<u32, Draft>())
   stages[0][0] = Draft { alignment: Alignment.new(), cost: Cost {} }
+  proof sound_at_first(search, stages[0][0])
   for position in 0..left.parts.size {
-    invariant every stage in stages { are_drawn_from(stage, candidates) }
+    invariant stages.size == left.parts.size + 1 and stages[position].has(0)
+    invariant every size, stage in stages { search.are_sound(stage, size) }
 
-    drafts = replace(edit stages[position], Map<u32, Draft>())
-    for pairing in candidates {
-      invariant every stage in stages { are_drawn_from(stage, candidates) }
-
-      if pairing.left.start != position { continue }
-      cost = cost_of(left, right, pairing)
-      extend_by_pairing(edit stages[pairing.left.end], drafts, pairing, cost)
-    }
-
-    unpaired = if left.parts[position].is_title { 0 } else { 1 }
-    extend_by_skipping(edit stages[position + 1], drafts, Cost { unpaired })
+    search.advance(edit stages, position)
   }
 
   finished = stages[left.parts.size].values()
+  prove every draft in finished {
+    draft.cost.is_within(names.max_parts)
+      and every pairing in draft.alignment.pairings { candidates.has(pairing) }
+  }
+
   best = finished.min_by(draft => final_rank(left, right, draft))
     else panic("the draft that pairs nothing is always there")
   best.alignment
