@@ -37,3 +37,22 @@ pub fn Alignment.uses_left(self, position: Int) -> Bool {
 pub fn Alignment.uses_right(self, position: Int) -> Bool {
   @pairings.any(pairing => pairing.right.has(position))
 }
+
+pub proof fn shares_no_part(alignment: Alignment, index: Int) {
+  require 0 <= index < alignment.pairings.size
+
+  spec pairing = alignment.pairings[index]
+  claim every at, other in alignment.pairings {
+    at == index or not (other.left.overlaps(pairing.left) or other.right.overlaps(pairing.right))
+  } by {
+    left = max(other.left.start, pairing.left.start)
+    right = max(other.right.start, pairing.right.start)
+    two_count_twice(alignment.pairings, at, index, it => it.left.has(left))
+    two_count_twice(alignment.pairings, at, index, it => it.right.has(right))
+  }
+}
+
+proof fn two_count_twice(all: [Pairing], a: Int, b: Int, passes: fn(Pairing) -> Bool) {
+  require 0 <= a < all.size, 0 <= b < all.size
+  claim if a != b and passes(all[a]) and passes(all[b]) { all.count(passes) >= 2 }
+}

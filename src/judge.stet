@@ -2,7 +2,7 @@
 
 import ./alignments { Alignment }
 import ./names { Name }
-import ./pairings
+import ./pairings { Pairing }
 import ./relations
 import ./search
 import ./tables { Tables }
@@ -16,10 +16,21 @@ spec fn has_only_initials_and_titles(name: Name) -> Bool {
   }
 }
 
+// Whether no choice among the candidates has a better verdict.
+spec fn is_the_best(left: Name, right: Name, candidates: [Pairing], reason: Reason) -> Bool {
+  every rival: Alignment {
+    if search.is_drawn_from(rival, candidates) {
+      reason.verdict.rank <= search.rank_of(left, right, rival)
+    }
+  }
+}
+
 fn compare_in_order(tables: Tables, left: Name, right: Name) -> Judgment {
   claim every pairing in result.alignment.pairings {
     relations.is_true(tables, left, right, pairing)
   }
+
+  claim is_the_best(left, right, pairings.candidates(tables, left, right), result.reason)
 
   alignment = search.best_alignment(left, right, pairings.candidates(tables, left, right))
   Judgment { reason: verdicts.decide(left, right, alignment), alignment }
@@ -33,6 +44,13 @@ pub fn compare(tables: Tables, left: Name, right: Name) -> Judgment {
   }
 
   claim result.reason == verdicts.first_reason_that_fits(left, right, result.alignment)
+
+  // Nobody gets a worse verdict because the parts were paired badly.
+  claim if left <= right {
+    is_the_best(left, right, pairings.candidates(tables, left, right), result.reason)
+  } else {
+    is_the_best(right, left, pairings.candidates(tables, right, left), result.reason)
+  }
 
   // A match is never one that a person should have looked at.
   claim if result.reason.verdict == :full_match {

@@ -65,11 +65,18 @@ fn Search.extend_by_pairing(self, edit extended: Drafts, drafts: Drafts, pairing
   proved require @is_in_range(), @candidates.has(pairing)
   proved require @are_sound(drafts, pairing.left.start), @are_sound(extended, pairing.left.end)
   claim @are_sound(extended, pairing.left.end)
+  claim is_no_worse(extended, old extended) and @has_tried(extended, drafts, pairing)
 
   wanted = bits_of(pairing.right)
+  prove wanted == mask_of(pairing.right)
   added = @cost_of(pairing)
   for taken_before, draft in drafts {
-    invariant @are_sound(extended, pairing.left.end)
+    invariant @are_sound(extended, pairing.left.end) and is_no_worse(extended, old extended)
+    invariant every key, it in drafts {
+      if not _rest.has(key) and (key & wanted) == 0 {
+        beats(extended, key | wanted, it.cost.score().plus(added.score()))
+      }
+    }
 
     if (taken_before & wanted) != 0 { continue }
     taken = taken_before | wanted
@@ -80,7 +87,21 @@ fn Search.extend_by_pairing(self, edit extended: Drafts, drafts: Drafts, pairing
     var alignment = copy draft.alignment
     alignment.add(pairing)
     proof sound_after_pairing(self, taken_before, draft, pairing, wanted, Draft { alignment, cost })
+    spec before = extended
     extended[taken] = Draft { alignment, cost }
+    prove beats(extended, taken, draft.cost.score().plus(added.score()))
+    prove is_no_worse(extended, before)
+    prove every key, it in drafts {
+      if key == taken_before or beats(before, key | wanted, it.cost.score().plus(added.score())) {
+        beats(extended, key | wanted, it.cost.score().plus(added.score()))
+      }
+    } by {
+      if key == taken_before {
+        prove it == draft and (key | wanted) == taken
+      } else {
+        still_beats(extended, before, key | wanted, it.cost.score().plus(added.score()))
+      }
+    }
   }
 }
 
@@ -88,12 +109,15 @@ fn Search.extend_by_skipping(self, edit extended: Drafts, drafts: Drafts, positi
   proved require 0 <= position < @left.parts.size
   proved require @are_sound(drafts, position), @are_sound(extended, position + 1)
   claim @are_sound(extended, position + 1)
-  claim if drafts.has(0) { extended.has(0) }
+  claim is_no_worse(extended, old extended) and @has_skipped(extended, drafts, position)
 
   added = Cost { unpaired: if @left.parts[position].is_title { 0 } else { 1 } }
   for taken, draft in drafts {
     invariant @are_sound(extended, position + 1)
-    invariant if drafts.has(0) and not _rest.has(0) { extended.has(0) }
+    invariant is_no_worse(extended, old extended)
+    invariant every key, it in drafts {
+      _rest.has(key) or beats(extended, key, it.cost.score().plus(@score_of_skipping(position)))
+    }
 
     cost = draft.cost.plus(added)
     proof sound_after_skipping(self, taken, draft, position, Draft { ..draft, cost })
@@ -111,10 +135,19 @@ fn Search.advance(self, edit stages: List<Drafts>, position: Int) {
   claim stages.size == (old stages).size
   claim every size, stage in stages { @are_sound(stage, size) }
   claim if (old stages)[position].has(0) { stages[position + 1].has(0) }
+  claim @has_advanced(stages, old stages, position)
 
   drafts = replace(edit stages[position], Map<u32, Draft>())
-  for pairing in @candidates {
+  for at, pairing in @candidates {
     invariant stages.size == (old stages).size
+    invariant every size in position + 1..stages.size {
+      is_no_worse(stages[size], (old stages)[size])
+    }
+
+    invariant every tried in @candidates[..at] {
+      if tried.left.start == position { @has_tried(stages[tried.left.end], drafts, tried) }
+    }
+
     invariant every size, stage in stages { @are_sound(stage, size) }
 
     if pairing.left.start != position { continue }
@@ -129,26 +162,60 @@ fn final_rank(left: Name, right: Name, draft: Draft) -> (Int, Cost) {
   proved require draft.cost.is_within(names.max_parts)
   proved require every pairing in draft.alignment.pairings { pairing.fits(left, right) }
   claim never panics
+  claim result.0 == rank_of(left, right, draft.alignment)
 
   unpaired = verdicts.count_unpaired(right, position => draft.alignment.uses_right(position))
   verdict = verdicts.decide(left, right, draft.alignment).verdict
   (verdict.rank, draft.cost.plus(Cost { unpaired }))
 }
 
+pub spec fn is_drawn_from(alignment: Alignment, candidates: [Pairing]) -> Bool {
+  every pairing in alignment.pairings { candidates.has(pairing) }
+}
+
+pub spec fn rank_of(left: Name, right: Name, alignment: Alignment) -> Int {
+  match verdicts.first_reason_that_fits(left, right, alignment).verdict {
+    :full_match => 0
+    :needs_review => 1
+    :different => 2
+  }
+}
+
 pub fn best_alignment(left: Name, right: Name, candidates: [Pairing]) -> Alignment {
   proved require every pairing in candidates { pairing.fits(left, right) }
   claim never panics
-  claim every pairing in result.pairings { candidates.has(pairing) }
+  claim is_drawn_from(result, candidates)
+
+  // No other choice of pairings has a better verdict.
+  claim every rival: Alignment {
+    if is_drawn_from(rival, candidates) {
+      rank_of(left, right, result) <= rank_of(left, right, rival)
+    }
+  }
 
   search = Search { left, right, candidates }
   var stages = List.filled(left.parts.size + 1, Map<u32, Draft>())
   stages[0][0] = Draft { alignment: Alignment.new(), cost: Cost {} }
   proof sound_at_first(search, stages[0][0])
+  prove every rival: Alignment { search.keeps_up(stages, rival, 0) } by {
+    keeps_up_at_first(search, stages, rival)
+  }
+
   for position in 0..left.parts.size {
     invariant stages.size == left.parts.size + 1 and stages[position].has(0)
+    invariant every rival: Alignment {
+      if is_drawn_from(rival, candidates) { search.keeps_up(stages, rival, position) }
+    }
+
     invariant every size, stage in stages { search.are_sound(stage, size) }
 
+    spec before = stages
     search.advance(edit stages, position)
+    prove every rival: Alignment {
+      if is_drawn_from(rival, candidates) { search.keeps_up(stages, rival, position + 1) }
+    } by {
+      still_keeps_up(search, stages, before, rival, position)
+    }
   }
 
   finished = stages[left.parts.size].values()
@@ -159,5 +226,17 @@ pub fn best_alignment(left: Name, right: Name, candidates: [Pairing]) -> Alignme
 
   best = finished.min_by(draft => final_rank(left, right, draft))
     else panic("the draft that pairs nothing is always there")
+  prove every draft in finished {
+    rank_of(left, right, best.alignment) <= rank_of(left, right, draft.alignment)
+  }
+
+  prove every rival: Alignment {
+    if is_drawn_from(rival, candidates) {
+      rank_of(left, right, best.alignment) <= rank_of(left, right, rival)
+    }
+  } by {
+    some_draft_is_no_worse(search, stages, rival)
+  }
+
   best.alignment
 }

@@ -137,3 +137,243 @@ proof fn sound_after_skipping(search: Search, taken: u32, before: Draft, at: Int
   require after.cost.score() == before.cost.score().plus(search.score_of_skipping(at))
   claim search.is_sound(taken, after, at + 1)
 }
+
+// The rest shows that the search keeps up with any rival alignment. Wherever the rival is between
+// two pairings, some draft has taken the same parts of the right name, and scores no worse.
+
+spec fn Score.is_at_most(self, other: Score) -> Bool {
+  if @unpaired != other.unpaired { return @unpaired < other.unpaired }
+  if @doubts != other.doubts { return @doubts < other.doubts }
+  if @words != other.words { return @words > other.words }
+  @initials <= other.initials
+}
+
+spec fn beats(drafts: Drafts, taken: u32, score: Score) -> Bool {
+  drafts.get(taken) is some(draft) and draft.cost.score().is_at_most(score)
+}
+
+spec fn is_no_worse(after: Drafts, before: Drafts) -> Bool {
+  every taken, draft in before { beats(after, taken, draft.cost.score()) }
+}
+
+spec fn mask_of(span: Span) -> u32 { u32.wrap((1 << span.end) - (1 << span.start)) }
+
+spec fn Search.has_tried(self, extended: Drafts, drafts: Drafts, pairing: Pairing) -> Bool {
+  every taken, draft in drafts {
+    if (taken & mask_of(pairing.right)) == 0 {
+      beats(extended, taken | mask_of(pairing.right), draft.cost.score().plus(@score_of(pairing)))
+    }
+  }
+}
+
+spec fn Search.has_skipped(self, extended: Drafts, drafts: Drafts, at: Int) -> Bool {
+  every taken, draft in drafts {
+    beats(extended, taken, draft.cost.score().plus(@score_of_skipping(at)))
+  }
+}
+
+spec fn Search.has_advanced(self, after: [Drafts], before: [Drafts], at: Int) -> Bool {
+  opaque
+  after.size == before.size
+    and 0 <= at < after.size - 1
+    and (every size in at + 1..after.size { is_no_worse(after[size], before[size]) })
+    and @has_skipped(after[at + 1], before[at], at)
+    and every pairing in @candidates {
+      if pairing.left.start == at {
+        pairing.left.end < after.size and @has_tried(after[pairing.left.end], before[at], pairing)
+      }
+    }
+}
+
+spec fn Search.matches(self, drafts: Drafts, rival: Alignment, size: Int) -> Bool {
+  opaque
+  (every pairing in rival.pairings { not (pairing.left.start < size < pairing.left.end) })
+    and any taken: u32 {
+      marks(taken, rival.pairings, size)
+        and beats(drafts, taken, @score_up_to(rival.pairings, size))
+    }
+}
+
+spec fn Search.keeps_up(self, stages: [Drafts], rival: Alignment, at: Int) -> Bool {
+  opaque
+  any size, stage in stages { size >= at and @matches(stage, rival, size) }
+}
+
+proof fn still_beats(after: Drafts, before: Drafts, taken: u32, score: Score) {
+  require is_no_worse(after, before), beats(before, taken, score)
+  claim beats(after, taken, score)
+}
+
+proof fn keeps_up_at_first(search: Search, stages: [Drafts], rival: Alignment) {
+  require stages.size > 0, stages[0].has(0), stages[0][0].cost.is_within(0)
+  claim search.keeps_up(stages, rival, 0)
+
+  prove marks(0, rival.pairings, 0) and beats(stages[0], 0, search.score_up_to(rival.pairings, 0))
+  prove search.matches(stages[0], rival, 0)
+}
+
+proof fn still_keeps_up(
+  search: Search,
+  after: [Drafts],
+  before: [Drafts],
+  rival: Alignment,
+  at: Int,
+) {
+  require is_drawn_from(rival, search.candidates)
+  require search.keeps_up(before, rival, at), search.has_advanced(after, before, at)
+  claim search.keeps_up(after, rival, at + 1)
+
+  prove every size in at..before.size {
+    if search.matches(before[size], rival, size) { search.keeps_up(after, rival, at + 1) }
+  } by {
+    if size > at {
+      still_matches(search, after[size], before[size], rival, size)
+    } else if rival.pairings.find_where(it => it.left.start == at) is some(index) {
+      matches_pairing(search, after[rival.pairings[index].left.end], before[at], rival, index)
+    } else {
+      matches_skipping(search, after[at + 1], before[at], rival, at)
+    }
+  }
+}
+
+proof fn still_matches(search: Search, after: Drafts, before: Drafts, rival: Alignment, size: Int) {
+  require search.matches(before, rival, size), is_no_worse(after, before)
+  claim search.matches(after, rival, size)
+}
+
+proof fn matches_skipping(
+  search: Search,
+  after: Drafts,
+  before: Drafts,
+  rival: Alignment,
+  at: Int,
+) {
+  require at >= 0, search.matches(before, rival, at), search.has_skipped(after, before, at)
+  require every pairing in rival.pairings { pairing.left.start != at }
+  claim search.matches(after, rival, at + 1)
+
+  score = search.score_up_to(rival.pairings, at)
+  prove search.score_up_to(rival.pairings, at + 1) == score.plus(search.score_of_skipping(at))
+  prove every taken: u32 {
+    if marks(taken, rival.pairings, at) and beats(before, taken, score) {
+      marks(taken, rival.pairings, at + 1)
+        and beats(after, taken, search.score_up_to(rival.pairings, at + 1))
+    }
+  }
+}
+
+proof fn matches_pairing(
+  search: Search,
+  after: Drafts,
+  before: Drafts,
+  rival: Alignment,
+  index: Int,
+) {
+  require 0 <= index < rival.pairings.size
+
+  spec pairing = rival.pairings[index]
+
+  require search.matches(before, rival, pairing.left.start),
+    search.has_tried(after, before, pairing)
+
+  claim search.matches(after, rival, pairing.left.end)
+
+  alignments.shares_no_part(rival, index)
+  score_with_pairing(search, rival, index)
+  wanted = mask_of(pairing.right)
+  prove every taken: u32 {
+    if marks(taken, rival.pairings, pairing.left.start)
+        and beats(before, taken, search.score_up_to(rival.pairings, pairing.left.start)) {
+      marks(taken | wanted, rival.pairings, pairing.left.end)
+        and beats(after, taken | wanted, search.score_up_to(rival.pairings, pairing.left.end))
+    }
+  } by {
+    adding_bits(taken, wanted, pairing.right)
+    prove (taken & wanted) == 0
+    prove marks(taken | wanted, rival.pairings, pairing.left.end)
+  }
+}
+
+proof fn score_with_pairing(search: Search, rival: Alignment, index: Int) {
+  require 0 <= index < rival.pairings.size
+
+  spec pairing = rival.pairings[index]
+  claim search.score_up_to(rival.pairings, pairing.left.end)
+    == search.score_up_to(rival.pairings, pairing.left.start).plus(search.score_of(pairing))
+
+  alignments.shares_no_part(rival, index)
+  Span { start, end } = pairing.left
+  count_differs_at(
+    rival.pairings,
+    index,
+    it => it.left.start < start and verdicts.is_in_doubt(it),
+    it => it.left.start < end and verdicts.is_in_doubt(it),
+  )
+  count_differs_at(
+    rival.pairings,
+    index,
+    it => it.left.start < start and verdicts.pairs_words(search.left, search.right, it),
+    it => it.left.start < end and verdicts.pairs_words(search.left, search.right, it),
+  )
+  count_differs_at(
+    rival.pairings,
+    index,
+    it => it.left.start < start and it.how is :initial,
+    it => it.left.start < end and it.how is :initial,
+  )
+  prove every at in start..end { rival.pairings.any(it => it.left.has(at)) }
+  range_list_join(0, start, end)
+}
+
+// This is where the order of a Cost's fields has to follow the order of the reasons.
+proof fn lower_score_is_no_worse(search: Search, taken: u32, draft: Draft, rival: Alignment) {
+  spec size = search.left.parts.size
+
+  require search.is_in_range(), is_drawn_from(rival, search.candidates)
+  require search.is_sound(taken, draft, size), marks(taken, rival.pairings, size)
+  require draft.cost.score().is_at_most(search.score_up_to(rival.pairings, size))
+
+  claim rank_of(search.left, search.right, draft.alignment)
+    <= rank_of(search.left, search.right, rival)
+
+  whole_score(search, taken, draft.alignment)
+  whole_score(search, taken, rival)
+}
+
+proof fn whole_score(search: Search, taken: u32, alignment: Alignment) {
+  require search.is_in_range(), is_drawn_from(alignment, search.candidates)
+  require marks(taken, alignment.pairings, search.left.parts.size)
+
+  spec score = search.score_up_to(alignment.pairings, search.left.parts.size)
+  claim (score.unpaired == 0) == verdicts.covers_left(search.left, alignment)
+  claim (score.doubts > 0) == alignment.pairings.any(it => verdicts.is_in_doubt(it))
+  claim score.words
+    == alignment.pairings.count(it => verdicts.pairs_words(search.left, search.right, it))
+  claim (score.initials > 0) == alignment.pairings.any(it => it.how is :initial)
+  claim verdicts.covers_right(search.right, alignment)
+    == every at, part in search.right.parts { part.is_title or has_bit(taken, at) }
+
+  prove every pairing in alignment.pairings { pairing.left.start < search.left.parts.size }
+}
+
+proof fn some_draft_is_no_worse(search: Search, stages: [Drafts], rival: Alignment) {
+  spec size = search.left.parts.size
+
+  require search.is_in_range(), is_drawn_from(rival, search.candidates), stages.size == size + 1
+  require search.are_sound(stages[size], size), search.keeps_up(stages, rival, size)
+
+  claim any _, draft in stages[size] {
+    rank_of(search.left, search.right, draft.alignment) <= rank_of(search.left, search.right, rival)
+  }
+
+  prove search.matches(stages[size], rival, size)
+  prove every taken, draft in stages[size] {
+    if marks(taken, rival.pairings, size)
+        and beats(stages[size], taken, search.score_up_to(rival.pairings, size)) {
+      rank_of(search.left, search.right, draft.alignment)
+        <= rank_of(search.left, search.right, rival)
+    }
+  } by {
+    lower_score_is_no_worse(search, taken, draft, rival)
+  }
+}
