@@ -38,6 +38,17 @@ pub fn Alignment.uses_right(self, position: Int) -> Bool {
   @pairings.any(pairing => pairing.right.has(position))
 }
 
+// An alignment with one more pairing, for a proof to build a rival from.
+pub spec fn Alignment.with_added(self, pairing: Pairing) -> Alignment {
+  require @pairings.size < 12,
+    not @uses_left(pairing.left.start),
+    not @uses_right(pairing.right.start)
+  require pairing.left.end == pairing.left.start + 1, pairing.right.end == pairing.right.start + 1
+  claim result.pairings == @pairings + [pairing]
+
+  Alignment { pairings: @pairings + [pairing] }
+}
+
 pub proof fn shares_no_part(alignment: Alignment, index: Int) {
   require 0 <= index < alignment.pairings.size
 

@@ -1,9 +1,12 @@
 // Judges two names.
 
+part proofs/judge
+
 import ./alignments { Alignment }
 import ./names { Name }
 import ./pairings { Pairing }
 import ./relations
+import ./runs { Span }
 import ./search
 import ./tables { Tables }
 import ./verdicts { Reason }
@@ -100,5 +103,37 @@ pub fn compare(tables: Tables, left: Name, right: Name) -> Judgment {
 pub proof fn swapping_never_changes_the_verdict(tables: Tables, left: Name, right: Name) {
   claim if compare(tables, left, right) returns forward {
     if compare(tables, right, left) returns backward { forward.reason == backward.reason }
+  }
+}
+
+// Whether `places` says where each part of `short` is in `long`. Titles needn't be there.
+pub spec fn is_contained(short: Name, long: Name, places: [Int]) -> Bool {
+  places.size == short.parts.size and every at, part in short.parts {
+    part.is_title
+      or (0 <= places[at] < long.parts.size
+        and long.parts[places[at]].letters == part.letters
+        and every other in 0..at { places[other] != places[at] })
+  }
+}
+
+// Nobody is turned away because one document has their words in another order, or leaves some out,
+// such as a surname.
+pub proof fn leaving_out_words_is_never_different(
+  tables: Tables,
+  short: Name,
+  long: Name,
+  places: [Int],
+) {
+  require is_contained(short, long, places)
+  claim if compare(tables, short, long) returns judgment { judgment.reason.verdict != :different }
+
+  if short <= long {
+    if pairings.candidates(tables, short, long) returns found {
+      rival = word_for_word(short, long, places, places.size, true)
+      prove search.is_drawn_from(rival, found) and search.rank_of(short, long, rival) < 2
+    }
+  } else if pairings.candidates(tables, long, short) returns found {
+    rival = word_for_word(short, long, places, places.size, false)
+    prove search.is_drawn_from(rival, found) and search.rank_of(long, short, rival) < 2
   }
 }

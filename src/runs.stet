@@ -133,13 +133,23 @@ pub fn Run.has_initials(self) -> Bool { @parts.any(part => part.could_be_initial
 
 fn Run.has_lone_letter(self) -> Bool { @parts.any(part => part.letters.size == 1) }
 
+pub spec fn has_run_of_one(runs: [Run], at: Int) -> Bool {
+  any run in runs { run.span.start == at and run.span.end == at + 1 }
+}
+
 // Two neighbors are also joined backward, since "Devi, Tara" may be "Taradevi".
 pub fn all_in(tables: Tables, name: Name) -> List<Run> {
   claim every run in result { run.is_in(name) and run.follows(tables) }
+  claim every at in 0..name.parts.size { has_run_of_one(result, at) }
 
   var found = List<Run>()
   for start in 0..name.parts.size {
-    for end in start + 1..=name.parts.size {
+    invariant every at in 0..start { has_run_of_one(found, at) }
+
+    for end in start + 1..name.parts.size + 1 {
+      invariant every at in 0..start { has_run_of_one(found, at) }
+      invariant end == start + 1 or has_run_of_one(found, start)
+
       span = Span { start, end }
       parts = span.parts_of(name)
       found.push(Run(tables, span, parts))
