@@ -1,14 +1,18 @@
 // All of these names are invented.
 import random
-import ./helpers { shipped }
+import ./helpers { Entry, Rows, shipped }
 
 // Judges the names both ways around.
-fn reason_for(left_text: Str, right_text: Str) -> Reason {
-  left = names.parse(shipped, left_text)
-  right = names.parse(shipped, right_text)
-  reason = compare(shipped, left, right).reason
-  expect compare(shipped, right, left).reason == reason
+fn reason_with(tables: Tables, left_text: Str, right_text: Str) -> Reason {
+  left = names.parse(tables, left_text)
+  right = names.parse(tables, right_text)
+  reason = compare(tables, left, right).reason
+  expect compare(tables, right, left).reason == reason
   reason
+}
+
+fn reason_for(left_text: Str, right_text: Str) -> Reason {
+  reason_with(shipped, left_text, right_text)
 }
 
 fn words(parts: [names.Part]) -> Text { parts.map(part => part.written).join(" ") }
@@ -266,5 +270,55 @@ test "a name's initials never match, and are never different" (name: Words) {
   if not run_together.contains("O") {
     expect reason == :initials_only
     expect reason_for(run_together, run_together) == :initials_only
+  }
+}
+
+// The rest use tables that an operator could supply.
+
+test "with no tables, only the letters count" {
+  empty = tables.parse("\{}")
+  expect reason_with(empty, "Ravi M. Varnekar", "Varnekar Ravi Mohan") == :all_parts_agree
+  expect reason_with(empty, "Dr. Ravi", "Ravi") == :extra_parts
+  expect reason_with(empty, "Md. Tanvir", "Kumar Tanvir") == :parts_conflict
+  expect reason_with(empty, "Meena", "Mina") == :parts_conflict
+}
+
+test "no table hides an initial" (rows: Rows) {
+  supplied = helpers.tables_of(rows)
+  for initial in ["R", "M"] {
+    for word in Entry.all {
+      expect reason_with(supplied, "{initial}. {word.name}", word.name).verdict != :full_match
+      expect reason_with(supplied, "{word.name} {initial}.", word.name).verdict != :full_match
+    }
+  }
+}
+
+type Entries = List<Entry> where 1 <= it.size <= 4
+
+test "with any tables, a name matches itself beside a word that they don't list" (
+  rows: Rows,
+  name: Entries,
+) {
+  supplied = helpers.tables_of(rows)
+  text = name.map(word => word.name).join(" ")
+  expect reason_with(supplied, "{text} Kondal", "{text} KONDAL") == :all_parts_agree
+  expect reason_with(supplied, text, "{text} Kondal").verdict == :needs_review
+}
+
+test "each entry of the tables has its effect" (rows: Rows) {
+  supplied = helpers.tables_of(rows)
+  for row in helpers.accepted(rows) {
+    (left, right) = match row {
+      :male(title) | :female(title) | :neutral(title) => ("{title.name} Kondal", "Kondal")
+      :variants(a, b) | :abbreviation(a, b) => ("Kondal {a.name}", "Kondal {b.name}")
+      :spelling(_, _) => continue
+    }
+
+    // An abbreviation stands for a word, and not for what may be initials.
+    if row is :abbreviation(_, _) and names.parse(supplied, right).parts[1].could_be_initials {
+      continue
+    }
+
+    expect reason_with(supplied, left, right) == :all_parts_agree
   }
 }

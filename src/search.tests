@@ -1,6 +1,7 @@
 // Compares the search with trying every alignment.
-import ./helpers { shipped }
+import ./helpers { Entry, Rows, shipped }
 import ./pairings
+import ./tables { Tables }
 
 // These are few, and related in every way, so that pairings compete for the same parts.
 type Word =
@@ -45,21 +46,21 @@ fn best_rank(left: Name, right: Name, chosen: Alignment, rest: [Pairing]) -> Int
   best
 }
 
-fn searched_rank(left: Name, right: Name) -> Int {
-  found = best_alignment(left, right, pairings.candidates(shipped, left, right))
+fn searched_rank(tables: Tables, left: Name, right: Name) -> Int {
+  found = best_alignment(left, right, pairings.candidates(tables, left, right))
   verdicts.decide(left, right, found).verdict.rank
 }
 
 // The search is run from both sides, so the order that `judge.compare` picks can't be hiding a
 // rule that's lopsided.
-fn expect_best(left: Name, right: Name) {
-  best = best_rank(left, right, Alignment.new(), pairings.candidates(shipped, left, right))
-  expect searched_rank(left, right) == best
-  expect searched_rank(right, left) == best
+fn expect_best(tables: Tables, left: Name, right: Name) {
+  best = best_rank(left, right, Alignment.new(), pairings.candidates(tables, left, right))
+  expect searched_rank(tables, left, right) == best
+  expect searched_rank(tables, right, left) == best
 }
 
 test "no alignment has a better verdict than the one that's found" (left: Words, right: Words) {
-  expect_best(name_of(left), name_of(right))
+  expect_best(shipped, name_of(left), name_of(right))
 }
 
 // Random names seldom come near a match, which is where the order of the costs matters.
@@ -74,6 +75,17 @@ test "the same holds for all names of three words that are closely related" {
   }
 
   for at, left in all {
-    for right in all[at..] { expect_best(left, right) }
+    for right in all[at..] { expect_best(shipped, left, right) }
   }
+}
+
+type Entries = List<Entry> where 1 <= it.size <= 4
+
+test "the same holds with any tables" (rows: Rows, left: Entries, right: Entries) {
+  supplied = helpers.tables_of(rows)
+  expect_best(
+    supplied,
+    names.parse(supplied, left.map(word => word.name).join(" ")),
+    names.parse(supplied, right.map(word => word.name).join(" ")),
+  )
 }
