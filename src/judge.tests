@@ -322,3 +322,63 @@ test "each entry of the tables has its effect" (rows: Rows) {
     expect reason_with(supplied, left, right) == :all_parts_agree
   }
 }
+
+// Some ways for two documents to write the same words. They share words and initials, so that in a
+// long name most parts have several partners, and few choices pair them all.
+table Variation | left: Str    | right: Str   | is_word: Bool | is_doubtful: Bool {
+  same          | "Ravi"       | "Ravi"       | true          | false
+  same_short    | "Rao"        | "Rao"        | true          | false
+  joined        | "Ravi Mohan" | "Ravimohan"  | true          | false
+  split         | "Mohanrao"   | "Mohan Rao"  | true          | false
+  backward      | "Rao Mohan"  | "Mohanrao"   | true          | false
+  respelled     | "Rawi"       | "Ravee"      | true          | false
+  listed        | "Muhammad"   | "Mohammed"   | true          | false
+  abbreviated   | "Mohd"       | "Muhammad"   | true          | false
+  initial       | "R"          | "Rani"       | false         | false
+  spelled_out   | "Mohan"      | "M"          | false         | false
+  run_together  | "RM"         | "Rani Mohan" | false         | false
+  slip          | "Madhav"     | "Madhva"     | true          | true
+  some_initials | "Meena"      | "MK"         | false         | true
+}
+
+// Adds variations until neither name has room for another.
+fn longest_names(edit rng: random.Rng, choices: [Variation]) -> List<Variation> {
+  var chosen = List<Variation>()
+  loop {
+    left_room = names.max_parts - chosen.sum(it => it.left.words().count())
+    right_room = names.max_parts - chosen.sum(it => it.right.words().count())
+    fitting = choices.filter(
+      it => it.left.words().count() <= left_room and it.right.words().count() <= right_room
+    )
+    chosen.push(rng.choice(fitting) else return chosen)
+  }
+}
+
+test "the longest names get at least the verdict that they were built for" (
+  seed: u32,
+  has_doubts: Bool,
+) {
+  set_time_limit(120s)
+  var rng = random.new(seed)
+  var chosen = longest_names(edit rng, Variation.all.filter(it => has_doubts or not it.is_doubtful))
+  left = chosen.map(it => it.left).join(" ")
+  rng.shuffle(edit chosen)
+  right = chosen.map(it => it.right).join(" ")
+  expect max(left.words().count(), right.words().count()) == names.max_parts
+
+  verdict = reason_for(left, right).verdict
+  expect verdict != :different
+  if chosen.count(it => it.is_word) >= 2 and not chosen.any(it => it.is_doubtful) {
+    expect verdict == :full_match
+  }
+}
+
+test "one part in twelve decides the verdict, wherever it stands" {
+  all = "Ravi Mohan Rao Ravi Rani Mohan Tara Devi Rao Ravi Mohan Rani".words().list()
+  var changed = all.reversed()
+  at = each(0..names.max_parts)
+  changed[at] = "Kondal"
+  expect reason_for(all.join(" "), changed.join(" ")) == :parts_conflict
+  changed.remove(at)
+  expect reason_for(all.join(" "), changed.join(" ")) == :extra_parts
+}
