@@ -268,8 +268,10 @@ fn reply_to(tables: Tables, message: json.Node) -> Reply fails Refusal {
 // Returns none unless the datagram is a JSON object with a member "compare". No reply has one, so
 // a forged sender can't set two servers answering each other forever.
 pub fn answer(tables: Tables, datagram: [u8]) -> Text? {
-  // A panic would leave the clerk with no reply, however often the terminal asked.
+  // A panic would leave the clerk with no reply, however often the terminal asked. The recursion
+  // is in closeness.stet, where it's at most three calls deep.
   claim never panics except ["deep recursion"]
+  claim terminates
 
   // What's sent is the reply that the claims above are about, or else the refusal.
   claim if result is some(text) {

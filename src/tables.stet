@@ -52,6 +52,9 @@ pub type Tables {
   claim every title, _ in @titles { title.size >= 2 }
   claim every _, row in @variant_rows { row.all(word => word.size >= 2) }
 
+  // Rules that lengthen a word could double it again and again.
+  claim @spellings.all(((from, to)) => to.size <= from.size)
+
 pub fn is_vowel(letter: u8) -> Bool { letter is 'a' | 'e' | 'i' | 'o' | 'u' | 'y' }
 
 pub fn Tables.title_of(self, letters: Str) -> Title? { @titles.get(letters) }
