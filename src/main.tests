@@ -56,6 +56,9 @@ test "the server won't start without valid tables" {
     write_file("bad.json", `{"variants":[["kr","kumar"]]}`)
     bad = run_command("--listen 127.0.0.1:8091 --tables bad.json")
     expect bad.exit_code == 2 and bad.stderr.contains("needs a vowel")
+    write_file("short.json", `{"titles":{"neutral":["a"]}}`)
+    short = run_command("--listen 127.0.0.1:8091 --tables short.json")
+    expect short.exit_code == 2 and short.stderr.contains("needs two or more letters")
     expect run_command("--listen 127.0.0.1:8091 --tables missing.json").exit_code == 2
   })
 }

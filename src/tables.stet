@@ -57,7 +57,15 @@ pub type Tables {
 
 pub fn is_vowel(letter: u8) -> Bool { letter is 'a' | 'e' | 'i' | 'o' | 'u' | 'y' }
 
-pub fn Tables.title_of(self, letters: Str) -> Title? { @titles.get(letters) }
+pub fn Tables.title_of(self, letters: Str) -> Title? {
+  claim every title, kind in @titles {
+    if title == letters { result == kind }
+  }
+
+  claim if result is not none { @titles.has(letters) and letters.size >= 2 }
+
+  @titles.get(letters)
+}
 
 spec fn after_rules(letters: [u8], rules: [(Letters, Letters)]) -> List<u8> {
   (from, to) = rules.last() else return letters
@@ -100,7 +108,11 @@ pub fn Tables.variants_of(self, letters: Str) -> List<Text> {
   row.map(word => word)
 }
 
-pub fn Tables.lists_as_name(self, letters: Str) -> Bool { @variants_of(letters).has(letters) }
+pub fn Tables.lists_as_name(self, letters: Str) -> Bool {
+  claim if result { @has_variant(letters, letters) }
+
+  @variants_of(letters).has(letters)
+}
 
 pub fn Tables.is_abbreviation(self, letters: Str) -> Bool { @abbreviations.has(letters) }
 
