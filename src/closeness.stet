@@ -31,7 +31,6 @@ fn is_within_edits(a: [u8], b: [u8], edits: Edits) -> Bool {
 
   var at = 0
   while at < a.size and at < b.size and a[at] == b[at] {
-    invariant 0 <= at <= a.size and at <= b.size
     invariant if can_be_edited(a[at..], b[at..], edits) { can_be_edited(a, b, edits) }
 
     at += 1
@@ -61,13 +60,5 @@ pub fn are_close(a: Str, b: Str, max_edits: Edits = 2) -> Bool {
 }
 
 pub proof fn edits_can_be_undone(a: [u8], b: [u8]) {
-  claim every edits in 0..=2 { can_be_edited(a, b, edits) == can_be_edited(b, a, edits) }
-
-  undone(a, b, 0)
-  undone(a, b, 1)
-  undone(a, b, 2)
-}
-
-proof fn undone(a: [u8], b: [u8], edits: Int) {
-  claim can_be_edited(a, b, edits) == can_be_edited(b, a, edits)
+  claim every edits: Int { can_be_edited(a, b, edits) == can_be_edited(b, a, edits) }
 }

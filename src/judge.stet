@@ -47,7 +47,6 @@ pub fn compare(tables: Tables, left: Name, right: Name) -> Judgment {
   }
 
   claim result.reason == verdicts.first_reason_that_fits(left, right, result.alignment)
-  claim (result.reason.verdict == :full_match) == (result.reason == :all_parts_agree)
 
   // Nobody gets a worse verdict because the parts were paired badly.
   claim if left <= right {

@@ -206,6 +206,4 @@ pub fn parse(tables: Tables, text: Str) -> Name fails Problem {
 pub proof fn having_no_surname_is_never_an_error(tables: Tables, word: Str) {
   require 1 <= word.size <= 400, every c in word.bytes { c.is_letter() }
   claim parse(tables, word).parts.size == 1
-
-  words.letters_are_one_word(word)
 }

@@ -149,8 +149,9 @@ pub proof fn true_when_mirrored(tables: Tables, left: Name, right: Name, pairing
 
 proof fn related_either_way(tables: Tables, how: How, a: [Part], b: [Part]) {
   require are_related(tables, how, a, b)
-  claim are_related(tables, how, b, a) by { cases how }
+  claim are_related(tables, how, b, a)
 
+  // Only a close spelling isn't plainly the same both ways, by its letters and by its keys.
   closeness.edits_can_be_undone(joined(a), joined(b))
   closeness.edits_can_be_undone(tables.respelled(joined(a)), tables.respelled(joined(b)))
 }

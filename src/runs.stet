@@ -53,20 +53,15 @@ fn initials_of(tables: Tables, parts: [Part]) -> Text {
   claim result.bytes == relations.initials(tables, parts)
 
   var initials = ""
-  for done, part in parts {
-    invariant initials.bytes == relations.initials(tables, parts[..done])
-
+  for part in parts {
     spec before = initials.bytes
     count = if part.could_be_initials { part.letters.size } else { 1 }
     for at in 0..count {
       invariant initials.bytes
         == before + part.letters.bytes[..at].flat_map(letter => tables.respelled([letter]))
 
-      prove part.letters.bytes[at..at + 1] == [part.letters[at]]
       initials.add(tables.key_of(part.letters[at..at + 1]))
     }
-
-    prove initials.bytes == before + relations.initials_in(tables, part)
   }
 
   initials
@@ -144,10 +139,7 @@ pub fn all_in(tables: Tables, name: Name) -> List<Run> {
 
   var found = List<Run>()
   for start in 0..name.parts.size {
-    invariant every at in 0..start { has_run_of_one(found, at) }
-
     for end in start + 1..name.parts.size + 1 {
-      invariant every at in 0..start { has_run_of_one(found, at) }
       invariant end == start + 1 or has_run_of_one(found, start)
 
       span = Span { start, end }

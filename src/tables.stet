@@ -92,9 +92,7 @@ pub fn Tables.key_of(self, letters: Str) -> Text {
   claim result.bytes == @respelled(letters)
 
   var key: Text = letters
-  for at, (from, to) in @spellings {
-    invariant key.bytes == after_rules(letters, @spellings[..at])
-
+  for (from, to) in @spellings {
     if key.contains(from) { key = key.replace(from, to) }
   }
 

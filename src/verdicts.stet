@@ -22,6 +22,10 @@ pub table Reason     | verdict: Verdict {
   parts_conflict     | :different
 }
 
+claim every reason: Reason {
+  (reason.verdict == :full_match) == (reason == :all_parts_agree)
+}
+
 // "R. Varnekar" could be anyone in Ravi Varnekar's family, so one word isn't enough.
 const full_words_beside_an_initial = 2
 

@@ -39,7 +39,6 @@ pub fn split(text: Str, separates: fn(Char) -> Bool) -> List<Str> {
       every i in start..at { not separates(Char(text[i])) }
     }
 
-    prove if keeps_words_whole { c == Char(text[at]) }
     if separates(c) {
       proof if keeps_words_whole { words_around(text.bytes[start..], at - start) }
       pieces.push(text[start..at])
@@ -62,8 +61,6 @@ proof fn words_around(text: [u8], at: Int) {
   require 0 <= at < text.size, not text[at].is_letter()
   claim words_of(text) == words_of(text[..at]) + words_of(text[at + 1..])
 
-  prove text == text[..at] + [text[at]] + text[at + 1..]
-
   split_around(text[..at], text[at], text[at + 1..])
 }
 
@@ -73,11 +70,5 @@ proof fn split_around(a: [u8], gap: u8, b: [u8]) {
     == a.split_where(c => not c.is_letter()) + b.split_where(c => not c.is_letter())
   decreases a.size
 
-  if a.find_where(c => not c.is_letter()) is some(at) {
-    prove (a + [gap] + b).find_where(c => not c.is_letter()) == at
-    prove (a + [gap] + b)[at + 1..] == a[at + 1..] + [gap] + b
-    split_around(a[at + 1..], gap, b)
-  } else {
-    prove (a + [gap] + b).find_where(c => not c.is_letter()) == a.size
-  }
+  if a.find_where(c => not c.is_letter()) is some(at) { split_around(a[at + 1..], gap, b) }
 }

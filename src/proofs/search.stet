@@ -99,10 +99,6 @@ proof fn bits_tell_room(search: Search, taken: u32, draft: Draft, pairing: Pairi
   claim draft.alignment.has_room_for(pairing)
 
   adding_bits(taken, wanted, pairing.right)
-  prove every used in draft.alignment.pairings { not used.right.overlaps(pairing.right) } by {
-    at = max(used.right.start, pairing.right.start)
-    prove if used.right.has(at) { has_bit(taken, at) }
-  }
 }
 
 proof fn sound_after_pairing(
@@ -207,9 +203,6 @@ proof fn still_beats(after: Drafts, before: Drafts, taken: u32, score: Score) {
 proof fn keeps_up_at_first(search: Search, stages: [Drafts], rival: Alignment) {
   require stages.size > 0, stages[0].has(0), stages[0][0].cost.is_within(0)
   claim search.keeps_up(stages, rival, 0)
-
-  prove marks(0, rival.pairings, 0) and beats(stages[0], 0, search.score_up_to(rival.pairings, 0))
-  prove search.matches(stages[0], rival, 0)
 }
 
 proof fn still_keeps_up(
@@ -321,7 +314,6 @@ proof fn score_with_pairing(search: Search, rival: Alignment, index: Int) {
     it => it.left.start < start and it.how is :initial,
     it => it.left.start < end and it.how is :initial,
   )
-  prove every at in start..end { rival.pairings.any(it => it.left.has(at)) }
   range_list_join(0, start, end)
 }
 
@@ -366,7 +358,6 @@ proof fn some_draft_is_no_worse(search: Search, stages: [Drafts], rival: Alignme
     rank_of(search.left, search.right, draft.alignment) <= rank_of(search.left, search.right, rival)
   }
 
-  prove search.matches(stages[size], rival, size)
   prove every taken, draft in stages[size] {
     if marks(taken, rival.pairings, size)
         and beats(stages[size], taken, search.score_up_to(rival.pairings, size)) {
