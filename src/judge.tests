@@ -141,6 +141,8 @@ test "romanized spellings match by the rules and the rows of the tables" {
 test "words may be joined and respelled at once" {
   expect reason_for("Laxmi Mohan", "Lakshmimohan") == :all_parts_agree
   expect reason_for("Mohammed Tanvir", "Muhammadtanweer") == :all_parts_agree
+  expect reason_for("Md. Tanvir", "Muhammadtanweer") == :all_parts_agree
+  expect reason_for("Laxmiom Rao", "Lakshmi Omrao") == :all_parts_agree
 }
 
 test "an initial follows its word's spelling" {
@@ -218,6 +220,7 @@ test "a title is never an initial, and never has one" {
 test "a man's title against a woman's needs review" {
   expect reason_for("Mr. K. Varnekar", "Mrs. K. Varnekar") == :titles_conflict
   expect reason_for("Dr. K. Varnekar", "Mrs. K. Varnekar") == :all_parts_agree
+  expect reason_for("Dr. K. Varnekar", "Mr. K. Varnekar") == :all_parts_agree
   expect reason_for("Smt. Sri Tara", "Sri Tara") == :all_parts_agree
 }
 
