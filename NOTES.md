@@ -13,6 +13,8 @@
 - **Can a title be someone's only name?** Only if the variants list it too, as tables.json does for
   "Kumari". Otherwise a name of just titles and initials needs review, even against itself, since
   "Late" and "R. K. Prof" say no more than initials do.
+- **May a title be someone's initials?** "MS VARNEKAR" matches "M. S. VARNEKAR", as it should. By
+  the same rule "Dr. Ravi" matches "D. R. Ravi", since pairing ignores case.
 - **Should other scripts, "S/O" and "@" be understood?** The spec speaks only of romanized names, so
   they're refused with an error, and the clerk types just the name, in a to z.
 
@@ -32,7 +34,7 @@
 - Two capitals in a name that has small letters are initials and not a title, as in "MS Varnekar".
   In "MS VARNEKAR" they're a title, so that matches "VARNEKAR".
 - A title that was set aside can hide a real word, so "Sri Devi" matches "Devi" as well as
-  "Sridevi". A title is never an initial, and no initial stands for one.
+  "Sridevi". A title is never the initial of a word, and no initial stands for one.
 - Only neighboring parts are joined, in their written order, or in either order if there are two.
   In a joined word, the rows of variants or the abbreviations may replace one part. If it also
   takes in initials, it needs review.

@@ -52,7 +52,7 @@ The server finds the pairing of parts with the best verdict. The first `reason` 
 | `abbreviation` | Md., Mohammed |
 | `initial` | R., Ravi; or RM, Ravi Mohan |
 | `close_spelling` | Kamal, Kamala |
-| `joined_initial` | V. Arun, Varun |
+| `joined_initial` | V. Arun, Varun; or Md Al Tanvir, Mohammedaltanvir |
 | `possible_initials` | RM, Ravi; or RAM, Ravi Anil Mohan |
 
 `unpaired` lists the parts that have no partner, and `titles` the titles that were set aside.
@@ -78,24 +78,50 @@ the region's names should review. Each table is optional, and its entries are in
 
 ## What's proved, and what's tested
 
-These are proved for any tables, and any two names once they've been split into parts:
+The proofs hold for any tables that the server accepts. A *plain* name has only the letters a to z
+in either case, spaces, dots, commas, hyphens and round brackets.
 
-- Swapping the names changes neither the verdict nor its reason.
-- Initials and titles alone never match. A match always has a pairing with a full word on each side,
-  and a single letter is never a full word.
-- Each part is used in at most one pairing.
-- In a match, every part but a title is paired.
-- Names are called different only if the chosen pairings leave a part of each name unpaired.
+Proved of plain names, from the text that the clerk typed:
 
-The rest is only tested: that a single word is accepted as a name and isn't called different from a
-longer name that has it, how a name is split, which parts are taken for titles or run-together
-initials, which parts may be paired, that no other choice of pairings has a better verdict (against
-trying them all), that judging never crashes, and the protocol.
+- The parts are the name's words, with none dropped or changed.
+- A name of 1 to 12 words and up to 400 bytes is never refused, so having no surname is no error.
+- Initials and titles alone never match. In a match, each name has a word of two or more letters
+  that isn't shaped like initials or listed as a title, unless the variants list it as a name.
+
+Proved of all names, in terms of the parts that they were split into:
+
+- Swapping the names changes neither the verdict nor its reason, nor whether they're refused.
+- The rule above on initials and titles holds of the parts' letters. Only a listed title is ever set
+  aside, and never a single letter.
+- The reply shows each part exactly once: in one pairing, or unpaired, or as a title.
+- Each pairing's `how` is true of its parts and the tables, as src/relations.stet defines it.
+- The reason is the first in the table above that fits. So a match leaves only titles unpaired, and
+  has no doubtful pairing, no titles that conflict, and two pairings of full words beside an initial
+  that stands for a word. Names are different just when the reply shows an unpaired part of each.
+- No other choice among the possible pairings that were found has a better verdict.
+- A name is never called different from one that has all of its words, in any order.
+
+Proved of the server:
+
+- Working out the answer to any datagram ends, and doesn't panic. That leaves out running out of
+  memory, time or stack.
+- What's sent is that answer, and goes only to the sender. Handling it logs and saves nothing.
+
+The rest is only tested:
+
+- How a name that isn't plain is split, or refused. So for a name with accents or an apostrophe,
+  it's only tested that one word is enough, and that no word is dropped.
+- Which of a name's listed titles are set aside, and how the tables' file is read.
+- That every possible pairing is found, other than of a word with itself. This is tested with the
+  shipped tables and with generated ones, and on names of up to twelve parts.
+- How a request's JSON is read, that a request gets its reply, and starting and stopping.
 
 A usual request takes about 0.1 ms. The worst names that could be crafted took about 0.1 s.
 
 ## The code
 
-A request goes through these files in src/: main (the socket), protocol (JSON), names (splitting),
-and judge. That finds the candidates with runs, pairings and closeness, chooses among them with
-search and alignments, and decides with verdicts. NOTES.md has the open questions and finer rules.
+A request goes through these files in src/: main (the socket), protocol (JSON), names and words
+(splitting), and judge. That finds the candidates with runs, pairings and closeness, chooses among
+them with search and alignments, and decides with verdicts. Only the claims use relations and
+src/proofs/. The top-level proofs/ has searches that `stet prove` saved. NOTES.md has the open
+questions and finer rules.
