@@ -197,6 +197,11 @@ test "titles alone never match, wherever they stand" {
   expect reason_for("Shri", "Shrii") == :initials_only
 }
 
+test "a title after the name doesn't vouch for an initial" {
+  expect reason_for("R. Varnekar Prof", "Ravi Varnekar Prof") == :too_few_full_words
+  expect reason_for("Ravi V. Prof Late", "R. Varnekar Prof Late") == :initials_only
+}
+
 test "a title counts as a word beside another, or if the variants list it" {
   expect reason_for("Divya Sri K.", "Divya Sri Kondal") == :all_parts_agree
   expect reason_for("Smt. Kumari", "Kumari") == :all_parts_agree
