@@ -179,6 +179,16 @@ spec fn has_a_word(tables: Tables, text: Str) -> Bool {
   }
 }
 
+// Whether both sides have a word, going by their letters and the tables, and not by any marks.
+spec fn is_evidence(tables: Tables, left: Name, right: Name, pairing: Pairing) -> Bool {
+  (any at, part in left.parts {
+    pairing.left.has(at) and not names.is_initials_or_title(tables, part.letters)
+  })
+    and any at, part in right.parts {
+      pairing.right.has(at) and not names.is_initials_or_title(tables, part.letters)
+    }
+}
+
 // These claims go from what the clerk typed to what the clerk reads.
 fn reply_for(tables: Tables, id: Id, left_text: Str, right_text: Str) -> Reply fails Refusal {
   // Having no surname is never an error, since one word is enough.
@@ -190,6 +200,15 @@ fn reply_for(tables: Tables, id: Id, left_text: Str, right_text: Str) -> Reply f
   claim if succeeds and result.verdict == "match" {
     (has_a_word(tables, left_text) or not is_plain(left_text))
       and (has_a_word(tables, right_text) or not is_plain(right_text))
+  }
+
+  // Nor do they vouch for anything. A match pairs a word with a word, and twice beside an initial.
+  claim if succeeds and result.verdict == "match" {
+    left = names.parse(tables, left_text)
+    right = names.parse(tables, right_text)
+    paired = judge.compare(tables, left, right).alignment.pairings
+    paired.count(pairing => is_evidence(tables, left, right, pairing))
+      >= if paired.any(pairing => pairing.how is :initial) { 2 } else { 1 }
   }
 
   // A match shows nothing unpaired, and nothing in doubt.
