@@ -10,9 +10,10 @@
   no vowel after its first letter ("APJ", but not "Ansh"), unless the variants list it. So "Jo"
   alone needs review until it's listed. "MAK" can't be told from "RAM" and counts as a word, so it
   matches "MAK", though it only gets a review against three words that it could stand for.
-- **Can a title be someone's only name?** Only if the variants list it too, as tables.json does for
-  "Kumari". Otherwise a name of just titles and initials needs review, even against itself, since
-  "Late" and "R. K. Prof" say no more than initials do.
+- **Can a title count as a word of a name?** Only if the variants list it too, as tables.json does
+  for "Kumari". Otherwise it says no more than initials do, wherever it stands. So "R. K. Prof"
+  needs review even against itself, and so does "Divya Sri K." against "Divya Sri Kondal" until
+  "sri" is listed.
 - **May a title be someone's initials?** "MS VARNEKAR" matches "M. S. VARNEKAR", as it should. By
   the same rule "Dr. Ravi" matches "D. R. Ravi", since pairing ignores case.
 - **Should other scripts, "S/O" and "@" be understood?** The spec speaks only of romanized names, so

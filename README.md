@@ -40,7 +40,7 @@ The server finds the pairing of parts with the best verdict. The first `reason` 
 | `needs_review` | `extra_parts` | Just one has, as when a surname is missing |
 | `needs_review` | `doubtful_pairing` | A pairing is one of the last three kinds below |
 | `needs_review` | `titles_conflict` | One has a man's title, and the other a woman's |
-| `needs_review` | `initials_only` | No pairing has a full word on both sides, or a name has just initials and titles |
+| `needs_review` | `initials_only` | No pairing has a full word, rather than initials or a title, on both sides |
 | `needs_review` | `too_few_full_words` | An initial stands for a word, and only one pairing has full words |
 | `match` | `all_parts_agree` | None of those |
 
@@ -74,7 +74,7 @@ the region's names should review. Each table is optional, and its entries are in
   make a word longer.
 - `variants` has rows of spellings that are the same name. A word belongs to one row. List a short
   name such as "om" here, so that it isn't taken for initials, and a title such as "kumari" if it
-  can be someone's only name.
+  should count as a word of a name.
 
 ## What's proved, and what's tested
 
@@ -91,13 +91,13 @@ Proved of plain names, from the text that the clerk typed:
 Proved of all names, in terms of the parts that they were split into:
 
 - Swapping the names changes neither the verdict nor its reason, nor whether they're refused.
-- The rule above on initials and titles holds of the parts' letters. Only a listed title is ever set
-  aside, and never a single letter.
+- A match pairs such a word with such a word, and does so twice if an initial stands for a word.
+  Only a listed title is ever set aside, and never a single letter.
 - The reply shows each part exactly once: in one pairing, or unpaired, or as a title.
 - Each pairing's `how` is true of its parts and the tables, as src/relations.stet defines it.
 - The reason is the first in the table above that fits. So a match leaves only titles unpaired, and
-  has no doubtful pairing, no titles that conflict, and two pairings of full words beside an initial
-  that stands for a word. Names are different just when the reply shows an unpaired part of each.
+  has no doubtful pairing and no titles that conflict. Names are different just when the reply shows
+  an unpaired part of each.
 - No other choice among the possible pairings that were found has a better verdict.
 - A name is never called different from one that has all of its words, in any order.
 

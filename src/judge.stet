@@ -15,7 +15,7 @@ pub data Judgment { reason: Reason, alignment: Alignment }
 
 spec fn has_only_initials_and_titles(name: Name) -> Bool {
   every part in name.parts {
-    part.letters.size == 1 or part.could_be_initials or part.is_title
+    part.letters.size == 1 or part.could_be_initials or part.could_be_title or part.is_title
   }
 }
 
@@ -71,8 +71,6 @@ pub fn compare(tables: Tables, left: Name, right: Name) -> Judgment {
   claim if has_only_initials_and_titles(left) or has_only_initials_and_titles(right) {
     result.reason.verdict != :full_match
   }
-
-  claim if not left.has_word or not right.has_word { result.reason.verdict != :full_match }
 
   // Nor do they where each name has a word, but those words aren't paired with each other.
   claim if result.reason.verdict == :full_match {

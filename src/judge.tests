@@ -202,8 +202,10 @@ test "a title after the name doesn't vouch for an initial" {
   expect reason_for("Ravi V. Prof Late", "R. Varnekar Prof Late") == :initials_only
 }
 
-test "a title counts as a word beside another, or if the variants list it" {
-  expect reason_for("Divya Sri K.", "Divya Sri Kondal") == :all_parts_agree
+test "a title counts as a word only if the variants list it" {
+  listed = tables.parse(`{"titles":{"male":["sri"]},"variants":[["sri"]]}`)
+  expect reason_with(listed, "Divya Sri K.", "Divya Sri Kondal") == :all_parts_agree
+  expect reason_for("Divya Sri K.", "Divya Sri Kondal") == :too_few_full_words
   expect reason_for("Smt. Kumari", "Kumari") == :all_parts_agree
   expect reason_for("K. Kumari", "K. Kumari") == :all_parts_agree
 }

@@ -20,17 +20,17 @@ pub data Part is Ordered {
   letters: Text,            // only a to z, with no accents
   written: Text,            // as the clerk typed it
   could_be_initials: Bool,  // as "R" and "RK" could
-  is_title: Bool,
+  could_be_title: Bool,     // wherever it stands, unless the variants list it as a name
+  is_title: Bool,           // so it needs no partner
 } where not letters.is_empty(), letters.bytes.is_ascii(), letters.size > 1 or could_be_initials
 
-pub fn Part.is_full_word(self) -> Bool { not @could_be_initials and not @is_title }
+// "Prof" isn't set aside in "R. K. Prof", but it's still no evidence of who this is.
+pub fn Part.is_full_word(self) -> Bool {
+  not @could_be_initials and not @could_be_title and not @is_title
+}
 
-pub data Name is Ordered {
-  parts: List<Part>,
-  has_male_title: Bool,
-  has_female_title: Bool,
-  has_word: Bool,  // false if it has just initials and listed titles, wherever they stand
-} where 1 <= parts.size <= max_parts
+pub data Name is Ordered { parts: List<Part>, has_male_title: Bool, has_female_title: Bool }
+  where 1 <= parts.size <= max_parts
 
 fn separates_phrases(c: Char) -> Bool { c is ',' | '(' | ')' }
 
@@ -100,6 +100,8 @@ pub spec fn is_initials_or_title(tables: Tables, letters: Str) -> Bool {
 pub spec fn is_marked_truly(tables: Tables, part: Part) -> Bool {
   part.could_be_initials
       == (is_shaped_like_initials(part.letters) and not tables.lists_as_name(part.letters))
+    and part.could_be_title
+      == (tables.title_of(part.letters) is not none and not tables.lists_as_name(part.letters))
     and (not part.is_title or (part.letters.size > 1 and tables.title_of(part.letters) is not none))
 }
 
@@ -128,11 +130,14 @@ fn parse_phrase(tables: Tables, phrase: Str, whole_name: Str) -> List<Part> fail
     proof if is_plain_phrase { words.letters_are_one_word(written) }
     letters = plain_letters(written)
     if letters.is_empty() { continue }
-    could_be_initials = looks_like_initials(letters) and not tables.lists_as_name(letters)
-    is_title = tables.title_of(letters) is not none
+    is_listed_title = tables.title_of(letters) is not none
+    is_listed_name = tables.lists_as_name(letters)
+    could_be_initials = looks_like_initials(letters) and not is_listed_name
+    could_be_title = is_listed_title and not is_listed_name
+    is_title = is_listed_title
       and parts.all(part => part.is_title)
       and not is_capitalized_as_initials(written, whole_name)
-    parts.push(Part { letters, written, could_be_initials, is_title })
+    parts.push(Part { letters, written, could_be_initials, could_be_title, is_title })
   }
 
   parts
@@ -140,12 +145,6 @@ fn parse_phrase(tables: Tables, phrase: Str, whole_name: Str) -> List<Part> fail
 
 fn has_title(tables: Tables, parts: [Part], title: Title) -> Bool {
   parts.any(part => part.is_title and tables.title_of(part.letters) == title)
-}
-
-// "Prof" isn't set aside in "R. K. Prof", but it's still no evidence of who this is.
-fn is_word(tables: Tables, part: Part) -> Bool {
-  part.is_full_word()
-    and (tables.title_of(part.letters) is none or tables.lists_as_name(part.letters))
 }
 
 pub fn parse(tables: Tables, text: Str) -> Name fails Problem {
@@ -161,8 +160,10 @@ pub fn parse(tables: Tables, text: Str) -> Name fails Problem {
     every part in result.parts { is_marked_truly(tables, part) }
   }
 
-  claim if succeeds and result.has_word {
-    any part in result.parts { not is_initials_or_title(tables, part.letters) }
+  claim if succeeds {
+    every part in result.parts {
+      if part.is_full_word() { not is_initials_or_title(tables, part.letters) }
+    }
   }
 
   claim if succeeds {
@@ -199,7 +200,6 @@ pub fn parse(tables: Tables, text: Str) -> Name fails Problem {
     parts,
     has_male_title: has_title(tables, parts, :male),
     has_female_title: has_title(tables, parts, :female),
-    has_word: parts.any(part => is_word(tables, part)),
   }
 }
 

@@ -18,7 +18,8 @@ test "case, accents, apostrophes and invisible characters don't count" {
 
 test "initials are told from words by their shape" {
   expect parse(shipped, "R RK AK APJ pvsr AVSN").parts.all(part => part.could_be_initials)
-  expect parse(shipped, "RAM Anu Sri Ansh Lyn Amit Om").parts.all(part => part.is_full_word())
+  expect parse(shipped, "RAM Anu Ansh Lyn Amit Om").parts.all(part => part.is_full_word())
+  expect not parse(shipped, "Anu Sri").parts[1].could_be_initials
 }
 
 fn titles_in(text: Str) -> Text {

@@ -249,7 +249,9 @@ fn reply_for(tables: Tables, id: Id, left_text: Str, right_text: Str) -> Reply f
 
   left = read_name(tables, id, "left", left_text)
   right = read_name(tables, id, "right", right_text)
-  show(id, left, right, judge.compare(tables, left, right))
+  judgment = judge.compare(tables, left, right)
+  proof words_are_evidence(tables, left, right, judgment.alignment.pairings)
+  show(id, left, right, judgment)
 }
 
 pub proof fn swapping_never_changes_the_reply(tables: Tables, id: Id, a: Str, b: Str) {

@@ -62,6 +62,7 @@ spec fn has_word(name: Name, span: Span) -> Bool {
     span.has(position)
       and part.letters.size > 1
       and not part.could_be_initials
+      and not part.could_be_title
       and not part.is_title
   }
 }
@@ -95,7 +96,7 @@ pub spec fn first_reason_that_fits(left: Name, right: Name, alignment: Alignment
     :doubtful_pairing
   } else if are_man_and_woman(left, right) {
     :titles_conflict
-  } else if words == 0 or not left.has_word or not right.has_word {
+  } else if words == 0 {
     :initials_only
   } else if words == 1 and alignment.pairings.any(pairing => pairing.how is :initial) {
     :too_few_full_words
@@ -106,7 +107,6 @@ pub spec fn first_reason_that_fits(left: Name, right: Name, alignment: Alignment
 
 pub fn decide(left: Name, right: Name, alignment: Alignment) -> Reason {
   claim result == first_reason_that_fits(left, right, alignment)
-  claim if result.verdict == :full_match { left.has_word and right.has_word }
   claim if result.verdict == :full_match { rests_on_a_word(left, right, alignment) }
   claim if result.verdict == :full_match {
     covers_left(left, alignment) and covers_right(right, alignment)
@@ -123,7 +123,7 @@ pub fn decide(left: Name, right: Name, alignment: Alignment) -> Reason {
   if titles_conflict(left, right) { return :titles_conflict }
 
   written_out = alignment.pairings.count(pairing => pairing.is_written_out(left, right))
-  if written_out == 0 or not left.has_word or not right.has_word { return :initials_only }
+  if written_out == 0 { return :initials_only }
   relies_on_initial = alignment.pairings.any(pairing => pairing.how is :initial)
   if relies_on_initial and written_out < full_words_beside_an_initial { return :too_few_full_words }
   :all_parts_agree

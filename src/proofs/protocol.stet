@@ -1,5 +1,16 @@
 part of protocol
 
+proof fn words_are_evidence(tables: Tables, left: Name, right: Name, paired: [Pairing]) {
+  require every part in left.parts { names.is_marked_truly(tables, part) }
+  require every part in right.parts { names.is_marked_truly(tables, part) }
+  claim paired.count(pairing => is_evidence(tables, left, right, pairing))
+    >= paired.count(pairing => verdicts.pairs_words(left, right, pairing))
+
+  prove every pairing in paired {
+    if verdicts.pairs_words(left, right, pairing) { is_evidence(tables, left, right, pairing) }
+  }
+}
+
 // How many of the first `size` parts are written as `word`, and are in the span.
 spec fn times_in(parts: [Part], size: Int, span: Span, word: Text) -> Int {
   require 0 <= size <= parts.size
