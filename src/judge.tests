@@ -231,6 +231,14 @@ test "a man's title against a woman's needs review" {
   expect reason_for("Smt. Sri Tara", "Sri Tara") == :all_parts_agree
 }
 
+test "a second title doesn't hide that one is a man's and the other a woman's" {
+  expect reason_for("Mr. Sri Kiran Varnekar", "Mrs. Sri Kiran Varnekar") == :titles_conflict
+  expect reason_for("MR MS VARNEKAR", "MRS MS VARNEKAR") == :titles_conflict
+  expect reason_for("MR MR VARNEKAR", "MRS MR VARNEKAR") == :titles_conflict
+  expect reason_for("Sri Kiran (Smt.)", "Mr. Kiran") == :titles_conflict
+  expect reason_for("Smt. Sri Tara", "Mrs. Sree Tara") == :all_parts_agree
+}
+
 test "a close spelling that the tables don't know needs review" {
   expect paired("Kamal Varnekar", "Kamala Vernakar")
     == "Kamal=Kamala close_spelling, Varnekar=Vernakar close_spelling"
