@@ -9,7 +9,7 @@ import ./names { Name, Part }
 import ./pairings { Pairing }
 import ./relations
 import ./runs { Span }
-import ./tables { Tables }
+import ./tables { Tables, Title }
 import ./verdicts
 import ./words { is_plain, words_of }
 
@@ -189,6 +189,15 @@ spec fn is_evidence(tables: Tables, left: Name, right: Name, pairing: Pairing) -
     }
 }
 
+// Whether a name has a title of this kind that the other doesn't have, in any spelling.
+spec fn has_own_title(tables: Tables, name: Name, other: Name, kind: Title) -> Bool {
+  any part in name.parts {
+    part.is_title and tables.title_of(part.letters) == kind and every it in other.parts {
+      tables.respelled(it.letters) != tables.respelled(part.letters)
+    }
+  }
+}
+
 // These claims go from what the clerk typed to what the clerk reads.
 fn reply_for(tables: Tables, id: Id, left_text: Str, right_text: Str) -> Reply fails Refusal {
   // Having no surname is never an error, since one word is enough.
@@ -209,6 +218,15 @@ fn reply_for(tables: Tables, id: Id, left_text: Str, right_text: Str) -> Reply f
     paired = judge.compare(tables, left, right).alignment.pairings
     paired.count(pairing => is_evidence(tables, left, right, pairing))
       >= if paired.any(pairing => pairing.how is :initial) { 2 } else { 1 }
+  }
+
+  // A husband never matches his wife, whatever other titles they have.
+  claim if succeeds and result.verdict == "match" {
+    left = names.parse(tables, left_text)
+    right = names.parse(tables, right_text)
+    not (has_own_title(tables, left, right, :male) and has_own_title(tables, right, left, :female))
+      and not (has_own_title(tables, left, right, :female)
+        and has_own_title(tables, right, left, :male))
   }
 
   // A match shows nothing unpaired, and nothing in doubt.
