@@ -29,8 +29,11 @@ pub fn Part.is_full_word(self) -> Bool {
   not @could_be_initials and not @could_be_title and not @is_title
 }
 
-pub data Name is Ordered { parts: List<Part>, has_male_title: Bool, has_female_title: Bool }
-  where 1 <= parts.size <= max_parts
+pub data Name is Ordered {
+  parts: List<Part>,
+  male_titles: List<Text>,  // the keys of those that are set aside, so that "Sree" is "Sri"
+  female_titles: List<Text>,
+} where 1 <= parts.size <= max_parts
 
 fn separates_phrases(c: Char) -> Bool { c is ',' | '(' | ')' }
 
@@ -143,8 +146,32 @@ fn parse_phrase(tables: Tables, phrase: Str, whole_name: Str) -> List<Part> fail
   parts
 }
 
-fn has_title(tables: Tables, parts: [Part], title: Title) -> Bool {
-  parts.any(part => part.is_title and tables.title_of(part.letters) == title)
+pub spec fn are_the_titles_of(keys: [Text], tables: Tables, parts: [Part], kind: Title) -> Bool {
+  (every key in keys {
+    any part in parts {
+      key.bytes == tables.respelled(part.letters)
+        and part.is_title
+        and tables.title_of(part.letters) == kind
+    }
+  })
+    and every part in parts {
+      if part.is_title and tables.title_of(part.letters) == kind {
+        any key in keys { key.bytes == tables.respelled(part.letters) }
+      }
+    }
+}
+
+pub spec fn has_its_titles(tables: Tables, name: Name) -> Bool {
+  are_the_titles_of(name.male_titles, tables, name.parts, :male)
+    and are_the_titles_of(name.female_titles, tables, name.parts, :female)
+}
+
+fn title_keys(tables: Tables, parts: [Part], kind: Title) -> List<Text> {
+  claim are_the_titles_of(result, tables, parts, kind)
+
+  parts
+    .filter(part => part.is_title and tables.title_of(part.letters) == kind)
+    .map(part => tables.key_of(part.letters))
 }
 
 pub fn parse(tables: Tables, text: Str) -> Name fails Problem {
@@ -166,12 +193,7 @@ pub fn parse(tables: Tables, text: Str) -> Name fails Problem {
     }
   }
 
-  claim if succeeds {
-    result.has_male_title
-        == (any part in result.parts { part.is_title and tables.title_of(part.letters) == :male })
-      and result.has_female_title
-        == (any part in result.parts { part.is_title and tables.title_of(part.letters) == :female })
-  }
+  claim if succeeds { has_its_titles(tables, result) }
 
   // Some part always needs a partner.
   claim if succeeds {
@@ -198,8 +220,8 @@ pub fn parse(tables: Tables, text: Str) -> Name fails Problem {
   if parts.all(part => part.is_title) { parts[parts.size - 1].is_title = false }
   Name {
     parts,
-    has_male_title: has_title(tables, parts, :male),
-    has_female_title: has_title(tables, parts, :female),
+    male_titles: title_keys(tables, parts, :male),
+    female_titles: title_keys(tables, parts, :female),
   }
 }
 

@@ -269,6 +269,8 @@ fn reply_for(tables: Tables, id: Id, left_text: Str, right_text: Str) -> Reply f
   right = read_name(tables, id, "right", right_text)
   judgment = judge.compare(tables, left, right)
   proof words_are_evidence(tables, left, right, judgment.alignment.pairings)
+  proof own_titles_conflict(tables, left, right)
+  proof own_titles_conflict(tables, right, left)
   show(id, left, right, judgment)
 }
 

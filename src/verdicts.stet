@@ -39,14 +39,21 @@ pub fn count_unpaired(name: Name, is_paired: fn(Int) -> Bool) -> Int {
   count
 }
 
-fn is_titled_as_man(name: Name) -> Bool { name.has_male_title and not name.has_female_title }
+fn has_more(titles: [Text], others: [Text]) -> Bool {
+  claim result == not are_among(titles, others)
 
-fn is_titled_as_woman(name: Name) -> Bool { name.has_female_title and not name.has_male_title }
+  titles.any(title => titles.count(it => it == title) > others.count(it => it == title))
+}
 
-// "Mr. Varnekar" and "Mrs. Varnekar" are likely to be husband and wife.
+fn could_be_husband_and_wife(husband: Name, wife: Name) -> Bool {
+  has_more(husband.male_titles, wife.male_titles)
+    and has_more(wife.female_titles, husband.female_titles)
+}
+
+// A title that both have doesn't tell them apart, and may be a word of the name, as in
+// "Smt. Sri Tara" and "Sri Tara".
 fn titles_conflict(left: Name, right: Name) -> Bool {
-  (is_titled_as_man(left) and is_titled_as_woman(right))
-    or (is_titled_as_woman(left) and is_titled_as_man(right))
+  could_be_husband_and_wife(left, right) or could_be_husband_and_wife(right, left)
 }
 
 pub spec fn covers_left(left: Name, alignment: Alignment) -> Bool {
@@ -79,10 +86,18 @@ pub spec fn is_in_doubt(pairing: Pairing) -> Bool {
   pairing.how is :close_spelling | :joined_initial | :possible_initials
 }
 
+pub spec fn are_among(titles: [Text], others: [Text]) -> Bool {
+  opaque
+  every title in titles {
+    titles.count(it => it == title) <= others.count(it => it == title)
+  }
+}
+
 pub spec fn are_man_and_woman(left: Name, right: Name) -> Bool {
-  left.has_male_title != left.has_female_title
-    and right.has_male_title != right.has_female_title
-    and left.has_male_title != right.has_male_title
+  not (are_among(left.male_titles, right.male_titles)
+      or are_among(right.female_titles, left.female_titles))
+    or not (are_among(right.male_titles, left.male_titles)
+      or are_among(left.female_titles, right.female_titles))
 }
 
 // The table of reasons in README.md, row by row.

@@ -11,6 +11,34 @@ proof fn words_are_evidence(tables: Tables, left: Name, right: Name, paired: [Pa
   }
 }
 
+proof fn own_titles_are_unshared(
+  tables: Tables,
+  name: Name,
+  other: Name,
+  kind: Title,
+  titles: [Text],
+  others: [Text],
+) {
+  require names.are_the_titles_of(titles, tables, name.parts, kind)
+  require names.are_the_titles_of(others, tables, other.parts, kind)
+  claim if has_own_title(tables, name, other, kind) { not verdicts.are_among(titles, others) }
+
+  if has_own_title(tables, name, other, kind) {
+    prove any title in titles { not others.has(title) }
+  }
+}
+
+proof fn own_titles_conflict(tables: Tables, left: Name, right: Name) {
+  require names.has_its_titles(tables, left), names.has_its_titles(tables, right)
+  claim if has_own_title(tables, left, right, :male)
+      and has_own_title(tables, right, left, :female) {
+    verdicts.are_man_and_woman(left, right) and verdicts.are_man_and_woman(right, left)
+  }
+
+  own_titles_are_unshared(tables, left, right, :male, left.male_titles, right.male_titles)
+  own_titles_are_unshared(tables, right, left, :female, right.female_titles, left.female_titles)
+}
+
 // How many of the first `size` parts are written as `word`, and are in the span.
 spec fn times_in(parts: [Part], size: Int, span: Span, word: Text) -> Int {
   require 0 <= size <= parts.size
