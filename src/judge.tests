@@ -145,6 +145,14 @@ test "words may be joined and respelled at once" {
   expect reason_for("Laxmiom Rao", "Lakshmi Omrao") == :all_parts_agree
 }
 
+test "a short word may be joined and respelled at once, for review" {
+  expect paired("Noor Ul Tanvir", "Nurul Tanvir")
+    == "Noor Ul=Nurul joined_initial, Tanvir=Tanvir same"
+  expect reason_for("Shams Ud Din", "Shamsuddeen") == :doubtful_pairing
+  expect reason_for("Ram Ji Varnekar", "Ramjee Varnekar") == :doubtful_pairing
+  expect reason_for("Syed Ul Tanvir", "Saiyedul Tanvir") == :doubtful_pairing
+}
+
 test "an initial follows its word's spelling" {
   expect reason_for("Ravi Mohan W.", "Ravi Mohan Varnekar") == :all_parts_agree
   expect reason_for("F. Mohan Varnekar", "Phani Mohan Varnekar") == :all_parts_agree
