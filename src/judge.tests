@@ -280,6 +280,29 @@ test "a name matches itself with its spaces left out" (name: Words) {
   expect reason_for(written(name), written(name).replace(" ", "")) == :all_parts_agree
 }
 
+table Spelling | one: Str  | other: Str {
+  by_vowels    | "noor"    | "nur"
+  by_letters   | "laxmi"   | "lakshmee"
+  by_row       | "hussain" | "hossain"
+}
+
+type Neighbor = ul | ud | ji | al | k | b | pv | om | sri | mohan
+type Neighbors = List<Neighbor> where it.size <= 2
+
+test "a respelled word that's joined to any neighbors is never different" (
+  word: Spelling,
+  leading: Neighbors,
+  trailing: Neighbors,
+) {
+  first = leading.map(it => it.name)
+  last = trailing.map(it => it.name)
+  apart = "Kondal {first.join(" ")} {word.one} {last.join(" ")}"
+  joined = "Kondal {first.join("")}{word.other}{last.join("")}"
+
+  // With a surname on one side, the other can't have anything left over.
+  expect reason_for(apart, "{joined} Varnekar") == :extra_parts
+}
+
 test "a first name alone is never different from the whole name" (name: Words) {
   expect reason_for(name[0].name, written(name)).verdict != :different
 }
