@@ -52,7 +52,7 @@ The server finds the pairing of parts with the best verdict. The first `reason` 
 | `abbreviation` | Md., Mohammed |
 | `initial` | R., Ravi; or RM, Ravi Mohan |
 | `close_spelling` | Kamal, Kamala |
-| `joined_initial` | V. Arun, Varun; or Md Al Tanvir, Mohammedaltanvir |
+| `joined_initial` | V. Arun, Varun; or Noor Ul, Nurul; or Md Al Tanvir, Mohammedaltanvir |
 | `possible_initials` | RM, Ravi; or RAM, Ravi Anil Mohan |
 
 `unpaired` lists the parts that have no partner, and `titles` the titles that were set aside.

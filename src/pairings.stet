@@ -86,6 +86,17 @@ fn abbreviates(short: Run, long: Run) -> Bool {
   short.expansions.has_any(long.spellings) or short.expansions.has_any(long.expansions)
 }
 
+// "Noor Ul" is "Nurul". The other side has to be a single word, or "R. Ravi K." would be "Ravi K.".
+fn joins_initials_into(run: Run, word: Run) -> Bool {
+  claim every tables: Tables {
+    if result and run.follows(tables) and word.follows(tables) {
+      relations.join_into(tables, run.parts, word.parts)
+    }
+  }
+
+  run.has_initials() and word.is_one_part() and run.doubtful_spellings.has_any(word.spellings)
+}
+
 // One side has to be a single word, or "Ram Mohan" would be close to "Raj Mohan".
 fn are_spelled_closely(left: Run, right: Run) -> Bool {
   claim every tables: Tables {
@@ -137,6 +148,7 @@ fn relate(left: Run, right: Run) -> How? {
     return if left.joins_initials or right.joins_initials { :joined_initial } else { :abbreviation }
   }
 
+  if joins_initials_into(left, right) or joins_initials_into(right, left) { return :joined_initial }
   if are_spelled_closely(left, right) { return :close_spelling }
 
   // A title may turn out to be a word of the name, as in "Sri Devi", but "Dr" isn't for "Drishti".

@@ -23,14 +23,17 @@ pub spec fn key_with(tables: Tables, parts: [Part], at: Int, word: [u8]) -> List
   tables.respelled(joined(parts[..at]) + word + joined(parts[at + 1..]))
 }
 
-// Whether the parts are words, and have this key as they stand or with a variant of one.
+// Whether the parts have this key as they stand, or with a variant of one.
+pub spec fn have_key(tables: Tables, parts: [Part], key: [u8]) -> Bool {
+  key == tables.respelled(joined(parts)) or any at, part in parts {
+    any word: Text {
+      tables.has_variant(part.letters, word) and key == key_with(tables, parts, at, word)
+    }
+  }
+}
+
 pub spec fn are_spelled(tables: Tables, parts: [Part], key: [u8]) -> Bool {
-  parts.all(part => not part.could_be_initials)
-    and (key == tables.respelled(joined(parts)) or any at, part in parts {
-      any word: Text {
-        tables.has_variant(part.letters, word) and key == key_with(tables, parts, at, word)
-      }
-    })
+  parts.all(part => not part.could_be_initials) and have_key(tables, parts, key)
 }
 
 // Whether the parts have this key once an abbreviation is written out.
@@ -61,6 +64,12 @@ spec fn are_titles(parts: [Part]) -> Bool { parts.all(part => part.is_title) }
 
 pub spec fn are_variants(tables: Tables, a: [Part], b: [Part]) -> Bool {
   any key: Text { are_spelled(tables, a, key) and are_spelled(tables, b, key) }
+}
+
+pub spec fn join_into(tables: Tables, parts: [Part], word: [Part]) -> Bool {
+  has_initials(parts) and word.size == 1 and any key: Text {
+    have_key(tables, parts, key) and are_spelled(tables, word, key)
+  }
 }
 
 pub spec fn abbreviate(tables: Tables, short: [Part], long: [Part]) -> Bool {
@@ -111,8 +120,10 @@ pub spec fn are_related(tables: Tables, how: How, a: [Part], b: [Part]) -> Bool 
       is_abbreviated and abbreviate_only_words(tables, a) and abbreviate_only_words(tables, b)
     :initial => has_no_title and (stand_for(tables, a, b) or stand_for(tables, b, a))
     :close_spelling => are_close(tables, a, b)
-    :joined_initial =>
-      (has_initials(a) or has_initials(b)) and (joined(a) == joined(b) or is_abbreviated)
+    :joined_initial => ((has_initials(a) or has_initials(b))
+        and (joined(a) == joined(b) or is_abbreviated))
+      or join_into(tables, a, b)
+      or join_into(tables, b, a)
     :possible_initials =>
       has_no_title and (may_stand_for(tables, a, b) or may_stand_for(tables, b, a))
   }

@@ -17,11 +17,12 @@ pub data Run {
   span: Span,
   parts: List<Part>,  // in the order that they're joined
   letters: Text,
-  key: Text,                      // the letters after the spelling rules
-  initials: Text,                 // "rmv" for both "Ravi Mohan Varnekar" and "RM Warnekar"
-  spellings: Set<Text> = Set(),   // the keys of the run and its variants
-  expansions: Set<Text> = Set(),  // its keys with an abbreviation written out
-  joins_initials: Bool = false,   // to an abbreviation, as "Md Al Amin" may
+  key: Text,                              // the letters after the spelling rules
+  initials: Text,                         // "rmv" for both "Ravi Mohan Varnekar" and "RM Warnekar"
+  spellings: Set<Text> = Set(),           // the keys of the run and its variants
+  expansions: Set<Text> = Set(),          // its keys with an abbreviation written out
+  doubtful_spellings: Set<Text> = Set(),  // in place of `spellings`, for "Noor Ul" or "V. Arun"
+  joins_initials: Bool = false,           // to an abbreviation, as "Md Al Amin" may
 } where not parts.is_empty()
 
 // Whether what the run has worked out is true of its parts.
@@ -30,6 +31,7 @@ pub spec fn Run.follows(self, tables: Tables) -> Bool {
     and @key.bytes == tables.respelled(@letters)
     and @initials.bytes == relations.initials(tables, @parts)
     and (every key in @spellings { relations.are_spelled(tables, @parts, key) })
+    and (every key in @doubtful_spellings { relations.have_key(tables, @parts, key) })
     and (every key in @expansions { relations.are_short_for(tables, @parts, key) })
     and (@joins_initials
       or (@spellings.is_empty() and @expansions.is_empty())
@@ -89,6 +91,14 @@ fn keys_with_one_replaced(
   keys
 }
 
+fn spellings_of(tables: Tables, parts: [Part]) -> Set<Text> {
+  claim every key in result { relations.have_key(tables, parts, key) }
+
+  var keys = keys_with_one_replaced(tables, parts, part => tables.variants_of(part.letters))
+  keys.add(tables.key_of(letters_of(parts)))
+  keys
+}
+
 fn has_initials_beside_abbreviation(tables: Tables, parts: [Part]) -> Bool {
   claim result == not relations.abbreviate_only_words(tables, parts)
 
@@ -105,14 +115,18 @@ fn Run.new(tables: Tables, span: Span, parts: [Part]) -> Run {
   initials = initials_of(tables, parts)
   var run = Run { span, parts, letters, key: tables.key_of(letters), initials }
 
-  // The tables are for words. The rule for "rr" would make "Ravi" of "R. Ravi", and only an
-  // abbreviation can look like initials.
+  if not run.has_initials() {
+    run.spellings = spellings_of(tables, parts)
+  } else if not run.is_one_part() {
+    // The initials must leave a trace, or the rule for "rr" would make "Ravi" of "R. Ravi".
+    words = parts.filter(part => not part.could_be_initials)
+    run.doubtful_spellings = spellings_of(tables, parts).difference(spellings_of(tables, words))
+  }
+
+  // An abbreviation can look like initials, but it's never joined to a lone letter.
   if run.has_lone_letter() { return run }
   run.expansions = keys_with_one_replaced(tables, parts, part => tables.expansions_of(part.letters))
   run.joins_initials = has_initials_beside_abbreviation(tables, parts)
-  if run.has_initials() { return run }
-  run.spellings = keys_with_one_replaced(tables, parts, part => tables.variants_of(part.letters))
-  run.spellings.add(run.key)
   run
 }
 
