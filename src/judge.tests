@@ -160,6 +160,16 @@ test "an initial follows its word's spelling" {
   expect reason_for("W. Meena", "V. Meena") == :doubtful_pairing
 }
 
+test "an initial that's taken from another spelling needs review" {
+  expect paired("B. Varnekar", "Vijay Varnekar")
+    == "B=Vijay possible_initials, Varnekar=Varnekar same"
+  expect reason_for("Ravi Mohan A.", "Ravi Mohan Iyer") == :doubtful_pairing
+  expect reason_for("P. Mohan Varnekar", "Fani Mohan Varnekar") == :doubtful_pairing
+  expect reason_for("FM Varnekar", "Phani Varnekar") == :doubtful_pairing
+  expect reason_for("FM Varnekar", "Phani Mohan Varnekar") == :doubtful_pairing
+  expect reason_for("O. Mohan Varnekar", "Anil Mohan Varnekar") == :parts_conflict
+}
+
 test "a spelling rule never swallows an initial" {
   expect reason_for("Ravi EE", "Ravi") == :extra_parts
   expect reason_for("R. Ravi", "Ravi") == :extra_parts
