@@ -1,4 +1,5 @@
 // All of these names are invented.
+import json
 import random
 import ./helpers { Entry, Rows, shipped }
 
@@ -362,6 +363,48 @@ test "with any tables, a name matches itself beside a word that they don't list"
   text = name.map(word => word.name).join(" ")
   expect reason_with(supplied, "{text} Kondal", "{text} KONDAL") == :all_parts_agree
   expect reason_with(supplied, text, "{text} Kondal").verdict == :needs_review
+}
+
+// Checks the initial of `one` against `other`, alone and run together with another.
+fn expect_initial_to_follow(supplied: Tables, one: Str, other: Str) {
+  if not names.parse(supplied, other).parts[0].is_full_word() { return }
+  if reason_with(supplied, "Kondal {one}", "Kondal {other}") != :all_parts_agree { return }
+
+  // One name has a surname, so the other can't have anything left over.
+  initial = one.first_bytes(1).upper_ascii()
+  for (short, long) in [
+    ("{initial}.", "{other} Varnekar"),
+    ("{initial}G", "{other} Varnekar"),
+    ("G{initial} Varnekar", "Gopal {other}"),
+  ] {
+    expect reason_with(supplied, "Kondal {short}", "Kondal {long}") == :extra_parts
+  }
+}
+
+test "where two spellings match, the initial of one is never different from the other" {
+  var by_key = Map<Text, List<Text>>()
+  for a in 'a'..='z' {
+    for b in 'a'..='z' {
+      word = "{Char(u8(a))}{Char(u8(b))}anvir"
+      by_key.get_or_insert(shipped.key_of(word), []).push(word)
+    }
+  }
+
+  rows = json.parse(helpers.shipped_file).root().at("variants").decode<List<List<Text>>>()
+  for spellings in rows + by_key.values() {
+    for one in spellings {
+      for other in spellings { expect_initial_to_follow(shipped, one, other) }
+    }
+  }
+}
+
+test "with any tables, an initial follows each variant of its word" (rows: Rows) {
+  supplied = helpers.tables_of(rows)
+  for row in helpers.accepted(rows) {
+    :variants(a, b) = row else continue
+    expect_initial_to_follow(supplied, a.name, b.name)
+    expect_initial_to_follow(supplied, b.name, a.name)
+  }
 }
 
 test "each entry of the tables has its effect" (rows: Rows) {
