@@ -39,8 +39,9 @@
 - Only neighboring parts are joined, in their written order, or in either order if there are two.
   In a joined word, the rows of variants or the abbreviations may replace one part. If it also
   takes in initials, it needs review.
-- An initial may be the first two letters of its word ("Th."), or the first letter of another
-  spelling ("F." for "Phani").
+- An initial may be the first two letters of its word ("Th."), or its first letter after the
+  spelling rules ("F." for "Phani"). The first letter of any other spelling needs review ("P." for
+  "Fani", or "B." for "Vijay").
 - A spelling is close if it's one edit away and the longer word has 4 to 7 letters, or up to two
   edits away with 8 or more. A word and several joined parts may differ by just one.
 - Among pairings with the same verdict, the reply shows one that leaves the fewest parts unpaired.

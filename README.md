@@ -53,7 +53,7 @@ The server finds the pairing of parts with the best verdict. The first `reason` 
 | `initial` | R., Ravi; or RM, Ravi Mohan |
 | `close_spelling` | Kamal, Kamala |
 | `joined_initial` | V. Arun, Varun; or Noor Ul, Nurul; or Md Al Tanvir, Mohammedaltanvir |
-| `possible_initials` | RM, Ravi; or RAM, Ravi Anil Mohan |
+| `possible_initials` | RM, Ravi; or RAM, Ravi Anil Mohan; or B., Vijay (also spelled Bijay) |
 
 `unpaired` lists the parts that have no partner, and `titles` the titles that were set aside.
 

@@ -123,6 +123,7 @@ test "initials that are run together need review if only some have partners" {
   expect reason_for("RM Varnekar", "Ravi Varnekar") == :doubtful_pairing
   expect reason_for("SS Varnekar", "S Varnekar") == :doubtful_pairing
   expect reason_for("RM Varnekar", "MR Varnekar") == :doubtful_pairing
+  expect reason_for("RM Varnekar", "RK Varnekar") == :parts_conflict
   expect reason_for("RM Varnekar", "DK Varnekar") == :parts_conflict
 }
 

@@ -58,6 +58,23 @@ fn include_initials_of(short: Run, long: Run) -> Bool {
   })
 }
 
+// "B." may be for "Vijay", which is also spelled "Bijay", but it's likelier to be for another name.
+fn are_respelled_initials_of(short: Run, long: Run) -> Bool {
+  claim every tables: Tables {
+    if result and short.follows(tables) and long.follows(tables) {
+      relations.may_stand_for(tables, short.parts, long.parts)
+    }
+  }
+
+  if not short.is_one_part() or not short.is_all_initials() { return false }
+  if long.is_one_part() {
+    return short.letters.bytes.any(letter => long.first_letters[0].has(letter))
+  }
+
+  short.letters.size == long.parts.size
+    and every at, letters in long.first_letters { letters.has(short.letters[at]) }
+}
+
 // "RAM" is shaped like a word, but it may be "Ravi Anil Mohan".
 fn spells_initials_of(short: Run, long: Run) -> Bool {
   short.is_one_part()
@@ -72,7 +89,9 @@ fn may_be_initials_of(short: Run, long: Run) -> Bool {
     }
   }
 
-  include_initials_of(short, long) or spells_initials_of(short, long)
+  include_initials_of(short, long)
+    or are_respelled_initials_of(short, long)
+    or spells_initials_of(short, long)
 }
 
 // "Md" is short for "Mohammed", and for whatever "Mohd" is short for.

@@ -17,6 +17,11 @@ pub spec fn initials(tables: Tables, parts: [Part]) -> List<u8> {
   parts.flat_map(part => initials_in(tables, part))
 }
 
+pub spec fn can_begin_with(tables: Tables, part: Part, letter: u8) -> Bool {
+  part.letters.bytes == [letter]
+    or (not part.could_be_initials and tables.has_first_letter(part.letters, letter))
+}
+
 pub spec fn key_with(tables: Tables, parts: [Part], at: Int, word: [u8]) -> List<u8> {
   require 0 <= at < parts.size
 
@@ -99,10 +104,17 @@ pub spec fn stand_for(tables: Tables, short: [Part], long: [Part]) -> Bool {
     }
 }
 
+pub spec fn begin_spellings_of(tables: Tables, letters: [u8], long: [Part]) -> Bool {
+  (long.size == 1 and letters.any(letter => can_begin_with(tables, long[0], letter)))
+    or (long.size == letters.size
+      and every at, part in long { can_begin_with(tables, part, letters[at]) })
+}
+
 pub spec fn may_stand_for(tables: Tables, short: [Part], long: [Part]) -> Bool {
   short.size == 1
     and ((are_initials(short)
         and initials(tables, long).all(letter => initials(tables, short).has(letter)))
+      or (are_initials(short) and begin_spellings_of(tables, joined(short), long))
       or joined(short) == long.map(part => part.letters[0]))
 }
 

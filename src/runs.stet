@@ -19,17 +19,21 @@ pub data Run {
   letters: Text,
   key: Text,                              // the letters after the spelling rules
   initials: Text,                         // "rmv" for both "Ravi Mohan Varnekar" and "RM Warnekar"
+  first_letters: List<List<u8>>,          // for each part, those that it has in any spelling
   spellings: Set<Text> = Set(),           // the keys of the run and its variants
   expansions: Set<Text> = Set(),          // its keys with an abbreviation written out
   doubtful_spellings: Set<Text> = Set(),  // in place of `spellings`, for "Noor Ul" or "V. Arun"
   joins_initials: Bool = false,           // to an abbreviation, as "Md Al Amin" may
-} where not parts.is_empty()
+} where not parts.is_empty(), first_letters.size == parts.size
 
 // Whether what the run has worked out is true of its parts.
 pub spec fn Run.follows(self, tables: Tables) -> Bool {
   @letters.bytes == relations.joined(@parts)
     and @key.bytes == tables.respelled(@letters)
     and @initials.bytes == relations.initials(tables, @parts)
+    and (every at, part in @parts {
+      every letter in @first_letters[at] { relations.can_begin_with(tables, part, letter) }
+    })
     and (every key in @spellings { relations.are_spelled(tables, @parts, key) })
     and (every key in @doubtful_spellings { relations.have_key(tables, @parts, key) })
     and (every key in @expansions { relations.are_short_for(tables, @parts, key) })
@@ -67,6 +71,15 @@ fn initials_of(tables: Tables, parts: [Part]) -> Text {
   }
 
   initials
+}
+
+fn first_letters_of(tables: Tables, part: Part) -> List<u8> {
+  claim every letter in result { relations.can_begin_with(tables, part, letter) }
+
+  if not part.could_be_initials { return tables.first_letters_of(part.letters) }
+
+  // No one letter stands for "RK", or "RM" would be a possible partner for it.
+  if part.letters.size == 1 { [part.letters[0]] } else { [] }
 }
 
 // Returns the keys that result from replacing any one of the parts with one of its other forms.
@@ -113,7 +126,8 @@ fn Run.new(tables: Tables, span: Span, parts: [Part]) -> Run {
 
   letters = letters_of(parts)
   initials = initials_of(tables, parts)
-  var run = Run { span, parts, letters, key: tables.key_of(letters), initials }
+  first_letters = parts.map(part => first_letters_of(tables, part))
+  var run = Run { span, parts, letters, key: tables.key_of(letters), initials, first_letters }
 
   if not run.has_initials() {
     run.spellings = spellings_of(tables, parts)

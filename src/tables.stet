@@ -87,6 +87,18 @@ pub spec fn Tables.has_expansion(self, short: Str, word: [u8]) -> Bool {
     and listed.any(it => it.bytes == word or @has_variant(it, word))
 }
 
+// Whether the letter begins the word or its key, or a spelling that one rule would turn into that.
+spec fn Tables.can_begin(self, word: [u8], letter: u8) -> Bool {
+  word.first() == letter
+    or @respelled(word).first() == letter
+    or @spellings.any(((from, to)) => from[0] == letter and to.bytes.is_prefix_of(@respelled(word)))
+}
+
+pub spec fn Tables.has_first_letter(self, letters: [u8], letter: u8) -> Bool {
+  @can_begin(letters, letter)
+    or any word: Text { @has_variant(letters, word) and @can_begin(word, letter) }
+}
+
 // Applies the spelling rules in order. Spellings that have the same key are the same word.
 pub fn Tables.key_of(self, letters: Str) -> Text {
   claim result.bytes == @respelled(letters)
@@ -110,6 +122,30 @@ pub fn Tables.lists_as_name(self, letters: Str) -> Bool {
   claim if result { @has_variant(letters, letters) }
 
   @variants_of(letters).has(letters)
+}
+
+fn Tables.first_letters_by_rules(self, word: Str) -> List<u8> {
+  claim every letter in result { @can_begin(word, letter) }
+
+  key = @key_of(word)
+  var found = List<u8>()
+  if word.bytes.first() is some(letter) { found.push(letter) }
+  if key.bytes.first() is some(letter) { found.push(letter) }
+  for (from, to) in @spellings {
+    if key.starts_with(to) { found.push(from[0]) }
+  }
+
+  found
+}
+
+// Returns the letters that a word's spellings begin with, such as the "b" of "bijay" for "vijay".
+pub fn Tables.first_letters_of(self, letters: Str) -> List<u8> {
+  claim every letter in result { @has_first_letter(letters, letter) }
+
+  var found = @first_letters_by_rules(letters)
+  for word in @variants_of(letters) { found.append(@first_letters_by_rules(word)) }
+
+  found
 }
 
 pub fn Tables.is_abbreviation(self, letters: Str) -> Bool { @abbreviations.has(letters) }
