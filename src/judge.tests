@@ -127,6 +127,13 @@ test "initials that are run together need review if only some have partners" {
   expect reason_for("RM Varnekar", "DK Varnekar") == :parts_conflict
 }
 
+test "three initials aren't taken for the start of one word" {
+  expect reason_for("ANK Mohan Varnekar", "Ankit Mohan Varnekar") == :doubtful_pairing
+  expect reason_for("Indr Mohan Varnekar", "Indrani Mohan Varnekar") == :doubtful_pairing
+  expect reason_for("FRT Mohan Varnekar", "Phrtila Mohan Varnekar") == :doubtful_pairing
+  expect reason_for("Th. Mohan Varnekar", "Thangam Mohan Varnekar") == :all_parts_agree
+}
+
 test "initials that happen to spell a word need review" {
   expect paired("RAM Varnekar", "Ravi Anil Mohan Varnekar")
     == "RAM=Ravi Anil Mohan possible_initials, Varnekar=Varnekar same"
