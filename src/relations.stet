@@ -97,8 +97,9 @@ pub spec fn stand_for(tables: Tables, short: [Part], long: [Part]) -> Bool {
     and are_initials(short)
     and not are_initials(long)
     and if long.size == 1 {
-      joined(short).is_prefix_of(joined(long))
-        or initials(tables, short).is_prefix_of(tables.respelled(joined(long)))
+      joined(short).size <= 2
+        and (joined(short).is_prefix_of(joined(long))
+          or initials(tables, short).is_prefix_of(tables.respelled(joined(long))))
     } else {
       initials(tables, short) == initials(tables, long)
     }
