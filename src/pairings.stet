@@ -47,7 +47,8 @@ fn are_initials_of(short: Run, long: Run) -> Bool {
   }
 
   if not long.is_one_part() { return short.initials == long.initials }
-  long.letters.starts_with(short.letters) or long.key.starts_with(short.initials)
+  short.letters.size <= 2
+    and (long.letters.starts_with(short.letters) or long.key.starts_with(short.initials))
 }
 
 // Whether initials that are run together include the other side's, as "RM" does for "Ravi".
