@@ -51,6 +51,11 @@ test "what can't be compared is refused, and never dropped" {
   expect parse(shipped, text) fails :unsupported_writing
 }
 
+test "a symbol or a numeral isn't read as the letters that it's drawn with" {
+  expect parse(shipped, each("Ravi™", "Ravi Ⅷ", "№ Ravi", "₨", "Ⓡavi")) fails :unsupported_writing
+  expect letters_of("Ｒａｖｉ Su\u{fb01}ya D\u{ff07}Varna") == "ravi sufiya dvarna"
+}
+
 test "a name may be as large as the limits, and no larger" {
   expect parse(shipped, "a".repeat(400)).parts.size == 1
   expect parse(shipped, "a".repeat(401)) fails :name_too_long
