@@ -79,6 +79,16 @@ test "a letter is read the same way with or without Unicode's tables" {
   }
 }
 
+// The planes after these two have only ideographs, tags, selectors and private use.
+test "only a letter adds letters to a name" {
+  for code in 0..0x20000 {
+    c = Char.of(u32(code)) else continue
+    if unicode.is_letter(c) { continue }
+    letters = plain_letters("Ra{c}vi") catch _ { continue }
+    expect (code, letters) == (code, "ravi")
+  }
+}
+
 // These are the accented letters that romanized Indian names commonly have.
 test "a single word with accents is a name" {
   for letter in "āīūēōṛṝḷḹḻṅñṭḍṇśṣḥṃṁṟṉé".chars {
