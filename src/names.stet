@@ -60,11 +60,14 @@ fn plain_letters(written: Str) -> Text fails Problem {
   if written.bytes.all(c => c.is_letter()) { return written.lower_ascii() }
 
   var letters = ""
-  for c in unicode.fold_full(unicode.nfkd(written)).chars {
-    if c is 'a'..='z' {
-      letters.push_char(c)
-    } else if not (is_accent(c) or is_apostrophe(c) or unicode.is_default_ignorable(c)) {
-      fail :unsupported_writing
+  for typed in written.chars {
+    for c in unicode.fold_full(unicode.nfkd("{typed}")).chars {
+      // NFKD also spells out symbols, and makes "TM" of "™".
+      if c is 'a'..='z' and unicode.is_letter(typed) {
+        letters.push_char(c)
+      } else if not (is_accent(c) or is_apostrophe(c) or unicode.is_default_ignorable(c)) {
+        fail :unsupported_writing
+      }
     }
   }
 
