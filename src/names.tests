@@ -42,6 +42,11 @@ test "two capitals among small letters are initials, and not a title" {
   expect titles_in("MS VARNEKAR") == "MS"
 }
 
+test "a character that doesn't count can't turn initials into a title" {
+  expect titles_in("MS\u{200b} Varnekar") == ""
+  expect titles_in("\u{feff}MS Varnekar") == ""
+}
+
 test "a name with no letters is refused" {
   expect parse(shipped, each("", " ", ". , -", "'")) fails :empty_name
 }
