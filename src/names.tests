@@ -84,6 +84,25 @@ test "a letter is read the same way with or without Unicode's tables" {
   }
 }
 
+// All that the verdict goes by.
+fn reading_of(text: Str) -> Name {
+  name = parse(shipped, text)
+  Name { ..name, parts: name.parts.map(part => Part { ..part, written: "" }) }
+}
+
+test "an ignored character changes nothing, wherever it stands" {
+  text = each("MS Varnekar", "MS VARNEKAR", "Ms Tara", "Varnekar, DR Sri RK", "Smt. Kumari")
+  ignored = each("\u{200b}", "\u{feff}", "\u{ad}", "\u{301}", "'", "’")
+  for at in 0..=text.size {
+    expect reading_of("{text[..at]}{ignored}{text[at..]}") == reading_of(text)
+  }
+}
+
+test "an accented letter is read as the plain one is" {
+  (accented, plain) = each(("MŚ Tara", "MS Tara"), ("Mś Tara", "Ms Tara"), ("MS Ōṃ", "MS Om"))
+  expect reading_of(accented) == reading_of(plain)
+}
+
 // The planes after these two have only ideographs, tags, selectors and private use.
 test "only a letter adds letters to a name" {
   for code in 0..0x20000 {
