@@ -84,8 +84,10 @@ fn looks_like_initials(letters: Str) -> Bool {
 }
 
 // In "MS Varnekar" the capitals mark initials, but in "MS VARNEKAR" they say nothing.
-fn is_capitalized_as_initials(written: Str, whole_name: Str) -> Bool {
-  written.size == 2 and written == written.upper_ascii() and whole_name != whole_name.upper_ascii()
+fn is_capitalized_as_initials(letters: Str, written: Str, whole_name: Str) -> Bool {
+  letters.size == 2
+    and written == unicode.upper(written)
+    and whole_name != unicode.upper(whole_name)
 }
 
 // The claims' own account of which short words are initials, from NOTES.md.
@@ -142,7 +144,7 @@ fn parse_phrase(tables: Tables, phrase: Str, whole_name: Str) -> List<Part> fail
     could_be_title = is_listed_title and not is_listed_name
     is_title = is_listed_title
       and parts.all(part => part.is_title)
-      and not is_capitalized_as_initials(written, whole_name)
+      and not is_capitalized_as_initials(letters, written, whole_name)
     parts.push(Part { letters, written, could_be_initials, could_be_title, is_title })
   }
 
