@@ -237,6 +237,11 @@ test "a title counts as a word only if the variants list it" {
   expect reason_for("K. Kumari", "K. Kumari") == :all_parts_agree
 }
 
+test "someone whose only name is also a title may have a title after it" {
+  expect reason_for("Kumari (Smt.)", "Kumari Varnekar") == :extra_parts
+  expect reason_for("Kumari, Smt.", "Smt. Kumari") == :all_parts_agree
+}
+
 test "a title may turn out to be part of the name" {
   expect paired("Sri Devi", "Sreedevi") == "Sri Devi=Sreedevi variant"
   expect reason_for("Kumari Tara", "Tara Kumari") == :all_parts_agree
