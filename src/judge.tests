@@ -1,7 +1,7 @@
 // All of these names are invented.
 import json
 import random
-import ./helpers { Entry, Rows, shipped }
+import ./helpers { Entry, Row, Rows, shipped }
 
 // Judges the names both ways around.
 fn reason_with(tables: Tables, left_text: Str, right_text: Str) -> Reason {
@@ -376,6 +376,25 @@ test "with any tables, a name matches itself beside a word that they don't list"
   text = name.map(word => word.name).join(" ")
   expect reason_with(supplied, "{text} Kondal", "{text} KONDAL") == :all_parts_agree
   expect reason_with(supplied, text, "{text} Kondal").verdict == :needs_review
+}
+
+fn expect_title_to_change_nothing(supplied: Tables, title: Str, name: Str) {
+  if not names.parse(supplied, title).parts[0].could_be_title { return }
+  if reason_with(supplied, name, name) != :all_parts_agree { return }
+  for titled in ["{title} {name}", "{name}, {title}", "{name} ({title})", "({title}) {name}"] {
+    expect reason_with(supplied, titled, name) == :all_parts_agree
+    expect reason_with(supplied, titled, "{name} Kondal").verdict == :needs_review
+  }
+}
+
+test "a title changes nothing for a name of one word, wherever it may stand" (rows: Rows) {
+  supplied =
+    helpers.tables_of([Row.neutral(:sri), :female(:kumari), :variants(:kumari, :kumari)] + rows)
+  for title in Entry.all {
+    for name in Entry.all {
+      expect_title_to_change_nothing(supplied, title.name, name.name)
+    }
+  }
 }
 
 // Checks the initial of `one` against `other`, alone and run together with another.
