@@ -221,8 +221,12 @@ pub fn parse(tables: Tables, text: Str) -> Name fails Problem {
   if parts.is_empty() { fail :empty_name }
   if parts.size > max_parts { fail :too_many_parts }
 
-  // Someone's only name may be "Kumari".
-  if parts.all(part => part.is_title) { parts[parts.size - 1].is_title = false }
+  // Someone's only name may be "Kumari", in "Smt. Kumari" or "Kumari (Smt.)".
+  if parts.all(part => part.is_title) {
+    kept = parts.find_last_where(part => not part.could_be_title) else (parts.size - 1)
+    parts[kept].is_title = false
+  }
+
   Name {
     parts,
     male_titles: title_keys(tables, parts, :male),
