@@ -79,6 +79,12 @@ test "initials alone never match" {
   expect reason_for("AKV", "AKV") == :initials_only
 }
 
+test "three initials that end in a vowel never match" {
+  initials = each("RKA", "RKY", "SKA", "Shri PNU")
+  expect reason_for(initials, initials) == :initials_only
+  expect reason_for("R. RKY Varnekar", "Ravi RKY Varnekar") == :too_few_full_words
+}
+
 test "an initial doesn't take the word that a full word needs" {
   expect paired("M. Mohan Ravi", "Mohan Madhav Ravi")
     == "M=Madhav initial, Mohan=Mohan same, Ravi=Ravi same"
