@@ -352,6 +352,21 @@ test "a name's initials never match, and are never different" (name: Words) {
   }
 }
 
+test "the initials of a usual name of three parts never match, whatever its surname" {
+  given = each("Ravi", "Sunil", "Meena", "Dinesh", "Tara", "Pooja")
+  for middle in ["Kumar", "Mohan", "Singh", "Prasad", "Nath", "Devi", "Bai", "Chandra", "Venkat"] {
+    for surname_initial in 'A'..='Z' {
+      initials = "{given.first_bytes(1)}{middle.first_bytes(1)}{Char(u8(surname_initial))}"
+      expect reason_for(initials, initials) == :initials_only
+    }
+  }
+}
+
+test "a name of three letters matches, even in capitals" {
+  name = each("RAM", "ANU", "UMA", "JHA", "PRI", "FLO", "JYO", "SAI", "ASH")
+  expect reason_for(name, name) == :all_parts_agree
+}
+
 // The rest use tables that an operator could supply.
 
 test "with no tables, only the letters count" {
