@@ -6,10 +6,13 @@
   stand for a word in a match only beside two pairings of words that are written out.
 - **Is a changed surname a variation?** Here it isn't. "Sunita Sharma" and "Sunita Verma" are
   different, since nothing tells them from "Ramesh Kumar" and "Suresh Kumar".
-- **Which short words are initials?** A word of one or two letters could be, and so could one with
-  no vowel after its first letter ("APJ", but not "Ansh"), unless the variants list it. So "Jo"
-  alone needs review until it's listed. "MAK" can't be told from "RAM" and counts as a word, so it
-  matches "MAK", though it only gets a review against three words that it could stand for.
+- **Which short words are initials?** A word of one or two letters could be. So could one with no
+  vowel after its first letter ("APJ", but not "Ansh"), and one of three that begins with two
+  consonants, unless the second is h, l, r or w ("RKA", but not "Jha"). A word that the variants
+  list never is, so "Jo" alone needs review until it's listed.
+- **Should a short name in capitals need review?** "MAK" and "AKU" can't be told from "RAM" and
+  "ANU", so each matches itself, even if it was meant as initials. That bends rule 2. The
+  alternative is a review for everyone whose only word is that short, until it's listed.
 - **Can a title count as a word of a name?** Only if the variants list it too, as tables.json does
   for "Kumari". Otherwise it says no more than initials do, wherever it stands. So "R. K. Prof"
   needs review even against itself, and so does "Divya Sri K." against "Divya Sri Kondal" until

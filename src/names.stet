@@ -74,12 +74,18 @@ fn plain_letters(written: Str) -> Text fails Problem {
   letters
 }
 
+// "Jha" and "Pri" can be said, and "Rka" can't.
+fn can_begin_a_word(first: u8, second: u8) -> Bool {
+  is_vowel(first) or is_vowel(second) or second is 'h' | 'l' | 'r' | 'w'
+}
+
 // Many documents are all in capitals, so only a word's shape can tell "APJ" from "RAM".
 fn looks_like_initials(letters: Str) -> Bool {
   claim result == is_shaped_like_initials(letters)
 
   if letters.size <= 2 { return true }
   if is_vowel(letters[0]) and letters.ends_with("sh") { return false }  // as in "Ansh"
+  if letters.size == 3 and not can_begin_a_word(letters[0], letters[1]) { return true }
   not letters.bytes[1..].any(letter => is_vowel(letter))
 }
 
@@ -94,6 +100,9 @@ fn is_capitalized_as_initials(letters: Str, written: Str, whole_name: Str) -> Bo
 spec fn is_shaped_like_initials(letters: [u8]) -> Bool {
   size = letters.size
   size <= 2
+    or (size == 3
+      and letters[0] is not 'a' | 'e' | 'i' | 'o' | 'u' | 'y'
+      and letters[1] is not 'a' | 'e' | 'i' | 'o' | 'u' | 'y' | 'h' | 'l' | 'r' | 'w')
     or ((every at in 1..size { letters[at] is not 'a' | 'e' | 'i' | 'o' | 'u' | 'y' })
       and not (letters[0] is 'a' | 'e' | 'i' | 'o' | 'u' | 'y' and letters[size - 2..] == "sh"))
 }
