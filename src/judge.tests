@@ -248,6 +248,11 @@ test "someone whose only name is also a title may have a title after it" {
   expect reason_for("Kumari, Smt.", "Smt. Kumari") == :all_parts_agree
 }
 
+test "a title that leads another is still a title" {
+  expect reason_for("Kumari Sri", "Kumari") == :extra_parts
+  expect reason_for("Kumari Sri", "Sri Varnekar") == :extra_parts
+}
+
 test "a title may turn out to be part of the name" {
   expect paired("Sri Devi", "Sreedevi") == "Sri Devi=Sreedevi variant"
   expect reason_for("Kumari Tara", "Tara Kumari") == :all_parts_agree
