@@ -36,6 +36,13 @@ test "a name is never all titles" {
   expect titles_in("Smt. Kumari") == "Smt"
 }
 
+test "a title that ends its phrase is never set aside for one that leads it" {
+  first = each("Kumari", "Sri", "Smt", "Dr")
+  last = each("Kumari", "Sri", "Shree", "Prof")
+  expect titles_in("{first} {last}") == first
+  expect titles_in("Late, {first} {last}") == "Late {first}"
+}
+
 test "two capitals among small letters are initials, and not a title" {
   expect titles_in("MS Varnekar") == ""
   expect titles_in("Ms Varnekar") == "Ms"
