@@ -34,7 +34,8 @@
 - Spaces, dots, commas, dashes and round brackets separate parts. Case, accents, apostrophes and
   invisible characters are ignored.
 - A listed title is a title only at the start of a name, or after a comma, a bracket or another
-  title. If every part is one, the last that the variants list as a name is kept, or else the last.
+  title. If every part is one, the last isn't set aside. But one that the variants list is kept
+  instead if a comma or a bracket follows it, as in "Kumari (Smt.)".
 - Two capitals in a name that has small letters are initials and not a title, as in "MS Varnekar".
   In "MS VARNEKAR" they're a title, so that matches "VARNEKAR".
 - A title that was set aside can hide a real word, so "Sri Devi" matches "Devi" as well as

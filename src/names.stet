@@ -216,7 +216,7 @@ pub fn parse(tables: Tables, text: Str) -> Name fails Problem {
 
   if text.size > max_bytes { fail :name_too_long }
 
-  var parts = List<Part>()
+  var parts = List<Part>(), ending_name: Int? = none
   phrases = words.split(text, c => separates_phrases(c))
   for at, phrase in phrases {
     invariant if is_plain(text) {
@@ -225,16 +225,14 @@ pub fn parse(tables: Tables, text: Str) -> Name fails Problem {
     }
 
     parts.append(parse_phrase(tables, phrase, text))
+    if parts.last() is some(last) and not last.could_be_title { ending_name = parts.size - 1 }
   }
 
   if parts.is_empty() { fail :empty_name }
   if parts.size > max_parts { fail :too_many_parts }
 
-  // Someone's only name may be "Kumari", in "Smt. Kumari" or "Kumari (Smt.)".
-  if parts.all(part => part.is_title) {
-    kept = parts.find_last_where(part => not part.could_be_title) else (parts.size - 1)
-    parts[kept].is_title = false
-  }
+  // Someone's only name may be "Kumari", in "Smt. Kumari" or "Kumari (Smt.)", but not "Kumari Sri".
+  if parts.all(part => part.is_title) { parts[ending_name else (parts.size - 1)].is_title = false }
 
   Name {
     parts,
