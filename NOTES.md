@@ -17,8 +17,19 @@
   for "Kumari". Otherwise it says no more than initials do, wherever it stands. So "R. K. Prof"
   needs review even against itself, and so does "Divya Sri K." against "Divya Sri Kondal" until
   "sri" is listed.
-- **May a title be someone's initials?** "MS VARNEKAR" matches "M. S. VARNEKAR", as it should. By
-  the same rule "Dr. Ravi" matches "D. R. Ravi", since pairing ignores case.
+- **Are "MS" and "DR" titles or initials?** Each is read one way, by the rule below on two capitals.
+  So "MS VARNEKAR" matches "KM VARNEKAR" and "M. S. VARNEKAR", "Dr. Ravi" matches "D. R. Ravi", and
+  "DR. Meena Varnekar" is different from "Meena Tara Varnekar". The alternative is a review
+  whenever the two readings disagree.
+- **May two letters stand for a word in a match?** They do for "Th." and "Md.", and so for capitals
+  that may be two initials. "RA Mohan Varnekar" matches "Ravi Mohan Varnekar", and "KR Varnekar"
+  matches "Kumar Varnekar". The alternative is a review for capitals, including "MD Tanvir".
+- **May "Sri" and "Shri" be either titles or words in a match?** They are, so "Sri Devi" matches
+  "Devi" as well as "Sridevi", and "Shri Raj" matches "Rajshri", who may be his wife. The
+  alternative is a review, which every "Shri Ravi" would get against "Ravi".
+- **May a slip come on top of another variation?** A close spelling is only looked for between words
+  as they're written or respelled by the rules. So "Mohd" is different from "Mohammod", and
+  "Zia Ul" from "Ziyaul", until the tables know those spellings. The alternative is more reviews.
 - **Should other scripts, "S/O" and "@" be understood?** The spec speaks only of romanized names, so
   they're refused with an error, and the clerk types just the name, in a to z.
 
@@ -38,8 +49,8 @@
   instead if a comma or a bracket follows it, as in "Kumari (Smt.)".
 - Two capitals in a name that has small letters are initials and not a title, as in "MS Varnekar".
   In "MS VARNEKAR" they're a title, so that matches "VARNEKAR".
-- A title that was set aside can hide a real word, so "Sri Devi" matches "Devi" as well as
-  "Sridevi". A title is never the initial of a word, and no initial stands for one.
+- A title that was set aside is never the initial of a word, and no initial stands for one. It
+  counts as a man's or a woman's even if it's paired, so "Sri Devi" and "Smt. Sridevi" need review.
 - Only neighboring parts are joined, in their written order, or in either order if there are two.
   In a joined word, the rows of variants or the abbreviations may replace one part. If it also
   takes in initials, it needs review.

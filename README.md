@@ -24,13 +24,14 @@ The reply is this, on one line:
     "unpaired":{"left":[],"right":[]},"titles":{"left":["Smt"],"right":[]}}
 
 Keep it on a private network. It doesn't check senders, names travel unencrypted, and a reply can be
-about ten times the size of its request. SIGTERM stops it. A bad option or table exits with 2.
+about ten times the size of its request. A few hundred crafted requests a second from one sender
+can keep the rest waiting. SIGTERM stops it. A bad option or table exits with 2.
 
 ## The protocol
 
 A request is one datagram of JSON, with an `id` of 1 to 64 bytes and the two names in `compare`. The
 reply repeats the id. If none comes in two seconds, send the request again. A datagram that isn't a
-JSON object with a `compare` gets no reply.
+JSON object with a `compare`, in UTF-8 and with no key repeated, gets no reply.
 
 The server finds the pairing of parts with the best verdict. The first `reason` that fits is given:
 
@@ -94,7 +95,7 @@ Proved of all names, in terms of the parts that they were split into:
 - A match pairs such a word with such a word, and does so twice if an initial stands for a word.
   Only a listed title is ever set aside, and never a single letter.
 - A name with a man's title never matches one with a woman's, if both titles were set aside and
-  neither is also in the other name.
+  neither is also in the other name, in any spelling.
 - The reply shows each part exactly once: in one pairing, or unpaired, or as a title.
 - Each pairing's `how` is true of its parts and the tables, as src/relations.stet defines it.
 - The reason is the first in the table above that fits. So a match leaves only titles unpaired, and
@@ -113,12 +114,13 @@ The rest is only tested:
 
 - How a name that isn't plain is split, or refused. So for a name with accents or an apostrophe,
   it's only tested that one word is enough, and that no word is dropped.
-- Which of a name's listed titles are set aside, and how the tables' file is read.
+- Which of a name's listed titles are set aside, that a repeated one counts twice, and how the
+  tables' file is read.
 - That every possible pairing is found, other than of a word with itself. This is tested with the
   shipped tables and with generated ones, and on names of up to twelve parts.
 - How a request's JSON is read, that a request gets its reply, and starting and stopping.
 
-A usual request takes about 0.1 ms. The worst names that could be crafted took about 0.1 s.
+A usual request takes about 0.15 ms. The worst names that could be crafted took about 0.1 s.
 
 ## The code
 
