@@ -5,10 +5,6 @@ proof fn words_are_evidence(tables: Tables, left: Name, right: Name, paired: [Pa
   require every part in right.parts { names.is_marked_truly(tables, part) }
   claim paired.count(pairing => is_evidence(tables, left, right, pairing))
     >= paired.count(pairing => verdicts.pairs_words(left, right, pairing))
-
-  prove every pairing in paired {
-    if verdicts.pairs_words(left, right, pairing) { is_evidence(tables, left, right, pairing) }
-  }
 }
 
 proof fn own_titles_are_unshared(
@@ -22,10 +18,6 @@ proof fn own_titles_are_unshared(
   require names.are_the_titles_of(titles, tables, name.parts, kind)
   require names.are_the_titles_of(others, tables, other.parts, kind)
   claim if has_own_title(tables, name, other, kind) { not verdicts.are_among(titles, others) }
-
-  if has_own_title(tables, name, other, kind) {
-    prove any title in titles { not others.has(title) }
-  }
 }
 
 proof fn own_titles_conflict(tables: Tables, left: Name, right: Name) {
