@@ -261,6 +261,27 @@ test "a title may turn out to be part of the name" {
   expect reason_for("Kumari", "Kumari") == :all_parts_agree
 }
 
+test "a title that's joined behind a word needs review" {
+  (left, right, shown) = each(
+    ("Shri Raj Varnekar", "Rajshri Varnekar", "Shri Raj=Rajshri"),
+    ("Sri Jaya Varnekar", "Jayasree Varnekar", "Sri Jaya=Jayasree"),
+    ("Raj, Shri", "Rajshri", "Raj Shri=Rajshri"),
+    ("Km. Raj", "Rajkumari", "Km Raj=Rajkumari"),
+  )
+  expect reason_for(left, right) == :doubtful_pairing
+  expect paired(left, right).starts_with("{shown} joined_title")
+}
+
+test "a title may be joined in front, and a last word that isn't set aside is no title" {
+  (left, right, shown) = each(
+    ("Sri Devi", "Sridevi", "Sri Devi=Sridevi"),
+    ("Devi, Sri", "Sridevi", "Devi Sri=Sridevi"),
+    ("Raj Shri", "Rajshri", "Raj Shri=Rajshri"),
+  )
+  expect reason_for(left, right) == :all_parts_agree
+  expect paired(left, right) == "{shown} joined"
+}
+
 test "a title is never an initial, and never has one" {
   expect reason_for("Dr. Tara Varnekar", "Drishti Tara Varnekar") == :extra_parts
   expect reason_for("Dr. Tara Varnekar", "D. Tara Varnekar") == :extra_parts
