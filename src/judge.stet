@@ -104,6 +104,22 @@ pub proof fn swapping_never_changes_the_verdict(tables: Tables, left: Name, righ
   }
 }
 
+// "Shri Raj" mustn't pass as "Rajshri". Whatever its kind, each pairing of a match is true with its
+// titles in front.
+pub proof fn no_match_rests_on_a_title_behind_a_word(tables: Tables, left: Name, right: Name) {
+  claim if compare(tables, left, right) returns judgment {
+    judgment.reason.verdict != :full_match or every pairing in judgment.alignment.pairings {
+      any a in relations.readings(left.parts[pairing.left.start..pairing.left.end]) {
+        any b in relations.readings(right.parts[pairing.right.start..pairing.right.end]) {
+          relations.are_related(tables, pairing.how, a, b)
+            and relations.titles_lead(a)
+            and relations.titles_lead(b)
+        }
+      }
+    }
+  }
+}
+
 // Whether `places` says where each part of `short` is in `long`. Titles needn't be there.
 pub spec fn is_contained(short: Name, long: Name, places: [Int]) -> Bool {
   places.size == short.parts.size and every at, part in short.parts {

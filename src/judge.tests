@@ -359,6 +359,25 @@ test "a respelled word that's joined to any neighbors is never different" (
   expect reason_for(apart, "{joined} Varnekar") == :extra_parts
 }
 
+fn shipped_titles() -> List<Text> {
+  lists = json.parse(helpers.shipped_file).root().at("titles").decode<Map<Text, List<Text>>>()
+  lists.values().flat_map(titles => titles)
+}
+
+test "any title matches if it's joined in front, and needs review if it's joined behind" {
+  (word, spelling) = each(("raj", "raj"), ("laxmi", "lakshmi"), ("hussain", "hossain"))
+  for title in shipped_titles() {
+    for apart in ["{title} {word}", "{word}, {title}", "{word} ({title})"] {
+      expect reason_for(apart, "{title}{spelling}") == :all_parts_agree
+        or names.parse(shipped, title).parts[0].could_be_initials
+      expect reason_for(apart, "{spelling}{title}") == :doubtful_pairing
+    }
+
+    expect reason_for("{word}, {title} Gopal", "{spelling}{title}gopal") == :doubtful_pairing
+    expect reason_for("Gopal {word}, {title}", "Gopal{spelling}{title}") == :doubtful_pairing
+  }
+}
+
 test "a first name alone is never different from the whole name" (name: Words) {
   expect reason_for(name[0].name, written(name)).verdict != :different
 }

@@ -67,6 +67,11 @@ spec fn has_title(parts: [Part]) -> Bool { parts.any(part => part.is_title) }
 
 spec fn are_titles(parts: [Part]) -> Bool { parts.all(part => part.is_title) }
 
+// Whether nothing but titles comes before any title, in the order that the parts are joined.
+pub spec fn titles_lead(parts: [Part]) -> Bool {
+  every at, part in parts { not part.is_title or are_titles(parts[..at]) }
+}
+
 pub spec fn are_variants(tables: Tables, a: [Part], b: [Part]) -> Bool {
   any key: Text { are_spelled(tables, a, key) and are_spelled(tables, b, key) }
 }
