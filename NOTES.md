@@ -25,8 +25,8 @@
   that may be two initials. "RA Mohan Varnekar" matches "Ravi Mohan Varnekar", and "KR Varnekar"
   matches "Kumar Varnekar". The alternative is a review for capitals, including "MD Tanvir".
 - **May "Sri" and "Shri" be either titles or words in a match?** They are, so "Sri Devi" matches
-  "Devi" as well as "Sridevi", and "Shri Raj" matches "Rajshri", who may be his wife. The
-  alternative is a review, which every "Shri Ravi" would get against "Ravi".
+  "Devi" as well as "Sridevi". The alternative is a review, which every "Shri Ravi" would get
+  against "Ravi".
 - **May a slip come on top of another variation?** A close spelling is only looked for between words
   as they're written or respelled by the rules. So "Mohd" is different from "Mohammod", and
   "Zia Ul" from "Ziyaul", until the tables know those spellings. The alternative is more reviews.
@@ -40,6 +40,7 @@
 4. Each part of a name is used in at most one pairing.
 5. A match never overlooks a part of either name, other than a title.
 6. Nobody is called different because the server paired the parts badly, when a better way exists.
+7. A match never rests on a title joined behind a word.
 
 ## Other rules
 - Spaces, dots, commas, dashes and round brackets separate parts. Case, accents, apostrophes and
@@ -54,6 +55,8 @@
 - Only neighboring parts are joined, in their written order, or in either order if there are two.
   In a joined word, the rows of variants or the abbreviations may replace one part. If it also
   takes in initials, it needs review.
+- A pairing that joins a title behind a part that isn't one is `joined_title`, whichever was written
+  first, unless it's of another doubtful kind. Only a part that could be set aside is such a title.
 - An initial may be the first two letters of its word ("Th."), or its first letter after the
   spelling rules ("F." for "Phani"). The first letter of any other spelling needs review ("P." for
   "Fani", or "B." for "Vijay").

@@ -39,7 +39,7 @@ The server finds the pairing of parts with the best verdict. The first `reason` 
 |-|-|-|
 | `different` | `parts_conflict` | Each name has a part with no partner |
 | `needs_review` | `extra_parts` | Just one has, as when a surname is missing |
-| `needs_review` | `doubtful_pairing` | A pairing is one of the last three kinds below |
+| `needs_review` | `doubtful_pairing` | A pairing is one of the last four kinds below |
 | `needs_review` | `titles_conflict` | One has a man's title, and the other a woman's, besides any that they share |
 | `needs_review` | `initials_only` | No pairing has a full word, rather than initials or a title, on both sides |
 | `needs_review` | `too_few_full_words` | An initial stands for a word, and only one pairing has full words |
@@ -54,6 +54,7 @@ The server finds the pairing of parts with the best verdict. The first `reason` 
 | `initial` | R., Ravi; or RM, Ravi Mohan |
 | `close_spelling` | Kamal, Kamala |
 | `joined_initial` | V. Arun, Varun; or Noor Ul, Nurul; or Md Al Tanvir, Mohammedaltanvir |
+| `joined_title` | Shri Raj, Rajshri; or Km. Raj, Rajkumari (but Sri Devi, Sridevi is `joined`) |
 | `possible_initials` | RM, Ravi; or RAM, Ravi Anil Mohan; or B., Vijay (also spelled Bijay) |
 
 `unpaired` lists the parts that have no partner, and `titles` the titles that were set aside.
@@ -96,6 +97,8 @@ Proved of all names, in terms of the parts that they were split into:
   Only a listed title is ever set aside, and never a single letter.
 - A name with a man's title never matches one with a woman's, if both titles were set aside and
   neither is also in the other name, in any spelling.
+- A match never rests on a title joined behind a part that isn't one. That means a title that could
+  be set aside, so not the last word of "Raj Shri".
 - The reply shows each part exactly once: in one pairing, or unpaired, or as a title.
 - Each pairing's `how` is true of its parts and the tables, as src/relations.stet defines it.
 - The reason is the first in the table above that fits. So a match leaves only titles unpaired, and

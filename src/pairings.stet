@@ -15,6 +15,7 @@ pub table How       | is_doubtful: Bool {
   initial           | false
   close_spelling    | true
   joined_initial    | true
+  joined_title      | true
   possible_initials | true
 }
 
@@ -149,6 +150,12 @@ fn begin_alike(left: Run, right: Run) -> Bool {
     and left.parts[0].letters == right.parts[0].letters
 }
 
+// "Sri Devi" may well be "Sridevi", but "Rajshri" may be the wife of "Shri Raj".
+fn doubt_title_behind(how: How, left: Run, right: Run) -> How {
+  if how.is_doubtful { return how }
+  if left.has_title_behind() or right.has_title_behind() { :joined_title } else { how }
+}
+
 fn relate(left: Run, right: Run) -> How? {
   claim if left.parts.size == 1 and right.parts.size == 1 and left.letters == right.letters {
     result == :same or (left.parts[0].is_title and right.parts[0].is_title)
@@ -161,11 +168,15 @@ fn relate(left: Run, right: Run) -> How? {
   }
 
   if begin_alike(left, right) or (left.is_all_titles() and right.is_all_titles()) { return none }
-  if left.letters == right.letters { return relate_same_letters(left, right) }
-  if left.spellings.has_any(right.spellings) { return :variant }
+  if left.letters == right.letters {
+    return doubt_title_behind(relate_same_letters(left, right), left, right)
+  }
+
+  if left.spellings.has_any(right.spellings) { return doubt_title_behind(:variant, left, right) }
   if abbreviates(left, right) or abbreviates(right, left) {
     // The spelling rules can swallow such initials, and make "Mohammed" of "Md DH".
-    return if left.joins_initials or right.joins_initials { :joined_initial } else { :abbreviation }
+    if left.joins_initials or right.joins_initials { return :joined_initial }
+    return doubt_title_behind(:abbreviation, left, right)
   }
 
   if joins_initials_into(left, right) or joins_initials_into(right, left) { return :joined_initial }

@@ -236,6 +236,7 @@ fn reply_for(tables: Tables, id: Id, left_text: Str, right_text: Str) -> Reply f
       and every shown in result.pairings {
         shown.how != "close_spelling"
           and shown.how != "joined_initial"
+          and shown.how != "joined_title"
           and shown.how != "possible_initials"
       }
   }

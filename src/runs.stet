@@ -152,6 +152,14 @@ pub fn Run.is_all_titles(self) -> Bool { @parts.all(part => part.is_title) }
 
 pub fn Run.has_title(self) -> Bool { @parts.any(part => part.is_title) }
 
+// Whether a title is joined behind a part that isn't one.
+pub fn Run.has_title_behind(self) -> Bool {
+  claim result == not relations.titles_lead(@parts)
+
+  first_other = @parts.find_where(part => not part.is_title) else return false
+  @parts[first_other..].any(part => part.is_title)
+}
+
 pub fn Run.has_initials(self) -> Bool { @parts.any(part => part.could_be_initials) }
 
 fn Run.has_lone_letter(self) -> Bool { @parts.any(part => part.letters.size == 1) }
