@@ -311,6 +311,46 @@ test "a close spelling that the tables don't know needs review" {
   expect reason_for("Ram Mohan", "Ramamohan") == :doubtful_pairing
 }
 
+test "a slip on top of another variation needs review" {
+  (left, right, shown) = each(
+    ("Mohd Tanvir", "Mohammod Tanvir", "Mohd=Mohammod close_spelling, Tanvir=Tanvir same"),
+    (
+      "Tara Banerjee",
+      "Tara Bandyopadhyaya",
+      "Tara=Tara same, Banerjee=Bandyopadhyaya close_spelling",
+    ),
+    ("Zia Ul Tanvir", "Ziyaul Tanvir", "Zia Ul=Ziyaul close_spelling, Tanvir=Tanvir same"),
+  )
+  expect reason_for(left, right) == :doubtful_pairing
+  expect paired(left, right) == shown
+}
+
+test "such a slip is counted without the spelling rules, and within the usual limits" {
+  expect reason_for("Sunita Sharma", "Sunita Verma") == :parts_conflict
+  expect reason_for("Mohd Tanvir", "Mahmood Tanvir") == :parts_conflict
+  expect reason_for("Tara De", "Tara Dev") == :parts_conflict
+  expect reason_for("Zia Ul Tanvir", "Zeeyaul Tanvir") == :parts_conflict
+  expect reason_for("Mansur Ul Tanvir", "Manzorul Tanvir") == :parts_conflict
+}
+
+test "such a slip takes in no title, and no initials but two letters beside a word" {
+  expect reason_for("Kr Tanvir", "Umar Tanvir") == :parts_conflict
+  expect reason_for("Zia U Tanvir", "Ziyau Tanvir") == :parts_conflict
+  expect reason_for("Zia Ulk Tanvir", "Ziyaulk Tanvir") == :parts_conflict
+  expect reason_for("Zi Ul Tanvir", "Jiul Tanvir") == :parts_conflict
+  expect paired("Om PK", "OMPR") == "Om=OMPR possible_initials"
+  expect reason_for("Dr. Zia Tanvir", "Drziya Tanvir") == :parts_conflict
+  expect paired("Kumari Tara", "Kuma Ji Tara") == "Tara=Tara same"
+}
+
+test "parts that pair some other way aren't shown as such a slip" {
+  expect paired("Md", "Mohammod") == "Md=Mohammod possible_initials"
+  expect paired("Zia Ul", "Ziaaul") == "Zia Ul=Ziaaul joined_initial"
+
+  // These are one edit apart as they're written, and the same if they're joined backward.
+  expect paired("La Lal", "Lalla") == "La Lal=Lalla joined_initial"
+}
+
 test "a long shared word doesn't make the rest close" {
   expect reason_for("Ram Varnekar", "Raj Varnekar") == :parts_conflict
   expect reason_for("Varnekar K", "Varnekar R") == :parts_conflict
