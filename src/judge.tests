@@ -563,6 +563,62 @@ test "each entry of the tables has its effect" (rows: Rows) {
   }
 }
 
+// Each way to drop a letter, swap two, or add or put in a "z", which no table here knows.
+fn slips_of(word: Str) -> List<Text> {
+  var slips: List<Text> = ["{word}z"]
+  for at in 0..word.size {
+    (start, letter, rest) = (word[..at], word[at..at + 1], word[at + 1..])
+    slips.extend(["{start}{rest}", "{start}z{rest}", "{start}z{letter}{rest}"])
+    if not rest.is_empty() { slips.push("{start}{rest[..1]}{letter}{rest[1..]}") }
+  }
+
+  slips
+}
+
+// `word` is another way to write `text`.
+fn expect_slips_to_need_review(supplied: Tables, text: Str, word: Str) {
+  if names.parse(supplied, text).parts.all(part => part.could_be_initials) { return }
+  for slip in slips_of(word) {
+    if max(word.size, slip.size) < 4 { continue }
+    if names.parse(supplied, slip).parts[0].could_be_initials { continue }
+    reason = reason_with(supplied, "Kondal {text}", "Kondal {slip}")
+
+    // Dropping or swapping letters can give another spelling that the tables know.
+    expect reason == :doubtful_pairing or (reason == :all_parts_agree and not slip.has('z'))
+  }
+}
+
+test "any slip in a form that the shipped tables give needs review" {
+  file = json.parse(helpers.shipped_file)
+  rows = file.root().at("variants").decode<List<List<Text>>>()
+  for row in rows {
+    for one in row {
+      for other in row { expect_slips_to_need_review(shipped, one, other) }
+    }
+  }
+
+  for short, listed in file.root().at("abbreviations").decode<Map<Text, List<Text>>>() {
+    their_rows = rows.filter(row => row.any(word => listed.has(word)))
+    for form in listed + their_rows.flat_map(row => row) {
+      expect_slips_to_need_review(shipped, short, form)
+    }
+  }
+}
+
+test "with any tables, a slip in a form that they give needs review" (rows: Rows) {
+  supplied = helpers.tables_of(rows)
+  for row in helpers.accepted(rows) {
+    if row is :variants(a, b) | :abbreviation(a, b) {
+      expect_slips_to_need_review(supplied, a.name, b.name)
+    }
+  }
+}
+
+test "any slip in a word that takes in words of two letters needs review" {
+  text = each("Zia Ul", "Al Amin", "Shams Ud Din", "Al Noor Ul", "Om Ji", "Ravi PV")
+  expect_slips_to_need_review(shipped, text, text.lower_ascii().replace(" ", ""))
+}
+
 // Some ways for two documents to write the same words. They share words and initials, so that in a
 // long name most parts have several partners, and few choices pair them all.
 table Variation | left: Str    | right: Str   | is_word: Bool | is_doubtful: Bool {
