@@ -27,9 +27,6 @@
 - **May "Sri" and "Shri" be either titles or words in a match?** They are, so "Sri Devi" matches
   "Devi" as well as "Sridevi". The alternative is a review, which every "Shri Ravi" would get
   against "Ravi".
-- **May a slip come on top of another variation?** A close spelling is only looked for between words
-  as they're written or respelled by the rules. So "Mohd" is different from "Mohammod", and
-  "Zia Ul" from "Ziyaul", until the tables know those spellings. The alternative is more reviews.
 - **Should other scripts, "S/O" and "@" be understood?** The spec speaks only of romanized names, so
   they're refused with an error, and the clerk types just the name, in a to z.
 
@@ -41,6 +38,7 @@
 5. A match never overlooks a part of either name, other than a title.
 6. Nobody is called different because the server paired the parts badly, when a better way exists.
 7. A match never rests on a title joined behind a word.
+8. A slip in spelling can earn a review, but never a match.
 
 ## Other rules
 - Spaces, dots, commas, dashes and round brackets separate parts. Case, accents, apostrophes and
@@ -62,4 +60,10 @@
   "Fani", or "B." for "Vijay").
 - A spelling is close if it's one edit away and the longer word has 4 to 7 letters, or up to two
   edits away with 8 or more. A word and several joined parts may differ by just one.
+- Parts that pair in no other way are also close in two cases. Both keep those limits, count edits
+  without the spelling rules, and take in no title that could be set aside.
+  - Two single words, neither shaped like initials, where one is close to an entry in the other's
+    row of variants, a word that the other abbreviates, or an entry in that word's row.
+  - A word, not shaped like initials, that's one edit from joined parts of which some but not all
+    are, so long as each of those has exactly two letters ("Zia Ul").
 - Among pairings with the same verdict, the reply shows one that leaves the fewest parts unpaired.

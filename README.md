@@ -52,7 +52,7 @@ The server finds the pairing of parts with the best verdict. The first `reason` 
 | `variant` | Laxmi, Lakshmi |
 | `abbreviation` | Md., Mohammed |
 | `initial` | R., Ravi; or RM, Ravi Mohan |
-| `close_spelling` | Kamal, Kamala |
+| `close_spelling` | Kamal, Kamala; or Mohd, Mohammod; or Zia Ul, Ziyaul |
 | `joined_initial` | V. Arun, Varun; or Noor Ul, Nurul; or Md Al Tanvir, Mohammedaltanvir |
 | `joined_title` | Shri Raj, Rajshri; or Km. Raj, Rajkumari (but Sri Devi, Sridevi is `joined`) |
 | `possible_initials` | RM, Ravi; or RAM, Ravi Anil Mohan; or B., Vijay (also spelled Bijay) |

@@ -135,6 +135,26 @@ fn are_spelled_closely(left: Run, right: Run) -> Bool {
   are_close(left.letters, right.letters, max_edits) or are_close(left.key, right.key, max_edits)
 }
 
+// "Mohammod" is close to what "Mohd" is short for, and "Ziyaul" to "Zia Ul". The spelling rules
+// aren't applied as well, or "Sharma" would be close to "Varma", and so to "Verma".
+fn is_slip_in_variation_of(word: Run, other: Run) -> Bool {
+  claim every tables: Tables {
+    if result and word.follows(tables) and other.follows(tables) {
+      relations.is_slip_in_variation_of(tables, word.parts, other.parts)
+    }
+  }
+
+  if not word.is_one_part() or word.has_initials() { return false }
+  if word.has_title() or other.has_title() or other.is_all_initials() { return false }
+  if other.is_one_part() {
+    return other.forms.any(form => are_close(word.letters, form))
+  }
+
+  other.has_initials()
+    and other.parts.all(part => not part.could_be_initials or part.letters.size == 2)
+    and are_close(word.letters, other.letters, max_edits: 1)
+}
+
 fn relate_same_letters(left: Run, right: Run) -> How {
   if left.is_one_part() and right.is_one_part() { return :same }
   if left.is_all_initials() and right.is_all_initials() { return :joined }
@@ -192,6 +212,18 @@ fn relate(left: Run, right: Run) -> How? {
   none
 }
 
+// A last resort, for runs that `relate` finds nothing for.
+fn relate_by_slip(left: Run, right: Run) -> How? {
+  claim every tables: Tables {
+    if left.follows(tables) and right.follows(tables) and result is some(how) {
+      relations.are_related(tables, how, left.parts, right.parts)
+    }
+  }
+
+  is_slip = is_slip_in_variation_of(left, right) or is_slip_in_variation_of(right, left)
+  if is_slip { :close_spelling } else { none }
+}
+
 // Whether these parts are the same word, other than a title on both sides.
 pub spec fn are_the_same(left: Name, right: Name, left_at: Int, right_at: Int) -> Bool {
   0 <= left_at < left.parts.size
@@ -220,14 +252,16 @@ pub fn candidates(tables: Tables, left: Name, right: Name) -> List<Pairing> {
 
   left_runs = runs.all_in(tables, left)
   right_runs = runs.all_in(tables, right)
-  var found = List<Pairing>()
+  var found = List<Pairing>(), slips = List<Pairing>()
   for left_done, left_run in left_runs {
+    invariant every it in slips { relations.is_true(tables, left, right, it) }
     invariant every it in found { relations.is_true(tables, left, right, it) }
     invariant every a in left_runs[..left_done] {
       every b in right_runs { is_found_if_same(found, left, right, a.span, b.span) }
     }
 
     for right_done, right_run in right_runs {
+      invariant every it in slips { relations.is_true(tables, left, right, it) }
       invariant every it in found { relations.is_true(tables, left, right, it) }
       invariant every a in left_runs[..left_done] {
         every b in right_runs { is_found_if_same(found, left, right, a.span, b.span) }
@@ -247,15 +281,18 @@ pub fn candidates(tables: Tables, left: Name, right: Name) -> List<Pairing> {
           and right_run.letters == right_run.parts[0].letters
       }
 
-      how = relate(left_run, right_run) else continue
+      related = relate(left_run, right_run)
+      how = related else relate_by_slip(left_run, right_run) else continue
       pairing = Pairing { left: left_run.span, right: right_run.span, how }
       prove relations.are_related(tables, how, left_run.parts, right_run.parts)
       prove relations.is_true(tables, left, right, pairing)
-      found.push(pairing)
+      if related is none { slips.push(pairing) } else { found.push(pairing) }
     }
   }
 
-  found
+  // Two parts may be a slip in one order, and pair better in the other. The search keeps the first
+  // of candidates that cost the same, so the slips go last.
+  found + slips
 }
 
 spec fn is_found_if_same(found: [Pairing], left: Name, right: Name, a: Span, b: Span) -> Bool {

@@ -97,6 +97,24 @@ pub spec fn are_close(tables: Tables, a: [Part], b: [Part]) -> Bool {
       or is_a_slip(tables.respelled(joined(a)), tables.respelled(joined(b)), max_edits))
 }
 
+pub spec fn has_form(tables: Tables, word: Str, form: [u8]) -> Bool {
+  tables.has_variant(word, form) or tables.has_expansion(word, form)
+}
+
+pub spec fn is_slip_in_variation_of(tables: Tables, word: [Part], other: [Part]) -> Bool {
+  word.size == 1
+    and not (has_initials(word) or are_initials(other) or has_title(word) or has_title(other))
+    and if other.size == 1 {
+      any form: Text {
+        has_form(tables, other[0].letters, form) and is_a_slip(joined(word), form, 2)
+      }
+    } else {
+      has_initials(other)
+        and (every part in other { not part.could_be_initials or part.letters.size == 2 })
+        and is_a_slip(joined(word), joined(other), 1)
+    }
+}
+
 pub spec fn stand_for(tables: Tables, short: [Part], long: [Part]) -> Bool {
   short.size == 1
     and are_initials(short)
@@ -141,6 +159,8 @@ pub spec fn are_related(tables: Tables, how: How, a: [Part], b: [Part]) -> Bool 
     :abbreviation => has_titles_in_front and is_plainly_abbreviated
     :initial => has_no_title and (stand_for(tables, a, b) or stand_for(tables, b, a))
     :close_spelling => are_close(tables, a, b)
+      or is_slip_in_variation_of(tables, a, b)
+      or is_slip_in_variation_of(tables, b, a)
     :joined_initial => ((has_initials(a) or has_initials(b))
         and (joined(a) == joined(b) or is_abbreviated))
       or join_into(tables, a, b)

@@ -23,6 +23,7 @@ pub data Run {
   spellings: Set<Text> = Set(),           // the keys of the run and its variants
   expansions: Set<Text> = Set(),          // its keys with an abbreviation written out
   doubtful_spellings: Set<Text> = Set(),  // in place of `spellings`, for "Noor Ul" or "V. Arun"
+  forms: List<Text> = [],                 // for a single word, its variants and what it abbreviates
   joins_initials: Bool = false,           // to an abbreviation, as "Md Al Amin" may
 } where not parts.is_empty(), first_letters.size == parts.size
 
@@ -37,6 +38,7 @@ pub spec fn Run.follows(self, tables: Tables) -> Bool {
     and (every key in @spellings { relations.are_spelled(tables, @parts, key) })
     and (every key in @doubtful_spellings { relations.have_key(tables, @parts, key) })
     and (every key in @expansions { relations.are_short_for(tables, @parts, key) })
+    and (every form in @forms { relations.has_form(tables, @letters, form) })
     and (@joins_initials
       or (@spellings.is_empty() and @expansions.is_empty())
       or relations.abbreviate_only_words(tables, @parts))
@@ -131,6 +133,9 @@ fn Run.new(tables: Tables, span: Span, parts: [Part]) -> Run {
 
   if not run.has_initials() {
     run.spellings = spellings_of(tables, parts)
+    if run.is_one_part() {
+      run.forms = tables.variants_of(letters) + tables.expansions_of(letters)
+    }
   } else if not run.is_one_part() {
     // The initials must leave a trace, or the rule for "rr" would make "Ravi" of "R. Ravi".
     words = parts.filter(part => not part.could_be_initials)
