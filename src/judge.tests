@@ -216,6 +216,12 @@ test "titles are set aside" {
   expect paired("Dr. Meena", "Dr. Meena") == "Meena=Meena same"
 }
 
+test "a title in capitals with its dot turns nobody away" {
+  expect reason_for("DR. Meena Varnekar", "Meena Tara Varnekar") == :extra_parts
+  expect reason_for("DR. Meena Varnekar", "Meena Varnekar") == :all_parts_agree
+  expect reason_for("DR Meena Varnekar", "Meena Tara Varnekar") == :parts_conflict
+}
+
 test "a shared title is no evidence" {
   expect reason_for("Shri Ravi", "Shri Dinesh") == :parts_conflict
   expect reason_for("Shri R. V.", "Shri R. V.") == :initials_only

@@ -10,6 +10,18 @@ test "a reply has the request's id, the verdict and how the parts were paired" {
       + `"unpaired":{"left":["Rani"],"right":[]},"titles":{"left":[],"right":["SMT"]}}`
 }
 
+test "a title in capitals is set aside if it has its dot" {
+  dotted =
+    json.decode<Reply>(ask(`{"id":"7","compare":["DR. Meena Varnekar","Meena Tara Varnekar"]}`))
+  expect dotted.reason == "extra_parts"
+  expect dotted.titles == Sides { left: ["DR"], right: [] }
+  expect dotted.unpaired == Sides { left: [], right: ["Tara"] }
+
+  bare = json.decode<Reply>(ask(`{"id":"7","compare":["DR Meena Varnekar","Meena Tara Varnekar"]}`))
+  expect bare.verdict == "different"
+  expect bare.unpaired == Sides { left: ["DR"], right: ["Tara"] }
+}
+
 test "each verdict has its word" {
   expect ask(`{"id":"7","compare":["Meena","Meena"]}`).contains(`"verdict":"match"`)
   expect ask(`{"id":"7","compare":["Meena","Tara"]}`).contains(`"verdict":"different"`)
