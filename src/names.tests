@@ -49,6 +49,28 @@ test "two capitals among small letters are initials, and not a title" {
   expect titles_in("MS VARNEKAR") == "MS"
 }
 
+const neighbors: List<Text> = ["Meena", "VARNEKAR", "Smt", "Kumari", "R", "Tārā", "'", ""]
+const gaps: List<Text> = [" ", ".", ". ", ", ", " (", ") ", "-", "\u{2013}"]
+
+fn title_marks(text: Str) -> List<Bool> { parse(shipped, text).parts.map(part => part.is_title) }
+
+test "two capitals with a dot are a title wherever they would be in small letters" {
+  title = each("Dr", "Mr", "Ms", "Km", "Sh", "Mx", "Rk")
+  for neighbor in neighbors {
+    for gap in gaps {
+      for rest in ["", "Meena", " Tara Devi", " Smt Tara", " Kumari", ", Meena", ".. TARA"] {
+        expect title_marks("{neighbor}{gap}{title.upper_ascii()}.{rest}")
+          == title_marks("{neighbor}{gap}{title}.{rest}")
+      }
+    }
+  }
+}
+
+test "only a dot directly after two capitals makes a title of them" {
+  text = each("DR . Meena", ".DR Meena", "DR Meena.", "DR-. Meena", "(DR). Meena", "RK. Meena")
+  expect titles_in(text) == ""
+}
+
 test "a character that doesn't count can't turn initials into a title" {
   expect titles_in("MS\u{200b} Varnekar") == ""
   expect titles_in("\u{feff}MS Varnekar") == ""
@@ -98,7 +120,14 @@ fn reading_of(text: Str) -> Name {
 }
 
 test "an ignored character changes nothing, wherever it stands" {
-  text = each("MS Varnekar", "MS VARNEKAR", "Ms Tara", "Varnekar, DR Sri RK", "Smt. Kumari")
+  text = each(
+    "MS Varnekar",
+    "MS. Varnekar",
+    "MS VARNEKAR",
+    "Ms Tara",
+    "Varnekar, DR Sri RK",
+    "Smt. Kumari",
+  )
   ignored = each("\u{200b}", "\u{feff}", "\u{ad}", "\u{301}", "'", "’")
   for at in 0..=text.size {
     expect reading_of("{text[..at]}{ignored}{text[at..]}") == reading_of(text)
