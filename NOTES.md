@@ -18,9 +18,8 @@
   needs review even against itself, and so does "Divya Sri K." against "Divya Sri Kondal" until
   "sri" is listed.
 - **Are "MS" and "DR" titles or initials?** Each is read one way, by the rule below on two capitals.
-  So "MS VARNEKAR" matches "KM VARNEKAR" and "M. S. VARNEKAR", "Dr. Ravi" matches "D. R. Ravi", and
-  "DR. Meena Varnekar" is different from "Meena Tara Varnekar". The alternative is a review
-  whenever the two readings disagree.
+  So "MS VARNEKAR" matches "KM VARNEKAR" and "M. S. VARNEKAR", and "Dr. Ravi" matches "D. R. Ravi".
+  The alternative is a review whenever the two readings disagree.
 - **May two letters stand for a word in a match?** They do for "Th." and "Md.", and so for capitals
   that may be two initials. "RA Mohan Varnekar" matches "Ravi Mohan Varnekar", and "KR Varnekar"
   matches "Kumar Varnekar". The alternative is a review for capitals, including "MD Tanvir".
@@ -48,6 +47,7 @@
   instead if a comma or a bracket follows it, as in "Kumari (Smt.)".
 - Two capitals in a name that has small letters are initials and not a title, as in "MS Varnekar".
   In "MS VARNEKAR" they're a title, so that matches "VARNEKAR".
+- A listed title in two capitals with a dot directly after them is a title wherever "Dr." would be.
 - A title that was set aside is never the initial of a word, and no initial stands for one. It
   counts as a man's or a woman's even if it's paired, so "Sri Devi" and "Smt. Sridevi" need review.
 - Only neighboring parts are joined, in their written order, or in either order if there are two.

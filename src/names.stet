@@ -138,6 +138,7 @@ fn parse_phrase(tables: Tables, phrase: Str, whole_name: Str) -> List<Part> fail
 
   var parts = List<Part>()
   pieces = words.split(phrase, c => separates_parts(c))
+  separators = phrase.char_list().filter(c => separates_parts(c))
   for at, written in pieces {
     invariant if is_plain_phrase {
       parts.map(part => part.written.bytes) == pieces[..at].flat_map(piece => words_of(piece))
@@ -151,9 +152,10 @@ fn parse_phrase(tables: Tables, phrase: Str, whole_name: Str) -> List<Part> fail
     is_listed_name = tables.lists_as_name(letters)
     could_be_initials = looks_like_initials(letters) and not is_listed_name
     could_be_title = is_listed_title and not is_listed_name
+    has_dot = separators.get(at) == '.'
     is_title = is_listed_title
       and parts.all(part => part.is_title)
-      and not is_capitalized_as_initials(letters, written, whole_name)
+      and (has_dot or not is_capitalized_as_initials(letters, written, whole_name))
     parts.push(Part { letters, written, could_be_initials, could_be_title, is_title })
   }
 
