@@ -222,6 +222,28 @@ test "a title in capitals with its dot turns nobody away" {
   expect reason_for("DR Meena Varnekar", "Meena Tara Varnekar") == :parts_conflict
 }
 
+test "a title in two capitals may be initials, so a match that leaves it out takes two words" {
+  expect reason_for("MS VARNEKAR", "KM VARNEKAR") == :too_few_full_words
+  expect reason_for("MS VARNEKAR", "VARNEKAR") == :too_few_full_words
+  expect reason_for("MS. Varnekar", "Varnekar") == :too_few_full_words
+  expect reason_for("MŚ\u{200b} VARNEKAR", "VARNEKAR") == :too_few_full_words
+  expect reason_for("MR RAVI VARNEKAR", "RAVI VARNEKAR") == :all_parts_agree
+}
+
+test "one word is enough if the title is shared, has a partner or isn't two capitals" {
+  expect reason_for("MS VARNEKAR", "Ms Varnekar") == :all_parts_agree
+  expect reason_for("MS VARNEKAR", "M. S. VARNEKAR") == :all_parts_agree
+  expect reason_for("Ms Tara", "Tara") == :all_parts_agree
+  expect reason_for("SMT TARA", "TARA") == :all_parts_agree
+}
+
+test "a title in two capitals hides no earlier reason" {
+  expect reason_for("MS VARNEKAR", "TARA VARNEKAR") == :extra_parts
+  expect reason_for("MS VARNEKAR", "VERNEKAR") == :doubtful_pairing
+  expect reason_for("MS VARNEKAR", "MR VARNEKAR") == :titles_conflict
+  expect reason_for("MS V", "V") == :initials_only
+}
+
 test "a shared title is no evidence" {
   expect reason_for("Shri Ravi", "Shri Dinesh") == :parts_conflict
   expect reason_for("Shri R. V.", "Shri R. V.") == :initials_only
