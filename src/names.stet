@@ -114,6 +114,10 @@ pub spec fn is_initials_or_title(tables: Tables, letters: Str) -> Bool {
       and not tables.lists_as_name(letters))
 }
 
+pub spec fn are_two_plain_capitals(written: [u8]) -> Bool {
+  written.size == 2 and every c in written { c is 'A'..='Z' }
+}
+
 pub spec fn is_marked_truly(tables: Tables, part: Part) -> Bool {
   part.could_be_initials
       == (is_shaped_like_initials(part.letters) and not tables.lists_as_name(part.letters))

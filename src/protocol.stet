@@ -198,6 +198,15 @@ spec fn has_own_title(tables: Tables, name: Name, other: Name, kind: Title) -> B
   }
 }
 
+// Whether the clerk typed two capitals that have no partner, and that the other name doesn't have.
+spec fn overlooks_capitals(name: Name, other: Name, is_paired: fn(Int) -> Bool) -> Bool {
+  any at, part in name.parts {
+    names.are_two_plain_capitals(part.written)
+      and not is_paired(at)
+      and every it in other.parts { it.letters != part.letters }
+  }
+}
+
 // These claims go from what the clerk typed to what the clerk reads.
 fn reply_for(tables: Tables, id: Id, left_text: Str, right_text: Str) -> Reply fails Refusal {
   // Having no surname is never an error, since one word is enough.
@@ -218,6 +227,16 @@ fn reply_for(tables: Tables, id: Id, left_text: Str, right_text: Str) -> Reply f
     paired = judge.compare(tables, left, right).alignment.pairings
     paired.count(pairing => is_evidence(tables, left, right, pairing))
       >= if paired.any(pairing => pairing.how is :initial) { 2 } else { 1 }
+  }
+
+  // Two capitals may be all that tells a person from a relative, even if they spell a title.
+  claim if succeeds and result.verdict == "match" {
+    left = names.parse(tables, left_text)
+    right = names.parse(tables, right_text)
+    alignment = judge.compare(tables, left, right).alignment
+    alignment.pairings.count(pairing => is_evidence(tables, left, right, pairing)) >= 2
+      or not (overlooks_capitals(left, right, at => alignment.uses_left(at))
+        or overlooks_capitals(right, left, at => alignment.uses_right(at)))
   }
 
   // A husband never matches his wife, whatever other titles they have.
