@@ -17,9 +17,6 @@
   for "Kumari". Otherwise it says no more than initials do, wherever it stands. So "R. K. Prof"
   needs review even against itself, and so does "Divya Sri K." against "Divya Sri Kondal" until
   "sri" is listed.
-- **Are "MS" and "DR" titles or initials?** Each is read one way, by the rule below on two capitals.
-  So "MS VARNEKAR" matches "KM VARNEKAR" and "M. S. VARNEKAR", and "Dr. Ravi" matches "D. R. Ravi".
-  The alternative is a review whenever the two readings disagree.
 - **May two letters stand for a word in a match?** They do for "Th." and "Md.", and so for capitals
   that may be two initials. "RA Mohan Varnekar" matches "Ravi Mohan Varnekar", and "KR Varnekar"
   matches "Kumar Varnekar". The alternative is a review for capitals, including "MD Tanvir".
@@ -46,8 +43,10 @@
   title. If every part is one, the last isn't set aside. But one that the variants list is kept
   instead if a comma or a bracket follows it, as in "Kumari (Smt.)".
 - Two capitals in a name that has small letters are initials and not a title, as in "MS Varnekar".
-  In "MS VARNEKAR" they're a title, so that matches "VARNEKAR".
+  In "MS VARNEKAR" they're a title.
 - A listed title in two capitals with a dot directly after them is a title wherever "Dr." would be.
+- If a title in two capitals has no partner, and the other name has no part with the same two
+  letters, a match takes two pairings of full words.
 - A title that was set aside is never the initial of a word, and no initial stands for one. It
   counts as a man's or a woman's even if it's paired, so "Sri Devi" and "Smt. Sridevi" need review.
 - Only neighboring parts are joined, in their written order, or in either order if there are two.

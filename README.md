@@ -42,7 +42,7 @@ The server finds the pairing of parts with the best verdict. The first `reason` 
 | `needs_review` | `doubtful_pairing` | A pairing is one of the last four kinds below |
 | `needs_review` | `titles_conflict` | One has a man's title, and the other a woman's, besides any that they share |
 | `needs_review` | `initials_only` | No pairing has a full word, rather than initials or a title, on both sides |
-| `needs_review` | `too_few_full_words` | An initial stands for a word, and only one pairing has full words |
+| `needs_review` | `too_few_full_words` | Only one pairing has full words, and either an initial stands for a word, or a title in two capitals has no partner and isn't in the other name |
 | `match` | `all_parts_agree` | None of those |
 
 | `how` | For example |
@@ -64,6 +64,21 @@ A request that can't be judged gets a reply such as
 `bad_request`, `empty_name`, `name_too_long` (over 400 bytes), `too_many_parts` (over 12, counting
 titles) and `unsupported_writing` (a digit, a symbol, or a letter that isn't a to z with or without
 an accent). An error is never a verdict on the person.
+
+## What a clerk should know
+
+The writing can't always tell a title, initials and a word apart, so simple rules decide.
+
+- Initials that read as a word, such as "MAK", are taken as one. So "MAK" matches "MAK", whoever
+  they stand for.
+- Two capitals that spell a title are read as one if a dot directly follows, or if the whole name is
+  in capitals, even where they were meant as initials. So "DR. Meena Varnekar" matches
+  "Meena Varnekar", and "DR. Meena Tara" is different from "Devi Rani Meena".
+- With no dot, in a name that has small letters, they're read as initials, even where they were
+  meant as a title. So "DR Meena Varnekar" is different from "Meena Tara Varnekar".
+- A match leaves out such a title only beside two full words, or if the other name has the same two
+  letters. So "MS VARNEKAR" and "KM VARNEKAR" need review, but so do "MR RAVI" and "RAVI". And
+  "MS KIRAN VARNEKAR" matches "KM KIRAN VARNEKAR", though those may be two people's initials.
 
 ## The tables
 
@@ -95,6 +110,8 @@ Proved of all names, in terms of the parts that they were split into:
 - Swapping the names changes neither the verdict nor its reason, nor whether they're refused.
 - A match pairs such a word with such a word, and does so twice if an initial stands for a word.
   Only a listed title is ever set aside, and never a single letter.
+- A match also does so twice if two capitals from A to Z have no partner, and the other name has no
+  part with those letters.
 - A name with a man's title never matches one with a woman's, if both titles were set aside and
   neither is also in the other name, in any spelling.
 - A match never rests on a title joined behind a part that isn't one. That means a title that could

@@ -22,6 +22,7 @@ pub data Part is Ordered {
   could_be_initials: Bool,  // as "R" and "RK" could
   could_be_title: Bool,     // wherever it stands, unless the variants list it as a name
   is_title: Bool,           // so it needs no partner
+  is_two_capitals: Bool,    // as "MS" is, which may be initials even if it's a title
 } where not letters.is_empty(), letters.bytes.is_ascii(), letters.size > 1 or could_be_initials
 
 // "Prof" isn't set aside in "R. K. Prof", but it's still no evidence of who this is.
@@ -89,12 +90,7 @@ fn looks_like_initials(letters: Str) -> Bool {
   not letters.bytes[1..].any(letter => is_vowel(letter))
 }
 
-// In "MS Varnekar" the capitals mark initials, but in "MS VARNEKAR" they say nothing.
-fn is_capitalized_as_initials(letters: Str, written: Str, whole_name: Str) -> Bool {
-  letters.size == 2
-    and written == unicode.upper(written)
-    and whole_name != unicode.upper(whole_name)
-}
+fn is_in_capitals(text: Str) -> Bool { text == unicode.upper(text) }
 
 // The claims' own account of which short words are initials, from NOTES.md.
 spec fn is_shaped_like_initials(letters: [u8]) -> Bool {
@@ -124,6 +120,7 @@ pub spec fn is_marked_truly(tables: Tables, part: Part) -> Bool {
     and part.could_be_title
       == (tables.title_of(part.letters) is not none and not tables.lists_as_name(part.letters))
     and (not part.is_title or (part.letters.size > 1 and tables.title_of(part.letters) is not none))
+    and (part.is_two_capitals or not are_two_plain_capitals(part.written))
 }
 
 // The parts are the text's words, in order, with none dropped or changed but for its case.
@@ -156,11 +153,20 @@ fn parse_phrase(tables: Tables, phrase: Str, whole_name: Str) -> List<Part> fail
     is_listed_name = tables.lists_as_name(letters)
     could_be_initials = looks_like_initials(letters) and not is_listed_name
     could_be_title = is_listed_title and not is_listed_name
+    is_two_capitals = letters.size == 2 and is_in_capitals(written)
+
+    // In "MS Varnekar" the capitals mark initials, but not in "MS VARNEKAR" or "DR. Meena".
     has_dot = separators.get(at) == '.'
-    is_title = is_listed_title
-      and parts.all(part => part.is_title)
-      and (has_dot or not is_capitalized_as_initials(letters, written, whole_name))
-    parts.push(Part { letters, written, could_be_initials, could_be_title, is_title })
+    is_written_as_initials = is_two_capitals and not has_dot and not is_in_capitals(whole_name)
+    is_title = is_listed_title and parts.all(part => part.is_title) and not is_written_as_initials
+    parts.push(Part {
+      letters,
+      written,
+      could_be_initials,
+      could_be_title,
+      is_title,
+      is_two_capitals,
+    })
   }
 
   parts

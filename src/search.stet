@@ -18,8 +18,8 @@ data Cost is Ordered {
   unpaired: Int = 0,  // parts of the left name, other than titles
   doubts: Int = 0,
   written_out: Int = 0,  // negated, since more is better
-  initials: Int = 0,
-  pairings: Int = 0,  // negated, since small pairings are the easiest to read
+  initials: Int = 0,     // that stand for words, or that the left name may have set aside as titles
+  pairings: Int = 0,     // negated, since small pairings are the easiest to read
 }
 
 fn Cost.plus(self, other: Cost) -> Cost {
@@ -46,6 +46,17 @@ fn Search.cost_of(self, pairing: Pairing) -> Cost {
     written_out: if pairing.is_written_out(@left, @right) { -1 } else { 0 },
     initials: if pairing.how is :initial { 1 } else { 0 },
     pairings: -1,
+  }
+}
+
+fn Search.cost_of_skipping(self, position: Int) -> Cost {
+  proved require 0 <= position < @left.parts.size
+  claim result.score() == @score_of_skipping(position) and result.is_within(1)
+
+  part = @left.parts[position]
+  Cost {
+    unpaired: if part.is_title { 0 } else { 1 },
+    initials: if verdicts.may_be_own_initials(part, @right) { 1 } else { 0 },
   }
 }
 
@@ -111,7 +122,7 @@ fn Search.extend_by_skipping(self, edit extended: Drafts, drafts: Drafts, positi
   claim @are_sound(extended, position + 1)
   claim is_no_worse(extended, old extended) and @has_skipped(extended, drafts, position)
 
-  added = Cost { unpaired: if @left.parts[position].is_title { 0 } else { 1 } }
+  added = @cost_of_skipping(position)
   for taken, draft in drafts {
     invariant @are_sound(extended, position + 1)
     invariant is_no_worse(extended, old extended)

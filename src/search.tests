@@ -79,6 +79,21 @@ test "the same holds for all names of three words that are closely related" {
   }
 }
 
+// "Kumari KM Tara" matches "Tara Kumari" only if it's "KM" that gets the partner.
+test "the same holds where titles in capitals compete for a partner" {
+  related = ["KM", "KUMARI", "K M", "TARA", "KUMARITARA"]
+  var all = List<Name>()
+  for a in related {
+    for b in related {
+      for rest in ["", "TARA"] { all.push(names.parse(shipped, "{a} {b} {rest}")) }
+    }
+  }
+
+  for at, left in all {
+    for right in all[at..] { expect_best(shipped, left, right) }
+  }
+}
+
 type Entries = List<Entry> where 1 <= it.size <= 4
 
 test "the same holds with any tables" (rows: Rows, left: Entries, right: Entries) {

@@ -1,7 +1,7 @@
 // Decides what an alignment of two names amounts to.
 
 import ./alignments { Alignment }
-import ./names { Name }
+import ./names { Name, Part }
 import ./pairings { Pairing }
 import ./runs { Span }
 
@@ -56,6 +56,18 @@ fn titles_conflict(left: Name, right: Name) -> Bool {
   could_be_husband_and_wife(left, right) or could_be_husband_and_wife(right, left)
 }
 
+// "MS VARNEKAR" may be M. S. Varnekar, so that title says something that "KM VARNEKAR" doesn't.
+pub fn may_be_own_initials(part: Part, other: Name) -> Bool {
+  part.is_title and part.is_two_capitals and not other.parts.any(it => it.letters == part.letters)
+}
+
+fn sets_initials_aside(name: Name, other: Name, is_paired: fn(Int) -> Bool) -> Bool {
+  claim result
+    == any at in 0..name.parts.size { has_own_capitals(name, other, at) and not is_paired(at) }
+
+  any position, part in name.parts { may_be_own_initials(part, other) and not is_paired(position) }
+}
+
 pub spec fn covers_left(left: Name, alignment: Alignment) -> Bool {
   every position, part in left.parts { part.is_title or alignment.uses_left(position) }
 }
@@ -100,9 +112,32 @@ pub spec fn are_man_and_woman(left: Name, right: Name) -> Bool {
       or are_among(left.female_titles, right.female_titles))
 }
 
+// Whether this part is a title in two capitals, and no part of the other name has its letters.
+pub spec fn has_own_capitals(name: Name, other: Name, at: Int) -> Bool {
+  0 <= at < name.parts.size
+    and name.parts[at].is_title
+    and name.parts[at].is_two_capitals
+    and every part in other.parts { part.letters != name.parts[at].letters }
+}
+
+pub spec fn drops_left_capitals(left: Name, right: Name, alignment: Alignment) -> Bool {
+  any at in 0..left.parts.size {
+    has_own_capitals(left, right, at) and not alignment.uses_left(at)
+  }
+}
+
+pub spec fn drops_right_capitals(left: Name, right: Name, alignment: Alignment) -> Bool {
+  any at in 0..right.parts.size {
+    has_own_capitals(right, left, at) and not alignment.uses_right(at)
+  }
+}
+
 // The table of reasons in README.md, row by row.
 pub spec fn first_reason_that_fits(left: Name, right: Name, alignment: Alignment) -> Reason {
   words = alignment.pairings.count(pairing => pairs_words(left, right, pairing))
+  needs_two_words = alignment.pairings.any(pairing => pairing.how is :initial)
+    or drops_left_capitals(left, right, alignment)
+    or drops_right_capitals(left, right, alignment)
   if not covers_left(left, alignment) and not covers_right(right, alignment) {
     :parts_conflict
   } else if not covers_left(left, alignment) or not covers_right(right, alignment) {
@@ -113,7 +148,7 @@ pub spec fn first_reason_that_fits(left: Name, right: Name, alignment: Alignment
     :titles_conflict
   } else if words == 0 {
     :initials_only
-  } else if words == 1 and alignment.pairings.any(pairing => pairing.how is :initial) {
+  } else if words == 1 and needs_two_words {
     :too_few_full_words
   } else {
     :all_parts_agree
@@ -139,7 +174,15 @@ pub fn decide(left: Name, right: Name, alignment: Alignment) -> Reason {
 
   written_out = alignment.pairings.count(pairing => pairing.is_written_out(left, right))
   if written_out == 0 { return :initials_only }
-  relies_on_initial = alignment.pairings.any(pairing => pairing.how is :initial)
-  if relies_on_initial and written_out < full_words_beside_an_initial { return :too_few_full_words }
-  :all_parts_agree
+  if written_out >= full_words_beside_an_initial { return :all_parts_agree }
+
+  has_initial = alignment.pairings.any(pairing => pairing.how is :initial)
+    or sets_initials_aside(left, right, position => alignment.uses_left(position))
+    or sets_initials_aside(right, left, position => alignment.uses_right(position))
+  prove has_initial
+    == (alignment.pairings.any(pairing => pairing.how is :initial)
+      or drops_left_capitals(left, right, alignment)
+      or drops_right_capitals(left, right, alignment))
+  prove written_out == alignment.pairings.count(pairing => pairs_words(left, right, pairing))
+  if has_initial { :too_few_full_words } else { :all_parts_agree }
 }

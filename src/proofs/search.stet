@@ -38,8 +38,14 @@ spec fn Search.needs_partner(self, at: Int) -> Bool {
   0 <= at < @left.parts.size and not @left.parts[at].is_title
 }
 
+spec fn Search.has_capitals(self, at: Int) -> Bool { verdicts.has_own_capitals(@left, @right, at) }
+
 spec fn Search.score_of_skipping(self, at: Int) -> Score {
-  Score { unpaired: Int(@needs_partner(at)), doubts: 0, words: 0, initials: 0 }
+  Score { unpaired: Int(@needs_partner(at)), doubts: 0, words: 0, initials: Int(@has_capitals(at)) }
+}
+
+spec fn Search.dropped_capitals(self, all: [Pairing], size: Int) -> Int {
+  range_list(0, size).count(at => @has_capitals(at) and not all.any(it => it.left.has(at)))
 }
 
 // The score of some pairings, over the first `size` parts of the left name.
@@ -49,7 +55,8 @@ spec fn Search.score_up_to(self, all: [Pairing], size: Int) -> Score {
       .count(at => @needs_partner(at) and not all.any(it => it.left.has(at))),
     doubts: all.count(it => it.left.start < size and verdicts.is_in_doubt(it)),
     words: all.count(it => it.left.start < size and verdicts.pairs_words(@left, @right, it)),
-    initials: all.count(it => it.left.start < size and it.how is :initial),
+    initials: all.count(it => it.left.start < size and it.how is :initial)
+      + @dropped_capitals(all, size),
   }
 }
 
@@ -124,6 +131,26 @@ proof fn sound_after_pairing(
   range_list_join(0, pairing.left.start, pairing.left.end)
   prove search.score_up_to(after.alignment.pairings, pairing.left.end).unpaired
     == search.score_up_to(before.alignment.pairings, pairing.left.start).unpaired
+  prove search.dropped_capitals(after.alignment.pairings, pairing.left.end)
+    == search.dropped_capitals(before.alignment.pairings, pairing.left.start)
+  counts_after_pairing(search, before.alignment.pairings, after.alignment.pairings, pairing)
+}
+
+proof fn counts_after_pairing(
+  search: Search,
+  before: [Pairing],
+  after: [Pairing],
+  pairing: Pairing,
+) {
+  require after == before + [pairing], every it in before { it.left.end <= pairing.left.start }
+
+  spec start = pairing.left.start
+  spec end = pairing.left.end
+  spec sum = search.score_up_to(before, start).plus(search.score_of(pairing))
+  claim search.score_up_to(after, end).doubts == sum.doubts
+  claim search.score_up_to(after, end).words == sum.words
+  claim search.score_up_to(after, end).initials - search.dropped_capitals(after, end)
+    == sum.initials - search.dropped_capitals(before, start)
 }
 
 proof fn sound_after_skipping(search: Search, taken: u32, before: Draft, at: Int, after: Draft) {
@@ -341,11 +368,23 @@ proof fn whole_score(search: Search, taken: u32, alignment: Alignment) {
   claim (score.doubts > 0) == alignment.pairings.any(it => verdicts.is_in_doubt(it))
   claim score.words
     == alignment.pairings.count(it => verdicts.pairs_words(search.left, search.right, it))
-  claim (score.initials > 0) == alignment.pairings.any(it => it.how is :initial)
+  claim (score.initials > 0)
+    == (alignment.pairings.any(it => it.how is :initial)
+      or verdicts.drops_left_capitals(search.left, search.right, alignment))
+  claim verdicts.drops_right_capitals(search.left, search.right, alignment)
+    == any at in 0..search.right.parts.size {
+      verdicts.has_own_capitals(search.right, search.left, at) and not has_bit(taken, at)
+    }
+
   claim verdicts.covers_right(search.right, alignment)
     == every at, part in search.right.parts { part.is_title or has_bit(taken, at) }
 
   prove every pairing in alignment.pairings { pairing.left.start < search.left.parts.size }
+  prove (search.dropped_capitals(alignment.pairings, search.left.parts.size) > 0)
+    == range_list(0, search.left.parts.size)
+      .any(at => search.has_capitals(at) and not alignment.uses_left(at))
+  prove (search.dropped_capitals(alignment.pairings, search.left.parts.size) > 0)
+    == verdicts.drops_left_capitals(search.left, search.right, alignment)
 }
 
 proof fn some_draft_is_no_worse(search: Search, stages: [Drafts], rival: Alignment) {
