@@ -1,34 +1,14 @@
 # Notes
 
 ## Open questions
-- **How much may an initial prove?** The spec only rules out a match on initials alone. Here
-  "R. Sharma" and "Ramesh Sharma" need review, since R. could be his sister Rekha. An initial may
-  stand for a word in a match only beside two pairings of words that are written out.
-- **Is a changed surname a variation?** Here it isn't. "Sunita Sharma" and "Sunita Verma" are
-  different, since nothing tells them from "Ramesh Kumar" and "Suresh Kumar".
-- **Which short words are initials?** A word of one or two letters could be. So could one with no
-  vowel after its first letter ("APJ", but not "Ansh"), and one of three that begins with two
-  consonants, unless the second is h, l, r or w ("RKA", but not "Jha"). A word that the variants
-  list never is, so "Jo" alone needs review until it's listed.
-- **Should a short name in capitals need review?** "MAK" and "AKU" can't be told from "RAM" and
-  "ANU", so each matches itself, even if it was meant as initials. That bends rule 2. The
-  alternative is a review for everyone whose only word is that short, until it's listed.
-- **Can a title count as a word of a name?** Only if the variants list it too, as tables.json does
-  for "Kumari". Otherwise it says no more than initials do, wherever it stands. So "R. K. Prof"
-  needs review even against itself, and so does "Divya Sri K." against "Divya Sri Kondal" until
-  "sri" is listed.
-- **May two letters stand for a word in a match?** They do for "Th." and "Md.", and so for capitals
-  that may be two initials. "RA Mohan Varnekar" matches "Ravi Mohan Varnekar", and "KR Varnekar"
-  matches "Kumar Varnekar". The alternative is a review for capitals, including "MD Tanvir".
-- **May "Sri" and "Shri" be either titles or words in a match?** They are, so "Sri Devi" matches
-  "Devi" as well as "Sridevi". The alternative is a review, which every "Shri Ravi" would get
-  against "Ravi".
-- **Should other scripts, "S/O" and "@" be understood?** The spec speaks only of romanized names, so
-  they're refused with an error, and the clerk types just the name, in a to z.
+- **Should "Shri Raj" match "Raj Shri"?** It does, since nothing is joined: a title may pair with the
+  same word anywhere, as in "Kumari Tara" and "Tara Kumari". So a husband still matches a wife whose
+  name is written as two words. The alternative is a review when a title's partner follows a word.
 
 ## Rules that must always hold
 1. Swapping the two names never changes the verdict.
-2. Initials alone never produce a full match, and nor do initials and titles.
+2. Initials alone never produce a full match, and nor do initials and titles. Initials are known by
+   their shape, as below.
 3. Having no surname is never an error.
 4. Each part of a name is used in at most one pairing.
 5. A match never overlooks a part of either name, other than a title.
@@ -39,6 +19,19 @@
 ## Other rules
 - Spaces, dots, commas, dashes and round brackets separate parts. Case, accents, apostrophes and
   invisible characters are ignored.
+- Other scripts, "S/O" and "@" are refused with an error. The clerk types just the name, in a to z.
+- A word is shaped like initials if it has one or two letters, or no vowel after its first letter
+  ("APJ", but not "Ansh"), or three that begin with two consonants, unless the second is h, l, r or
+  w ("RKA", but not "Jha"). A word that the variants list never is. So "MAK" matches "MAK", and "Jo"
+  alone needs review until it's listed.
+- An initial stands for a word in a match only beside two pairings of full words.
+- A title counts as a full word only if the variants list it, as tables.json does for "Kumari". So
+  "Divya Sri K." and "Divya Sri Kondal" need review until "sri" is listed.
+- A changed surname is different, as with "Sunita Sharma" and "Sunita Verma".
+- Two letters may stand for a word in a match, even in capitals: "RA" for "Ravi", "KR" for "Kumar"
+  and "MD" for "Mohammed".
+- A title may be set aside or paired. So "Sri Devi" matches both "Devi" and "Sridevi", and
+  "Dr. Ravi" matches "D. R. Ravi".
 - A listed title is a title only at the start of a name, or after a comma, a bracket or another
   title. If every part is one, the last isn't set aside. But one that the variants list is kept
   instead if a comma or a bracket follows it, as in "Kumari (Smt.)".
@@ -66,3 +59,4 @@
   - A word, not shaped like initials, that's one edit from joined parts of which some but not all
     are, so long as each of those has exactly two letters ("Zia Ul").
 - Among pairings with the same verdict, the reply shows one that leaves the fewest parts unpaired.
+- There's no limit per sender, since the server is stateless and for a private network.
