@@ -110,8 +110,8 @@ Proved of all names, in terms of the parts that they were split into:
 - Swapping the names changes neither the verdict nor its reason, nor whether they're refused.
 - A match pairs such a word with such a word, and does so twice if an initial stands for a word.
   Only a listed title is ever set aside, and never a single letter.
-- A match also does so twice if two capitals from A to Z have no partner, and the other name has no
-  part with those letters.
+- A match also has two such pairings if it leaves out a title that's two capitals from A to Z, and
+  the other name has no part with those letters.
 - A name with a man's title never matches one with a woman's, if both titles were set aside and
   neither is also in the other name, in any spelling.
 - A match never rests on a title joined behind a part that isn't one. That means a title that could
@@ -133,7 +133,7 @@ Proved of the server:
 The rest is only tested:
 
 - How a name that isn't plain is split, or refused. So for a name with accents or an apostrophe,
-  it's only tested that one word is enough, and that no word is dropped.
+  it's only tested that one word is enough, that no word is dropped, and that two capitals are seen.
 - Which of a name's listed titles are set aside, that a repeated one counts twice, and how the
   tables' file is read.
 - That every possible pairing is found, other than of a word with itself. This is tested with the

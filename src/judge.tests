@@ -244,6 +244,12 @@ test "a title in two capitals hides no earlier reason" {
   expect reason_for("MS V", "V") == :initials_only
 }
 
+test "the rules on two capitals have the limits that README.md gives" {
+  expect reason_for("DR. Meena Tara", "Devi Rani Meena") == :parts_conflict
+  expect reason_for("MR RAVI", "RAVI") == :too_few_full_words
+  expect reason_for("MS KIRAN VARNEKAR", "KM KIRAN VARNEKAR") == :all_parts_agree
+}
+
 test "a shared title is no evidence" {
   expect reason_for("Shri Ravi", "Shri Dinesh") == :parts_conflict
   expect reason_for("Shri R. V.", "Shri R. V.") == :initials_only
