@@ -385,6 +385,12 @@ test "parts that pair some other way aren't shown as such a slip" {
   expect paired("La Lal", "Lalla") == "La Lal=Lalla joined_initial"
 }
 
+test "two edits from a long variant are a slip, even if they spell a neighbor" {
+  expect paired("Kondal pv hussain", "Kondal pvhossain Varnekar")
+    == "Kondal=Kondal same, pv=Varnekar possible_initials, hussain=pvhossain close_spelling"
+  expect reason_for("Kondal pv hussain", "Kondal pvhossain Varnekar") == :doubtful_pairing
+}
+
 test "a long shared word doesn't make the rest close" {
   expect reason_for("Ram Varnekar", "Raj Varnekar") == :parts_conflict
   expect reason_for("Varnekar K", "Varnekar R") == :parts_conflict
@@ -429,8 +435,9 @@ test "a respelled word that's joined to any neighbors is never different" (
   apart = "Kondal {first.join(" ")} {word.one} {last.join(" ")}"
   joined = "Kondal {first.join("")}{word.other}{last.join("")}"
 
-  // With a surname on one side, the other can't have anything left over.
-  expect reason_for(apart, "{joined} Varnekar") == :extra_parts
+  // With a surname on one side, the other can't have anything left over. No neighbor has its
+  // initial.
+  expect reason_for(apart, "{joined} Garnekar") == :extra_parts
 }
 
 fn shipped_titles() -> List<Text> {
