@@ -1,25 +1,35 @@
 # Notes
 
 ## Open questions
-- **Should "Shri Raj" match "Raj Shri"?** It does, since nothing is joined: a title may pair with the
-  same word anywhere, as in "Kumari Tara" and "Tara Kumari". So a husband still matches a wife whose
-  name is written as two words. The alternative is a review when a title's partner follows a word.
+- **Should relatives with a man's and a woman's title drop a match?** They don't: "Ravi S/O Shri
+  Kiran" matches "Ravi S/O Smt. Kiran", since the `comparison` is `titles_conflict`, which is neither
+  different nor a doubtful pairing. The alternative is `relatives_conflict`.
 
 ## Rules that must always hold
-1. Swapping the two names never changes the verdict.
+1. Swapping the two lines changes neither the verdict nor its reason.
 2. Initials alone never produce a full match, and nor do initials and titles. Initials are known by
    their shape, as below.
 3. Having no surname is never an error.
 4. Each part of a name is used in at most one pairing.
-5. A match never overlooks a part of either name, other than a title.
+5. A match never overlooks a part of either name in the best pair, other than a title.
 6. Nobody is called different because the server paired the parts badly, when a better way exists.
 7. A match never rests on a title joined behind a word.
 8. A slip in spelling can earn a review, but never a match.
+9. Nobody passes on a relative's name. A verdict is never better than the best that one applicant's
+   name from each line gets alone, and no part of a relative is ever paired with an applicant's.
+10. Adding an alias or a relative to a line never turns another verdict into `different`.
 
 ## Other rules
 - Spaces, dots, commas, dashes and round brackets separate parts. Case, accents, apostrophes and
   invisible characters are ignored.
-- Other scripts, "S/O" and "@" are refused with an error. The clerk types just the name, in a to z.
+- Other scripts are refused with an error, and so is a slash or a colon that isn't a marker's.
+- A marker's letters are read as a name's are, so accents, apostrophes and invisible characters are
+  ignored there too, and don't end a word: "S/O'Varna" has no marker. Spaces may precede its colon.
+- The left line's error is given before the right's. After `name_too_long` and `unclear_line`, a
+  line's error is that of the first applicant's name that has one, then `too_many_parts` for those
+  names in all, and then the relative's.
+- A title that's on two of the applicant's names counts twice, as it does if one name repeats it. A
+  marker is a title of its own, so S/O isn't the same one as "Shri".
 - A word is shaped like initials if it has one or two letters, or no vowel after its first letter
   ("APJ", but not "Ansh"), or three that begin with two consonants, unless the second is h, l, r or
   w ("RKA", but not "Jha"). A word that the variants list never is. So "MAK" matches "MAK", and "Jo"
