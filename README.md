@@ -79,6 +79,8 @@ The writing can't always tell a title, initials and a word apart, so simple rule
 - A match leaves out such a title only beside two full words, or if the other name has the same two
   letters. So "MS VARNEKAR" and "KM VARNEKAR" need review, but so do "MR RAVI" and "RAVI". And
   "MS KIRAN VARNEKAR" matches "KM KIRAN VARNEKAR", though those may be two people's initials.
+- A title may pair with the same word anywhere in the other name. So "Shri Raj" matches "Raj Shri",
+  who may be his wife, since the writing can't tell that from "Kumari Tara" and "Tara Kumari".
 
 ## The tables
 

@@ -291,6 +291,7 @@ test "a title may turn out to be part of the name" {
   expect paired("Sri Devi", "Sreedevi") == "Sri Devi=Sreedevi variant"
   expect reason_for("Kumari Tara", "Tara Kumari") == :all_parts_agree
   expect reason_for("Km. Tara", "Tara Kumari") == :all_parts_agree
+  expect reason_for("Shri Raj", "Raj Shri") == :all_parts_agree
   expect reason_for("MS VARNEKAR", "M. S. VARNEKAR") == :all_parts_agree
   expect reason_for("Kumari", "Kumari") == :all_parts_agree
 }
