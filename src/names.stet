@@ -13,6 +13,7 @@ pub table Problem     | message: Str {
   empty_name          | "has no letters"
   name_too_long       | "has more than 400 bytes"
   too_many_parts      | "has more than 12 parts"
+  unclear_line        | "has a second marker such as S/O, or an @ after a marker"
   unsupported_writing | "has a digit, a symbol or a letter that isn't from a to z"
 }
 
@@ -51,7 +52,7 @@ fn is_accent(c: Char) -> Bool { c is '\u{300}'..='\u{36f}' }
 
 // Another script is refused, since comparing it letter by letter with a romanized name would
 // wrongly call the two different.
-fn plain_letters(written: Str) -> Text fails Problem {
+pub fn plain_letters(written: Str) -> Text fails Problem {
   claim if succeeds {
     every c in result.bytes { c is 'a'..='z' }
   }
@@ -73,6 +74,12 @@ fn plain_letters(written: Str) -> Text fails Problem {
   }
 
   letters
+}
+
+// Whether a name reads the same without this character, as it does without an apostrophe.
+pub fn is_ignored(c: Char) -> Bool {
+  letters = plain_letters("{c}") catch _ { return false }
+  letters.is_empty()
 }
 
 // "Jha" and "Pri" can be said, and "Rka" can't.
