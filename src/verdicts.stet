@@ -12,14 +12,15 @@ pub table Verdict | label: Str     | rank: Int {
   different       | "different"    | 2
 }
 
+// These are in README.md's order. Of two pairs of names, the one with the later reason is better.
 pub table Reason     | verdict: Verdict {
-  all_parts_agree    | :full_match
+  parts_conflict     | :different
   extra_parts        | :needs_review
   doubtful_pairing   | :needs_review
   titles_conflict    | :needs_review
   initials_only      | :needs_review
   too_few_full_words | :needs_review
-  parts_conflict     | :different
+  all_parts_agree    | :full_match
 }
 
 claim every reason: Reason {

@@ -1,0 +1,55 @@
+// All of these names are invented.
+import ./helpers { shipped }
+
+// Judges the lines both ways around.
+fn judged(left_text: Str, right_text: Str) -> LineJudgment {
+  left = lines.parse(shipped, left_text)
+  right = lines.parse(shipped, right_text)
+  found = compare(shipped, left, right)
+  expect compare(shipped, right, left).reason == found.reason
+  found
+}
+
+fn reason_for(left_text: Str, right_text: Str) -> Reason { judged(left_text, right_text).reason }
+
+fn best_of(left_text: Str, right_text: Str) -> (Int, Int) {
+  best = judged(left_text, right_text).best
+  (best.left_at, best.right_at)
+}
+
+// What each name gets against "Shri R. Varnekar", from the worst to the best.
+const ladder: List<(Text, Reason)> = [
+  ("Tara Kondal", :parts_conflict),
+  ("Varnekar", :extra_parts),
+  ("R. Varnekor", :doubtful_pairing),
+  ("Smt. R. Varnekar", :titles_conflict),
+  ("R. V.", :initials_only),
+  ("Ravi Varnekar", :too_few_full_words),
+  ("R. Warnekar", :all_parts_agree),
+]
+
+test "the best pair is the one with the latest reason, wherever it's written" {
+  for at, (better, reason) in ladder {
+    expect reason_for(better, "Shri R. Varnekar") == reason
+    for (worse, _) in ladder[..at] {
+      expect best_of("{worse} @ {better}", "Shri R. Varnekar") == (1, 0)
+      expect best_of("Shri R. Varnekar", "{better} @ {worse}") == (0, 0)
+    }
+  }
+}
+
+test "next it has the fewest unpaired parts on either side, not counting titles" {
+  expect best_of("Ravi Anil Mohan @ Late Dr. Prof. Ravi Anil", "Ravi") == (1, 0)
+  expect best_of("Ravi @ Ravi Anil Mohan Kondal", "Ravi Anil Mohan") == (1, 0)
+  expect best_of("Tara Kondal @ Tara Varnekar", "Meena Varnekar") == (1, 0)
+}
+
+test "a tie goes to the first on the left, and then on the right" {
+  expect best_of("Raju @ Rajendra", "Rajendra @ Raju") == (0, 1)
+  expect best_of("Laxmi", "Tara @ Lakshmi @ Laxmi") == (0, 1)
+}
+
+test "parts of two aliases never make one name" {
+  expect reason_for("Raju @ Rajendra Varnekar", "Raju Varnekar") == :extra_parts
+  expect reason_for("Ravi @ Mohan", "Ravimohan") == :parts_conflict
+}
