@@ -57,7 +57,7 @@ pub fn compare(tables: Tables, left: Name, right: Name) -> Judgment {
 
   // A match is never one that a person should have looked at.
   claim if result.reason.verdict == :full_match {
-    not verdicts.are_man_and_woman(left, right)
+    not verdicts.are_man_and_woman(left.titles, right.titles)
       and every pairing in result.alignment.pairings { not verdicts.is_in_doubt(pairing) }
   }
 

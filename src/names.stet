@@ -31,11 +31,10 @@ pub fn Part.is_full_word(self) -> Bool {
   not @could_be_initials and not @could_be_title and not @is_title
 }
 
-pub data Name is Ordered {
-  parts: List<Part>,
-  male_titles: List<Text>,  // the keys of those that are set aside, so that "Sree" is "Sri"
-  female_titles: List<Text>,
-} where 1 <= parts.size <= max_parts
+// The keys of the titles that are set aside, so that "Sree" is "Sri".
+pub data Titles is Ordered { male: List<Text>, female: List<Text> }
+
+pub data Name is Ordered { parts: List<Part>, titles: Titles } where 1 <= parts.size <= max_parts
 
 fn separates_phrases(c: Char) -> Bool { c is ',' | '(' | ')' }
 
@@ -195,8 +194,8 @@ pub spec fn are_the_titles_of(keys: [Text], tables: Tables, parts: [Part], kind:
 }
 
 pub spec fn has_its_titles(tables: Tables, name: Name) -> Bool {
-  are_the_titles_of(name.male_titles, tables, name.parts, :male)
-    and are_the_titles_of(name.female_titles, tables, name.parts, :female)
+  are_the_titles_of(name.titles.male, tables, name.parts, :male)
+    and are_the_titles_of(name.titles.female, tables, name.parts, :female)
 }
 
 fn title_keys(tables: Tables, parts: [Part], kind: Title) -> List<Text> {
@@ -255,8 +254,10 @@ pub fn parse(tables: Tables, text: Str) -> Name fails Problem {
 
   Name {
     parts,
-    male_titles: title_keys(tables, parts, :male),
-    female_titles: title_keys(tables, parts, :female),
+    titles: Titles {
+      male: title_keys(tables, parts, :male),
+      female: title_keys(tables, parts, :female),
+    },
   }
 }
 

@@ -1,7 +1,7 @@
 // Decides what an alignment of two names amounts to.
 
 import ./alignments { Alignment }
-import ./names { Name, Part }
+import ./names { Name, Part, Titles }
 import ./pairings { Pairing }
 import ./runs { Span }
 
@@ -46,14 +46,13 @@ fn has_more(titles: [Text], others: [Text]) -> Bool {
   titles.any(title => titles.count(it => it == title) > others.count(it => it == title))
 }
 
-fn could_be_husband_and_wife(husband: Name, wife: Name) -> Bool {
-  has_more(husband.male_titles, wife.male_titles)
-    and has_more(wife.female_titles, husband.female_titles)
+fn could_be_husband_and_wife(husband: Titles, wife: Titles) -> Bool {
+  has_more(husband.male, wife.male) and has_more(wife.female, husband.female)
 }
 
 // A title that both have doesn't tell them apart, and may be a word of the name, as in
 // "Smt. Sri Tara" and "Sri Tara".
-fn titles_conflict(left: Name, right: Name) -> Bool {
+pub fn titles_conflict(left: Titles, right: Titles) -> Bool {
   could_be_husband_and_wife(left, right) or could_be_husband_and_wife(right, left)
 }
 
@@ -106,11 +105,9 @@ pub spec fn are_among(titles: [Text], others: [Text]) -> Bool {
   }
 }
 
-pub spec fn are_man_and_woman(left: Name, right: Name) -> Bool {
-  not (are_among(left.male_titles, right.male_titles)
-      or are_among(right.female_titles, left.female_titles))
-    or not (are_among(right.male_titles, left.male_titles)
-      or are_among(left.female_titles, right.female_titles))
+pub spec fn are_man_and_woman(left: Titles, right: Titles) -> Bool {
+  not (are_among(left.male, right.male) or are_among(right.female, left.female))
+    or not (are_among(right.male, left.male) or are_among(left.female, right.female))
 }
 
 // Whether this part is a title in two capitals, and no part of the other name has its letters.
@@ -145,7 +142,7 @@ pub spec fn first_reason_that_fits(left: Name, right: Name, alignment: Alignment
     :extra_parts
   } else if alignment.pairings.any(pairing => is_in_doubt(pairing)) {
     :doubtful_pairing
-  } else if are_man_and_woman(left, right) {
+  } else if are_man_and_woman(left.titles, right.titles) {
     :titles_conflict
   } else if words == 0 {
     :initials_only
@@ -171,7 +168,7 @@ pub fn decide(left: Name, right: Name, alignment: Alignment) -> Reason {
   if left_has_more and right_has_more { return :parts_conflict }
   if left_has_more or right_has_more { return :extra_parts }
   if alignment.pairings.any(pairing => pairing.how.is_doubtful) { return :doubtful_pairing }
-  if titles_conflict(left, right) { return :titles_conflict }
+  if titles_conflict(left.titles, right.titles) { return :titles_conflict }
 
   written_out = alignment.pairings.count(pairing => pairing.is_written_out(left, right))
   if written_out == 0 { return :initials_only }

@@ -24,11 +24,12 @@ proof fn own_titles_conflict(tables: Tables, left: Name, right: Name) {
   require names.has_its_titles(tables, left), names.has_its_titles(tables, right)
   claim if has_own_title(tables, left, right, :male)
       and has_own_title(tables, right, left, :female) {
-    verdicts.are_man_and_woman(left, right) and verdicts.are_man_and_woman(right, left)
+    verdicts.are_man_and_woman(left.titles, right.titles)
+      and verdicts.are_man_and_woman(right.titles, left.titles)
   }
 
-  own_titles_are_unshared(tables, left, right, :male, left.male_titles, right.male_titles)
-  own_titles_are_unshared(tables, right, left, :female, right.female_titles, left.female_titles)
+  own_titles_are_unshared(tables, left, right, :male, left.titles.male, right.titles.male)
+  own_titles_are_unshared(tables, right, left, :female, right.titles.female, left.titles.female)
 }
 
 // How many of the first `size` parts are written as `word`, and are in the span.
