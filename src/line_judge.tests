@@ -53,3 +53,37 @@ test "parts of two aliases never make one name" {
   expect reason_for("Raju @ Rajendra Varnekar", "Raju Varnekar") == :extra_parts
   expect reason_for("Ravi @ Mohan", "Ravimohan") == :parts_conflict
 }
+
+test "the titles of all the applicant's names count together" {
+  expect reason_for("Smt. Guddi @ Kiran", "Shri Kiran") == :titles_conflict
+  expect reason_for("Smt. Kiran @ Kiran", "Shri Kiran") == :titles_conflict
+  expect reason_for("Smt. Guddi @ Sri Tara", "Sree Tara") == :all_parts_agree
+  expect reason_for("Smt. Sri Tara", "Sri Tara @ Sri Guddu") == :titles_conflict
+}
+
+test "S/O is a man's title, D/O and W/O are a woman's, and C/O is neither" {
+  man = each("Kiran S/O Dinesh", "Shri Kiran", "Shri Kiran C/O Dinesh")
+  woman = each("Kiran D/O Dinesh", "Kiran W/O Dinesh", "Smt. Kiran")
+  expect reason_for(man, woman) == :titles_conflict
+  expect reason_for(each(man, woman), "Kiran C/O Dinesh") == :all_parts_agree
+}
+
+test "a marker that both lines have doesn't tell them apart, and D/O and W/O are the same" {
+  expect reason_for("Sri Devi D/O Ravi", "Sridevi W/O Mohan") == :all_parts_agree
+  expect reason_for("Sri Devi", "Sridevi W/O Mohan") == :titles_conflict
+  expect reason_for("Smt. Kiran S/O Dinesh", "Kiran S/O Dinesh") == :all_parts_agree
+  expect reason_for("Smt. Kiran S/O Dinesh", "Shri Kiran") == :titles_conflict
+}
+
+test "a relative's titles don't count" {
+  expect reason_for("Kiran C/O Shri Mohan", "Smt. Kiran") == :all_parts_agree
+  expect reason_for("Ravi S/O Shri Kiran", "Ravi S/O Smt. Kiran") == :all_parts_agree
+}
+
+test "aliases conflict only if each line has a name with no match" {
+  expect reason_for("Raju @ Rajendra", "Raju @ Mohan") == :aliases_conflict
+  expect reason_for("Raju @ Kamal", "Raju @ Kamala") == :aliases_conflict
+  expect reason_for("Raju @ R. K.", "Raju @ R. K.") == :aliases_conflict
+  expect reason_for("Raju @ Rajendra", "Mohan @ Rajendra @ Raju") == :all_parts_agree
+  expect reason_for("Laxmi @ Lakshmi", "Laxmi @ Guddi") == :all_parts_agree
+}

@@ -1,7 +1,7 @@
 // Splits a name line, such as "Raju @ Rajendra Varnekar S/O Dinesh", into its names.
 
 import unicode
-import ./names { Name, Problem }
+import ./names { Name, Problem, Titles }
 import ./tables { Tables }
 
 pub table Marker | label: Str {
@@ -17,6 +17,19 @@ pub data Line {
   names: List<Name>,  // the applicant's, in written order
   relative: Relative?,
 } where not names.is_empty()
+
+// A marker's key has a slash, so it's never that of a title in the tables.
+pub fn Line.titles(self) -> Titles {
+  var male = @names.flat_map(name => name.titles.male)
+  var female = @names.flat_map(name => name.titles.female)
+  match @relative?.marker {
+    some(:son_of) => male.push("s/o")
+    some(:daughter_of | :wife_of) => female.push("d/o or w/o")
+    some(:care_of) | none => {}
+  }
+
+  Titles { male, female }
+}
 
 // A marker, and the text on each side of it.
 data Cut { applicant: Str, marker: Marker, relative: Str }
