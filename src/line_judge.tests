@@ -87,3 +87,42 @@ test "aliases conflict only if each line has a name with no match" {
   expect reason_for("Raju @ Rajendra", "Mohan @ Rajendra @ Raju") == :all_parts_agree
   expect reason_for("Laxmi @ Lakshmi", "Laxmi @ Guddi") == :all_parts_agree
 }
+
+test "only two parents or two husbands are compared" {
+  left = each("S", "D", "W", "C")
+  right = each("S", "D", "W", "C")
+  expect (judged("Kiran {left}/O Ravi", "Tara {right}/O Mohan").relatives is not none)
+    == ("{left}{right}" is "SS" | "SD" | "DS" | "DD" | "WW")
+  expect judged("Kiran {left}/O Ravi", "Kiran").relatives is none
+}
+
+test "relatives conflict if they're different, or have a doubtful pairing of any kind" {
+  (left, right) = each(
+    ("Dinesh", "Tara"),
+    ("Dinesh Kumar", "Dipesh"),
+    ("V. Arun", "Varun"),
+    ("Shri Raj", "Rajshri"),
+    ("RM Kondal", "Ravi Kondal"),
+  )
+  marker = each("S/O", "D/O", "W/O")
+  expect reason_for("Kiran {marker} {left}", "Kiran {marker} {right}") == :relatives_conflict
+}
+
+test "a relative's name may be shortened" {
+  short = each("Dinesh", "D. Varnekar", "D. V.")
+  expect reason_for("Kiran S/O Dinesh Varnekar", "Kiran S/O {short}") == :all_parts_agree
+}
+
+test "titles come before aliases, and aliases before relatives" {
+  left = "Kiran @ Raju S/O Dinesh"
+  expect reason_for(left, "Kiran @ Guddi D/O Mohan") == :titles_conflict
+  expect reason_for(left, "Kiran @ Guddu S/O Mohan") == :aliases_conflict
+  expect reason_for(left, "Kiran S/O Mohan") == :relatives_conflict
+}
+
+test "a conflict changes no verdict but a match" {
+  for (name, reason) in ladder {
+    expect reason_for("{name} @ Guddi D/O Mohan", "Shri R. Varnekar @ Bablu S/O Dinesh")
+      == if reason == :all_parts_agree { :titles_conflict } else { reason }
+  }
+}

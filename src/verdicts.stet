@@ -21,6 +21,7 @@ pub table Reason     | verdict: Verdict {
   initials_only      | :needs_review
   too_few_full_words | :needs_review
   aliases_conflict   | :needs_review
+  relatives_conflict | :needs_review
   all_parts_agree    | :full_match
 }
 
