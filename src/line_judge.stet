@@ -83,3 +83,9 @@ pub fn compare(tables: Tables, left: Line, right: Line) -> LineJudgment {
 
   LineJudgment { reason, best, relatives }
 }
+
+pub proof fn swapping_never_changes_the_verdict(tables: Tables, left: Line, right: Line) {
+  claim if compare(tables, left, right) returns forward {
+    if compare(tables, right, left) returns backward { forward.reason == backward.reason }
+  }
+}

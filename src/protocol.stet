@@ -5,6 +5,8 @@ part proofs/protocol
 import json { Json }
 import ./alignments { Alignment }
 import ./judge { Judgment }
+import ./line_judge { LineJudgment }
+import ./lines { Line, Relative }
 import ./names { Name, Part }
 import ./pairings { Pairing }
 import ./relations
@@ -24,13 +26,31 @@ data Request is Json { id: Id, compare: List<Text> }
 data Sides is Json { left: List<Text>, right: List<Text> }
 data ShownPairing is Json { left: List<Text>, right: List<Text>, how: Text }
 
+data Comparison is Json {
+  verdict: Text,
+  reason: Text,
+  pairings: List<ShownPairing>,
+  unpaired: Sides,
+  titles: Sides,  // those that were set aside
+}
+
+// The applicant's names outside the best pair.
+data Aliases is Json { left: List<List<Text>>, right: List<List<Text>> }
+
+data ShownRelative is Json { marker: Text, parts: List<Text> }
+data Relatives { left: ShownRelative?, right: ShownRelative?, comparison: Comparison? }
+Relatives is Json { writes_null = true }
+
+// The verdict and the reason are the lines', and the next three members are the best pair's.
 data Reply is Json {
   id: Id,
   verdict: Text,
   reason: Text,
   pairings: List<ShownPairing>,
   unpaired: Sides,
-  titles: Sides,  // those that were set aside
+  titles: Sides,
+  aliases: Aliases?,
+  relatives: Relatives?,
 }
 
 data Refusal is Json { id: Id?, error: Text, message: Text }
@@ -40,8 +60,8 @@ fn bad_request(id: Id?) -> Refusal {
   Refusal { id, error: "bad_request", message }
 }
 
-fn read_name(tables: Tables, id: Id, side: Str, text: Str) -> Name fails Refusal {
-  names.parse(tables, text) catch problem {
+fn read_line(tables: Tables, id: Id, side: Str, text: Str) -> Line fails Refusal {
+  lines.parse(tables, text) catch problem {
     fail Refusal { id, error: problem.name, message: "the {side} name {problem.message}" }
   }
 }
@@ -114,23 +134,22 @@ spec fn is_shown_as(left: Name, right: Name, pairing: Pairing, shown: ShownPairi
     and shown.how == pairing.how.name
 }
 
-// Whether the reply has each part of each name exactly once: in one pairing, or unpaired, or as a
-// title.
-spec fn shows_each_part_once(reply: Reply, left: Name, right: Name) -> Bool {
+// Whether this has each part of each name exactly once: in one pairing, or unpaired, or as a title.
+spec fn shows_each_part_once(comparison: Comparison, left: Name, right: Name) -> Bool {
   every word: Text {
-    reply.pairings.sum(shown => shown.left.count_of(word))
-          + reply.unpaired.left.count_of(word)
-          + reply.titles.left.count_of(word)
+    comparison.pairings.sum(shown => shown.left.count_of(word))
+          + comparison.unpaired.left.count_of(word)
+          + comparison.titles.left.count_of(word)
         == left.parts.count(part => part.written == word)
-      and reply.pairings.sum(shown => shown.right.count_of(word))
-          + reply.unpaired.right.count_of(word)
-          + reply.titles.right.count_of(word)
+      and comparison.pairings.sum(shown => shown.right.count_of(word))
+          + comparison.unpaired.right.count_of(word)
+          + comparison.titles.right.count_of(word)
         == right.parts.count(part => part.written == word)
   }
 }
 
-fn show(id: Id, left: Name, right: Name, judgment: Judgment) -> Reply {
-  claim result.id == id and result.reason == judgment.reason.name
+fn show(left: Name, right: Name, judgment: Judgment) -> Comparison {
+  claim result.reason == judgment.reason.name
   claim result.verdict == match judgment.reason.verdict {
     :full_match => "match"
     :needs_review => "needs_review"
@@ -156,13 +175,73 @@ fn show(id: Id, left: Name, right: Name, judgment: Judgment) -> Reply {
   left_rest = left_over(left, position => alignment.uses_left(position))
   right_rest = left_over(right, position => alignment.uses_right(position))
   proof pairings_add_up(left, right, alignment)
-  Reply {
-    id,
+  Comparison {
     verdict: reason.verdict.label,
     reason: reason.name,
     pairings: show_pairings(left, right, alignment),
     unpaired: Sides { left: left_rest.unpaired, right: right_rest.unpaired },
     titles: Sides { left: left_rest.titles, right: right_rest.titles },
+  }
+}
+
+fn show_name(name: Name) -> List<Text> { name.parts.map(part => part.written) }
+
+fn show_other_names(line: Line, best_at: Int) -> List<List<Text>> {
+  var shown = line.names.map(name => show_name(name))
+  _ = shown.remove(best_at)
+  shown
+}
+
+fn show_aliases(left: Line, right: Line, best: line_judge.Pair) -> Aliases? {
+  if left.names.size == 1 and right.names.size == 1 { return none }
+  Aliases {
+    left: show_other_names(left, best.left_at),
+    right: show_other_names(right, best.right_at),
+  }
+}
+
+fn show_relative(line: Line) -> ShownRelative? {
+  relative = try line.relative
+  ShownRelative { marker: relative.marker.label, parts: show_name(relative.name) }
+}
+
+fn show_comparison(left: Line, right: Line, relatives: Judgment?) -> Comparison? {
+  show((try left.relative).name, (try right.relative).name, try relatives)
+}
+
+fn show_relatives(left: Line, right: Line, relatives: Judgment?) -> Relatives? {
+  if left.relative is none and right.relative is none { return none }
+  Relatives {
+    left: show_relative(left),
+    right: show_relative(right),
+    comparison: show_comparison(left, right, relatives),
+  }
+}
+
+fn show_lines(id: Id, left: Line, right: Line, judgment: LineJudgment) -> Reply {
+  LineJudgment { reason, best, relatives } = judgment
+  shown =
+    show(left.names[best.left_at], right.names[best.right_at], Judgment { ..best.judgment, reason })
+  Reply {
+    id,
+    verdict: shown.verdict,
+    reason: shown.reason,
+    pairings: shown.pairings,
+    unpaired: shown.unpaired,
+    titles: shown.titles,
+    aliases: show_aliases(left, right, best),
+    relatives: show_relatives(left, right, relatives),
+  }
+}
+
+// The members that are about the applicants.
+spec fn Reply.comparison(self) -> Comparison {
+  Comparison {
+    verdict: @verdict,
+    reason: @reason,
+    pairings: @pairings,
+    unpaired: @unpaired,
+    titles: @titles,
   }
 }
 
@@ -209,6 +288,12 @@ spec fn overlooks_capitals(name: Name, other: Name, is_paired: fn(Int) -> Bool) 
 
 // These claims go from what the clerk typed to what the clerk reads.
 fn reply_for(tables: Tables, id: Id, left_text: Str, right_text: Str) -> Reply fails Refusal {
+  spec left_line = lines.parse(tables, left_text)
+  spec right_line = lines.parse(tables, right_text)
+  spec judged = line_judge.compare(tables, left_line, right_line)
+  spec left = left_line.names[judged.best.left_at]
+  spec right = right_line.names[judged.best.right_at]
+
   // Having no surname is never an error, since one word is enough.
   claim if is_plain_name(left_text) and is_plain_name(right_text) { succeeds }
   claim if fails refusal { refusal.id == id }
@@ -222,8 +307,6 @@ fn reply_for(tables: Tables, id: Id, left_text: Str, right_text: Str) -> Reply f
 
   // Nor do they vouch for anything. A match pairs a word with a word, and twice beside an initial.
   claim if succeeds and result.verdict == "match" {
-    left = names.parse(tables, left_text)
-    right = names.parse(tables, right_text)
     paired = judge.compare(tables, left, right).alignment.pairings
     paired.count(pairing => is_evidence(tables, left, right, pairing))
       >= if paired.any(pairing => pairing.how is :initial) { 2 } else { 1 }
@@ -231,8 +314,6 @@ fn reply_for(tables: Tables, id: Id, left_text: Str, right_text: Str) -> Reply f
 
   // Two capitals may be all that tells a person from a relative, even if they spell a title.
   claim if succeeds and result.verdict == "match" {
-    left = names.parse(tables, left_text)
-    right = names.parse(tables, right_text)
     alignment = judge.compare(tables, left, right).alignment
     alignment.pairings.count(pairing => is_evidence(tables, left, right, pairing)) >= 2
       or not (overlooks_capitals(left, right, at => alignment.uses_left(at))
@@ -241,8 +322,6 @@ fn reply_for(tables: Tables, id: Id, left_text: Str, right_text: Str) -> Reply f
 
   // A husband never matches his wife, whatever other titles they have.
   claim if succeeds and result.verdict == "match" {
-    left = names.parse(tables, left_text)
-    right = names.parse(tables, right_text)
     not (has_own_title(tables, left, right, :male) and has_own_title(tables, right, left, :female))
       and not (has_own_title(tables, left, right, :female)
         and has_own_title(tables, right, left, :male))
@@ -266,17 +345,14 @@ fn reply_for(tables: Tables, id: Id, left_text: Str, right_text: Str) -> Reply f
       == (not result.unpaired.left.is_empty() and not result.unpaired.right.is_empty())
   }
 
-  // Names that can be read get the judge's verdict, with pairings that are true of their parts.
+  // Lines that can be read get the judge's verdict, with pairings that are true of the best pair.
   claim succeeds
-    == (names.parse(tables, left_text) succeeds and names.parse(tables, right_text) succeeds)
+    == (lines.parse(tables, left_text) succeeds and lines.parse(tables, right_text) succeeds)
 
   claim if succeeds {
-    left = names.parse(tables, left_text)
-    right = names.parse(tables, right_text)
-    reason = judge.compare(tables, left, right).reason
-    result.verdict == reason.verdict.label
-      and result.reason == reason.name
-      and shows_each_part_once(result, left, right)
+    result.verdict == judged.reason.verdict.label
+      and result.reason == judged.reason.name
+      and shows_each_part_once(result.comparison(), left, right)
       and every shown in result.pairings {
         any pairing: Pairing {
           is_shown_as(left, right, pairing, shown)
@@ -285,13 +361,13 @@ fn reply_for(tables: Tables, id: Id, left_text: Str, right_text: Str) -> Reply f
       }
   }
 
-  left = read_name(tables, id, "left", left_text)
-  right = read_name(tables, id, "right", right_text)
-  judgment = judge.compare(tables, left, right)
-  proof words_are_evidence(tables, left, right, judgment.alignment.pairings)
+  first = read_line(tables, id, "left", left_text)
+  second = read_line(tables, id, "right", right_text)
+  judgment = line_judge.compare(tables, first, second)
+  proof words_are_evidence(tables, left, right, judgment.best.judgment.alignment.pairings)
   proof own_titles_conflict(tables, left, right)
   proof own_titles_conflict(tables, right, left)
-  show(id, left, right, judgment)
+  show_lines(id, first, second, judgment)
 }
 
 pub proof fn swapping_never_changes_the_reply(tables: Tables, id: Id, a: Str, b: Str) {
@@ -303,9 +379,9 @@ pub proof fn swapping_never_changes_the_reply(tables: Tables, id: Id, a: Str, b:
 
   claim if reply_for(tables, id, a, b) fails _ { not (reply_for(tables, id, b, a) returns _) }
 
-  if names.parse(tables, a) returns left {
-    if names.parse(tables, b) returns right {
-      judge.swapping_never_changes_the_verdict(tables, left, right)
+  if lines.parse(tables, a) returns left {
+    if lines.parse(tables, b) returns right {
+      line_judge.swapping_never_changes_the_verdict(tables, left, right)
     }
   }
 }
