@@ -29,6 +29,15 @@ fn check_largest_requests(socket: net.Socket) {
   initials = "b bb bbb bbbb bbbbbb {"b".repeat(30)} ".repeat(2)
   check_reply(socket, initials, initials, `"reason":"initials_only"`)
 
+  // A line of 400 bytes can hold two such names, which takes two searches.
+  line = "{initials}S/O {initials}".pad_end(400)
+  check_reply(socket, line, line, `"comparison":{"verdict":"needs_review","reason":"initials_only"`)
+
+  // Twelve names on each side make the most pairs.
+  word = "a".repeat(15)
+  aliased = "{"{word}@".repeat(11)}{word} S/O{" {word}".repeat(12)}".pad_end(400, 'a')
+  check_reply(socket, aliased, aliased, `{"id":"1","verdict":"match"`)
+
   check_reply(socket, "a ".repeat(13), "Meena", `"error":"too_many_parts"`)
 
   // The datagram is close to the most that UDP can carry.
