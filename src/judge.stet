@@ -13,6 +13,10 @@ import ./verdicts { Reason }
 
 pub data Judgment { reason: Reason, alignment: Alignment }
 
+pub spec fn Judgment.fits(self, left: Name, right: Name) -> Bool {
+  every pairing in @alignment.pairings { pairing.fits(left, right) }
+}
+
 spec fn has_only_initials_and_titles(name: Name) -> Bool {
   every part in name.parts {
     part.letters.size == 1 or part.could_be_initials or part.could_be_title or part.is_title
@@ -29,6 +33,7 @@ spec fn is_the_best(left: Name, right: Name, candidates: [Pairing], reason: Reas
 }
 
 fn compare_in_order(tables: Tables, left: Name, right: Name) -> Judgment {
+  claim never panics except ["deep recursion"]
   claim every pairing in result.alignment.pairings {
     relations.is_true(tables, left, right, pairing)
   }
@@ -42,6 +47,7 @@ fn compare_in_order(tables: Tables, left: Name, right: Name) -> Judgment {
 // Several alignments can be equally good. Searching in a fixed order means that swapping the names
 // changes neither the verdict nor which of them the clerk is shown.
 pub fn compare(tables: Tables, left: Name, right: Name) -> Judgment {
+  claim never panics except ["deep recursion"]
   claim every pairing in result.alignment.pairings {
     relations.is_true(tables, left, right, pairing)
   }
@@ -101,6 +107,16 @@ pub fn compare(tables: Tables, left: Name, right: Name) -> Judgment {
 pub proof fn swapping_never_changes_the_verdict(tables: Tables, left: Name, right: Name) {
   claim if compare(tables, left, right) returns forward {
     if compare(tables, right, left) returns backward { forward.reason == backward.reason }
+  }
+}
+
+pub spec fn Judgment.has_doubt(self) -> Bool {
+  any pairing in @alignment.pairings { verdicts.is_in_doubt(pairing) }
+}
+
+pub proof fn swapping_never_hides_a_doubt(tables: Tables, left: Name, right: Name) {
+  claim if compare(tables, left, right) returns forward {
+    if compare(tables, right, left) returns backward { forward.has_doubt() == backward.has_doubt() }
   }
 }
 

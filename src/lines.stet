@@ -3,6 +3,7 @@
 import unicode
 import ./names { Name, Problem, Titles }
 import ./tables { Tables }
+import ./words { is_plain, words_of }
 
 pub table Marker | label: Str {
   son_of         | "S/O"
@@ -18,8 +19,23 @@ pub data Line {
   relative: Relative?,
 } where not names.is_empty()
 
+// The claims' own account of a line's titles, which leaves out the relative's.
+pub spec fn Line.has_titles(self, titles: Titles) -> Bool {
+  son: List<Text> = if @relative?.marker is some(:son_of) { ["s/o"] } else { [] }
+  woman: List<Text> = if @relative?.marker is some(:daughter_of | :wife_of) {
+    ["d/o or w/o"]
+  } else {
+    []
+  }
+
+  titles.male == @names.flat_map(name => name.titles.male) + son
+    and titles.female == @names.flat_map(name => name.titles.female) + woman
+}
+
 // A marker's key has a slash, so it's never that of a title in the tables.
 pub fn Line.titles(self) -> Titles {
+  claim @has_titles(result)
+
   var male = @names.flat_map(name => name.titles.male)
   var female = @names.flat_map(name => name.titles.female)
   match @relative?.marker {
@@ -56,6 +72,8 @@ fn cut_at_slash(before: Str, after: Str) -> Cut? {
 
 // Any other slash or colon stays in its name, which is then refused.
 fn cuts_at_markers(text: Str) -> List<Cut> {
+  claim text.has('/') or result.is_empty()
+
   var cuts = List<Cut>()
   for at, byte in text.bytes {
     if byte == '/' and cut_at_slash(text[..at], text[at + 1..]) is some(cut) { cuts.push(cut) }
@@ -64,7 +82,23 @@ fn cuts_at_markers(text: Str) -> List<Cut> {
   cuts
 }
 
+// What the verdicts rely on in a name.
+pub spec fn is_read_truly(tables: Tables, name: Name) -> Bool {
+  names.has_its_titles(tables, name)
+    and every part in name.parts { names.is_marked_truly(tables, part) }
+}
+
 fn parse_applicant(tables: Tables, text: Str) -> List<Name> fails Problem {
+  claim if succeeds {
+    result.size > 0 and every name in result { is_read_truly(tables, name) }
+  }
+
+  claim if succeeds and not text.has('@') { names.parse(tables, text) returns _ }
+  claim if not text.has('@') {
+    succeeds == (names.parse(tables, text) succeeds)
+      and if succeeds { result == [names.parse(tables, text)] }
+  }
+
   var found = List<Name>()
   for written in text.split('@') { found.push(names.parse(tables, written)) }
 
@@ -73,6 +107,28 @@ fn parse_applicant(tables: Tables, text: Str) -> List<Name> fails Problem {
 }
 
 pub fn parse(tables: Tables, text: Str) -> Line fails Problem {
+  claim if text.size > 400 { fails :name_too_long }
+  claim if is_plain(text) {
+    succeeds == (text.size <= 400 and 1 <= words_of(text).size <= 12)
+  }
+
+  claim if is_plain(text) and succeeds {
+    every name in result.names { names.are_the_words_of(name.parts, text) }
+  }
+
+  // A text with no slash and no "@" is just one name.
+  claim if text.size <= 400 and not text.has('/') and not text.has('@') {
+    succeeds == (names.parse(tables, text) succeeds)
+      and if succeeds {
+        result.names == [names.parse(tables, text)] and result.relative is none
+      }
+  }
+
+  claim if succeeds {
+    every name in result.names { is_read_truly(tables, name) }
+  }
+
+  prove if is_plain(text) { not text.has('/') and not text.has('@') }
   if text.size > names.max_bytes { fail :name_too_long }
   cuts = cuts_at_markers(text)
   cut = cuts.first() else return Line { names: parse_applicant(tables, text), relative: none }

@@ -12,7 +12,7 @@ import ./pairings { Pairing }
 import ./relations
 import ./runs { Span }
 import ./tables { Tables, Title }
-import ./verdicts
+import ./verdicts { Reason }
 import ./words { is_plain, words_of }
 
 const max_id_bytes = 64
@@ -79,6 +79,8 @@ fn show_span(name: Name, span: Span) -> List<Text> {
 }
 
 fn show_pairings(left: Name, right: Name, alignment: Alignment) -> List<ShownPairing> {
+  proved require every pairing in alignment.pairings { pairing.fits(left, right) }
+  claim never panics
   claim every shown in result {
     any pairing in alignment.pairings { is_shown_as(left, right, pairing, shown) }
   }
@@ -149,6 +151,7 @@ spec fn shows_each_part_once(comparison: Comparison, left: Name, right: Name) ->
 }
 
 fn show(left: Name, right: Name, judgment: Judgment) -> Comparison {
+  proved require judgment.fits(left, right)
   claim result.reason == judgment.reason.name
   claim result.verdict == match judgment.reason.verdict {
     :full_match => "match"
@@ -187,12 +190,16 @@ fn show(left: Name, right: Name, judgment: Judgment) -> Comparison {
 fn show_name(name: Name) -> List<Text> { name.parts.map(part => part.written) }
 
 fn show_other_names(line: Line, best_at: Int) -> List<List<Text>> {
+  proved require 0 <= best_at < line.names.size
+
   var shown = line.names.map(name => show_name(name))
   _ = shown.remove(best_at)
   shown
 }
 
 fn show_aliases(left: Line, right: Line, best: line_judge.Pair) -> Aliases? {
+  proved require 0 <= best.left_at < left.names.size, 0 <= best.right_at < right.names.size
+
   if left.names.size == 1 and right.names.size == 1 { return none }
   Aliases {
     left: show_other_names(left, best.left_at),
@@ -206,10 +213,14 @@ fn show_relative(line: Line) -> ShownRelative? {
 }
 
 fn show_comparison(left: Line, right: Line, relatives: Judgment?) -> Comparison? {
+  proved require line_judge.fits_relatives(left, right, relatives)
+
   show((try left.relative).name, (try right.relative).name, try relatives)
 }
 
 fn show_relatives(left: Line, right: Line, relatives: Judgment?) -> Relatives? {
+  proved require line_judge.fits_relatives(left, right, relatives)
+
   if left.relative is none and right.relative is none { return none }
   Relatives {
     left: show_relative(left),
@@ -218,8 +229,38 @@ fn show_relatives(left: Line, right: Line, relatives: Judgment?) -> Relatives? {
   }
 }
 
-fn show_lines(id: Id, left: Line, right: Line, judgment: LineJudgment) -> Reply {
-  LineJudgment { reason, best, relatives } = judgment
+// Whether this has the verdict and the reason, and shows how the judge paired these names.
+spec fn shows(
+  comparison: Comparison,
+  reason: Reason,
+  left: Name,
+  right: Name,
+  alignment: Alignment,
+) -> Bool {
+  comparison.verdict == reason.verdict.label
+    and comparison.reason == reason.name
+    and shows_each_part_once(comparison, left, right)
+    and comparison.unpaired.left.is_empty() == verdicts.covers_left(left, alignment)
+    and comparison.unpaired.right.is_empty() == verdicts.covers_right(right, alignment)
+    and every shown in comparison.pairings {
+      any pairing in alignment.pairings { is_shown_as(left, right, pairing, shown) }
+    }
+}
+
+fn reply_for_lines(tables: Tables, id: Id, left: Line, right: Line) -> Reply {
+  spec judged = line_judge.compare(tables, left, right)
+  claim line_judge.compare(tables, left, right) returns _
+  claim result.id == id
+  claim shows(
+    result.comparison(),
+    judged.reason,
+    left.names[judged.best.left_at],
+    right.names[judged.best.right_at],
+    judged.best.judgment.alignment,
+  )
+
+  LineJudgment { reason, best, relatives } = line_judge.compare(tables, left, right)
+  prove 0 <= best.left_at < left.names.size and 0 <= best.right_at < right.names.size
   shown =
     show(left.names[best.left_at], right.names[best.right_at], Judgment { ..best.judgment, reason })
   Reply {
@@ -268,6 +309,11 @@ spec fn is_evidence(tables: Tables, left: Name, right: Name, pairing: Pairing) -
     }
 }
 
+spec fn count_evidence(tables: Tables, left: Name, right: Name, alignment: Alignment) -> Int {
+  opaque
+  alignment.pairings.count(pairing => is_evidence(tables, left, right, pairing))
+}
+
 // Whether a name has a title of this kind that the other doesn't have, in any spelling.
 spec fn has_own_title(tables: Tables, name: Name, other: Name, kind: Title) -> Bool {
   any part in name.parts {
@@ -293,6 +339,7 @@ fn reply_for(tables: Tables, id: Id, left_text: Str, right_text: Str) -> Reply f
   spec judged = line_judge.compare(tables, left_line, right_line)
   spec left = left_line.names[judged.best.left_at]
   spec right = right_line.names[judged.best.right_at]
+  spec alignment = judged.best.judgment.alignment
 
   // Having no surname is never an error, since one word is enough.
   claim if is_plain_name(left_text) and is_plain_name(right_text) { succeeds }
@@ -307,15 +354,13 @@ fn reply_for(tables: Tables, id: Id, left_text: Str, right_text: Str) -> Reply f
 
   // Nor do they vouch for anything. A match pairs a word with a word, and twice beside an initial.
   claim if succeeds and result.verdict == "match" {
-    paired = judge.compare(tables, left, right).alignment.pairings
-    paired.count(pairing => is_evidence(tables, left, right, pairing))
-      >= if paired.any(pairing => pairing.how is :initial) { 2 } else { 1 }
+    count_evidence(tables, left, right, alignment)
+      >= if alignment.pairings.any(pairing => pairing.how is :initial) { 2 } else { 1 }
   }
 
   // Two capitals may be all that tells a person from a relative, even if they spell a title.
   claim if succeeds and result.verdict == "match" {
-    alignment = judge.compare(tables, left, right).alignment
-    alignment.pairings.count(pairing => is_evidence(tables, left, right, pairing)) >= 2
+    count_evidence(tables, left, right, alignment) >= 2
       or not (overlooks_capitals(left, right, at => alignment.uses_left(at))
         or overlooks_capitals(right, left, at => alignment.uses_right(at)))
   }
@@ -361,13 +406,21 @@ fn reply_for(tables: Tables, id: Id, left_text: Str, right_text: Str) -> Reply f
       }
   }
 
-  first = read_line(tables, id, "left", left_text)
-  second = read_line(tables, id, "right", right_text)
-  judgment = line_judge.compare(tables, first, second)
-  proof words_are_evidence(tables, left, right, judgment.best.judgment.alignment.pairings)
+  reply = reply_for_lines(
+    tables,
+    id,
+    read_line(tables, id, "left", left_text),
+    read_line(tables, id, "right", right_text),
+  )
+  prove every part in left.parts { part.letters.size <= Size.max_items() }
+  prove every part in right.parts { part.letters.size <= Size.max_items() }
+  proof a_match_has_evidence(tables, left, right, judged.best.judgment)
+  proof full_words_are_typed(tables, left, left_text)
+  proof full_words_are_typed(tables, right, right_text)
   proof own_titles_conflict(tables, left, right)
   proof own_titles_conflict(tables, right, left)
-  show_lines(id, first, second, judgment)
+  prove if reply.verdict == "match" { judged.best.judgment.reason == :all_parts_agree }
+  reply
 }
 
 pub proof fn swapping_never_changes_the_reply(tables: Tables, id: Id, a: Str, b: Str) {

@@ -55,6 +55,8 @@ fn could_be_husband_and_wife(husband: Titles, wife: Titles) -> Bool {
 // A title that both have doesn't tell them apart, and may be a word of the name, as in
 // "Smt. Sri Tara" and "Sri Tara".
 pub fn titles_conflict(left: Titles, right: Titles) -> Bool {
+  claim result == are_man_and_woman(left, right)
+
   could_be_husband_and_wife(left, right) or could_be_husband_and_wife(right, left)
 }
 
