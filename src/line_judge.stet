@@ -156,6 +156,11 @@ pub fn compare(tables: Tables, left: Line, right: Line) -> LineJudgment {
     }
   }
 
+  // Two bare names get the reason that they get alone.
+  claim if left.is_one_name() and right.is_one_name() {
+    result.reason == result.best.judgment.reason
+  }
+
   // A match drops with the first of these that fits, and otherwise stands.
   claim if result.best.judgment.reason == :all_parts_agree {
     if verdicts.are_man_and_woman(left.titles(), right.titles()) {

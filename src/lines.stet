@@ -19,6 +19,8 @@ pub data Line {
   relative: Relative?,
 } where not names.is_empty()
 
+pub spec fn Line.is_one_name(self) -> Bool { @names.size == 1 and @relative is none }
+
 // The claims' own account of a line's titles, which leaves out the relative's.
 pub spec fn Line.has_titles(self, titles: Titles) -> Bool {
   son: List<Text> = if @relative?.marker is some(:son_of) { ["s/o"] } else { [] }
@@ -35,6 +37,7 @@ pub spec fn Line.has_titles(self, titles: Titles) -> Bool {
 // A marker's key has a slash, so it's never that of a title in the tables.
 pub fn Line.titles(self) -> Titles {
   claim @has_titles(result)
+  claim if @is_one_name() { result == @names[0].titles }
 
   var male = @names.flat_map(name => name.titles.male)
   var female = @names.flat_map(name => name.titles.female)

@@ -191,6 +191,7 @@ fn show_name(name: Name) -> List<Text> { name.parts.map(part => part.written) }
 
 fn show_other_names(line: Line, best_at: Int) -> List<List<Text>> {
   proved require 0 <= best_at < line.names.size
+  claim result == line.names.map(name => name.parts.map(part => part.written)).without(best_at)
 
   var shown = line.names.map(name => show_name(name))
   _ = shown.remove(best_at)
@@ -212,8 +213,18 @@ fn show_relative(line: Line) -> ShownRelative? {
   ShownRelative { marker: relative.marker.label, parts: show_name(relative.name) }
 }
 
+spec fn shows_relatives(shown: Comparison?, left: Line, right: Line, relatives: Judgment?) -> Bool {
+  if left.relative is some(a) and right.relative is some(b) and relatives is some(judgment) {
+    shown is some(comparison)
+      and shows(comparison, judgment.reason, a.name, b.name, judgment.alignment)
+  } else {
+    shown is none
+  }
+}
+
 fn show_comparison(left: Line, right: Line, relatives: Judgment?) -> Comparison? {
   proved require line_judge.fits_relatives(left, right, relatives)
+  claim shows_relatives(result, left, right, relatives)
 
   show((try left.relative).name, (try right.relative).name, try relatives)
 }
@@ -251,6 +262,9 @@ fn reply_for_lines(tables: Tables, id: Id, left: Line, right: Line) -> Reply {
   spec judged = line_judge.compare(tables, left, right)
   claim line_judge.compare(tables, left, right) returns _
   claim result.id == id
+  claim (result.aliases is none and result.relatives is none)
+    == (left.is_one_name() and right.is_one_name())
+  claim shows_relatives(result.relatives?.comparison, left, right, judged.relatives)
   claim shows(
     result.comparison(),
     judged.reason,
@@ -394,6 +408,7 @@ fn reply_for(tables: Tables, id: Id, left_text: Str, right_text: Str) -> Reply f
   claim succeeds
     == (lines.parse(tables, left_text) succeeds and lines.parse(tables, right_text) succeeds)
 
+  claim if succeeds { result == reply_for_lines(tables, id, left_line, right_line) }
   claim if succeeds {
     result.verdict == judged.reason.verdict.label
       and result.reason == judged.reason.name
