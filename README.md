@@ -2,7 +2,8 @@
 
 A stateless UDP server that judges whether two written names could be the same. It allows for word
 order, initials, joined words, titles, abbreviations and romanized spellings. It replies `match`,
-`needs_review` or `different`, and shows how the parts were paired.
+`needs_review` or `different`, and shows how the parts were paired. Each side may be a document's
+whole name line, with aliases and a relative.
 
 ## Running it
 
@@ -29,11 +30,12 @@ can keep the rest waiting. SIGTERM stops it. A bad option or table exits with 2.
 
 ## The protocol
 
-A request is one datagram of JSON, with an `id` of 1 to 64 bytes and the two names in `compare`. The
+A request is one datagram of JSON, with an `id` of 1 to 64 bytes and the two lines in `compare`. The
 reply repeats the id. If none comes in two seconds, send the request again. A datagram that isn't a
 JSON object with a `compare`, in UTF-8 and with no key repeated, gets no reply.
 
-The server finds the pairing of parts with the best verdict. The first `reason` that fits is given:
+For two names, the server finds the pairing of parts with the best verdict. The first `reason` that
+fits is given:
 
 | `verdict` | `reason` | When |
 |-|-|-|
@@ -61,11 +63,46 @@ The server finds the pairing of parts with the best verdict. The first `reason` 
 
 A request that can't be judged gets a reply such as
 `{"id":"7","error":"empty_name","message":"the left name has no letters"}`. The errors are
-`bad_request`, `empty_name`, `name_too_long` (over 400 bytes), `too_many_parts` (over 12, counting
-titles) and `unsupported_writing` (a digit, a symbol, or a letter that isn't a to z with or without
-an accent). An error is never a verdict on the person.
+`bad_request`, `name_too_long` (a line of over 400 bytes), `unclear_line` (a second marker, or an
+"@" after a marker), `empty_name` (any name of the line has no letters), `too_many_parts` (over 12
+in all the applicant's names, or in the relative's, counting titles) and `unsupported_writing` (a
+digit, a letter that isn't a to z with or without an accent, or a symbol other than an "@" or a
+marker's). An error is never a verdict on the person.
+
+### Aliases and a relative
+
+A line such as "Raju @ Rajendra Varnekar S/O Dinesh" has the applicant's names, separated by "@",
+and then perhaps one marker and a relative's name. The markers are S/O, D/O, W/O and C/O, in either
+case, with or without spaces around the slash or a colon after. Neither letter may belong to a
+longer word. Each name is read as if it were sent alone.
+
+Each of the applicant's names on the left is compared with each on the right, and the reply is about
+the best pair. That's the one whose reason is latest in the table above, then with the fewest
+unpaired parts, then the first written on the left, and then on the right. The relatives are
+compared with each other only if both are parents (S/O or D/O) or both are husbands (W/O).
+
+A match drops to `needs_review` with the first of these that fits. Other verdicts stand.
+
+| `reason` | When |
+|-|-|
+| `titles_conflict` | As above, on the titles of all the applicant's names together. S/O counts as a man's title, and D/O and W/O as the same woman's title, though `titles` doesn't list them. A relative's titles don't count |
+| `aliases_conflict` | Each line has an applicant's name that matches none of the other's, since two people can share a nickname |
+| `relatives_conflict` | The relatives are different, or a pairing shown for them is doubtful. One document may name the mother, so it's only a review |
+
+If either line has an "@", the reply lists the names outside the best pair, in written order:
+
+    "aliases":{"left":[["Raju"]],"right":[]}
+
+If either has a marker, it shows the relatives, with each marker in this form. If they were
+compared, `comparison` has their `verdict`, `reason`, `pairings`, `unpaired` and `titles`.
+
+    "relatives":{"left":{"marker":"S/O","parts":["Late","Dinesh"]},"right":null,"comparison":null}
 
 ## What a clerk should know
+
+Type "@" for "alias" or "urf", and S/O, D/O, W/O or C/O for "son of", "daughter of", "wife of" or
+"care of". Those words are read as parts of the name, since Alias is also a given name. If a
+document has two relatives, or a relative's alias, type just one of those names.
 
 The writing can't always tell a title, initials and a word apart, so simple rules decide.
 
@@ -107,9 +144,19 @@ Proved of plain names, from the text that the clerk typed:
 - Initials and titles alone never match. In a match, each name has a word of two or more letters
   that isn't shaped like initials or listed as a title, unless the variants list it as a name.
 
-Proved of all names, in terms of the parts that they were split into:
+Proved of all lines, in terms of the names that they were split into:
 
-- Swapping the names changes neither the verdict nor its reason, nor whether they're refused.
+- Swapping the lines changes neither the verdict nor its reason, nor whether they're refused.
+- Nobody passes on a relative's name. The reply pairs one applicant's name from each line, and gives
+  the reason that those two get alone, except that a match may drop to review. No other such pair
+  has a later reason.
+- A match drops with the first of the three conflicts that fits, and otherwise stands.
+- Adding an alias or a relative never turns another verdict into `different`.
+- Two parents or two husbands are compared as if sent alone, and no other relatives are.
+- Two texts with no "@" or slash are judged as two names, and get no `aliases` or `relatives`.
+
+Proved of any two names, and so of the best pair before a match drops, in terms of their parts:
+
 - A match pairs such a word with such a word, and does so twice if an initial stands for a word.
   Only a listed title is ever set aside, and never a single letter.
 - A match also has two such pairings if it leaves out a title that's two capitals from A to Z, and
@@ -120,7 +167,7 @@ Proved of all names, in terms of the parts that they were split into:
   be set aside, so not the last word of "Raj Shri".
 - The reply shows each part exactly once: in one pairing, or unpaired, or as a title.
 - Each pairing's `how` is true of its parts and the tables, as src/relations.stet defines it.
-- The reason is the first in the table above that fits. So a match leaves only titles unpaired, and
+- The reason is the first in the first table that fits. So a match leaves only titles unpaired, and
   has no doubtful pairing and no titles that conflict. Names are different just when the reply shows
   an unpaired part of each.
 - No other choice among the possible pairings that were found has a better verdict.
@@ -136,18 +183,22 @@ The rest is only tested:
 
 - How a name that isn't plain is split, or refused. So for a name with accents or an apostrophe,
   it's only tested that one word is enough, that no word is dropped, and that two capitals are seen.
+- How a line with an "@" or a slash is split into names, or refused.
+- Which of several pairs with the same reason is shown, and the names and markers that `aliases`
+  and `relatives` list.
 - Which of a name's listed titles are set aside, that a repeated one counts twice, and how the
   tables' file is read.
 - That every possible pairing is found, other than of a word with itself. This is tested with the
   shipped tables and with generated ones, and on names of up to twelve parts.
 - How a request's JSON is read, that a request gets its reply, and starting and stopping.
 
-A usual request takes about 0.15 ms. The worst names that could be crafted took about 0.1 s.
+A usual request takes about 0.15 ms. The worst names that could be crafted took about 0.1 s, and
+lines whose relatives are such names too take twice as long.
 
 ## The code
 
-A request goes through these files in src/: main (the socket), protocol (JSON), names and words
-(splitting), and judge. That finds the candidates with runs, pairings and closeness, chooses among
-them with search and alignments, and decides with verdicts. Only the claims use relations and
-src/proofs/. The top-level proofs/ has searches that `stet prove` saved. NOTES.md has the open
-questions and finer rules.
+A request goes through these files in src/: main (the socket), protocol (JSON), lines, names and
+words (splitting), and line_judge, which gives each pair of names to judge. That finds the
+candidates with runs, pairings and closeness, chooses among them with search and alignments, and
+decides with verdicts. Only the claims use relations and src/proofs/. The top-level proofs/ has
+searches that `stet prove` saved. NOTES.md has the open questions and finer rules.
