@@ -96,15 +96,18 @@ fn parse_applicant(tables: Tables, text: Str) -> List<Name> fails Problem {
     result.size > 0 and every name in result { is_read_truly(tables, name) }
   }
 
+  claim if is_plain(text) and text.size <= 400 and 1 <= words_of(text).size <= 12 { succeeds }
   claim if succeeds and not text.has('@') { names.parse(tables, text) returns _ }
   claim if not text.has('@') {
     succeeds == (names.parse(tables, text) succeeds)
       and if succeeds { result == [names.parse(tables, text)] }
   }
 
-  var found = List<Name>()
-  for written in text.split('@') { found.push(names.parse(tables, written)) }
+  pieces = text.split('@').list()
 
+  // A text with no "@" is its own only piece.
+  prove if not text.has('@') { pieces.size == 1 and pieces[0] == text }
+  found = pieces.map(written => names.parse(tables, written))
   if found.sum(name => name.parts.size) > names.max_parts { fail :too_many_parts }
   found
 }
