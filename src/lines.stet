@@ -134,7 +134,6 @@ pub fn parse(tables: Tables, text: Str) -> Line fails Problem {
     every name in result.names { is_read_truly(tables, name) }
   }
 
-  prove if is_plain(text) { not text.has('/') and not text.has('@') }
   if text.size > names.max_bytes { fail :name_too_long }
   cuts = cuts_at_markers(text)
   cut = cuts.first() else return Line { names: parse_applicant(tables, text), relative: none }

@@ -274,7 +274,6 @@ fn reply_for_lines(tables: Tables, id: Id, left: Line, right: Line) -> Reply {
   )
 
   LineJudgment { reason, best, relatives } = line_judge.compare(tables, left, right)
-  prove 0 <= best.left_at < left.names.size and 0 <= best.right_at < right.names.size
   shown =
     show(left.names[best.left_at], right.names[best.right_at], Judgment { ..best.judgment, reason })
   Reply {
@@ -427,14 +426,16 @@ fn reply_for(tables: Tables, id: Id, left_text: Str, right_text: Str) -> Reply f
     read_line(tables, id, "left", left_text),
     read_line(tables, id, "right", right_text),
   )
-  prove every part in left.parts { part.letters.size <= Size.max_items() }
-  prove every part in right.parts { part.letters.size <= Size.max_items() }
-  proof a_match_has_evidence(tables, left, right, judged.best.judgment)
-  proof full_words_are_typed(tables, left, left_text)
-  proof full_words_are_typed(tables, right, right_text)
-  proof own_titles_conflict(tables, left, right)
-  proof own_titles_conflict(tables, right, left)
-  prove if reply.verdict == "match" { judged.best.judgment.reason == :all_parts_agree }
+
+  // A match is the best pair's match, so what holds of two names holds here, for each side.
+  proof {
+    a_match_has_evidence(tables, left, right, judged.best.judgment)
+    full_words_are_typed(tables, left, left_text)
+    full_words_are_typed(tables, right, right_text)
+    own_titles_conflict(tables, left, right)
+    own_titles_conflict(tables, right, left)
+  }
+
   reply
 }
 

@@ -32,6 +32,7 @@ proof fn pairs_show_unmatched_names(tables: Tables, left: [Name], right: [Name],
 
   claim leave_both_unmatched(left, right, pairs) == each_has_an_unmatched_name(tables, left, right)
 
+  // Every two names have a pair, so the pairs tell which names of each side have a match.
   prove every at, a in left {
     matches_left(pairs, at) == any b in right { reason_alone(tables, a, b) == :all_parts_agree }
   }
