@@ -184,8 +184,8 @@ The rest is only tested:
 - How a name that isn't plain is split, or refused. So for a name with accents or an apostrophe,
   it's only tested that one word is enough, that no word is dropped, and that two capitals are seen.
 - How a line with an "@" or a slash is split into names, or refused.
-- Which of several pairs with the same reason is shown, and the names and markers that `aliases`
-  and `relatives` list.
+- That the code ranks the reasons in the first table's order, which of several pairs with the same
+  reason is shown, and the names and markers that `aliases` and `relatives` list.
 - Which of a name's listed titles are set aside, that a repeated one counts twice, and how the
   tables' file is read.
 - That every possible pairing is found, other than of a word with itself. This is tested with the
