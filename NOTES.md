@@ -1,9 +1,10 @@
 # Notes
 
 ## Open questions
-- **Should relatives with a man's and a woman's title drop a match?** They don't: "Ravi S/O Shri
-  Kiran" matches "Ravi S/O Smt. Kiran", since the `comparison` is `titles_conflict`, which is neither
-  different nor a doubtful pairing. The alternative is `relatives_conflict`.
+- **Should parts that are still in doubt without an ending count as `ending`?** The ticket says so of
+  any that "then pair", but "Rameshbhai" would match "Rajesh", against rule 8. So they keep the kind
+  that they get without the ending: `close_spelling` there, and `possible_initials` for "Vijaybhai"
+  and "B.". They need review, as "Ramesh" and "Rajesh" do. The alternative is to leave them unpaired.
 
 ## Rules that must always hold
 1. Swapping the two lines changes neither the verdict nor its reason.
@@ -18,6 +19,8 @@
 9. Nobody passes on a relative's name. A verdict is never better than the best that one applicant's
    name from each line gets alone, and no part of a relative is ever paired with an applicant's.
 10. Adding an alias or a relative to a line never turns another verdict into `different`.
+11. With no `endings` in the tables, endings play no part in any reply.
+12. Listing an ending never turns another verdict into `different`.
 
 ## Other rules
 - Spaces, dots, commas, dashes and round brackets separate parts. Case, accents, apostrophes and
@@ -68,5 +71,16 @@
     row of variants, a word that the other abbreviates, or an entry in that word's row.
   - A word, not shaped like initials, that's one edit from joined parts of which some but not all
     are, so long as each of those has exactly two letters ("Zia Ul").
+- Two single parts that don't pair, or only as `close_spelling`, are tried again with each listed
+  ending off one of them, and the best result counts. It's `ending` if they're then the same,
+  variants or an abbreviation, and otherwise the kind that they then have. Parts that already pair
+  in another way aren't tried again, so "Md" and "Mohammedbhai" are `possible_initials`.
+- What's left without an ending is read as initials if it has their shape, and is a title only if
+  the whole part is. Whether a pairing has full words goes by the parts as they were written.
+- An ending may be listed twice, or as a title too. With "shri" listed, "Rajshri" matches "Raj", and
+  so "Shri Raj", whose title is set aside and not joined.
 - Among pairings with the same verdict, the reply shows one that leaves the fewest parts unpaired.
+  Of those that are equally good, it shows one with the fewest of the kind `ending`.
+- "Ravi S/O Shri Kiran" matches "Ravi S/O Smt. Kiran", since a mother is often written under her
+  husband's name.
 - There's no limit per sender, since the server is stateless and for a private network.
