@@ -41,5 +41,6 @@
     ["syed", "sayyid", "sayed", "saiyed"],
     ["verma", "varma"],
     ["vijay", "bijay", "bijoy"]
-  ]
+  ],
+  "endings": ["bahen", "bai", "behn", "ben", "bhai", "rao"]
 }

@@ -63,7 +63,7 @@ fn serve(tables: Tables, socket: net.Socket) -> Bool {
 
 data Options is cli.Cli {
   listen: net.Address,  // where terminals send their requests
-  tables: cli.File,     // the JSON file of titles, abbreviations and spelling variants
+  tables: cli.File,     // the JSON file of titles, abbreviations, spelling variants and endings
 }
 
 // The exit code is 2 for a bad option or table, and 1 for any other failure.

@@ -63,6 +63,15 @@ test "the server won't start without valid tables" {
   })
 }
 
+test "the server won't start with a bad ending" {
+  with_server(() => {
+    for source in [`{"endings":["a"]}`, `{"endings":["Bhai"]}`] {
+      write_file("bad.json", source)
+      expect run_command("--listen 127.0.0.1:8091 --tables bad.json").exit_code == 2
+    }
+  })
+}
+
 test "the server stops cleanly when it's told to" {
   with_server(() => {
     since = checkpoint()

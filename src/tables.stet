@@ -17,6 +17,7 @@ data TablesFile is Json {
   abbreviations: Map<Text, List<Letters>> = Map(),
   spellings: List<(Letters, Letters)> = [],
   variants: List<List<Letters>> = [],
+  endings: List<Letters> = [],
 }
 
 pub type Mistake =
@@ -26,6 +27,7 @@ pub type Mistake =
   | lengthens(Text)
   | has_no_vowel(Text)
   | in_two_rows(Text)
+  | short_ending(Text)
 
 pub Mistake is Shown {
   fn text(self) -> LogLine {
@@ -36,6 +38,7 @@ pub Mistake is Shown {
       :lengthens(letters) => "the spelling rule for {letters} makes it longer, so turn it around"
       :has_no_vowel(word) => "the variant {word} needs a vowel and at least one more letter"
       :in_two_rows(word) => "the variant {word} belongs to two rows, so merge them"
+      :short_ending(ending) => "the ending {ending} needs two or more letters"
     }
   }
 }
@@ -47,6 +50,7 @@ pub type Tables {
   abbreviations: Map<Text, List<Letters>>,
   spellings: List<(Letters, Letters)>,
   variant_rows: Map<Text, List<Letters>> = Map(),  // by the key of each word in the row
+  endings: List<Letters>,
 }
   // A single letter is an initial, so no table may make it a title or a name.
   claim every title, _ in @titles { title.size >= 2 }
@@ -164,6 +168,26 @@ pub fn Tables.expansions_of(self, letters: Str) -> List<Text> {
   expansions
 }
 
+// Whether `word` is `stem` and then one listed ending, and the stem is long enough.
+pub spec fn Tables.has_stem(self, word: [u8], stem: [u8]) -> Bool {
+  stem.size >= 3 and any ending in @endings { word == stem + ending.bytes }
+}
+
+const min_stem_letters = 3
+
+// Returns what's left of a word without each ending that it has, as "ramesh" is of "rameshbhai".
+pub fn Tables.stems_of(self, letters: Str) -> List<Text> {
+  claim every stem in result { @has_stem(letters, stem) }
+
+  var stems = List<Text>()
+  for ending in @endings {
+    stem = letters.strip_suffix(ending) else continue
+    if stem.size >= min_stem_letters { stems.push(stem) }
+  }
+
+  stems
+}
+
 fn Tables.add_titles(edit self, words: [Letters], title: Title) fails Mistake {
   for word in words {
     if word.size < 2 { fail :short_title(word) }
@@ -194,7 +218,16 @@ pub fn parse(source: [u8]) -> Tables {
     if to.size > from.size { fail Mistake.lengthens(from) }
   }
 
-  var tables = Tables { abbreviations: file.abbreviations, spellings: file.spellings }
+  for ending in file.endings {
+    if ending.size < 2 { fail Mistake.short_ending(ending) }
+  }
+
+  var tables = Tables {
+    abbreviations: file.abbreviations,
+    spellings: file.spellings,
+    endings: file.endings,
+  }
+
   tables.add_titles(file.titles.male, :male)
   tables.add_titles(file.titles.female, :female)
   tables.add_titles(file.titles.neutral, :neutral)

@@ -10,6 +10,21 @@ test "a row of variants is found by any spelling of its words" {
   expect tables.variants_of("sharma").is_empty()
 }
 
+test "one ending comes off a word, as it's listed, if it leaves three letters" {
+  tables = parse(`{"spellings":[["ee","e"]],"endings":["bhai","ai","ben"]}`)
+  expect tables.stems_of("rambhai") == ["ram", "rambh"]
+  expect tables.stems_of("rambhaiben") == ["rambhai"]
+  expect tables.stems_of(each("omben", "ben", "benram", "rambeen")).is_empty()
+  expect parse("\{}").stems_of("rambhai").is_empty()
+}
+
+test "an ending has two or more letters from a to z, in lower case" {
+  expect parse(`{"endings":["ji","ji"]}`).stems_of("ramji").has("ram")
+  expect parse(`{"endings":["ji","a"]}`) fails Mistake.short_ending("a")
+  entry = each(`""`, `"Bhai"`, `"bāī"`, `"b ai"`, `"-ji"`, "7", "null", `["ji"]`)
+  expect parse("\{\"endings\":[{entry}]}") fails json.Error { .. }
+}
+
 test "a table that would mislead is refused" {
   expect parse(`{"titles":{"male":["dr"],"neutral":["dr"]}}`) fails Mistake.repeated_title("dr")
   expect parse(`{"abbreviations":{"k":["kumar"]}}`) fails Mistake.bad_abbreviation("k")
