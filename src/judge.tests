@@ -401,6 +401,76 @@ test "exact partners are preferred to close ones" {
   expect reason_for("Kamal Kamala", "Kamala Kamal") == :all_parts_agree
 }
 
+test "a word matches itself with an ending, in any spelling or abbreviated" {
+  (left, right) = each(
+    ("Rameshbhai", "Ramesh"),
+    ("SHANTA", "Shāntābāī"),
+    ("Ramesh'bhai", "Ramesh"),
+    ("Geetaben", "Gita"),
+    ("Vijaybhai", "Bijoy"),
+    ("Aumbhai", "Om"),
+    ("Mohdbhai", "Muhammad"),
+    ("Muhammadbhai", "Mohd"),
+    ("Rambhai", "Ram"),
+    ("Tarabahen", "Tara"),
+    ("Tarabehn", "Tara"),
+    ("Ramraobhai", "Ramrao"),
+  )
+  expect reason_for(left, right) == :all_parts_agree
+  expect paired(left, right) == "{left}={right} ending"
+}
+
+test "an ending replaces a close spelling, and no other kind" {
+  expect paired("Shankarrao", "Shankar") == "Shankarrao=Shankar ending"
+  expect paired("Rameshbhai", "Rameshbhai") == "Rameshbhai=Rameshbhai same"
+  expect paired("Geetaben", "Gitaben") == "Geetaben=Gitaben variant"
+  expect paired("Rameshbhai", "R") == "Rameshbhai=R initial"
+  expect paired("Mohammedbhai", "Md") == "Mohammedbhai=Md possible_initials"
+  expect paired("Tarabai", "Tarabhai") == "Tarabai=Tarabhai close_spelling"
+}
+
+test "just one ending comes off one part, as it's listed, and leaves three letters" {
+  (left, right) = each(
+    ("Kiranbhai", "Kiranben"),
+    ("Ramraobhai", "Ram"),
+    ("Rameshbhaai", "Ramesh"),
+    ("Ombhai", "Om"),
+    ("Bhairamesh", "Ramesh"),
+    ("Rameshbhai", "Suresh"),
+  )
+  expect reason_for("{left} Varnekar", "{right} Varnekar") == :parts_conflict
+  expect paired("{left} Varnekar", "{right} Varnekar") == "Varnekar=Varnekar same"
+}
+
+test "no ending comes off joined parts, or off a word to pair it with them" {
+  expect paired("Ravi Mohanbhai", "Ravimohan") == ""
+  expect paired("Ravi Mohan", "Ravimohanbhai") == ""
+}
+
+test "a slip or a doubtful initial beside an ending still needs review" {
+  (left, right, how) = each(
+    ("Rameshbhai", "Rajesh", "close_spelling"),
+    ("Kamalaben", "Kamal", "close_spelling"),
+    ("Mohdbhai", "Mohammod", "close_spelling"),
+    ("Vijaybhai", "B", "possible_initials"),
+    ("RKSbhai", "Kiran", "possible_initials"),
+  )
+  expect reason_for("{left} Mohan Varnekar", "{right} Mohan Varnekar") == :doubtful_pairing
+  expect paired(left, right) == "{left}={right} {how}"
+}
+
+test "an ending doesn't make a word of the initials or the title that it's paired with" {
+  expect reason_for("Shribhai", "Shri") == :initials_only
+  expect reason_for("RKSbhai", "RKS").verdict == :needs_review
+  expect reason_for("Lateben R. Varnekar", "Late Ravi Varnekar") == :too_few_full_words
+  expect reason_for("Kumariben Tara", "Kumari Tara") == :all_parts_agree
+}
+
+test "an ending isn't a man's or a woman's title, and hides none" {
+  expect reason_for("Kiranbhai", "Smt. Kiran") == :all_parts_agree
+  expect reason_for("Shri Kiranbhai", "Smt. Kiran") == :titles_conflict
+}
+
 type Word = ravi | mohan | varnekar | tara | devi | om | tanvir | lakshmi | chatterjee
 type Words = List<Word> where 1 <= it.size <= names.max_parts
 
@@ -502,6 +572,17 @@ test "with no tables, only the letters count" {
   expect reason_with(empty, "Dr. Ravi", "Ravi") == :extra_parts
   expect reason_with(empty, "Md. Tanvir", "Kumar Tanvir") == :parts_conflict
   expect reason_with(empty, "Meena", "Mina") == :parts_conflict
+}
+
+test "where several endings fit, the best result counts" {
+  listed = tables.parse(each(`{"endings":["hai","bhai"]}`, `{"endings":["bhai","hai"]}`))
+  expect reason_with(listed, "Rameshbhai", each("Ramesh", "Rameshb")) == :all_parts_agree
+}
+
+test "an ending may be a title too, and may come off one" {
+  listed = tables.parse(`{"titles":{"neutral":["shri","shrimati"]},"endings":["shri","mati"]}`)
+  expect reason_with(listed, "Rajshri", each("Raj", "Shri Raj")) == :all_parts_agree
+  expect reason_with(listed, "Shrimati Raj", "Raj Shri") == :all_parts_agree
 }
 
 test "no table hides an initial" (rows: Rows) {

@@ -135,6 +135,26 @@ pub spec fn are_the_words_of(parts: [Part], text: [u8]) -> Bool {
     and every part in parts { part.letters == part.written.lower_ascii() }
 }
 
+// Whether `stem` is the part without one listed ending, and is marked by its own letters.
+pub spec fn is_stem_of(tables: Tables, stem: Part, part: Part) -> Bool {
+  tables.has_stem(part.letters, stem.letters)
+    and stem.is_title == part.is_title
+    and stem.could_be_initials
+      == (is_shaped_like_initials(stem.letters) and not tables.lists_as_name(stem.letters))
+}
+
+// Returns the part without each ending that it has. A title is still a title without one.
+pub fn Part.stems(self, tables: Tables) -> List<Part> {
+  claim every stem in result { is_stem_of(tables, stem, self) }
+
+  tables.stems_of(@letters).map(letters => Part {
+    ..self,
+    letters,
+    could_be_initials: looks_like_initials(letters) and not tables.lists_as_name(letters),
+    could_be_title: tables.title_of(letters) is not none and not tables.lists_as_name(letters),
+  })
+}
+
 // A title has to lead its phrase, since "Kumari Tara" has one and "Tara Kumari" doesn't.
 fn parse_phrase(tables: Tables, phrase: Str, whole_name: Str) -> List<Part> fails Problem {
   spec is_plain_phrase = every c in phrase.bytes { c.is_letter() or c is ' ' | '.' | '-' }

@@ -6,12 +6,13 @@ import ./relations
 import ./runs { Run, Span }
 import ./tables { Tables }
 
-// A doubtful pairing is one for a person to look at.
+// A doubtful pairing is one for a person to look at. These go from the surest to the least sure.
 pub table How       | is_doubtful: Bool {
   same              | false
   joined            | false
   variant           | false
   abbreviation      | false
+  ending            | false
   initial           | false
   close_spelling    | true
   joined_initial    | true
@@ -183,7 +184,7 @@ fn relate(left: Run, right: Run) -> How? {
 
   claim every tables: Tables {
     if left.follows(tables) and right.follows(tables) and result is some(how) {
-      relations.are_related(tables, how, left.parts, right.parts)
+      relations.are_related_whole(tables, how, left.parts, right.parts)
     }
   }
 
@@ -216,12 +217,43 @@ fn relate(left: Run, right: Run) -> How? {
 fn relate_by_slip(left: Run, right: Run) -> How? {
   claim every tables: Tables {
     if left.follows(tables) and right.follows(tables) and result is some(how) {
-      relations.are_related(tables, how, left.parts, right.parts)
+      relations.are_related_whole(tables, how, left.parts, right.parts)
     }
   }
 
   is_slip = is_slip_in_variation_of(left, right) or is_slip_in_variation_of(right, left)
   if is_slip { :close_spelling } else { none }
+}
+
+// Taking an ending off makes a slip or an initial no surer, or "Rameshbhai" would match "Rajesh".
+fn relate_stem(left: Run, right: Run) -> How? {
+  claim every tables: Tables {
+    if left.follows(tables) and right.follows(tables) and result is some(how) {
+      relations.are_related_as_stems(tables, how, left.parts, right.parts)
+    }
+  }
+
+  how = try (relate(left, right) else relate_by_slip(left, right))
+  if how is :same | :variant | :abbreviation { :ending } else { how }
+}
+
+// Tries two single parts again with an ending off one of them, unless they already pair better than
+// by a close spelling. It's never off both, or "Kiranbhai" would be "Kiranben".
+fn retry_without_ending(tables: Tables, left: Run, right: Run, whole: How?) -> How? {
+  claim if left.follows(tables) and right.follows(tables) and result is some(how) {
+    result == whole or relations.are_related_by_a_stem(tables, how, left.parts, right.parts)
+  }
+
+  claim if whole is some(how) {
+    result == whole or (how == :close_spelling and result == :ending)
+  }
+
+  if not left.is_one_part() or not right.is_one_part() { return whole }
+  if whole is some(how) and how is not :close_spelling { return whole }
+  found = left.stems(tables).filter_map(stem => relate_stem(stem, right))
+    + right.stems(tables).filter_map(stem => relate_stem(left, stem))
+  if found.has(:ending) { return :ending }
+  whole else found.min_by(how => Int(how))
 }
 
 // Whether these parts are the same word, other than a title on both sides.
@@ -252,16 +284,16 @@ pub fn candidates(tables: Tables, left: Name, right: Name) -> List<Pairing> {
 
   left_runs = runs.all_in(tables, left)
   right_runs = runs.all_in(tables, right)
-  var found = List<Pairing>(), slips = List<Pairing>()
+  var found = List<Pairing>(), last_resorts = List<Pairing>()
   for left_done, left_run in left_runs {
-    invariant every it in slips { relations.is_true(tables, left, right, it) }
+    invariant every it in last_resorts { relations.is_true(tables, left, right, it) }
     invariant every it in found { relations.is_true(tables, left, right, it) }
     invariant every a in left_runs[..left_done] {
       every b in right_runs { is_found_if_same(found, left, right, a.span, b.span) }
     }
 
     for right_done, right_run in right_runs {
-      invariant every it in slips { relations.is_true(tables, left, right, it) }
+      invariant every it in last_resorts { relations.is_true(tables, left, right, it) }
       invariant every it in found { relations.is_true(tables, left, right, it) }
       invariant every a in left_runs[..left_done] {
         every b in right_runs { is_found_if_same(found, left, right, a.span, b.span) }
@@ -282,17 +314,18 @@ pub fn candidates(tables: Tables, left: Name, right: Name) -> List<Pairing> {
       }
 
       related = relate(left_run, right_run)
-      how = related else relate_by_slip(left_run, right_run) else continue
+      whole = related else relate_by_slip(left_run, right_run)
+      how = retry_without_ending(tables, left_run, right_run, whole) else continue
       pairing = Pairing { left: left_run.span, right: right_run.span, how }
       prove relations.are_related(tables, how, left_run.parts, right_run.parts)
       prove relations.is_true(tables, left, right, pairing)
-      if related is none { slips.push(pairing) } else { found.push(pairing) }
+      if related is none { last_resorts.push(pairing) } else { found.push(pairing) }
     }
   }
 
   // Two parts may be a slip in one order, and pair better in the other. The search keeps the first
-  // of candidates that cost the same, so the slips go last.
-  found + slips
+  // of candidates that cost the same, so the last resorts go last.
+  found + last_resorts
 }
 
 spec fn is_found_if_same(found: [Pairing], left: Name, right: Name, a: Span, b: Span) -> Bool {

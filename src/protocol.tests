@@ -258,7 +258,7 @@ fn has_unmatched_name(line: DrawnLine, other: DrawnLine) -> Bool {
 fn may_be_two_people(found: Comparison) -> Bool {
   found.verdict == "different"
     or found.pairings.any(
-      it => it.how is not "same" | "joined" | "variant" | "abbreviation" | "initial"
+      it => it.how is not "same" | "joined" | "variant" | "abbreviation" | "ending" | "initial"
     )
 }
 
@@ -330,4 +330,62 @@ test "adding an alias or a relative never makes lines different" (
   ] {
     expect reply_about(longer, right.written()).verdict != "different"
   }
+}
+
+// The kinds of the pairings, in the order of the left name.
+fn kinds_in(pairings: [ShownPairing]) -> Text { pairings.map(pairing => pairing.how).join(" ") }
+
+test "a pairing by an ending shows both parts as they were written" {
+  expect reply_with(matched, "Rameshbhai Varnekar", "Ramesh Varnekar").pairings[0]
+    == ShownPairing { left: ["Rameshbhai"], right: ["Ramesh"], how: "ending" }
+  expect reply_with(matched, "SHANTA", "Shāntābāī").pairings
+    == [ShownPairing { left: ["SHANTA"], right: ["Shāntābāī"], how: "ending" }]
+}
+
+test "an ending counts toward a match as a variant does" {
+  (left, right, kinds) = each(
+    ("Geetaben Mohanbhai Varnekar", "Smt. Gita Mohan Warnekar", "ending ending variant"),
+    ("Vijaybhai", "Bijoy", "ending"),
+    ("Kiranbhai", "Smt. Kiran", "ending"),
+    ("Shankarrao D. Varnekar", "Shankar Dinesh Varnekar", "ending initial same"),
+    ("Rambhai Varnekar", "Ram Varnekar", "ending same"),
+  )
+  reply = reply_with(matched, left, right)
+  expect kinds_in(reply.pairings) == kinds
+  expect reply.titles.right == if right.starts_with("Smt") { ["Smt"] } else { [] }
+}
+
+test "an ending makes up for no initial or missing part" {
+  initial = reply_with("needs_review too_few_full_words", "Rameshbhai Varnekar", "R. Varnekar")
+  expect kinds_in(initial.pairings) == "initial same"
+
+  short = reply_with("needs_review extra_parts", "Rameshbhai Varnekar", "Ramesh")
+  expect kinds_in(short.pairings) == "ending"
+  expect short.unpaired == Sides { left: ["Varnekar"], right: [] }
+}
+
+test "an ending that's a word of its own is joined, or left unpaired" {
+  joined = reply_with(matched, "Ramesh Bhai Varnekar", "Rameshbhai Varnekar")
+  expect kinds_in(joined.pairings) == "joined same"
+  expect joined.unpaired == Sides { left: [], right: [] }
+
+  extra = reply_with("needs_review extra_parts", "Ramesh Bhai Varnekar", "Ramesh Varnekar")
+  expect extra.unpaired == Sides { left: ["Bhai"], right: [] }
+}
+
+test "aliases and relatives are paired by an ending too" {
+  reply =
+    reply_with(matched, "Raju @ Ramesh Varnekar S/O Dineshbhai", "Rameshbhai Varnekar S/O Dinesh")
+  expect reply.aliases == Aliases { left: [["Raju"]], right: [] }
+  expect comparison_in(reply).verdict == "match"
+  expect kinds_in(comparison_in(reply).pairings) == "ending"
+
+  _ = reply_with("needs_review relatives_conflict", "Raju S/O Dineshbhai", "Raju S/O Dipesh")
+}
+
+test "only the endings that the tables list come off" {
+  _ = reply_with("different parts_conflict", "Ramji", "Ram")
+  listed = reply_for(tables.parse(`{"endings":["ji"]}`), "7", "Ramji", "Ram")
+  expect listed.verdict == "match" and kinds_in(listed.pairings) == "ending"
+  expect reply_for(tables.parse("\{}"), "7", "Rameshbhai", "Ramesh").verdict == "different"
 }

@@ -142,7 +142,8 @@ pub spec fn may_stand_for(tables: Tables, short: [Part], long: [Part]) -> Bool {
       or joined(short) == long.map(part => part.letters[0]))
 }
 
-pub spec fn are_related(tables: Tables, how: How, a: [Part], b: [Part]) -> Bool {
+// Whether the parts pair like this as they're written, with no ending taken off.
+pub spec fn are_related_whole(tables: Tables, how: How, a: [Part], b: [Part]) -> Bool {
   opaque
   is_abbreviated = abbreviate(tables, a, b) or abbreviate(tables, b, a)
   has_no_title = not has_title(a) and not has_title(b)
@@ -157,6 +158,7 @@ pub spec fn are_related(tables: Tables, how: How, a: [Part], b: [Part]) -> Bool 
     :joined => has_titles_in_front and is_plainly_joined
     :variant => has_titles_in_front and are_variants(tables, a, b)
     :abbreviation => has_titles_in_front and is_plainly_abbreviated
+    :ending => false
     :initial => has_no_title and (stand_for(tables, a, b) or stand_for(tables, b, a))
     :close_spelling => are_close(tables, a, b)
       or is_slip_in_variation_of(tables, a, b)
@@ -170,6 +172,32 @@ pub spec fn are_related(tables: Tables, how: How, a: [Part], b: [Part]) -> Bool 
     :possible_initials =>
       has_no_title and (may_stand_for(tables, a, b) or may_stand_for(tables, b, a))
   }
+}
+
+// The same, where one side has lost its ending. Only the same word, in any spelling or abbreviated,
+// is shown as `ending`, and a slip or an initial is still one.
+pub spec fn are_related_as_stems(tables: Tables, how: How, a: [Part], b: [Part]) -> Bool {
+  match how {
+    :ending => are_related_whole(tables, :same, a, b)
+      or are_related_whole(tables, :variant, a, b)
+      or are_related_whole(tables, :abbreviation, a, b)
+    :same | :variant | :abbreviation => false
+    else => are_related_whole(tables, how, a, b)
+  }
+}
+
+// Whether two single parts pair like this with one listed ending off just one of them.
+pub spec fn are_related_by_a_stem(tables: Tables, how: How, a: [Part], b: [Part]) -> Bool {
+  opaque
+  a.size == 1 and b.size == 1 and any stem: Part {
+    (names.is_stem_of(tables, stem, a[0]) and are_related_as_stems(tables, how, [stem], b))
+      or (names.is_stem_of(tables, stem, b[0]) and are_related_as_stems(tables, how, a, [stem]))
+  }
+}
+
+pub spec fn are_related(tables: Tables, how: How, a: [Part], b: [Part]) -> Bool {
+  opaque
+  are_related_whole(tables, how, a, b) or are_related_by_a_stem(tables, how, a, b)
 }
 
 // Parts are joined in their written order, or in either order if there are two.

@@ -149,6 +149,18 @@ fn Run.new(tables: Tables, span: Span, parts: [Part]) -> Run {
   run
 }
 
+// Returns a run of one part without each ending that it has.
+pub fn Run.stems(self, tables: Tables) -> List<Run> {
+  require @is_one_part()
+  claim every stem in result {
+    stem.follows(tables)
+      and stem.parts.size == 1
+      and names.is_stem_of(tables, stem.parts[0], @parts[0])
+  }
+
+  @parts[0].stems(tables).map(stem => Run(tables, @span, [stem]))
+}
+
 pub fn Run.is_one_part(self) -> Bool { @parts.size == 1 }
 
 pub fn Run.is_all_initials(self) -> Bool { @parts.all(part => part.could_be_initials) }
