@@ -429,6 +429,20 @@ test "an ending replaces a close spelling, and no other kind" {
   expect paired("Tarabai", "Tarabhai") == "Tarabai=Tarabhai close_spelling"
 }
 
+test "a partner with the same letters is shown before one by an ending" {
+  (left, right, shown) = each(
+    ("Ramesh", "Rameshbhai Ramesh", "Ramesh=Ramesh same"),
+    ("Rameshbhai", "Ramesh Rameshbhai", "Rameshbhai=Rameshbhai same"),
+    ("Ramesh Rameshbhai", "Rameshbhai", "Rameshbhai=Rameshbhai same"),
+    ("Ram Ramrao", "Ramrao Ram", "Ram=Ram same, Ramrao=Ramrao same"),
+    ("Ram Ramrao Dinesh", "Ramrao Tara", "Ramrao=Ramrao same"),
+    ("Ramrao Ram Dinesh", "Ramrao Tara", "Ramrao=Ramrao same"),
+    ("Dinesh Ram Ramrao", "Ramrao Tara", "Ramrao=Ramrao same"),
+    ("Dinesh Ramrao Ram", "Ramrao Tara", "Ramrao=Ramrao same"),
+  )
+  expect paired(left, right) == shown
+}
+
 test "just one ending comes off one part, as it's listed, and leaves three letters" {
   (left, right) = each(
     ("Kiranbhai", "Kiranben"),

@@ -20,6 +20,7 @@ data Cost is Ordered {
   written_out: Int = 0,  // negated, since more is better
   initials: Int = 0,     // that stand for words, or that the left name may have set aside as titles
   pairings: Int = 0,     // negated, since small pairings are the easiest to read
+  endings: Int = 0,      // so that "Ram" is paired with "Ram" sooner than with "Ramrao"
 }
 
 fn Cost.plus(self, other: Cost) -> Cost {
@@ -29,6 +30,7 @@ fn Cost.plus(self, other: Cost) -> Cost {
     written_out: @written_out + other.written_out,
     initials: @initials + other.initials,
     pairings: @pairings + other.pairings,
+    endings: @endings + other.endings,
   }
 }
 
@@ -46,6 +48,7 @@ fn Search.cost_of(self, pairing: Pairing) -> Cost {
     written_out: if pairing.is_written_out(@left, @right) { -1 } else { 0 },
     initials: if pairing.how is :initial { 1 } else { 0 },
     pairings: -1,
+    endings: if pairing.how is :ending { 1 } else { 0 },
   }
 }
 

@@ -23,6 +23,7 @@ spec fn Cost.is_within(self, limit: Int) -> Bool {
     and -limit <= @written_out <= 0
     and 0 <= @initials <= limit
     and -limit <= @pairings <= 0
+    and 0 <= @endings <= limit
 }
 
 spec fn Search.score_of(self, pairing: Pairing) -> Score {
