@@ -8,6 +8,7 @@ pub const shipped: Tables = tables.parse(shipped_file) catch _ { panic("tables.j
 // Tables are generated from so few words that their entries meet each other, and the tests' names.
 pub type Entry = r | m | rm | md | om | sri | ravi | rawi | mohan | ravimohan | kumari
 pub type Fragment = a | i | m | r | v | w | am | mm | rr | av | han
+pub type Ending = an | han | mohan | ri | ari | om | md | sri
 
 pub type Row =
   | male(Entry)
@@ -16,13 +17,14 @@ pub type Row =
   | abbreviation(Entry, Entry)
   | spelling(Fragment, Fragment)
   | variants(Entry, Entry)
+  | ending(Ending)
 
 pub type Rows = List<Row> where it.size <= 10
 
 fn file_of(rows: [Row]) -> Text {
   var male = List<Text>(), female = List<Text>(), neutral = List<Text>()
   var abbreviations = Map<Text, List<Text>>()
-  var spellings = List<List<Text>>(), variants = List<List<Text>>()
+  var spellings = List<List<Text>>(), variants = List<List<Text>>(), endings = List<Text>()
   for row in rows {
     match row {
       :male(title) => male.push(title.name)
@@ -31,13 +33,15 @@ fn file_of(rows: [Row]) -> Text {
       :abbreviation(short, word) => abbreviations.get_or_insert(short.name, []).push(word.name)
       :spelling(from, to) => spellings.push([from.name, to.name])
       :variants(a, b) => variants.push([a.name, b.name])
+      :ending(ending) => endings.push(ending.name)
     }
   }
 
   titles =
     Map<Text, List<Text>>.of_pairs([("male", male), ("female", female), ("neutral", neutral)])
   "\{\"titles\":{json.encode(titles)},\"abbreviations\":{json.encode(abbreviations)},"
-    + "\"spellings\":{json.encode(spellings)},\"variants\":{json.encode(variants)}}"
+    + "\"spellings\":{json.encode(spellings)},\"variants\":{json.encode(variants)},"
+    + "\"endings\":{json.encode(endings)}}"
 }
 
 // Leaves out each row that would have the file refused, as an operator would have to.

@@ -1,7 +1,7 @@
 // All of these names are invented.
 import json
 import random
-import ./helpers { Entry, Row, Rows, shipped }
+import ./helpers { Ending, Entry, Row, Rows, shipped }
 
 // Judges the names both ways around.
 fn reason_with(tables: Tables, left_text: Str, right_text: Str) -> Reason {
@@ -688,6 +688,7 @@ test "each entry of the tables has its effect" (rows: Rows) {
     (left, right) = match row {
       :male(title) | :female(title) | :neutral(title) => ("{title.name} Kondal", "Kondal")
       :variants(a, b) | :abbreviation(a, b) => ("Kondal {a.name}", "Kondal {b.name}")
+      :ending(ending) => ("Kondal Tara{ending.name}", "Kondal Tara")
       :spelling(_, _) => continue
     }
 
@@ -697,6 +698,27 @@ test "each entry of the tables has its effect" (rows: Rows) {
     }
 
     expect reason_with(supplied, left, right) == :all_parts_agree
+  }
+}
+
+// Each word may have an ending, whether or not the tables list it.
+type EndedWords = List<(Entry, Ending?)> where 1 <= it.size <= 3
+
+fn with_endings(name: EndedWords) -> Text {
+  name.map(((word, ending)) => "{word.name}{ending?.name else ""}").join(" ")
+}
+
+test "listing an ending never turns another verdict into different" (
+  rows: Rows,
+  left: EndedWords,
+  right: EndedWords,
+) {
+  before = reason_with(helpers.tables_of(rows), with_endings(left), with_endings(right))
+  if before.verdict == :different { return }
+  for ending in Ending.all {
+    supplied = helpers.tables_of(rows + [Row.ending(ending)])
+    after = reason_with(supplied, with_endings(left), with_endings(right))
+    expect after.verdict.rank <= before.verdict.rank
   }
 }
 
@@ -742,6 +764,13 @@ test "any slip in a form that the shipped tables give needs review" {
   }
 }
 
+test "any slip in a word needs review against the word with an ending" {
+  word = each("ramesh", "shankar", "vijay", "shanta")
+  for ending in ["bahen", "bai", "behn", "ben", "bhai", "rao"] {
+    expect_slips_to_need_review(shipped, "{word}{ending}", word)
+  }
+}
+
 test "with any tables, a slip in a form that they give needs review" (rows: Rows) {
   supplied = helpers.tables_of(rows)
   for row in helpers.accepted(rows) {
@@ -767,6 +796,8 @@ table Variation | left: Str    | right: Str   | is_word: Bool | is_doubtful: Boo
   respelled     | "Rawi"       | "Ravee"      | true          | false
   listed        | "Muhammad"   | "Mohammed"   | true          | false
   abbreviated   | "Mohd"       | "Muhammad"   | true          | false
+  with_ending   | "Ravibhai"   | "Rawi"       | true          | false
+  without_it    | "Mohan"      | "Mohanrao"   | true          | false
   initial       | "R"          | "Rani"       | false         | false
   spelled_out   | "Mohan"      | "M"          | false         | false
   run_together  | "RM"         | "Rani Mohan" | false         | false

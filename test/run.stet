@@ -33,6 +33,11 @@ fn check_largest_requests(socket: net.Socket) {
   line = "{initials}S/O {initials}".pad_end(400)
   check_reply(socket, line, line, `"comparison":{"verdict":"needs_review","reason":"initials_only"`)
 
+  // Every part pairs with every other by an ending, in the applicant's name and the relative's.
+  bare = "{"a".repeat(11)} ".repeat(12)
+  ended = bare.replace(" ", "bhai ")
+  check_reply(socket, "{ended}S/O {ended}", "{bare}S/O {bare}", `{"id":"1","verdict":"match"`)
+
   // Twelve names on each side make the most pairs.
   word = "a".repeat(15)
   aliased = "{"{word}@".repeat(11)}{word} S/O{" {word}".repeat(12)}".pad_end(400, 'a')

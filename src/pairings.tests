@@ -1,0 +1,60 @@
+// Compares the endings with taking each off by hand, and asking with tables that list none.
+import ./helpers { Ending, Entry, Row, Rows, shipped }
+
+fn kind_of(supplied: Tables, left: Str, right: Str) -> How? {
+  found = candidates(supplied, names.parse(supplied, left), names.parse(supplied, right))
+  expect found.size <= 1
+  found.first()?.how
+}
+
+fn kind_by_hand(bare: Tables, endings: [Text], left: Str, right: Str) -> How? {
+  whole = kind_of(bare, left, right)
+  if whole is not none and whole != :close_spelling { return whole }
+
+  var again = List<How?>()
+  for ending in endings {
+    if left.ends_with(ending) and left.size - ending.size >= 3 {
+      again.push(kind_of(bare, left[..left.size - ending.size], right))
+    }
+
+    if right.ends_with(ending) and right.size - ending.size >= 3 {
+      again.push(kind_of(bare, left, right[..right.size - ending.size]))
+    }
+  }
+
+  if again.any(how => how is some(:same | :variant | :abbreviation)) { return :ending }
+  if whole is not none { return whole }
+  for how in [How.initial, :close_spelling, :possible_initials] {
+    if again.has(how) { return how }
+  }
+
+  none
+}
+
+test "two words pair as they do with a shipped ending taken off by hand" {
+  (start, _) = helpers.shipped_file.utf8_lossy().cut_text(",\n  \"endings\"")
+  bare = tables.parse("{start}}")
+  endings: List<Text> = ["bahen", "bai", "behn", "ben", "bhai", "rao"]
+  words =
+    "b om aum ram rks abd abdul shri vijay bijoy shankar sankar ramesh rajesh mohd mohammod".words()
+      .list()
+      .flat_map(word => ["", "bai", "bhai", "rao", "raoben"].map(ending => "{word}{ending}"))
+  for left in words {
+    for right in words {
+      expect kind_of(shipped, left, right) == kind_by_hand(bare, endings, left, right)
+    }
+  }
+}
+
+test "the same holds with any tables" (rows: Rows, first: Ending, second: Ending) {
+  others = rows.filter(row => row is not :ending(_))
+  bare = helpers.tables_of(others)
+  supplied = helpers.tables_of(others + [Row.ending(first), :ending(second)])
+  for word in Entry.all {
+    left = "{word.name}{first.name}"
+    for right in Entry.all {
+      expect kind_of(supplied, left, right.name)
+        == kind_by_hand(bare, [first.name, second.name], left, right.name)
+    }
+  }
+}
