@@ -237,21 +237,51 @@ fn relate_stem(left: Run, right: Run) -> How? {
   if how is :same | :variant | :abbreviation { :ending } else { how }
 }
 
-// Tries two single parts again with an ending off one of them, unless they already pair better than
-// by a close spelling. It's never off both, or "Kiranbhai" would be "Kiranben".
+// Returns each way in which two single parts pair with an ending off one of them. It's never off
+// both, or "Kiranbhai" would be "Kiranben".
+fn relate_by_stems(tables: Tables, left: Run, right: Run) -> List<How> {
+  require left.is_one_part(), right.is_one_part()
+  claim if tables.has_no_endings() { result.is_empty() }
+  claim if left.follows(tables) and right.follows(tables) {
+    every how in result {
+      relations.are_related_by_a_stem(tables, how, left.parts, right.parts)
+    }
+  }
+
+  var found = List<How>()
+  for stem in left.stems(tables) {
+    how = relate_stem(stem, right) else continue
+    prove stem.parts == [stem.parts[0]]
+    found.push(how)
+  }
+
+  for stem in right.stems(tables) {
+    how = relate_stem(left, stem) else continue
+    prove stem.parts == [stem.parts[0]]
+    found.push(how)
+  }
+
+  found
+}
+
+// `whole` is how the runs pair as they're written.
 fn retry_without_ending(tables: Tables, left: Run, right: Run, whole: How?) -> How? {
   claim if left.follows(tables) and right.follows(tables) and result is some(how) {
     result == whole or relations.are_related_by_a_stem(tables, how, left.parts, right.parts)
   }
 
+  // An ending takes no pairing away, and changes none but a close spelling of two single parts.
   claim if whole is some(how) {
     result == whole or (how == :close_spelling and result == :ending)
   }
 
+  claim if tables.has_no_endings() or left.parts.size > 1 or right.parts.size > 1 {
+    result == whole
+  }
+
   if not left.is_one_part() or not right.is_one_part() { return whole }
   if whole is some(how) and how is not :close_spelling { return whole }
-  found = left.stems(tables).filter_map(stem => relate_stem(stem, right))
-    + right.stems(tables).filter_map(stem => relate_stem(left, stem))
+  found = relate_by_stems(tables, left, right)
   if found.has(:ending) { return :ending }
   whole else found.min_by(how => Int(how))
 }

@@ -177,6 +177,7 @@ pub spec fn are_related_whole(tables: Tables, how: How, a: [Part], b: [Part]) ->
 // The same, where one side has lost its ending. Only the same word, in any spelling or abbreviated,
 // is shown as `ending`, and a slip or an initial is still one.
 pub spec fn are_related_as_stems(tables: Tables, how: How, a: [Part], b: [Part]) -> Bool {
+  opaque
   match how {
     :ending => are_related_whole(tables, :same, a, b)
       or are_related_whole(tables, :variant, a, b)
@@ -232,6 +233,36 @@ pub proof fn true_when_mirrored(tables: Tables, left: Name, right: Name, pairing
 proof fn related_either_way(tables: Tables, how: How, a: [Part], b: [Part]) {
   require are_related(tables, how, a, b)
   claim are_related(tables, how, b, a)
+
+  whole_either_way(tables, how, a, b)
+  if are_related_by_a_stem(tables, how, a, b) { by_a_stem_either_way(tables, how, a, b) }
+}
+
+proof fn by_a_stem_either_way(tables: Tables, how: How, a: [Part], b: [Part]) {
+  require are_related_by_a_stem(tables, how, a, b)
+  claim are_related_by_a_stem(tables, how, b, a)
+
+  prove every stem: Part {
+    are_related_as_stems(tables, how, [stem], b) == are_related_as_stems(tables, how, b, [stem])
+      and are_related_as_stems(tables, how, a, [stem])
+        == are_related_as_stems(tables, how, [stem], a)
+  } by {
+    as_stems_either_way(tables, how, [stem], b)
+    as_stems_either_way(tables, how, a, [stem])
+  }
+}
+
+proof fn as_stems_either_way(tables: Tables, how: How, a: [Part], b: [Part]) {
+  claim are_related_as_stems(tables, how, a, b) == are_related_as_stems(tables, how, b, a)
+
+  whole_either_way(tables, how, a, b)
+  whole_either_way(tables, :same, a, b)
+  whole_either_way(tables, :variant, a, b)
+  whole_either_way(tables, :abbreviation, a, b)
+}
+
+proof fn whole_either_way(tables: Tables, how: How, a: [Part], b: [Part]) {
+  claim are_related_whole(tables, how, a, b) == are_related_whole(tables, how, b, a)
 
   // Only a close spelling isn't plainly the same both ways, by its letters and by its keys.
   closeness.edits_can_be_undone(joined(a), joined(b))

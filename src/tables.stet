@@ -173,6 +173,8 @@ pub spec fn Tables.has_stem(self, word: [u8], stem: [u8]) -> Bool {
   stem.size >= 3 and any ending in @endings { word == stem + ending.bytes }
 }
 
+pub spec fn Tables.has_no_endings(self) -> Bool { @endings.size == 0 }
+
 const min_stem_letters = 3
 
 // Returns what's left of a word without each ending that it has, as "ramesh" is of "rameshbhai".
