@@ -248,7 +248,6 @@ proof fn by_a_stem_either_way(tables: Tables, how: How, a: [Part], b: [Part]) {
         == are_related_as_stems(tables, how, [stem], a)
   } by {
     as_stems_either_way(tables, how, [stem], b)
-    as_stems_either_way(tables, how, a, [stem])
   }
 }
 
@@ -256,9 +255,6 @@ proof fn as_stems_either_way(tables: Tables, how: How, a: [Part], b: [Part]) {
   claim are_related_as_stems(tables, how, a, b) == are_related_as_stems(tables, how, b, a)
 
   whole_either_way(tables, how, a, b)
-  whole_either_way(tables, :same, a, b)
-  whole_either_way(tables, :variant, a, b)
-  whole_either_way(tables, :abbreviation, a, b)
 }
 
 proof fn whole_either_way(tables: Tables, how: How, a: [Part], b: [Part]) {
