@@ -1,9 +1,9 @@
 # Name Variation Verdicts
 
 A stateless UDP server that judges whether two written names could be the same. It allows for word
-order, initials, joined words, titles, abbreviations and romanized spellings. It replies `match`,
-`needs_review` or `different`, and shows how the parts were paired. Each side may be a document's
-whole name line, with aliases and a relative.
+order, initials, joined words, titles, abbreviations, endings such as "bhai" and romanized
+spellings. It replies `match`, `needs_review` or `different`, and shows how the parts were paired.
+Each side may be a document's whole name line, with aliases and a relative.
 
 ## Running it
 
@@ -53,8 +53,9 @@ fits is given:
 | `joined` | Ravi Mohan, Ravimohan |
 | `variant` | Laxmi, Lakshmi |
 | `abbreviation` | Md., Mohammed |
+| `ending` | Rameshbhai, Ramesh; or Geetaben, Gita |
 | `initial` | R., Ravi; or RM, Ravi Mohan |
-| `close_spelling` | Kamal, Kamala; or Mohd, Mohammod; or Zia Ul, Ziyaul |
+| `close_spelling` | Kamal, Kamala; or Rameshbhai, Rajesh; or Mohd, Mohammod; or Zia Ul, Ziyaul |
 | `joined_initial` | V. Arun, Varun; or Noor Ul, Nurul; or Md Al Tanvir, Mohammedaltanvir |
 | `joined_title` | Shri Raj, Rajshri; or Km. Raj, Rajkumari (but Sri Devi, Sridevi is `joined`) |
 | `possible_initials` | RM, Ravi; or RAM, Ravi Anil Mohan; or B., Vijay (also spelled Bijay) |
@@ -118,6 +119,8 @@ The writing can't always tell a title, initials and a word apart, so simple rule
   "MS KIRAN VARNEKAR" matches "KM KIRAN VARNEKAR", though those may be two people's initials.
 - A title may pair with the same word anywhere in the other name. So "Shri Raj" matches "Raj Shri",
   who may be his wife, since the writing can't tell that from "Kumari Tara" and "Tara Kumari".
+- An ending isn't a man's or a woman's title, since a woman's middle name is often her father's or
+  her husband's. So "Kiranbhai" matches "Smt. Kiran".
 
 ## The tables
 
@@ -131,6 +134,11 @@ the region's names should review. Each table is optional, and its entries are in
 - `variants` has rows of spellings that are the same name. A word belongs to one row. List a short
   name such as "om" here, so that it isn't taken for initials, and a title such as "kumari" if it
   should count as a word of a name.
+- `endings` lists what one document may add to a word, such as "bhai". An ending has two or more
+  letters. Two single parts that don't pair, or only as `close_spelling`, are tried again with one
+  ending off one of them. It has to be spelled as it's listed, and leave three letters. It's never
+  taken off both, so "Kiranbhai" and "Kiranben" are different. What's left may still be a slip or
+  have a doubtful initial, and then it needs review, as it would without the ending.
 
 ## What's proved, and what's tested
 
@@ -167,11 +175,19 @@ Proved of any two names, and so of the best pair before a match drops, in terms 
   be set aside, so not the last word of "Raj Shri".
 - The reply shows each part exactly once: in one pairing, or unpaired, or as a title.
 - Each pairing's `how` is true of its parts and the tables, as src/relations.stet defines it.
+- Parts that are paired by `ending` are two single parts. With one listed ending off one of them,
+  which leaves three letters or more, they're the same word, variants, or the same once an
+  abbreviation is written out. Being close isn't enough.
 - The reason is the first in the first table that fits. So a match leaves only titles unpaired, and
   has no doubtful pairing and no titles that conflict. Names are different just when the reply shows
   an unpaired part of each.
 - No other choice among the possible pairings that were found has a better verdict.
 - A name is never called different from one that has all of its words, in any order.
+
+Proved of the step that tries parts again without an ending:
+
+- It takes no pairing away, and changes none but from `close_spelling` to `ending`.
+- It changes nothing for joined parts, or if the tables list no endings.
 
 Proved of the server:
 
@@ -190,6 +206,7 @@ The rest is only tested:
   tables' file is read.
 - That every possible pairing is found, other than of a word with itself. This is tested with the
   shipped tables and with generated ones, and on names of up to twelve parts.
+- That listing an ending never turns a whole verdict into `different`.
 - How a request's JSON is read, that a request gets its reply, and starting and stopping.
 
 A usual request takes about 0.15 ms. The worst names that could be crafted took about 0.1 s, and
