@@ -143,32 +143,40 @@ the region's names should review. Each table is optional, and its entries are in
 ## What's proved, and what's tested
 
 The proofs hold for any tables that the server accepts. A *plain* name has only the letters a to z
-in either case, spaces, dots, commas, hyphens and round brackets.
+in either case, spaces, dots, commas, hyphens and round brackets. A *full word* has two or more
+letters, and is neither shaped like initials nor listed as a title, unless the variants list it.
+NOTES.md gives those shapes, and "MAK" doesn't have one.
+
+It isn't proved that a slip in spelling never matches, and today one can. The proofs let neighboring
+words be run together and respelled in both names at once, which can hide a letter. So
+"Kamal Anil Varnekar" matches "Kamala Anil Varnekar" as a `variant`. REVIEWS.md has more cases.
 
 Proved of plain names, from the text that the clerk typed:
 
 - The parts are the name's words, with none dropped or changed.
 - A name of 1 to 12 words and up to 400 bytes is never refused, so having no surname is no error.
-- Initials and titles alone never match. In a match, each name has a word of two or more letters
-  that isn't shaped like initials or listed as a title, unless the variants list it as a name.
+- Initials and titles alone never match. In a match, each name has a full word.
 
 Proved of all lines, in terms of the names that they were split into:
 
 - Swapping the lines changes neither the verdict nor its reason, nor whether they're refused.
 - Nobody passes on a relative's name. The reply pairs one applicant's name from each line, and gives
   the reason that those two get alone, except that a match may drop to review. No other such pair
-  has a later reason.
+  has a better reason, which means one that's later in the first table.
 - A match drops with the first of the three conflicts that fits, and otherwise stands.
 - Adding an alias or a relative never turns another verdict into `different`.
 - Two parents or two husbands are compared as if sent alone, and no other relatives are.
 - Two texts with no "@" or slash are judged as two names, and get no `aliases` or `relatives`.
 
-Proved of any two names, and so of the best pair before a match drops, in terms of their parts:
+Proved of any two names, once they're split into parts. For lines, these are about the best pair,
+before any conflict drops its match to review:
 
-- A match pairs such a word with such a word, and does so twice if an initial stands for a word.
-  Only a listed title is ever set aside, and never a single letter.
-- A match also has two such pairings if it leaves out a title that's two capitals from A to Z, and
-  the other name has no part with those letters.
+- A match has a pairing with a full word on each side.
+- It has two of those if any pairing is `initial`. An `abbreviation` needs no second one, so
+  "SK Varnekar" matches "Shaikh Varnekar".
+- It also has two if it leaves out a title that's two capitals from A to Z, such as "MS", and the
+  other name has no part with those letters.
+- Only a listed title is ever set aside, and never a single letter.
 - A name with a man's title never matches one with a woman's, if both titles were set aside and
   neither is also in the other name, in any spelling.
 - A match never rests on a title joined behind a part that isn't one. That means a title that could
@@ -186,8 +194,8 @@ Proved of any two names, and so of the best pair before a match drops, in terms 
 
 Proved of the step that tries parts again without an ending:
 
-- It takes no pairing away, and changes none but from `close_spelling` to `ending`.
-- It changes nothing for joined parts, or if the tables list no endings.
+- It takes no possible pairing away, and changes none but from `close_spelling` to `ending`.
+- It adds or changes no possible pairing of joined parts, and none at all if no endings are listed.
 
 Proved of the server:
 
@@ -206,7 +214,8 @@ The rest is only tested:
   tables' file is read.
 - That every possible pairing is found, other than of a word with itself. This is tested with the
   shipped tables and with generated ones, and on names of up to twelve parts.
-- That listing an ending never turns a whole verdict into `different`.
+- That listing an ending never turns a whole verdict into `different`. It can change which pairings
+  are shown for the relatives, and so, rarely, drop a match to review.
 - How a request's JSON is read, that a request gets its reply, and starting and stopping.
 
 A usual request takes about 0.15 ms. The worst names that could be crafted took about 0.1 s, and
