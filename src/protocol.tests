@@ -389,3 +389,41 @@ test "only the endings that the tables list come off" {
   expect listed.verdict == "match" and kinds_in(listed.pairings) == "ending"
   expect reply_for(tables.parse("\{}"), "7", "Rameshbhai", "Ramesh").verdict == "different"
 }
+
+const doubtful = "needs_review doubtful_pairing"
+const nothing = Sides { left: [], right: [] }
+
+test "a slip is shown as one, and needs review, even if the next word could hide it" {
+  (left, right, kinds) = each(
+    ("Amit Ahuja", "Amita Ahuja", "close_spelling same"),
+    ("Isha Kumar", "Isha Kumari", "same close_spelling"),
+    ("Usha Kumar", "Usha Kumari", "same close_spelling"),
+    ("Kamal Anil Varnekar", "Kamala Anil Varnekar", "close_spelling same same"),
+    ("Anita Verma", "Nita Varma", "close_spelling variant"),
+    ("Md. Danish Varnekar", "Mohammed Anish Varnekar", "abbreviation close_spelling same"),
+    ("Raj Kumar Iyer", "Rajkumari Iyer", "close_spelling same"),
+    ("Anita Kamal", "Nita Kamala", "close_spelling close_spelling"),
+  )
+  reply = reply_with(doubtful, left, right)
+  expect kinds_in(reply.pairings) == kinds
+  expect reply.unpaired == nothing
+}
+
+test "such a slip is a conflict in a relative's name or an alias" {
+  _ = reply_with("needs_review relatives_conflict", "Ravi S/O Kamal Anil", "Ravi S/O Kamala Anil")
+  _ = reply_with("needs_review aliases_conflict", "Raju @ Kamal Anil", "Raju @ Kamala Anil")
+  _ = reply_with(matched, "Ravi S/O Ram Kumar", "Ravi S/O Raam Kumar Mishra")
+}
+
+test "a space in another place needs review, and one that's left out doesn't" {
+  expect reply_with(doubtful, "Venkatarama Krishna", "Venkata Ramakrishna").pairings == [
+    ShownPairing {
+      left: ["Venkatarama", "Krishna"],
+      right: ["Venkata", "Ramakrishna"],
+      how: "regrouped",
+    },
+  ]
+
+  expect kinds_in(reply_with(matched, "Rama Anand", "Ramanand").pairings) == "variant"
+  expect kinds_in(reply_with(matched, "Ravi Mohan", "Ravimohan").pairings) == "joined"
+}
