@@ -136,6 +136,15 @@ pub proof fn no_match_rests_on_a_title_behind_a_word(tables: Tables, left: Name,
   }
 }
 
+// Words that both names write apart are never run together for a match, since that can hide a slip.
+pub proof fn no_match_joins_parts_on_both_sides(tables: Tables, left: Name, right: Name) {
+  claim if compare(tables, left, right) returns judgment {
+    judgment.reason.verdict != :full_match or every pairing in judgment.alignment.pairings {
+      pairing.left.end == pairing.left.start + 1 or pairing.right.end == pairing.right.start + 1
+    }
+  }
+}
+
 // Whether `places` says where each part of `short` is in `long`. Titles needn't be there.
 pub spec fn is_contained(short: Name, long: Name, places: [Int]) -> Bool {
   places.size == short.parts.size and every at, part in short.parts {

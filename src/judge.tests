@@ -785,6 +785,34 @@ test "any slip in a word that takes in words of two letters needs review" {
   expect_slips_to_need_review(shipped, text, text.lower_ascii().replace(" ", ""))
 }
 
+// These begin and end with letters that the spelling rules merge, or that could move to a neighbor.
+const edged_words: List<Text> = [
+  "amit", "anita", "isha", "kumar", "nair", "rajan", "harsh", "umesh",
+]
+
+// Returns the slips that add, drop or change the first or the last letter.
+fn slips_at_the_edges(word: Str) -> List<Text> {
+  (head, tail) = (word[..word.size - 1], word[1..])
+  var slips: List<Text> = [head, tail]
+  for letter in "aehiknorsu".chars {
+    slips.extend(["{letter}{word}", "{word}{letter}", "{letter}{tail}", "{head}{letter}"])
+  }
+
+  slips.filter(slip => paired(word, slip).ends_with("close_spelling"))
+}
+
+test "a slip in one word never earns a match, whichever words stand beside it" {
+  for word in edged_words {
+    for slip in slips_at_the_edges(word) {
+      for other in edged_words {
+        expect reason_for("{word} {other}", "{slip} {other}") == :doubtful_pairing
+        expect reason_for("{other} {word}", "{slip} {other}") == :doubtful_pairing
+        expect reason_for("{other} {word} Rao", "{other} {slip} Rao") == :doubtful_pairing
+      }
+    }
+  }
+}
+
 // Some ways for two documents to write the same words. They share words and initials, so that in a
 // long name most parts have several partners, and few choices pair them all.
 table Variation | left: Str    | right: Str   | is_word: Bool | is_doubtful: Bool {
