@@ -1,10 +1,7 @@
 # Notes
 
 ## Open questions
-- **Should parts that are still in doubt without an ending count as `ending`?** The ticket says so of
-  any that "then pair", but "Rameshbhai" would match "Rajesh", against rule 8. So they keep the kind
-  that they get without the ending: `close_spelling` there, and `possible_initials` for "Vijaybhai"
-  and "B.". They need review, as "Ramesh" and "Rajesh" do. The alternative is to leave them unpaired.
+None.
 
 ## Rules that must always hold
 1. Swapping the two lines changes neither the verdict nor its reason.
@@ -15,7 +12,8 @@
 5. A match never overlooks a part of either name in the best pair, other than a title.
 6. Nobody is called different because the server paired the parts badly, when a better way exists.
 7. A match never rests on a title joined behind a word.
-8. A slip in spelling can earn a review, but never a match.
+8. A slip in spelling can earn a review, but never a match. Where both names write their words
+   apart, that holds whichever words stand beside it.
 9. Nobody passes on a relative's name. A verdict is never better than the best that one applicant's
    name from each line gets alone, and no part of a relative is ever paired with an applicant's.
 10. Adding an alias or a relative to a line never turns another verdict into `different`.
@@ -58,6 +56,7 @@
 - Only neighboring parts are joined, in their written order, or in either order if there are two.
   In a joined word, the rows of variants or the abbreviations may replace one part. If it also
   takes in initials, it needs review.
+- A pairing with several parts on both sides is `regrouped`, unless it's of another doubtful kind.
 - A pairing that joins a title behind a part that isn't one is `joined_title`, whichever was written
   first, unless it's of another doubtful kind. Only a part that could be set aside is such a title.
 - An initial may be the first two letters of its word ("Th."), or its first letter after the
@@ -80,7 +79,8 @@
 - An ending may be listed twice, or as a title too. With "shri" listed, "Rajshri" matches "Raj", and
   so "Shri Raj", whose title is set aside and not joined.
 - Among pairings with the same verdict, the reply shows one that leaves the fewest parts unpaired.
-  Of those that are equally good, it shows one with the fewest of the kind `ending`.
+  Of those, it shows one with the fewest that are `regrouped`, and of those that are equally good,
+  one with the fewest of the kind `ending`.
 - "Ravi S/O Shri Kiran" matches "Ravi S/O Smt. Kiran", since a mother is often written under her
   husband's name.
 - There's no limit per sender, since the server is stateless and for a private network.

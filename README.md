@@ -41,7 +41,7 @@ fits is given:
 |-|-|-|
 | `different` | `parts_conflict` | Each name has a part with no partner |
 | `needs_review` | `extra_parts` | Just one has, as when a surname is missing |
-| `needs_review` | `doubtful_pairing` | A pairing is one of the last four kinds below |
+| `needs_review` | `doubtful_pairing` | A pairing is one of the last five kinds below |
 | `needs_review` | `titles_conflict` | One has a man's title, and the other a woman's, besides any that they share |
 | `needs_review` | `initials_only` | No pairing has a full word, rather than initials or a title, on both sides |
 | `needs_review` | `too_few_full_words` | Only one pairing has full words, and either an initial stands for a word, or a title in two capitals has no partner and isn't in the other name |
@@ -55,6 +55,7 @@ fits is given:
 | `abbreviation` | Md., Mohammed |
 | `ending` | Rameshbhai, Ramesh; or Geetaben, Gita |
 | `initial` | R., Ravi; or RM, Ravi Mohan |
+| `regrouped` | Venkatarama Krishna, Venkata Ramakrishna |
 | `close_spelling` | Kamal, Kamala; or Rameshbhai, Rajesh; or Mohd, Mohammod; or Zia Ul, Ziyaul |
 | `joined_initial` | V. Arun, Varun; or Noor Ul, Nurul; or Md Al Tanvir, Mohammedaltanvir |
 | `joined_title` | Shri Raj, Rajshri; or Km. Raj, Rajkumari (but Sri Devi, Sridevi is `joined`) |
@@ -122,6 +123,14 @@ The writing can't always tell a title, initials and a word apart, so simple rule
 - An ending isn't a man's or a woman's title, since a woman's middle name is often her father's or
   her husband's. So "Kiranbhai" matches "Smt. Kiran".
 
+Nor can it always tell where one word ends and the next begins.
+
+- A space in another place looks like a slip, so several parts never match several others as a
+  whole. "Venkatarama Krishna" and "Venkata Ramakrishna" need review, though they may well be one
+  person. That's shown as `regrouped` only if it gives a better verdict or leaves fewer unpaired.
+- One word can still match several, and a letter can be lost where they join. So "Rama Anand"
+  matches "Ramanand", but "Amita Ahuja" also matches "Amitahuja".
+
 ## The tables
 
 They're read once, at the start. tables.json is a small set to begin from, which someone who knows
@@ -146,10 +155,6 @@ The proofs hold for any tables that the server accepts. A *plain* name has only 
 in either case, spaces, dots, commas, hyphens and round brackets. A *full word* has two or more
 letters, and is neither shaped like initials nor listed as a title, unless the variants list it.
 NOTES.md gives those shapes, and "MAK" doesn't have one.
-
-It isn't proved that a slip in spelling never matches, and today one can. The proofs let neighboring
-words be run together and respelled in both names at once, which can hide a letter. So
-"Kamal Anil Varnekar" matches "Kamala Anil Varnekar" as a `variant`. REVIEWS.md has more cases.
 
 Proved of plain names, from the text that the clerk typed:
 
@@ -181,6 +186,7 @@ before any conflict drops its match to review:
   neither is also in the other name, in any spelling.
 - A match never rests on a title joined behind a part that isn't one. That means a title that could
   be set aside, so not the last word of "Raj Shri".
+- No pairing in a match has several parts on both sides.
 - The reply shows each part exactly once: in one pairing, or unpaired, or as a title.
 - Each pairing's `how` is true of its parts and the tables, as src/relations.stet defines it.
 - Parts that are paired by `ending` are two single parts. With one listed ending off one of them,
@@ -214,6 +220,8 @@ The rest is only tested:
   tables' file is read.
 - That every possible pairing is found, other than of a word with itself. This is tested with the
   shipped tables and with generated ones, and on names of up to twelve parts.
+- That a slip in one word never earns a match, whichever words stand beside it.
+- That the pairings shown leave the fewest parts unpaired, and are `regrouped` only where needed.
 - That listing an ending never turns a whole verdict into `different`. It can change which pairings
   are shown for the relatives, and so, rarely, drop a match to review.
 - How a request's JSON is read, that a request gets its reply, and starting and stopping.

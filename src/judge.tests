@@ -95,9 +95,20 @@ test "words may be joined or split" {
   expect paired("Ravi Mohan Varnekar", "Varnekar Ravimohan")
     == "Ravi Mohan=Ravimohan joined, Varnekar=Varnekar same"
   expect reason_for("Venkata Naga Tara Devi", "Venkatanagataradevi") == :all_parts_agree
-  expect reason_for("Venkata Mohanrao", "Venkatamohan Rao") == :all_parts_agree
+  expect reason_for("Venkata Mohanrao", "Venkatamohan Rao") == :doubtful_pairing
   expect reason_for("Devi, Tara", "Taradevi") == :all_parts_agree
   expect reason_for("Om Mohan", "Ommohan") == :all_parts_agree
+}
+
+test "parts are shown as regrouped only for a better verdict, or to leave fewer unpaired" {
+  expect paired("Laxmiom Rao", "Lakshmi Omrao") == "Laxmiom Rao=Lakshmi Omrao regrouped"
+  expect paired("Md Tanvirali", "Mohammedtanvir Ali") == "Md Tanvirali=Mohammedtanvir Ali regrouped"
+  expect paired("Kamal Anita", "Kamala Nita")
+    == "Kamal=Kamala close_spelling, Anita=Nita close_spelling"
+  expect paired("Ravi Kumar", "Rawi Kumar Rao") == "Ravi=Rawi variant, Kumar=Kumar same"
+
+  // Without it, "Sriram" would be unpaired, and the verdict no worse.
+  expect paired("Sri Ramkumar", "Sriram Kumar") == "Sri Ramkumar=Sriram Kumar regrouped"
 }
 
 test "a part that's been joined can't be paired again" {
@@ -157,7 +168,7 @@ test "words may be joined and respelled at once" {
   expect reason_for("Laxmi Mohan", "Lakshmimohan") == :all_parts_agree
   expect reason_for("Mohammed Tanvir", "Muhammadtanweer") == :all_parts_agree
   expect reason_for("Md. Tanvir", "Muhammadtanweer") == :all_parts_agree
-  expect reason_for("Laxmiom Rao", "Lakshmi Omrao") == :all_parts_agree
+  expect reason_for("Laxmiom Rao", "Lakshmi Omrao") == :doubtful_pairing
 }
 
 test "a short word may be joined and respelled at once, for review" {
@@ -805,9 +816,12 @@ test "a slip in one word never earns a match, whichever words stand beside it" {
   for word in edged_words {
     for slip in slips_at_the_edges(word) {
       for other in edged_words {
-        expect reason_for("{word} {other}", "{slip} {other}") == :doubtful_pairing
-        expect reason_for("{other} {word}", "{slip} {other}") == :doubtful_pairing
         expect reason_for("{other} {word} Rao", "{other} {slip} Rao") == :doubtful_pairing
+        for name in ["{word} {other}", "{other} {word}"] {
+          // At the start of a name, "Kumari" is a title, and may be set aside.
+          reason = reason_for(name, "{slip} {other}")
+          expect reason == :doubtful_pairing or (slip == "kumari" and reason == :extra_parts)
+        }
       }
     }
   }

@@ -14,6 +14,7 @@ pub table How       | is_doubtful: Bool {
   abbreviation      | false
   ending            | false
   initial           | false
+  regrouped         | true
   close_spelling    | true
   joined_initial    | true
   joined_title      | true
@@ -171,10 +172,15 @@ fn begin_alike(left: Run, right: Run) -> Bool {
     and left.parts[0].letters == right.parts[0].letters
 }
 
-// "Sri Devi" may well be "Sridevi", but "Rajshri" may be the wife of "Shri Raj".
-fn doubt_title_behind(how: How, left: Run, right: Run) -> How {
+// Runs that agree as a whole may still be in doubt for the way that their parts were joined.
+fn doubt_joining(how: How, left: Run, right: Run) -> How {
   if how.is_doubtful { return how }
-  if left.has_title_behind() or right.has_title_behind() { :joined_title } else { how }
+
+  // "Sri Devi" may well be "Sridevi", but "Rajshri" may be the wife of "Shri Raj".
+  if left.has_title_behind() or right.has_title_behind() { return :joined_title }
+
+  // Run together, "Amit Ahuja" and "Amita Ahuja" are just two spellings of one word.
+  if left.is_one_part() or right.is_one_part() { how } else { :regrouped }
 }
 
 fn relate(left: Run, right: Run) -> How? {
@@ -190,14 +196,14 @@ fn relate(left: Run, right: Run) -> How? {
 
   if begin_alike(left, right) or (left.is_all_titles() and right.is_all_titles()) { return none }
   if left.letters == right.letters {
-    return doubt_title_behind(relate_same_letters(left, right), left, right)
+    return doubt_joining(relate_same_letters(left, right), left, right)
   }
 
-  if left.spellings.has_any(right.spellings) { return doubt_title_behind(:variant, left, right) }
+  if left.spellings.has_any(right.spellings) { return doubt_joining(:variant, left, right) }
   if abbreviates(left, right) or abbreviates(right, left) {
     // The spelling rules can swallow such initials, and make "Mohammed" of "Md DH".
     if left.joins_initials or right.joins_initials { return :joined_initial }
-    return doubt_title_behind(:abbreviation, left, right)
+    return doubt_joining(:abbreviation, left, right)
   }
 
   if joins_initials_into(left, right) or joins_initials_into(right, left) { return :joined_initial }

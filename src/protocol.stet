@@ -390,7 +390,8 @@ fn reply_for(tables: Tables, id: Id, left_text: Str, right_text: Str) -> Reply f
     result.unpaired.left.is_empty()
       and result.unpaired.right.is_empty()
       and every shown in result.pairings {
-        shown.how != "close_spelling"
+        shown.how != "regrouped"
+          and shown.how != "close_spelling"
           and shown.how != "joined_initial"
           and shown.how != "joined_title"
           and shown.how != "possible_initials"

@@ -148,18 +148,21 @@ pub spec fn are_related_whole(tables: Tables, how: How, a: [Part], b: [Part]) ->
   is_abbreviated = abbreviate(tables, a, b) or abbreviate(tables, b, a)
   has_no_title = not has_title(a) and not has_title(b)
   has_titles_in_front = titles_lead(a) and titles_lead(b)
+  has_single_part = a.size == 1 or b.size == 1
   is_plainly_joined = (a.size > 1 or b.size > 1)
     and joined(a) == joined(b)
     and ((are_initials(a) and are_initials(b)) or not (has_initials(a) or has_initials(b)))
   is_plainly_abbreviated =
     is_abbreviated and abbreviate_only_words(tables, a) and abbreviate_only_words(tables, b)
+  is_plainly_alike = is_plainly_joined or are_variants(tables, a, b) or is_plainly_abbreviated
   match how {
     :same => a.size == 1 and b.size == 1 and joined(a) == joined(b)
-    :joined => has_titles_in_front and is_plainly_joined
-    :variant => has_titles_in_front and are_variants(tables, a, b)
-    :abbreviation => has_titles_in_front and is_plainly_abbreviated
+    :joined => has_single_part and has_titles_in_front and is_plainly_joined
+    :variant => has_single_part and has_titles_in_front and are_variants(tables, a, b)
+    :abbreviation => has_single_part and has_titles_in_front and is_plainly_abbreviated
     :ending => false
     :initial => has_no_title and (stand_for(tables, a, b) or stand_for(tables, b, a))
+    :regrouped => not has_single_part and has_titles_in_front and is_plainly_alike
     :close_spelling => are_close(tables, a, b)
       or is_slip_in_variation_of(tables, a, b)
       or is_slip_in_variation_of(tables, b, a)
@@ -167,8 +170,7 @@ pub spec fn are_related_whole(tables: Tables, how: How, a: [Part], b: [Part]) ->
         and (joined(a) == joined(b) or is_abbreviated))
       or join_into(tables, a, b)
       or join_into(tables, b, a)
-    :joined_title => not has_titles_in_front
-      and (is_plainly_joined or are_variants(tables, a, b) or is_plainly_abbreviated)
+    :joined_title => not has_titles_in_front and is_plainly_alike
     :possible_initials =>
       has_no_title and (may_stand_for(tables, a, b) or may_stand_for(tables, b, a))
   }

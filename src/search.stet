@@ -15,7 +15,8 @@ import ./verdicts
 // Costs are compared field by field. Of two drafts that take the same parts of the right name, the
 // cheaper must never end with a worse verdict, so this order has to follow `verdicts.decide`.
 data Cost is Ordered {
-  unpaired: Int = 0,  // parts of the left name, other than titles
+  unpaired: Int = 0,   // parts of the left name, other than titles
+  regrouped: Int = 0,  // these are doubts too, but one of them could hide two slips
   doubts: Int = 0,
   written_out: Int = 0,  // negated, since more is better
   initials: Int = 0,     // that stand for words, or that the left name may have set aside as titles
@@ -26,6 +27,7 @@ data Cost is Ordered {
 fn Cost.plus(self, other: Cost) -> Cost {
   Cost {
     unpaired: @unpaired + other.unpaired,
+    regrouped: @regrouped + other.regrouped,
     doubts: @doubts + other.doubts,
     written_out: @written_out + other.written_out,
     initials: @initials + other.initials,
@@ -44,6 +46,7 @@ fn Search.cost_of(self, pairing: Pairing) -> Cost {
   claim result.score() == @score_of(pairing) and result.is_within(1)
 
   Cost {
+    regrouped: if pairing.how is :regrouped { 1 } else { 0 },
     doubts: if pairing.how.is_doubtful { 1 } else { 0 },
     written_out: if pairing.is_written_out(@left, @right) { -1 } else { 0 },
     initials: if pairing.how is :initial { 1 } else { 0 },

@@ -33,9 +33,19 @@ fn shares_a_part(a: Pairing, b: Pairing) -> Bool {
   }
 }
 
-// Returns the best verdict's rank among all the ways to add some of `rest` to `chosen`.
-fn best_rank(left: Name, right: Name, chosen: Alignment, rest: [Pairing]) -> Int {
-  var best = verdicts.decide(left, right, chosen).verdict.rank
+// The verdict counts first, then the unpaired parts, and then the pairings that are regrouped.
+type Rank = (Int, Int, Int)
+
+fn rank_by_hand(left: Name, right: Name, alignment: Alignment) -> Rank {
+  unpaired = verdicts.count_unpaired(left, at => alignment.uses_left(at))
+    + verdicts.count_unpaired(right, at => alignment.uses_right(at))
+  regrouped = alignment.pairings.count(pairing => pairing.how is :regrouped)
+  (verdicts.decide(left, right, alignment).verdict.rank, unpaired, regrouped)
+}
+
+// Returns the best rank among all the ways to add some of `rest` to `chosen`.
+fn best_rank(left: Name, right: Name, chosen: Alignment, rest: [Pairing]) -> Rank {
+  var best = rank_by_hand(left, right, chosen)
   for at, pairing in rest {
     if chosen.pairings.any(other => shares_a_part(other, pairing)) { continue }
     var more = copy chosen
@@ -46,9 +56,8 @@ fn best_rank(left: Name, right: Name, chosen: Alignment, rest: [Pairing]) -> Int
   best
 }
 
-fn searched_rank(tables: Tables, left: Name, right: Name) -> Int {
-  found = best_alignment(left, right, pairings.candidates(tables, left, right))
-  verdicts.decide(left, right, found).verdict.rank
+fn searched_rank(tables: Tables, left: Name, right: Name) -> Rank {
+  rank_by_hand(left, right, best_alignment(left, right, pairings.candidates(tables, left, right)))
 }
 
 // The search is run from both sides, so the order that `judge.compare` picks can't be hiding a
@@ -89,6 +98,14 @@ test "the same holds where titles in capitals compete for a partner" {
     }
   }
 
+  for at, left in all {
+    for right in all[at..] { expect_best(shipped, left, right) }
+  }
+}
+
+test "the same holds where parts may be regrouped, or be slips" {
+  related = ["Kamal Anita", "Kamala Nita", "Kamalani Ta", "Kamalanita", "Nita", "Kamal", "Sri"]
+  all = related.flat_map(a => related.map(b => names.parse(shipped, "{a} {b}")))
   for at, left in all {
     for right in all[at..] { expect_best(shipped, left, right) }
   }

@@ -99,7 +99,7 @@ pub spec fn rests_on_a_word(left: Name, right: Name, alignment: Alignment) -> Bo
 }
 
 pub spec fn is_in_doubt(pairing: Pairing) -> Bool {
-  pairing.how is :close_spelling | :joined_initial | :joined_title | :possible_initials
+  pairing.how is :regrouped | :close_spelling | :joined_initial | :joined_title | :possible_initials
 }
 
 pub spec fn are_among(titles: [Text], others: [Text]) -> Bool {

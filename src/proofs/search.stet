@@ -1,11 +1,12 @@
 part of search
 
 // What decides a verdict, of the fields of a Cost.
-spec data Score { unpaired: Int, doubts: Int, words: Int, initials: Int }
+spec data Score { unpaired: Int, regrouped: Int, doubts: Int, words: Int, initials: Int }
 
 spec fn Score.plus(self, other: Score) -> Score {
   Score {
     unpaired: @unpaired + other.unpaired,
+    regrouped: @regrouped + other.regrouped,
     doubts: @doubts + other.doubts,
     words: @words + other.words,
     initials: @initials + other.initials,
@@ -13,12 +14,19 @@ spec fn Score.plus(self, other: Score) -> Score {
 }
 
 spec fn Cost.score(self) -> Score {
-  Score { unpaired: @unpaired, doubts: @doubts, words: -@written_out, initials: @initials }
+  Score {
+    unpaired: @unpaired,
+    regrouped: @regrouped,
+    doubts: @doubts,
+    words: -@written_out,
+    initials: @initials,
+  }
 }
 
 // Each part of the left name adds at most one to each field, so none can overflow.
 spec fn Cost.is_within(self, limit: Int) -> Bool {
   0 <= @unpaired <= limit
+    and 0 <= @regrouped <= limit
     and 0 <= @doubts <= limit
     and -limit <= @written_out <= 0
     and 0 <= @initials <= limit
@@ -29,6 +37,7 @@ spec fn Cost.is_within(self, limit: Int) -> Bool {
 spec fn Search.score_of(self, pairing: Pairing) -> Score {
   Score {
     unpaired: 0,
+    regrouped: Int(pairing.how is :regrouped),
     doubts: Int(verdicts.is_in_doubt(pairing)),
     words: Int(verdicts.pairs_words(@left, @right, pairing)),
     initials: Int(pairing.how is :initial),
@@ -42,7 +51,13 @@ spec fn Search.needs_partner(self, at: Int) -> Bool {
 spec fn Search.has_capitals(self, at: Int) -> Bool { verdicts.has_own_capitals(@left, @right, at) }
 
 spec fn Search.score_of_skipping(self, at: Int) -> Score {
-  Score { unpaired: Int(@needs_partner(at)), doubts: 0, words: 0, initials: Int(@has_capitals(at)) }
+  Score {
+    unpaired: Int(@needs_partner(at)),
+    regrouped: 0,
+    doubts: 0,
+    words: 0,
+    initials: Int(@has_capitals(at)),
+  }
 }
 
 spec fn Search.dropped_capitals(self, all: [Pairing], size: Int) -> Int {
@@ -54,6 +69,7 @@ spec fn Search.score_up_to(self, all: [Pairing], size: Int) -> Score {
   Score {
     unpaired: range_list(0, size)
       .count(at => @needs_partner(at) and not all.any(it => it.left.has(at))),
+    regrouped: all.count(it => it.left.start < size and it.how is :regrouped),
     doubts: all.count(it => it.left.start < size and verdicts.is_in_doubt(it)),
     words: all.count(it => it.left.start < size and verdicts.pairs_words(@left, @right, it)),
     initials: all.count(it => it.left.start < size and it.how is :initial)
@@ -148,6 +164,7 @@ proof fn counts_after_pairing(
   spec start = pairing.left.start
   spec end = pairing.left.end
   spec sum = search.score_up_to(before, start).plus(search.score_of(pairing))
+  claim search.score_up_to(after, end).regrouped == sum.regrouped
   claim search.score_up_to(after, end).doubts == sum.doubts
   claim search.score_up_to(after, end).words == sum.words
   claim search.score_up_to(after, end).initials - search.dropped_capitals(after, end)
@@ -160,6 +177,9 @@ proof fn sound_after_skipping(search: Search, taken: u32, before: Draft, at: Int
     after.alignment.pairings == before.alignment.pairings
   require after.cost.score() == before.cost.score().plus(search.score_of_skipping(at))
   claim search.is_sound(taken, after, at + 1)
+
+  prove search.score_up_to(after.alignment.pairings, at + 1)
+    == search.score_up_to(before.alignment.pairings, at).plus(search.score_of_skipping(at))
 }
 
 // The rest shows that the search keeps up with any rival alignment. Wherever the rival is between
@@ -167,6 +187,7 @@ proof fn sound_after_skipping(search: Search, taken: u32, before: Draft, at: Int
 
 spec fn Score.is_at_most(self, other: Score) -> Bool {
   if @unpaired != other.unpaired { return @unpaired < other.unpaired }
+  if @regrouped != other.regrouped { return @regrouped < other.regrouped }
   if @doubts != other.doubts { return @doubts < other.doubts }
   if @words != other.words { return @words > other.words }
   @initials <= other.initials
@@ -327,6 +348,12 @@ proof fn score_with_pairing(search: Search, rival: Alignment, index: Int) {
   count_differs_at(
     rival.pairings,
     index,
+    it => it.left.start < start and it.how is :regrouped,
+    it => it.left.start < end and it.how is :regrouped,
+  )
+  count_differs_at(
+    rival.pairings,
+    index,
     it => it.left.start < start and verdicts.is_in_doubt(it),
     it => it.left.start < end and verdicts.is_in_doubt(it),
   )
@@ -366,6 +393,7 @@ proof fn whole_score(search: Search, taken: u32, alignment: Alignment) {
 
   spec score = search.score_up_to(alignment.pairings, search.left.parts.size)
   claim (score.unpaired == 0) == verdicts.covers_left(search.left, alignment)
+  claim 0 <= score.regrouped <= score.doubts
   claim (score.doubts > 0) == alignment.pairings.any(it => verdicts.is_in_doubt(it))
   claim score.words
     == alignment.pairings.count(it => verdicts.pairs_words(search.left, search.right, it))
