@@ -559,6 +559,21 @@ test "a first name alone is never different from the whole name" (name: Words) {
   expect reason_for(name[0].name, written(name)).verdict != :different
 }
 
+test "joining two words turns nobody away whose other document shortens the second" {
+  for first in Word.all {
+    for second in Word.all.filter(word => word.name.size >= 3) {
+      joined = "{first.name}{second.name} Kondal"
+      for kept in ["", second.name.first_bytes(1)] {
+        short = "{first.name} {kept} Kondal"
+        expect reason_for(joined, short) == :doubtful_pairing
+
+        // With a further word on one side, the other can't have anything left over.
+        expect reason_for("{joined} Garnekar", short) == :extra_parts
+      }
+    }
+  }
+}
+
 test "a name's initials never match, and are never different" (name: Words) {
   initials = name.map(word => word.name.first_bytes(1).upper_ascii())
   dotted = initials.join(".")
