@@ -1,7 +1,9 @@
 # Notes
 
 ## Open questions
-None.
+- **May a first word take in an initial if the word alone pairs by an ending?** It does, so
+  "Ramesh B." and "Rameshbhai" are `first_word`, and not `ending` with B unpaired. Otherwise listing
+  "bhai" would make "Ramesh B." different from "Rameshbhai Varnekar", against rule 12.
 
 ## Rules that must always hold
 1. Swapping the two lines changes neither the verdict nor its reason.
@@ -74,13 +76,18 @@ None.
   ending off one of them, and the best result counts. It's `ending` if they're then the same,
   variants or an abbreviation, and otherwise the kind that they then have. Parts that already pair
   in another way aren't tried again, so "Md" and "Mohammedbhai" are `possible_initials`.
+- Parts that still don't pair are `first_word` if one is a full word, and the other is a single part
+  that begins with it and has three or more letters after it, as both are written or as both are
+  respelled. Neither may be a title that could be set aside, and no ending comes off for this.
+- That pairing may take in one letter that's written directly after the shorter word, if the rest of
+  the longer begins with it. Where the words are respelled, so is the letter.
 - What's left without an ending is read as initials if it has their shape, and is a title only if
   the whole part is. Whether a pairing has full words goes by the parts as they were written.
 - An ending may be listed twice, or as a title too. With "shri" listed, "Rajshri" matches "Raj", and
   so "Shri Raj", whose title is set aside and not joined.
 - Among pairings with the same verdict, the reply shows one that leaves the fewest parts unpaired.
   Of those, it shows one with the fewest that are `regrouped`, and of those that are equally good,
-  one with the fewest of the kind `ending`.
+  one with the fewest of the kind `ending`, and then of the kind `first_word`.
 - "Ravi S/O Shri Kiran" matches "Ravi S/O Smt. Kiran", since a mother is often written under her
   husband's name.
 - There's no limit per sender, since the server is stateless and for a private network.

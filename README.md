@@ -41,7 +41,7 @@ fits is given:
 |-|-|-|
 | `different` | `parts_conflict` | Each name has a part with no partner |
 | `needs_review` | `extra_parts` | Just one has, as when a surname is missing |
-| `needs_review` | `doubtful_pairing` | A pairing is one of the last five kinds below |
+| `needs_review` | `doubtful_pairing` | A pairing is one of the last six kinds below |
 | `needs_review` | `titles_conflict` | One has a man's title, and the other a woman's, besides any that they share |
 | `needs_review` | `initials_only` | No pairing has a full word, rather than initials or a title, on both sides |
 | `needs_review` | `too_few_full_words` | Only one pairing has full words, and either an initial stands for a word, or a title in two capitals has no partner and isn't in the other name |
@@ -60,6 +60,7 @@ fits is given:
 | `joined_initial` | V. Arun, Varun; or Noor Ul, Nurul; or Md Al Tanvir, Mohammedaltanvir |
 | `joined_title` | Shri Raj, Rajshri; or Km. Raj, Rajkumari (but Sri Devi, Sridevi is `joined`) |
 | `possible_initials` | RM, Ravi; or RAM, Ravi Anil Mohan; or B., Vijay (also spelled Bijay) |
+| `first_word` | Ram, Ramkumar; or Ram K., Ramkumar; or Lakshmi, Laxminarayan |
 
 `unpaired` lists the parts that have no partner, and `titles` the titles that were set aside.
 
@@ -130,6 +131,10 @@ Nor can it always tell where one word ends and the next begins.
   person. That's shown as `regrouped` only if it gives a better verdict or leaves fewer unpaired.
 - One word can still match several, and a letter can be lost where they join. So "Rama Anand"
   matches "Ramanand", but "Amita Ahuja" also matches "Amitahuja".
+- A word that begins another needs review if three or more letters follow, whether or not they're a
+  word. So "Ram" and "Ramesh" need review, but "Ram" and "Ramji" are different. Only a whole first
+  word counts, so "Ramkumar" is different from "Kumar", "Ramlal" and "Rambhai". It takes in only an
+  initial that's directly after it, so "K. Ram" and "Ramkumar" leave K unpaired.
 
 ## The tables
 
@@ -198,7 +203,7 @@ before any conflict drops its match to review:
 - No other choice among the possible pairings that were found has a better verdict.
 - A name is never called different from one that has all of its words, in any order.
 
-Proved of the step that tries parts again without an ending:
+Proved of the step that tries parts again without an ending, which comes before `first_word`:
 
 - It takes no possible pairing away, and changes none but from `close_spelling` to `ending`.
 - It adds or changes no possible pairing of joined parts, and none at all if no endings are listed.

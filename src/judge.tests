@@ -112,8 +112,10 @@ test "parts are shown as regrouped only for a better verdict, or to leave fewer 
 }
 
 test "a part that's been joined can't be paired again" {
-  expect reason_for("Ravi Mohan", "Ravimohan Mohan") == :extra_parts
-  expect reason_for("Ravi Mohan Rao", "Ravimohan Mohanrao") == :parts_conflict
+  expect reason_for("Ravi Mohan", "Ravimohan Ravi") == :extra_parts
+  expect paired("Ravi Mohan", "Ravimohan Mohan") == "Ravi=Ravimohan first_word, Mohan=Mohan same"
+  expect paired("Ravi Mohan Rao", "Ravimohan Mohanrao")
+    == "Ravi=Ravimohan first_word, Mohan Rao=Mohanrao joined"
 }
 
 test "an initial that's joined to a word needs review" {
@@ -455,21 +457,18 @@ test "a partner with the same letters is shown before one by an ending" {
 }
 
 test "just one ending comes off one part, as it's listed, and leaves three letters" {
-  (left, right) = each(
-    ("Kiranbhai", "Kiranben"),
-    ("Ramraobhai", "Ram"),
-    ("Rameshbhaai", "Ramesh"),
-    ("Ombhai", "Om"),
-    ("Bhairamesh", "Ramesh"),
-    ("Rameshbhai", "Suresh"),
-  )
+  (left, right) =
+    each(("Kiranbhai", "Kiranben"), ("Bhairamesh", "Ramesh"), ("Rameshbhai", "Suresh"))
   expect reason_for("{left} Varnekar", "{right} Varnekar") == :parts_conflict
   expect paired("{left} Varnekar", "{right} Varnekar") == "Varnekar=Varnekar same"
+
+  (long, short) = each(("Ramraobhai", "Ram"), ("Rameshbhaai", "Ramesh"), ("Ombhai", "Om"))
+  expect paired(long, short) == "{long}={short} first_word"
 }
 
 test "no ending comes off joined parts, or off a word to pair it with them" {
-  expect paired("Ravi Mohanbhai", "Ravimohan") == ""
-  expect paired("Ravi Mohan", "Ravimohanbhai") == ""
+  expect paired("Ravi Mohanbhai", "Ravimohan") == "Ravi=Ravimohan first_word"
+  expect paired("Ravi Mohan", "Ravimohanbhai") == "Ravi=Ravimohanbhai first_word"
 }
 
 test "a slip or a doubtful initial beside an ending still needs review" {
@@ -494,6 +493,50 @@ test "an ending doesn't make a word of the initials or the title that it's paire
 test "an ending isn't a man's or a woman's title, and hides none" {
   expect reason_for("Kiranbhai", "Smt. Kiran") == :all_parts_agree
   expect reason_for("Shri Kiranbhai", "Smt. Kiran") == :titles_conflict
+}
+
+test "a first word begins the other as both are written, or as both are respelled" {
+  (left, right) = each(
+    ("Ram", "Rammal"),
+    ("Ram M", "Rammohan"),
+    ("Raam", "Ramkumar"),
+    ("Lakshmi N", "Laxminarayan"),
+    ("Lakshmi W", "Laxmiwati"),
+    ("Ram V", "Ramwati"),
+  )
+  expect paired(left, right) == "{left}={right} first_word"
+  expect paired(each("Raam", "Ram"), "Raamji") == ""
+  expect paired("Aum", "Omprakash") == ""
+}
+
+test "a first word is a full word, and neither part is a title that could be set aside" {
+  expect paired("Jo", "Joginder") == "Jo=Joginder initial"
+  expect paired("Tara Sri", "Tara Srinivas") == "Tara=Tara same"
+  expect paired("Kumari Tara", "Kumaridevi") == ""
+  expect paired("Tara Kumari", "Kumaridevi") == "Kumari=Kumaridevi first_word"
+  expect paired("Shrimati Tara", "Shrim") == ""
+  expect paired("Tara Shrimati", "Shrim") == "Shrimati=Shrim first_word"
+}
+
+test "a first word takes in just one letter, and only from directly after it" {
+  other = each("K Ram", "Ram KU", "Ram Anil K")
+  expect paired(other, "Ramkumar") == "Ram=Ramkumar first_word"
+  expect paired("Ram K U", "Ramkumar") == "Ram K=Ramkumar first_word"
+}
+
+test "a partner of another kind is shown before a first word that's no better" {
+  for other in ["Kamala Kamalnath", "Kamalnath Kamala"] {
+    expect paired("Kamal", other) == "Kamal=Kamala close_spelling"
+    expect paired("Kamal Tara", "{other} Dinesh") == "Kamal=Kamala close_spelling"
+    expect paired("Tara Kamal", "{other} Dinesh") == "Kamal=Kamala close_spelling"
+  }
+}
+
+test "an ending that's listed doesn't stop a first word from taking in its initial" {
+  for supplied in [shipped, tables.parse("\{}")] {
+    expect reason_with(supplied, "Ramesh B.", "Rameshbhai Varnekar") == :extra_parts
+    expect reason_with(supplied, "Ramesh B.", "Rameshbhai") == :doubtful_pairing
+  }
 }
 
 type Word = ravi | mohan | varnekar | tara | devi | om | tanvir | lakshmi | chatterjee
@@ -568,7 +611,7 @@ test "joining two words turns nobody away whose other document shortens the seco
         expect reason_for(joined, short) == :doubtful_pairing
 
         // With a further word on one side, the other can't have anything left over.
-        expect reason_for("{joined} Garnekar", short) == :extra_parts
+        expect reason_for("{joined} Gopal", short) == :extra_parts
       }
     }
   }

@@ -51,7 +51,7 @@ test "a tie goes to the first on the left, and then on the right" {
 
 test "parts of two aliases never make one name" {
   expect reason_for("Raju @ Rajendra Varnekar", "Raju Varnekar") == :extra_parts
-  expect reason_for("Ravi @ Mohan", "Ravimohan") == :parts_conflict
+  expect reason_for("Ravi @ Mohan", "Ravimohan") == :doubtful_pairing
 }
 
 test "the titles of all the applicant's names count together" {

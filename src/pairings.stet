@@ -19,6 +19,7 @@ pub table How       | is_doubtful: Bool {
   joined_initial    | true
   joined_title      | true
   possible_initials | true
+  first_word        | true
 }
 
 pub data Pairing { left: Span, right: Span, how: How }
@@ -292,6 +293,48 @@ fn retry_without_ending(tables: Tables, left: Run, right: Run, whole: How?) -> H
   whole else found.min_by(how => Int(how))
 }
 
+// With fewer, "Ram" would pair with "Ramji".
+const min_letters_after_first_word = 3
+
+// Whether `whole` goes on from `word` with a rest that begins with `initial`, which may be empty.
+fn goes_on_from(whole: Str, word: Str, initial: Str) -> Bool {
+  claim result == relations.goes_on_from(whole, word, initial)
+
+  rest = whole.strip_prefix(word) else return false
+  rest.size >= min_letters_after_first_word and rest.starts_with(initial)
+}
+
+// "Ramkumar" may be written "Ram" or "Ram K.".
+fn is_first_word_of(tables: Tables, short: Run, long: Run) -> Bool {
+  claim if result and long.follows(tables) {
+    relations.is_first_word_of(tables, short.parts, long.parts)
+  }
+
+  word = short.parts[0]
+  if not word.is_full_word() or not long.is_one_part() or long.has_title() { return false }
+  initial: Str = match short.parts[1..] {
+    [] => ""
+    [next] if next.letters.size == 1 => next.letters
+    else => return false
+  }
+
+  goes_on_from(long.letters, word.letters, initial)
+    or goes_on_from(long.key, tables.key_of(word.letters), tables.key_of(initial))
+}
+
+// This is for runs that pair in no other way, even by an ending.
+fn relate_by_first_word(tables: Tables, left: Run, right: Run) -> How? {
+  claim if left.follows(tables) and right.follows(tables) and result is some(how) {
+    relations.are_related_whole(tables, how, left.parts, right.parts)
+  }
+
+  is_first_word = is_first_word_of(tables, left, right) or is_first_word_of(tables, right, left)
+  if is_first_word { :first_word } else { none }
+}
+
+// "K. Ram" isn't "Ramkumar" cut short.
+fn is_out_of_order(run: Run, how: How) -> Bool { run.is_backward and how is :first_word }
+
 // Whether these parts are the same word, other than a title on both sides.
 pub spec fn are_the_same(left: Name, right: Name, left_at: Int, right_at: Int) -> Bool {
   0 <= left_at < left.parts.size
@@ -351,7 +394,9 @@ pub fn candidates(tables: Tables, left: Name, right: Name) -> List<Pairing> {
 
       related = relate(left_run, right_run)
       whole = related else relate_by_slip(left_run, right_run)
-      how = retry_without_ending(tables, left_run, right_run, whole) else continue
+      retried = retry_without_ending(tables, left_run, right_run, whole)
+      how = retried else relate_by_first_word(tables, left_run, right_run) else continue
+      if is_out_of_order(left_run, how) or is_out_of_order(right_run, how) { continue }
       pairing = Pairing { left: left_run.span, right: right_run.span, how }
       prove relations.are_related(tables, how, left_run.parts, right_run.parts)
       prove relations.is_true(tables, left, right, pairing)

@@ -9,7 +9,7 @@ fn kind_of(supplied: Tables, left: Str, right: Str) -> How? {
 
 fn kind_by_hand(bare: Tables, endings: [Text], left: Str, right: Str) -> How? {
   whole = kind_of(bare, left, right)
-  if whole is not none and whole != :close_spelling { return whole }
+  if whole is some(how) and how is not :close_spelling | :first_word { return whole }
 
   var again = List<How?>()
   for ending in endings {
@@ -23,12 +23,13 @@ fn kind_by_hand(bare: Tables, endings: [Text], left: Str, right: Str) -> How? {
   }
 
   if again.any(how => how is some(:same | :variant | :abbreviation)) { return :ending }
-  if whole is not none { return whole }
+  if whole == :close_spelling { return whole }
   for how in [How.initial, :close_spelling, :possible_initials] {
     if again.has(how) { return how }
   }
 
-  none
+  // No ending comes off for a first word.
+  whole
 }
 
 test "two words pair as they do with a shipped ending taken off by hand" {

@@ -395,6 +395,7 @@ fn reply_for(tables: Tables, id: Id, left_text: Str, right_text: Str) -> Reply f
           and shown.how != "joined_initial"
           and shown.how != "joined_title"
           and shown.how != "possible_initials"
+          and shown.how != "first_word"
       }
   }
 

@@ -387,7 +387,8 @@ test "only the endings that the tables list come off" {
   _ = reply_with("different parts_conflict", "Ramji", "Ram")
   listed = reply_for(tables.parse(`{"endings":["ji"]}`), "7", "Ramji", "Ram")
   expect listed.verdict == "match" and kinds_in(listed.pairings) == "ending"
-  expect reply_for(tables.parse("\{}"), "7", "Rameshbhai", "Ramesh").verdict == "different"
+  unlisted = reply_for(tables.parse("\{}"), "7", "Rameshbhai", "Ramesh")
+  expect unlisted.verdict == "needs_review" and kinds_in(unlisted.pairings) == "first_word"
 }
 
 const doubtful = "needs_review doubtful_pairing"

@@ -142,6 +142,21 @@ pub spec fn may_stand_for(tables: Tables, short: [Part], long: [Part]) -> Bool {
       or joined(short) == long.map(part => part.letters[0]))
 }
 
+// Whether `whole` is `word` and three or more letters, which begin with `start`.
+pub spec fn goes_on_from(whole: [u8], word: [u8], start: [u8]) -> Bool {
+  whole.size >= word.size + 3 and (word + start).is_prefix_of(whole)
+}
+
+pub spec fn is_first_word_of(tables: Tables, short: [Part], long: [Part]) -> Bool {
+  if long.size != 1 or short.size is not 1..=2 { return false }
+  (whole, word, initial) = (joined(long), short[0].letters.bytes, joined(short[1..]))
+  short[0].is_full_word()
+    and not has_title(long)
+    and initial.size <= 1
+    and (goes_on_from(whole, word, initial)
+      or goes_on_from(tables.respelled(whole), tables.respelled(word), tables.respelled(initial)))
+}
+
 // Whether the parts pair like this as they're written, with no ending taken off.
 pub spec fn are_related_whole(tables: Tables, how: How, a: [Part], b: [Part]) -> Bool {
   opaque
@@ -173,6 +188,7 @@ pub spec fn are_related_whole(tables: Tables, how: How, a: [Part], b: [Part]) ->
     :joined_title => not has_titles_in_front and is_plainly_alike
     :possible_initials =>
       has_no_title and (may_stand_for(tables, a, b) or may_stand_for(tables, b, a))
+    :first_word => is_first_word_of(tables, a, b) or is_first_word_of(tables, b, a)
   }
 }
 
@@ -184,7 +200,7 @@ pub spec fn are_related_as_stems(tables: Tables, how: How, a: [Part], b: [Part])
     :ending => are_related_whole(tables, :same, a, b)
       or are_related_whole(tables, :variant, a, b)
       or are_related_whole(tables, :abbreviation, a, b)
-    :same | :variant | :abbreviation => false
+    :same | :variant | :abbreviation | :first_word => false
     else => are_related_whole(tables, how, a, b)
   }
 }
@@ -208,15 +224,24 @@ pub spec fn readings(parts: [Part]) -> List<List<Part>> {
   if parts.size == 2 { [parts, parts.reversed()] } else { [parts] }
 }
 
+// Whether the parts may be taken in the order of `reading` for this kind of pairing.
+pub spec fn may_be_read(written: [Part], reading: [Part], how: How) -> Bool {
+  reading == written or how != :first_word
+}
+
 // Whether the pairing's parts are in the names, and its `how` is true of them.
 pub spec fn is_true(tables: Tables, left: Name, right: Name, pairing: Pairing) -> Bool {
   opaque
-  pairing.fits(left, right)
-    and any a in readings(left.parts[pairing.left.start..pairing.left.end]) {
-      any b in readings(right.parts[pairing.right.start..pairing.right.end]) {
-        are_related(tables, pairing.how, a, b)
-      }
+  if not pairing.fits(left, right) { return false }
+  left_parts = left.parts[pairing.left.start..pairing.left.end]
+  right_parts = right.parts[pairing.right.start..pairing.right.end]
+  any a in readings(left_parts) {
+    any b in readings(right_parts) {
+      are_related(tables, pairing.how, a, b)
+        and may_be_read(left_parts, a, pairing.how)
+        and may_be_read(right_parts, b, pairing.how)
     }
+  }
 }
 
 pub proof fn true_when_mirrored(tables: Tables, left: Name, right: Name, pairing: Pairing) {

@@ -16,6 +16,7 @@ pub fn Span.parts_of(self, name: Name) -> [Part] { name.parts[@start..@end] }
 pub data Run {
   span: Span,
   parts: List<Part>,  // in the order that they're joined
+  is_backward: Bool,  // whether that's the reverse of their written order
   letters: Text,
   key: Text,                              // the letters after the spelling rules
   initials: Text,                         // "rmv" for both "Ravi Mohan Varnekar" and "RM Warnekar"
@@ -48,6 +49,7 @@ pub spec fn Run.follows(self, tables: Tables) -> Bool {
 pub spec fn Run.is_in(self, name: Name) -> Bool {
   @span.end <= name.parts.size
     and relations.readings(name.parts[@span.start..@span.end]).has(@parts)
+    and (@is_backward or @parts == name.parts[@span.start..@span.end])
 }
 
 fn letters_of(parts: [Part]) -> Text {
@@ -123,13 +125,15 @@ fn has_initials_beside_abbreviation(tables: Tables, parts: [Part]) -> Bool {
   }
 }
 
-fn Run.new(tables: Tables, span: Span, parts: [Part]) -> Run {
+fn Run.new(tables: Tables, span: Span, parts: [Part], is_backward: Bool = false) -> Run {
   claim result.span == span and result.parts == parts and result.follows(tables)
+  claim result.is_backward == is_backward
 
   letters = letters_of(parts)
   initials = initials_of(tables, parts)
   first_letters = parts.map(part => first_letters_of(tables, part))
-  var run = Run { span, parts, letters, key: tables.key_of(letters), initials, first_letters }
+  key = tables.key_of(letters)
+  var run = Run { span, parts, is_backward, letters, key, initials, first_letters }
 
   if not run.has_initials() {
     run.spellings = spellings_of(tables, parts)
@@ -198,7 +202,9 @@ pub fn all_in(tables: Tables, name: Name) -> List<Run> {
       span = Span { start, end }
       parts = span.parts_of(name)
       found.push(Run(tables, span, parts))
-      if parts.size == 2 { found.push(Run(tables, span, parts.reversed())) }
+      if parts.size == 2 {
+        found.push(Run(tables, span, parts.reversed(), is_backward: true))
+      }
     }
   }
 

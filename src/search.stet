@@ -22,6 +22,7 @@ data Cost is Ordered {
   initials: Int = 0,     // that stand for words, or that the left name may have set aside as titles
   pairings: Int = 0,     // negated, since small pairings are the easiest to read
   endings: Int = 0,      // so that "Ram" is paired with "Ram" sooner than with "Ramrao"
+  first_words: Int = 0,  // so that "Kamal" is paired with "Kamala" sooner than with "Kamalnath"
 }
 
 fn Cost.plus(self, other: Cost) -> Cost {
@@ -33,6 +34,7 @@ fn Cost.plus(self, other: Cost) -> Cost {
     initials: @initials + other.initials,
     pairings: @pairings + other.pairings,
     endings: @endings + other.endings,
+    first_words: @first_words + other.first_words,
   }
 }
 
@@ -52,6 +54,7 @@ fn Search.cost_of(self, pairing: Pairing) -> Cost {
     initials: if pairing.how is :initial { 1 } else { 0 },
     pairings: -1,
     endings: if pairing.how is :ending { 1 } else { 0 },
+    first_words: if pairing.how is :first_word { 1 } else { 0 },
   }
 }
 

@@ -100,6 +100,7 @@ pub spec fn rests_on_a_word(left: Name, right: Name, alignment: Alignment) -> Bo
 
 pub spec fn is_in_doubt(pairing: Pairing) -> Bool {
   pairing.how is :regrouped | :close_spelling | :joined_initial | :joined_title | :possible_initials
+    | :first_word
 }
 
 pub spec fn are_among(titles: [Text], others: [Text]) -> Bool {

@@ -32,6 +32,7 @@ spec fn Cost.is_within(self, limit: Int) -> Bool {
     and 0 <= @initials <= limit
     and -limit <= @pairings <= 0
     and 0 <= @endings <= limit
+    and 0 <= @first_words <= limit
 }
 
 spec fn Search.score_of(self, pairing: Pairing) -> Score {
