@@ -459,3 +459,19 @@ test "a first word is the whole of one part, and three letters short of the othe
   _ = reply_with("different parts_conflict", left, right)
   expect kinds_in(reply_with(matched, "Rameshbhai", "Ramesh").pairings) == "ending"
 }
+
+test "a title doesn't pair with initials that spell it backward" {
+  (left, right, title, initials) = each(
+    ("Mr. Varnekar", "R. M. Varnekar", "Mr", "R M"),
+    ("Ms. Tara", "Tara S. M.", "Ms", "S M"),
+    ("Dr. Meena Varnekar", "R. D. Meena Varnekar", "Dr", "R D"),
+  )
+  reply = reply_with("needs_review extra_parts", left, right)
+  expect reply.titles == Sides { left: [title], right: [] }
+  expect reply.unpaired.right.join(" ") == initials
+}
+
+test "initials still pair with a title in order, and with other initials backward" {
+  _ = reply_with(matched, "Dr. Ravi", "D. R. Ravi")
+  _ = reply_with(matched, "RM Varnekar", "M. R. Varnekar")
+}
