@@ -3,7 +3,7 @@
 part proofs/judge
 
 import ./alignments { Alignment }
-import ./names { Name }
+import ./names { Name, Part }
 import ./pairings { Pairing }
 import ./relations
 import ./runs { Span }
@@ -141,6 +141,30 @@ pub proof fn no_match_joins_parts_on_both_sides(tables: Tables, left: Name, righ
   claim if compare(tables, left, right) returns judgment {
     judgment.reason.verdict != :full_match or every pairing in judgment.alignment.pairings {
       pairing.left.end == pairing.left.start + 1 or pairing.right.end == pairing.right.start + 1
+    }
+  }
+}
+
+// Whether `title` is spelled by `other` as that's written, if they're one title and several
+// initials.
+spec fn is_spelled_in_order(title: [Part], other: [Part]) -> Bool {
+  if title.size == 1
+      and title[0].is_title
+      and other.size > 1
+      and other.all(part => part.could_be_initials) {
+    relations.joined(other) == title[0].letters.bytes
+  } else {
+    true
+  }
+}
+
+// Anyone may be called "Mr.", so in a match it accounts for no initials but "M. R.".
+pub proof fn a_title_matches_only_initials_that_spell_it(tables: Tables, left: Name, right: Name) {
+  claim if compare(tables, left, right) returns judgment {
+    judgment.reason.verdict != :full_match or every pairing in judgment.alignment.pairings {
+      a = left.parts[pairing.left.start..pairing.left.end]
+      b = right.parts[pairing.right.start..pairing.right.end]
+      is_spelled_in_order(a, b) and is_spelled_in_order(b, a)
     }
   }
 }

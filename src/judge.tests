@@ -598,6 +598,18 @@ test "any title matches if it's joined in front, and needs review if it's joined
   }
 }
 
+test "no title pairs with its own letters as initials out of order, whatever the verdict" {
+  for title in shipped_titles() {
+    for cut in 1..title.size {
+      initials = "{title[cut..]} {title[..cut]}".upper_ascii()
+      if not names.parse(shipped, initials).parts.all(part => part.could_be_initials) { continue }
+      for name in ["{title} Kondal", "Kondal, {title}", "Late {title} Kondal"] {
+        expect paired(name, "Kondal {initials}") == "Kondal=Kondal same"
+      }
+    }
+  }
+}
+
 test "a first name alone is never different from the whole name" (name: Words) {
   expect reason_for(name[0].name, written(name)).verdict != :different
 }
