@@ -44,7 +44,8 @@
 - Two letters may stand for a word in a match, even in capitals: "RA" for "Ravi", "KR" for "Kumar"
   and "MD" for "Mohammed".
 - A title may be set aside or paired. So "Sri Devi" matches both "Devi" and "Sridevi", and
-  "Dr. Ravi" matches "D. R. Ravi".
+  "Dr. Ravi" matches "D. R. Ravi". But one that could be set aside never pairs with initials that are
+  joined backward, so "R. D. Ravi" has extra parts.
 - A listed title is a title only at the start of a name, or after a comma, a bracket or another
   title. If every part is one, the last isn't set aside. But one that the variants list is kept
   instead if a comma or a bracket follows it, as in "Kumari (Smt.)".

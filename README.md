@@ -191,6 +191,7 @@ before any conflict drops its match to review:
   neither is also in the other name, in any spelling.
 - A match never rests on a title joined behind a part that isn't one. That means a title that could
   be set aside, so not the last word of "Raj Shri".
+- In a match, such a title is paired with several initials only if they spell it in written order.
 - No pairing in a match has several parts on both sides.
 - The reply shows each part exactly once: in one pairing, or unpaired, or as a title.
 - Each pairing's `how` is true of its parts and the tables, as src/relations.stet defines it.

@@ -167,6 +167,18 @@ pub proof fn a_title_matches_only_initials_that_spell_it(tables: Tables, left: N
       is_spelled_in_order(a, b) and is_spelled_in_order(b, a)
     }
   }
+
+  prove every pairing: Pairing {
+    if relations.is_true(tables, left, right, pairing) and not verdicts.is_in_doubt(pairing) {
+      a = left.parts[pairing.left.start..pairing.left.end]
+      b = right.parts[pairing.right.start..pairing.right.end]
+      is_spelled_in_order(a, b) and is_spelled_in_order(b, a)
+    }
+  } by {
+    relations.true_when_mirrored(tables, left, right, pairing)
+    left_title_is_spelled(tables, left, right, pairing)
+    left_title_is_spelled(tables, right, left, pairing.mirrored())
+  }
 }
 
 // Whether `places` says where each part of `short` is in `long`. Titles needn't be there.

@@ -332,8 +332,10 @@ fn relate_by_first_word(tables: Tables, left: Run, right: Run) -> How? {
   if is_first_word { :first_word } else { none }
 }
 
-// "K. Ram" isn't "Ramkumar" cut short.
-fn is_out_of_order(run: Run, how: How) -> Bool { run.is_backward and how is :first_word }
+// "K. Ram" isn't "Ramkumar" cut short, and nobody writes "R. M." for "Mr.".
+fn is_out_of_order(run: Run, other: Run, how: How) -> Bool {
+  run.is_backward and (how is :first_word or (run.is_all_initials() and other.has_title()))
+}
 
 // Whether these parts are the same word, other than a title on both sides.
 pub spec fn are_the_same(left: Name, right: Name, left_at: Int, right_at: Int) -> Bool {
@@ -396,7 +398,8 @@ pub fn candidates(tables: Tables, left: Name, right: Name) -> List<Pairing> {
       whole = related else relate_by_slip(left_run, right_run)
       retried = retry_without_ending(tables, left_run, right_run, whole)
       how = retried else relate_by_first_word(tables, left_run, right_run) else continue
-      if is_out_of_order(left_run, how) or is_out_of_order(right_run, how) { continue }
+      if is_out_of_order(left_run, right_run, how) { continue }
+      if is_out_of_order(right_run, left_run, how) { continue }
       pairing = Pairing { left: left_run.span, right: right_run.span, how }
       prove relations.are_related(tables, how, left_run.parts, right_run.parts)
       prove relations.is_true(tables, left, right, pairing)

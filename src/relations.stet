@@ -224,9 +224,9 @@ pub spec fn readings(parts: [Part]) -> List<List<Part>> {
   if parts.size == 2 { [parts, parts.reversed()] } else { [parts] }
 }
 
-// Whether the parts may be taken in the order of `reading` for this kind of pairing.
-pub spec fn may_be_read(written: [Part], reading: [Part], how: How) -> Bool {
-  reading == written or how != :first_word
+// Whether the parts may be taken in the order of `reading` to pair like this with `other`.
+pub spec fn may_be_read(written: [Part], reading: [Part], how: How, other: [Part]) -> Bool {
+  reading == written or (how != :first_word and not (are_initials(reading) and has_title(other)))
 }
 
 // Whether the pairing's parts are in the names, and its `how` is true of them.
@@ -238,8 +238,8 @@ pub spec fn is_true(tables: Tables, left: Name, right: Name, pairing: Pairing) -
   any a in readings(left_parts) {
     any b in readings(right_parts) {
       are_related(tables, pairing.how, a, b)
-        and may_be_read(left_parts, a, pairing.how)
-        and may_be_read(right_parts, b, pairing.how)
+        and may_be_read(left_parts, a, pairing.how, b)
+        and may_be_read(right_parts, b, pairing.how, a)
     }
   }
 }

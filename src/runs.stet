@@ -49,7 +49,7 @@ pub spec fn Run.follows(self, tables: Tables) -> Bool {
 pub spec fn Run.is_in(self, name: Name) -> Bool {
   @span.end <= name.parts.size
     and relations.readings(name.parts[@span.start..@span.end]).has(@parts)
-    and (@is_backward or @parts == name.parts[@span.start..@span.end])
+    and if @is_backward { @parts.size == 2 } else { @parts == name.parts[@span.start..@span.end] }
 }
 
 fn letters_of(parts: [Part]) -> Text {

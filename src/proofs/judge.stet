@@ -43,3 +43,21 @@ spec fn word_for_word(
     if is_short_left { pairing_of(at, places[at]) } else { pairing_of(places[at], at) }
   )
 }
+
+proof fn left_title_is_spelled(tables: Tables, left: Name, right: Name, pairing: Pairing) {
+  require relations.is_true(tables, left, right, pairing), not verdicts.is_in_doubt(pairing)
+
+  spec title = left.parts[pairing.left.start..pairing.left.end]
+  spec other = right.parts[pairing.right.start..pairing.right.end]
+  claim is_spelled_in_order(title, other)
+
+  if title.size == 1
+      and title[0].is_title
+      and other.size > 1
+      and other.all(part => part.could_be_initials) {
+    prove relations.are_related(tables, pairing.how, title, other)
+    prove relations.are_related_whole(tables, pairing.how, title, other)
+    prove other[0].could_be_initials and other[1].could_be_initials
+    prove pairing.how == :joined
+  }
+}
