@@ -475,3 +475,29 @@ test "initials still pair with a title in order, and with other initials backwar
   _ = reply_with(matched, "Dr. Ravi", "D. R. Ravi")
   _ = reply_with(matched, "RM Varnekar", "M. R. Varnekar")
 }
+
+test "initials need review if their words don't begin with them as they're written" {
+  (left, right) = each(
+    ("SR Meena Varnekar", "Shruti Meena Varnekar"),
+    ("Abdul Q. Varnekar", "Abdul Karim Varnekar"),
+    ("A. Ahmed Varnekar", "Owais Ahmed Varnekar"),
+    ("F. Mohan Varnekar", "Phani Mohan Varnekar"),
+    ("WR Mohan Varnekar", "Vijay Ravi Mohan Varnekar"),
+  )
+  expect reply_with(doubtful, left, right).pairings.map(pairing => pairing.how).sorted()
+    == ["possible_initials", "same", "same"]
+}
+
+test "such initials are a conflict in a relative's name" {
+  _ = reply_with(
+    "needs_review relatives_conflict",
+    "Ravi Varnekar S/O DR Kondal",
+    "Ravi Varnekar S/O Dhruv Kondal",
+  )
+}
+
+test "one or two letters that begin a word are its initial" {
+  (short, word) = each(("Th.", "Thangam"), ("P.", "Phani"))
+  reply = reply_with(matched, "{short} Mohan Varnekar", "{word} Mohan Varnekar")
+  expect kinds_in(reply.pairings) == "initial same same"
+}
