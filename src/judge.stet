@@ -181,6 +181,23 @@ pub proof fn a_title_matches_only_initials_that_spell_it(tables: Tables, left: N
   }
 }
 
+spec fn are_written_initials(short: [Part], long: [Part]) -> Bool {
+  short.size == 1 and short[0].could_be_initials and any reading in relations.readings(long) {
+    relations.begin_as_written(short[0].letters, reading)
+  }
+}
+
+// No table can make "Q." the initial of "Karim", whether by a spelling rule or by an ending.
+pub proof fn an_initial_begins_its_word(tables: Tables, left: Name, right: Name) {
+  claim if compare(tables, left, right) returns judgment {
+    every pairing in judgment.alignment.pairings {
+      a = left.parts[pairing.left.start..pairing.left.end]
+      b = right.parts[pairing.right.start..pairing.right.end]
+      pairing.how != :initial or are_written_initials(a, b) or are_written_initials(b, a)
+    }
+  }
+}
+
 // Whether `places` says where each part of `short` is in `long`. Titles needn't be there.
 pub spec fn is_contained(short: Name, long: Name, places: [Int]) -> Bool {
   places.size == short.parts.size and every at, part in short.parts {

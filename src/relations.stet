@@ -8,9 +8,18 @@ import ./tables { Tables }
 
 pub spec fn joined(parts: [Part]) -> List<u8> { parts.flat_map(part => part.letters.bytes) }
 
+spec fn written_initials_in(part: Part) -> List<u8> {
+  if part.could_be_initials { part.letters.bytes[..] } else { part.letters.bytes[..1] }
+}
+
+// Whether the letters begin one part as it's written, or are the first letters of several.
+pub spec fn begin_as_written(letters: [u8], parts: [Part]) -> Bool {
+  if parts.size == 1 { return letters.is_prefix_of(parts[0].letters.bytes) }
+  letters == parts.flat_map(part => written_initials_in(part))
+}
+
 pub spec fn initials_in(tables: Tables, part: Part) -> List<u8> {
-  letters = if part.could_be_initials { part.letters.bytes[..] } else { part.letters.bytes[..1] }
-  letters.flat_map(letter => tables.respelled([letter]))
+  written_initials_in(part).flat_map(letter => tables.respelled([letter]))
 }
 
 pub spec fn initials(tables: Tables, parts: [Part]) -> List<u8> {
