@@ -21,6 +21,8 @@
 10. Adding an alias or a relative to a line never turns another verdict into `different`.
 11. With no `endings` in the tables, endings play no part in any reply.
 12. Listing an ending never turns another verdict into `different`.
+13. In a match, every initial begins its word as that word is written. A listed abbreviation, such
+    as "SK" for "Shaikh", isn't an initial.
 
 ## Other rules
 - Spaces, dots, commas, dashes and round brackets separate parts. Case, accents, apostrophes and
@@ -62,9 +64,9 @@
 - A pairing with several parts on both sides is `regrouped`, unless it's of another doubtful kind.
 - A pairing that joins a title behind a part that isn't one is `joined_title`, whichever was written
   first, unless it's of another doubtful kind. Only a part that could be set aside is such a title.
-- An initial may be the first two letters of its word ("Th."), or its first letter after the
-  spelling rules ("F." for "Phani"). The first letter of any other spelling needs review ("P." for
-  "Fani", or "B." for "Vijay").
+- An initial may be the first two letters of its word ("Th."). One that begins the word only after
+  the spelling rules needs review ("F." for "Phani", or "W." for "Varnekar"), and so does the first
+  letter of any other spelling ("P." for "Fani", or "B." for "Vijay").
 - A spelling is close if it's one edit away and the longer word has 4 to 7 letters, or up to two
   edits away with 8 or more. A word and several joined parts may differ by just one.
 - Parts that pair in no other way are also close in two cases. Both keep those limits, count edits

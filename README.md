@@ -59,7 +59,7 @@ fits is given:
 | `close_spelling` | Kamal, Kamala; or Rameshbhai, Rajesh; or Mohd, Mohammod; or Zia Ul, Ziyaul |
 | `joined_initial` | V. Arun, Varun; or Noor Ul, Nurul; or Md Al Tanvir, Mohammedaltanvir |
 | `joined_title` | Shri Raj, Rajshri; or Km. Raj, Rajkumari (but Sri Devi, Sridevi is `joined`) |
-| `possible_initials` | RM, Ravi; or RAM, Ravi Anil Mohan; or B., Vijay (also spelled Bijay) |
+| `possible_initials` | RM, Ravi; or RAM, Ravi Anil Mohan; or F., Phani; or B., Vijay (also spelled Bijay) |
 | `first_word` | Ram, Ramkumar; or Ram K., Ramkumar; or Lakshmi, Laxminarayan |
 
 `unpaired` lists the parts that have no partner, and `titles` the titles that were set aside.
@@ -195,6 +195,8 @@ before any conflict drops its match to review:
 - No pairing in a match has several parts on both sides.
 - The reply shows each part exactly once: in one pairing, or unpaired, or as a title.
 - Each pairing's `how` is true of its parts and the tables, as src/relations.stet defines it.
+- In a pairing that's `initial`, each word begins, as it's written, with the letter or letters that
+  stand for it. Two words may be in either order, so "MR" can stand for "Ravi Mohan".
 - Parts that are paired by `ending` are two single parts. With one listed ending off one of them,
   which leaves three letters or more, they're the same word, variants, or the same once an
   abbreviation is written out. Being close isn't enough.

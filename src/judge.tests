@@ -181,9 +181,13 @@ test "a short word may be joined and respelled at once, for review" {
   expect reason_for("Syed Ul Tanvir", "Saiyedul Tanvir") == :doubtful_pairing
 }
 
-test "an initial follows its word's spelling" {
-  expect reason_for("Ravi Mohan W.", "Ravi Mohan Varnekar") == :all_parts_agree
-  expect reason_for("F. Mohan Varnekar", "Phani Mohan Varnekar") == :all_parts_agree
+test "an initial matches only as its word is written" {
+  expect reason_for("Ravi Mohan W.", "Ravi Mohan Varnekar") == :doubtful_pairing
+  expect reason_for("F. Mohan Varnekar", "Phani Mohan Varnekar") == :doubtful_pairing
+  expect reason_for("F. Mohan Varnekar", "Phanibhai Mohan Varnekar") == :doubtful_pairing
+  expect reason_for("WR Mohan Varnekar", "V. Ravi Mohan Varnekar") == :doubtful_pairing
+  expect reason_for("RV Mohan Varnekar", "Vijay Ravi Mohan Varnekar") == :all_parts_agree
+  expect reason_for("O. Ahmed Varnekar", "Ōwais Ahmed Varnekar") == :all_parts_agree
   expect reason_for("P. Mohan Varnekar", "Phani Mohan Varnekar") == :all_parts_agree
   expect reason_for("W. Meena", "V. Meena") == :doubtful_pairing
 }
@@ -667,6 +671,11 @@ test "with no tables, only the letters count" {
   expect reason_with(empty, "Dr. Ravi", "Ravi") == :extra_parts
   expect reason_with(empty, "Md. Tanvir", "Kumar Tanvir") == :parts_conflict
   expect reason_with(empty, "Meena", "Mina") == :parts_conflict
+}
+
+test "an initial needs review if it begins its word only after several rules" {
+  chained = tables.parse(`{"spellings":[["w","u"],["u","v"],["bh","v"]]}`)
+  expect reason_with(chained, "W. Mohan Varnekar", "Bhaskar Mohan Varnekar") == :doubtful_pairing
 }
 
 test "where several endings fit, the best result counts" {

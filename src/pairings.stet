@@ -42,7 +42,7 @@ pub fn Pairing.is_written_out(self, left: Name, right: Name) -> Bool {
 fn are_initials_of(short: Run, long: Run) -> Bool {
   claim every tables: Tables {
     if result and short.follows(tables) and long.follows(tables) {
-      relations.stand_for(tables, short.parts, long.parts)
+      relations.stand_for(short.parts, long.parts)
     }
   }
 
@@ -50,9 +50,8 @@ fn are_initials_of(short: Run, long: Run) -> Bool {
     return false
   }
 
-  if not long.is_one_part() { return short.initials == long.initials }
-  short.letters.size <= 2
-    and (long.letters.starts_with(short.letters) or long.key.starts_with(short.initials))
+  if not long.is_one_part() { return short.letters == long.written_initials() }
+  short.letters.size <= 2 and long.letters.starts_with(short.letters)
 }
 
 // Whether initials that are run together include the other side's, as "RM" does for "Ravi".
@@ -74,6 +73,9 @@ fn are_respelled_initials_of(short: Run, long: Run) -> Bool {
   if not short.is_one_part() or not short.is_all_initials() { return false }
   if long.is_one_part() {
     return short.letters.bytes.any(letter => long.first_letters[0].has(letter))
+      or (short.letters.size <= 2
+        and not long.is_all_initials()
+        and long.key.starts_with(short.initials))
   }
 
   short.letters.size == long.parts.size

@@ -12,10 +12,14 @@ spec fn written_initials_in(part: Part) -> List<u8> {
   if part.could_be_initials { part.letters.bytes[..] } else { part.letters.bytes[..1] }
 }
 
+pub spec fn written_initials(parts: [Part]) -> List<u8> {
+  parts.flat_map(part => written_initials_in(part))
+}
+
 // Whether the letters begin one part as it's written, or are the first letters of several.
 pub spec fn begin_as_written(letters: [u8], parts: [Part]) -> Bool {
   if parts.size == 1 { return letters.is_prefix_of(parts[0].letters.bytes) }
-  letters == parts.flat_map(part => written_initials_in(part))
+  letters == written_initials(parts)
 }
 
 pub spec fn initials_in(tables: Tables, part: Part) -> List<u8> {
@@ -124,17 +128,19 @@ pub spec fn is_slip_in_variation_of(tables: Tables, word: [Part], other: [Part])
     }
 }
 
-pub spec fn stand_for(tables: Tables, short: [Part], long: [Part]) -> Bool {
+pub spec fn stand_for(short: [Part], long: [Part]) -> Bool {
   short.size == 1
     and are_initials(short)
     and not are_initials(long)
-    and if long.size == 1 {
-      joined(short).size <= 2
-        and (joined(short).is_prefix_of(joined(long))
-          or initials(tables, short).is_prefix_of(tables.respelled(joined(long))))
-    } else {
-      initials(tables, short) == initials(tables, long)
-    }
+    and (long.size > 1 or joined(short).size <= 2)
+    and begin_as_written(joined(short), long)
+}
+
+spec fn begin_key_of(tables: Tables, short: [Part], long: [Part]) -> Bool {
+  long.size == 1
+    and not are_initials(long)
+    and joined(short).size <= 2
+    and initials(tables, short).is_prefix_of(tables.respelled(joined(long)))
 }
 
 pub spec fn begin_spellings_of(tables: Tables, letters: [u8], long: [Part]) -> Bool {
@@ -148,6 +154,7 @@ pub spec fn may_stand_for(tables: Tables, short: [Part], long: [Part]) -> Bool {
     and ((are_initials(short)
         and initials(tables, long).all(letter => initials(tables, short).has(letter)))
       or (are_initials(short) and begin_spellings_of(tables, joined(short), long))
+      or (are_initials(short) and begin_key_of(tables, short, long))
       or joined(short) == long.map(part => part.letters[0]))
 }
 
@@ -185,7 +192,7 @@ pub spec fn are_related_whole(tables: Tables, how: How, a: [Part], b: [Part]) ->
     :variant => has_single_part and has_titles_in_front and are_variants(tables, a, b)
     :abbreviation => has_single_part and has_titles_in_front and is_plainly_abbreviated
     :ending => false
-    :initial => has_no_title and (stand_for(tables, a, b) or stand_for(tables, b, a))
+    :initial => has_no_title and (stand_for(a, b) or stand_for(b, a))
     :regrouped => not has_single_part and has_titles_in_front and is_plainly_alike
     :close_spelling => are_close(tables, a, b)
       or is_slip_in_variation_of(tables, a, b)

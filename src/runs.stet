@@ -165,6 +165,15 @@ pub fn Run.stems(self, tables: Tables) -> List<Run> {
   @parts[0].stems(tables).map(stem => Run(tables, @span, [stem]))
 }
 
+// Unlike `initials`, these aren't respelled.
+pub fn Run.written_initials(self) -> Text {
+  claim result.bytes == relations.written_initials(@parts)
+
+  @parts
+    .map(part => if part.could_be_initials { part.letters[..] } else { part.letters[..1] })
+    .join("")
+}
+
 pub fn Run.is_one_part(self) -> Bool { @parts.size == 1 }
 
 pub fn Run.is_all_initials(self) -> Bool { @parts.all(part => part.could_be_initials) }
