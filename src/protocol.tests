@@ -501,3 +501,22 @@ test "one or two letters that begin a word are its initial" {
   reply = reply_with(matched, "{short} Mohan Varnekar", "{word} Mohan Varnekar")
   expect kinds_in(reply.pairings) == "initial same same"
 }
+
+test "an abbreviation or a title needs review as the initials of several parts" {
+  (left, right) = each(
+    ("Md. Ali Varnekar", "Mohammed Danish Ali Varnekar"),
+    ("MD. ALI VARNEKAR", "MOHAMMED DANISH ALI VARNEKAR"),
+    ("Ram Pd. Varnekar", "Ram Prasad Dubey Varnekar"),
+    ("Varnekar Mr. Kiran", "Smt. Meena Ravi Kiran Varnekar"),
+  )
+  expect reply_with(doubtful, left, right).pairings.map(pairing => pairing.how).sorted()
+    == ["possible_initials", "same", "same"]
+}
+
+test "capitals among small letters are still initials, and an abbreviation still has its word" {
+  (left, right, how) = each(
+    ("SK Ravi Varnekar", "Suresh Kumar Ravi Varnekar", "initial"),
+    ("Md. Ali Varnekar", "Mohammed Ali Varnekar", "abbreviation"),
+  )
+  expect kinds_in(reply_with(matched, left, right).pairings) == "{how} same same"
+}
