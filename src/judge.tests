@@ -614,6 +614,39 @@ test "no title pairs with its own letters as initials out of order, whatever the
   }
 }
 
+// `listed` is an abbreviation or a title. It comes last, so that it can't be set aside.
+fn expect_to_hide_no_word(supplied: Tables, listed: Str) {
+  if not names.parse(supplied, listed).parts[0].could_be_initials { return }
+  long = "Tara Kondal {listed.char_list().map(letter => "{letter}uzel").join(" ")}"
+  capitals = listed.upper_ascii()
+  for dot in ["", "."] {
+    for short in [
+      "Tara Kondal {listed}",
+      "Tara Kondal {capitals[..1]}{listed[1..]}",
+      "TARA KONDAL {capitals}",
+    ] {
+      expect reason_with(supplied, "{short}{dot}", long) == :doubtful_pairing
+    }
+
+    expect reason_with(supplied, "Tara Kondal {capitals}{dot}", long) == :all_parts_agree
+  }
+}
+
+test "an abbreviation or a title matches several words only as capitals among small letters" {
+  file = json.parse(helpers.shipped_file)
+  abbreviations = file.root().at("abbreviations").decode<Map<Text, List<Text>>>()
+  for listed in abbreviations.keys() + shipped_titles() { expect_to_hide_no_word(shipped, listed) }
+}
+
+test "with any tables, an abbreviation or a title hides no word" (rows: Rows) {
+  supplied = helpers.tables_of(rows)
+  for row in helpers.accepted(rows) {
+    if row is :male(listed) | :female(listed) | :neutral(listed) | :abbreviation(listed, _) {
+      expect_to_hide_no_word(supplied, listed.name)
+    }
+  }
+}
+
 test "a first name alone is never different from the whole name" (name: Words) {
   expect reason_for(name[0].name, written(name)).verdict != :different
 }
