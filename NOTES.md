@@ -45,6 +45,8 @@
 - A changed surname is different, as with "Sunita Sharma" and "Sunita Verma".
 - Two letters may stand for a word in a match, even in capitals: "RA" for "Ravi", "KR" for "Kumar"
   and "MD" for "Mohammed".
+- A listed abbreviation or title needs review as the initials of several parts, unless it's in
+  capitals in a name that has small letters. A dot after it makes no difference to that.
 - A title may be set aside or paired. So "Sri Devi" matches both "Devi" and "Sridevi", and
   "Dr. Ravi" matches "D. R. Ravi". But one that could be set aside never pairs with initials that are
   joined backward, so "R. D. Ravi" has extra parts.

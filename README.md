@@ -59,7 +59,7 @@ fits is given:
 | `close_spelling` | Kamal, Kamala; or Rameshbhai, Rajesh; or Mohd, Mohammod; or Zia Ul, Ziyaul |
 | `joined_initial` | V. Arun, Varun; or Noor Ul, Nurul; or Md Al Tanvir, Mohammedaltanvir |
 | `joined_title` | Shri Raj, Rajshri; or Km. Raj, Rajkumari (but Sri Devi, Sridevi is `joined`) |
-| `possible_initials` | RM, Ravi; or RAM, Ravi Anil Mohan; or F., Phani; or B., Vijay (also spelled Bijay) |
+| `possible_initials` | RM, Ravi; or RAM, Ravi Anil Mohan; or Md., Mohammed Danish; or F., Phani; or B., Vijay (also spelled Bijay) |
 | `first_word` | Ram, Ramkumar; or Ram K., Ramkumar; or Lakshmi, Laxminarayan |
 
 `unpaired` lists the parts that have no partner, and `titles` the titles that were set aside.
@@ -119,6 +119,10 @@ The writing can't always tell a title, initials and a word apart, so simple rule
 - A match leaves out such a title only beside two full words, or if the other name has the same two
   letters. So "MS VARNEKAR" and "KM VARNEKAR" need review, but so do "MR RAVI" and "RAVI". And
   "MS KIRAN VARNEKAR" matches "KM KIRAN VARNEKAR", though those may be two people's initials.
+- A listed abbreviation or title matches several words as their initials only if it's in capitals in
+  a name that has small letters. So "SK Ravi Varnekar" matches "Suresh Kumar Ravi Varnekar", but
+  "SK RAVI VARNEKAR" needs review. And "MD. Ali Varnekar" matches "Mohammed Danish Ali Varnekar",
+  even where it was meant as just Mohammed.
 - A title may pair with the same word anywhere in the other name. So "Shri Raj" matches "Raj Shri",
   who may be his wife, since the writing can't tell that from "Kumari Tara" and "Tara Kumari".
 - An ending isn't a man's or a woman's title, since a woman's middle name is often her father's or
@@ -228,6 +232,8 @@ The rest is only tested:
   tables' file is read.
 - That every possible pairing is found, other than of a word with itself. This is tested with the
   shipped tables and with generated ones, and on names of up to twelve parts.
+- That an abbreviation or a title matches several words as initials only if it's in capitals in a
+  name that has small letters.
 - That a slip in one word never earns a match, whichever words stand beside it.
 - That the pairings shown leave the fewest parts unpaired, and are `regrouped` only where needed.
 - That listing an ending never turns a whole verdict into `different`. It can change which pairings

@@ -98,6 +98,13 @@ fn looks_like_initials(letters: Str) -> Bool {
 
 fn is_in_capitals(text: Str) -> Bool { text == unicode.upper(text) }
 
+// Whether a part is a listed abbreviation or title that isn't marked as initials. Capitals mark
+// them in "SK Ravi" and "SK. Ravi", but not in "SK RAVI".
+pub fn Name.has_as_short_form(self, tables: Tables, part: Part) -> Bool {
+  (tables.is_abbreviation(part.letters) or tables.title_of(part.letters) is not none)
+    and (not is_in_capitals(part.written) or @parts.all(it => is_in_capitals(it.written)))
+}
+
 // The claims' own account of which short words are initials, from NOTES.md.
 spec fn is_shaped_like_initials(letters: [u8]) -> Bool {
   size = letters.size

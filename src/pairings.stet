@@ -50,7 +50,11 @@ fn are_initials_of(short: Run, long: Run) -> Bool {
     return false
   }
 
-  if not long.is_one_part() { return short.letters == long.written_initials() }
+  if not long.is_one_part() {
+    // "Md." is likelier to be just "Mohammed" than "Mohammed Danish".
+    return not short.is_short_form and short.letters == long.written_initials()
+  }
+
   short.letters.size <= 2 and long.letters.starts_with(short.letters)
 }
 

@@ -513,6 +513,13 @@ test "an abbreviation or a title needs review as the initials of several parts" 
     == ["possible_initials", "same", "same"]
 }
 
+test "each name of a line has its own capitals" {
+  long = "Suresh Kumar Ravi Varnekar"
+  _ = reply_with(doubtful, "Raju @ SK RAVI VARNEKAR", long)
+  _ = reply_with("needs_review relatives_conflict", "Raju S/O SK RAVI", "Raju S/O {long}")
+  _ = reply_with(matched, "RAJU S/O SK Ravi", "Raju S/O {long}")
+}
+
 test "capitals among small letters are still initials, and an abbreviation still has its word" {
   (left, right, how) = each(
     ("SK Ravi Varnekar", "Suresh Kumar Ravi Varnekar", "initial"),

@@ -26,6 +26,7 @@ pub data Run {
   doubtful_spellings: Set<Text> = Set(),  // in place of `spellings`, for "Noor Ul" or "V. Arun"
   forms: List<Text> = [],                 // for a single word, its variants and what it abbreviates
   joins_initials: Bool = false,           // to an abbreviation, as "Md Al Amin" may
+  is_short_form: Bool = false,            // one abbreviation or title that isn't marked as initials
 } where not parts.is_empty(), first_letters.size == parts.size
 
 // Whether what the run has worked out is true of its parts.
@@ -210,7 +211,9 @@ pub fn all_in(tables: Tables, name: Name) -> List<Run> {
 
       span = Span { start, end }
       parts = span.parts_of(name)
-      found.push(Run(tables, span, parts))
+      var run = Run(tables, span, parts)
+      run.is_short_form = run.is_one_part() and name.has_as_short_form(tables, parts[0])
+      found.push(run)
       if parts.size == 2 {
         found.push(Run(tables, span, parts.reversed(), is_backward: true))
       }
