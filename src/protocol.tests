@@ -527,3 +527,9 @@ test "capitals among small letters are still initials, and an abbreviation still
   )
   expect kinds_in(reply_with(matched, left, right).pairings) == "{how} same same"
 }
+
+test "a slip needs review beside an initial that could stand for either spelling" {
+  reply = reply_with(doubtful, "Amit A. Kumar Ahuja", "Amita A. Kumar Ahuja")
+  expect kinds_in(reply.pairings) == "close_spelling same same same"
+  _ = reply_with("needs_review relatives_conflict", "Ravi S/O K. Kamal", "Ravi S/O K. Kamala")
+}
