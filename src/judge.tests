@@ -939,6 +939,17 @@ test "a slip in one word never earns a match, whichever words stand beside it" {
   }
 }
 
+test "nor does it beside initials, whichever words they could stand for" {
+  for word in edged_words {
+    for slip in slips_at_the_edges(word) {
+      for beside in [word[..1], word[..2], "{word[..1]}g", "{word[..1]} {word}"] {
+        reason = reason_for("{beside} {word} Gopal Tara Devi", "{beside} {slip} Gopal Tara Devi")
+        expect reason == :doubtful_pairing
+      }
+    }
+  }
+}
+
 // Some ways for two documents to write the same words. They share words and initials, so that in a
 // long name most parts have several partners, and few choices pair them all.
 table Variation | left: Str    | right: Str   | is_word: Bool | is_doubtful: Bool {
