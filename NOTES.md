@@ -4,6 +4,10 @@
 - **May a first word take in an initial if the word alone pairs by an ending?** It does, so
   "Ramesh B." and "Rameshbhai" are `first_word`, and not `ending` with B unpaired. Otherwise listing
   "bhai" would make "Ramesh B." different from "Rameshbhai Varnekar", against rule 12.
+- **Should a name that has one word twice, once with an ending, need review for a slip in that
+  ending?** "Ramesh Rameshbhai" matches "Ramesh Rameshbai", since each "Ramesh" pairs with the other
+  name's longer word by `ending`. That's the one known exception to rule 8. No doubtful kind is true
+  of every pairing by an ending, and leaving such pairings out could break rule 12.
 
 ## Rules that must always hold
 1. Swapping the two lines changes neither the verdict nor its reason.
@@ -69,6 +73,9 @@
 - An initial may be the first two letters of its word ("Th."). One that begins the word only after
   the spelling rules needs review ("F." for "Phani", or "W." for "Varnekar"), and so does the first
   letter of any other spelling ("P." for "Fani", or "B." for "Vijay").
+- If two words are close, each name has its own more often than the other does, and each word could
+  pair as `initial`, then those pairings are `possible_initials`. So "Amit A." and "Amita A." show
+  the slip.
 - A spelling is close if it's one edit away and the longer word has 4 to 7 letters, or up to two
   edits away with 8 or more. A word and several joined parts may differ by just one.
 - Parts that pair in no other way are also close in two cases. Both keep those limits, count edits

@@ -123,6 +123,8 @@ The writing can't always tell a title, initials and a word apart, so simple rule
   a name that has small letters. So "SK Ravi Varnekar" matches "Suresh Kumar Ravi Varnekar", but
   "SK RAVI VARNEKAR" needs review. And "MD. Ali Varnekar" matches "Mohammed Danish Ali Varnekar",
   even where it was meant as just Mohammed.
+- An initial doesn't hide a slip, so "Amit A. Kumar Ahuja" and "Amita A. Kumar Ahuja" need review.
+  But both match "Anil A. Kumar Ahuja", since each "A." may stand for the other's given name.
 - A title may pair with the same word anywhere in the other name. So "Shri Raj" matches "Raj Shri",
   who may be his wife, since the writing can't tell that from "Kumari Tara" and "Tara Kumari".
 - An ending isn't a man's or a woman's title, since a woman's middle name is often her father's or
@@ -234,7 +236,8 @@ The rest is only tested:
   shipped tables and with generated ones, and on names of up to twelve parts.
 - That an abbreviation or a title matches several words as initials only if it's in capitals in a
   name that has small letters.
-- That a slip in one word never earns a match, whichever words stand beside it.
+- That a slip in one word earns no match where both names write their words apart, whichever words
+  or initials stand beside it. NOTES.md has one exception, for a word that a name has twice.
 - That the pairings shown leave the fewest parts unpaired, and are `regrouped` only where needed.
 - That listing an ending never turns a whole verdict into `different`. It can change which pairings
   are shown for the relatives, and so, rarely, drop a match to review.

@@ -414,6 +414,13 @@ test "a long shared word doesn't make the rest close" {
   expect reason_for("Varnekar K", "Varnekar R") == :parts_conflict
 }
 
+test "an initial is doubted for a slip only if each name has an initial and a word of its own" {
+  expect reason_for("R. Ravi Tara Devi", "Rani Rawi Tara Devi") == :all_parts_agree
+  expect reason_for("R. Ravi Rani Tara", "R. Ravi R. Tara") == :all_parts_agree
+  expect reason_for("K. Kamal Tara Devi", "Kiran K. Tara Devi") == :all_parts_agree
+  expect reason_for("R. Ravi Tara Devi", "Rani R. Tara Devi") == :doubtful_pairing
+}
+
 test "exact partners are preferred to close ones" {
   expect reason_for("Kamal Kamala", "Kamala Kamal") == :all_parts_agree
 }

@@ -361,7 +361,8 @@ pub spec fn has_pairing_of(all: [Pairing], left_at: Int, right_at: Int) -> Bool 
   }
 }
 
-pub fn candidates(tables: Tables, left: Name, right: Name) -> List<Pairing> {
+// Each pairing here goes by its own parts, and not by what else could pair.
+fn pair_runs(tables: Tables, left: Name, right: Name) -> List<Pairing> {
   claim every pairing in result { relations.is_true(tables, left, right, pairing) }
   claim every left_at in 0..left.parts.size {
     every right_at in 0..right.parts.size {
@@ -424,4 +425,51 @@ spec fn is_found_if_same(found: [Pairing], left: Name, right: Name, a: Span, b: 
   } else {
     true
   }
+}
+
+// Whether the span is one word that its name has more often than the other name does.
+fn is_own_word(span: Span, name: Name, other: Name) -> Bool {
+  proved require span.end <= name.parts.size
+
+  [word] = span.parts_of(name) else return false
+  name.parts.count(it => it.letters == word.letters)
+    > other.parts.count(it => it.letters == word.letters)
+}
+
+// "Amit A." and "Amita A." agree if each word is taken for the other name's initial.
+fn is_slip_that_initials_hide(left: Name, right: Name, all: [Pairing], slip: Pairing) -> Bool {
+  proved require slip.fits(left, right)
+
+  slip.how is :close_spelling
+    and is_own_word(slip.left, left, right)
+    and is_own_word(slip.right, right, left)
+    and all.any(it => it.how is :initial and it.left.overlaps(slip.left))
+    and all.any(it => it.how is :initial and it.right.overlaps(slip.right))
+}
+
+fn Pairing.doubted_by(self, slips: [Pairing]) -> Pairing {
+  is_doubted =
+    @how is :initial and slips.any(slip => @left.overlaps(slip.left) or @right.overlaps(slip.right))
+  if is_doubted { Pairing { ..self, how: :possible_initials } } else { self }
+}
+
+pub fn candidates(tables: Tables, left: Name, right: Name) -> List<Pairing> {
+  claim every pairing in result { relations.is_true(tables, left, right, pairing) }
+  claim every left_at in 0..left.parts.size {
+    every right_at in 0..right.parts.size {
+      if are_the_same(left, right, left_at, right_at) { has_pairing_of(result, left_at, right_at) }
+    }
+  }
+
+  all = pair_runs(tables, left, right)
+  slips = all.filter(pairing => is_slip_that_initials_hide(left, right, all, pairing))
+  prove every pairing in all {
+    relations.is_true(tables, left, right, pairing.doubted_by(slips))
+  } by {
+    if pairing.how is :initial {
+      relations.initials_are_possible(tables, left, right, pairing)
+    }
+  }
+
+  all.map(pairing => pairing.doubted_by(slips))
 }

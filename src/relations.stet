@@ -154,6 +154,7 @@ pub spec fn may_stand_for(tables: Tables, short: [Part], long: [Part]) -> Bool {
     and ((are_initials(short)
         and initials(tables, long).all(letter => initials(tables, short).has(letter)))
       or (are_initials(short) and begin_spellings_of(tables, joined(short), long))
+      or stand_for(short, long)
       or (are_initials(short) and begin_key_of(tables, short, long))
       or joined(short) == long.map(part => part.letters[0]))
 }
@@ -271,6 +272,11 @@ pub proof fn true_when_mirrored(tables: Tables, left: Name, right: Name, pairing
   } by {
     related_either_way(tables, pairing.how, a, b)
   }
+}
+
+pub proof fn initials_are_possible(tables: Tables, left: Name, right: Name, pairing: Pairing) {
+  require pairing.how == :initial, is_true(tables, left, right, pairing)
+  claim is_true(tables, left, right, Pairing { ..pairing, how: :possible_initials })
 }
 
 proof fn related_either_way(tables: Tables, how: How, a: [Part], b: [Part]) {
