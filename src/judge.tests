@@ -975,6 +975,8 @@ table Variation | left: Str    | right: Str   | is_word: Bool | is_doubtful: Boo
   run_together  | "RM"         | "Rani Mohan" | false         | false
   slip          | "Madhav"     | "Madhva"     | true          | true
   some_initials | "Meena"      | "MK"         | false         | true
+  first_word    | "Ravi M"     | "Ravimohan"  | true          | true
+  regrouped     | "Rao Mohan"  | "Raomo Han"  | true          | true
 }
 
 // Adds variations until neither name has room for another.

@@ -38,6 +38,13 @@ fn check_largest_requests(socket: net.Socket) {
   ended = bare.replace(" ", "bhai ")
   check_reply(socket, "{ended}S/O {ended}", "{bare}S/O {bare}", `{"id":"1","verdict":"match"`)
 
+  // The same by a first word, and by a slip or an initial that could hide it.
+  for (short, long) in [(" ram", " ramkumar"), (" k kamal", " k kamala")] {
+    count = 12 / short.count(" ")
+    (left, right) = (short.repeat(count), long.repeat(count))
+    check_reply(socket, "{left} S/O{left}", "{right} S/O{right}", `"reason":"doubtful_pairing"`)
+  }
+
   // Twelve names on each side make the most pairs.
   word = "a".repeat(15)
   aliased = "{"{word}@".repeat(11)}{word} S/O{" {word}".repeat(12)}".pad_end(400, 'a')
