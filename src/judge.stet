@@ -175,8 +175,10 @@ pub proof fn a_title_matches_only_initials_that_spell_it(tables: Tables, left: N
       is_spelled_in_order(a, b) and is_spelled_in_order(b, a)
     }
   } by {
-    relations.true_when_mirrored(tables, left, right, pairing)
     left_title_is_spelled(tables, left, right, pairing)
+
+    // A title on the right is one on the left of the mirrored pairing.
+    relations.true_when_mirrored(tables, left, right, pairing)
     left_title_is_spelled(tables, right, left, pairing.mirrored())
   }
 }

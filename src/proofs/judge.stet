@@ -55,9 +55,7 @@ proof fn left_title_is_spelled(tables: Tables, left: Name, right: Name, pairing:
       and title[0].is_title
       and other.size > 1
       and other.all(part => part.could_be_initials) {
-    prove relations.are_related(tables, pairing.how, title, other)
     prove relations.are_related_whole(tables, pairing.how, title, other)
     prove other[0].could_be_initials and other[1].could_be_initials
-    prove pairing.how == :joined
   }
 }
