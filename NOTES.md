@@ -4,10 +4,11 @@
 - **May a first word take in an initial if the word alone pairs by an ending?** It does, so
   "Ramesh B." and "Rameshbhai" are `first_word`, and not `ending` with B unpaired. Otherwise listing
   "bhai" would make "Ramesh B." different from "Rameshbhai Varnekar", against rule 12.
-- **Should a name that has one word twice, once with an ending, need review for a slip in that
-  ending?** "Ramesh Rameshbhai" matches "Ramesh Rameshbai", since each "Ramesh" pairs with the other
-  name's longer word by `ending`. That's the one known exception to rule 8. No doubtful kind is true
-  of every pairing by an ending, and leaving such pairings out could break rule 12.
+- **Should a slip need review in a name that has one word twice, in two forms?**
+  "Ramesh Rameshbhai" matches "Ramesh Rameshbai", since each "Ramesh" pairs with the other name's
+  longer word by `ending`. "Kr. Kumar" can hide "Kr. Krumar" in the same way. That's the one known
+  exception to rule 8. No doubtful kind is true of every pairing by an ending, and leaving such
+  pairings out could break rule 12.
 
 ## Rules that must always hold
 1. Swapping the two lines changes neither the verdict nor its reason.
@@ -52,8 +53,8 @@
 - A listed abbreviation or title needs review as the initials of several parts, unless it's in
   capitals in a name that has small letters. A dot after it makes no difference to that.
 - A title may be set aside or paired. So "Sri Devi" matches both "Devi" and "Sridevi", and
-  "Dr. Ravi" matches "D. R. Ravi". But one that could be set aside never pairs with initials that are
-  joined backward, so "R. D. Ravi" has extra parts.
+  "Dr. Ravi" matches "D. R. Ravi". But one that could be set aside never pairs with initials that
+  are joined backward, so "R. D. Ravi" has extra parts.
 - A listed title is a title only at the start of a name, or after a comma, a bracket or another
   title. If every part is one, the last isn't set aside. But one that the variants list is kept
   instead if a comma or a bracket follows it, as in "Kumari (Smt.)".

@@ -135,6 +135,7 @@ Nor can it always tell where one word ends and the next begins.
 - A space in another place looks like a slip, so several parts never match several others as a
   whole. "Venkatarama Krishna" and "Venkata Ramakrishna" need review, though they may well be one
   person. That's shown as `regrouped` only if it gives a better verdict or leaves fewer unpaired.
+  A title counts as a part here, so "KM TARA" and "KUMARI TARA" need review.
 - One word can still match several, and a letter can be lost where they join. So "Rama Anand"
   matches "Ramanand", but "Amita Ahuja" also matches "Amitahuja".
 - A word that begins another needs review if three or more letters follow, whether or not they're a
