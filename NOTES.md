@@ -1,15 +1,5 @@
 # Notes
 
-## Open questions
-- **May a first word take in an initial if the word alone pairs by an ending?** It does, so
-  "Ramesh B." and "Rameshbhai" are `first_word`, and not `ending` with B unpaired. Otherwise listing
-  "bhai" would make "Ramesh B." different from "Rameshbhai Varnekar", against rule 12.
-- **Should a slip need review in a name that has one word twice, in two forms?**
-  "Ramesh Rameshbhai" matches "Ramesh Rameshbai", since each "Ramesh" pairs with the other name's
-  longer word by `ending`. "Kr. Kumar" can hide "Kr. Krumar" in the same way. That's the one known
-  exception to rule 8. No doubtful kind is true of every pairing by an ending, and leaving such
-  pairings out could break rule 12.
-
 ## Rules that must always hold
 1. Swapping the two lines changes neither the verdict nor its reason.
 2. Initials alone never produce a full match, and nor do initials and titles. Initials are known by
@@ -20,7 +10,8 @@
 6. Nobody is called different because the server paired the parts badly, when a better way exists.
 7. A match never rests on a title joined behind a word.
 8. A slip in spelling can earn a review, but never a match. Where both names write their words
-   apart, that holds whichever words stand beside it.
+   apart, that holds whichever words stand beside it. The one exception is a word that a name has
+   twice, in two forms, which can hide a slip: "Ramesh Rameshbhai" matches "Ramesh Rameshbai".
 9. Nobody passes on a relative's name. A verdict is never better than the best that one applicant's
    name from each line gets alone, and no part of a relative is ever paired with an applicant's.
 10. Adding an alias or a relative to a line never turns another verdict into `different`.
@@ -93,7 +84,8 @@
   that begins with it and has three or more letters after it, as both are written or as both are
   respelled. Neither may be a title that could be set aside, and no ending comes off for this.
 - That pairing may take in one letter that's written directly after the shorter word, if the rest of
-  the longer begins with it. Where the words are respelled, so is the letter.
+  the longer begins with it. Where the words are respelled, so is the letter. It does so even if the
+  word alone pairs by an ending, so "Ramesh B." and "Rameshbhai" are `first_word`.
 - What's left without an ending is read as initials if it has their shape, and is a title only if
   the whole part is. Whether a pairing has full words goes by the parts as they were written.
 - An ending may be listed twice, or as a title too. With "shri" listed, "Rajshri" matches "Raj", and

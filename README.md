@@ -253,4 +253,4 @@ A request goes through these files in src/: main (the socket), protocol (JSON), 
 words (splitting), and line_judge, which gives each pair of names to judge. That finds the
 candidates with runs, pairings and closeness, chooses among them with search and alignments, and
 decides with verdicts. Only the claims use relations and src/proofs/. The top-level proofs/ has
-searches that `stet prove` saved. NOTES.md has the open questions and finer rules.
+searches that `stet prove` saved. NOTES.md has the finer rules.
