@@ -533,3 +533,58 @@ test "a slip needs review beside an initial that could stand for either spelling
   expect kinds_in(reply.pairings) == "close_spelling same same same"
   _ = reply_with("needs_review relatives_conflict", "Ravi S/O K. Kamal", "Ravi S/O K. Kamala")
 }
+
+test "a first word or a regrouping is a conflict in a relative's name" {
+  (left, right, how) = each(
+    ("Ram", "Ramkumar", "first_word"),
+    ("Ramesh B.", "Rameshbhai", "first_word"),
+    ("Venkatarama Krishna", "Venkata Ramakrishna", "regrouped"),
+  )
+  reply = reply_with("needs_review relatives_conflict", "Ravi S/O {left}", "Ravi S/O {right}")
+  expect kinds_in(comparison_in(reply).pairings) == how
+}
+
+test "a first word is a conflict in an alias" {
+  expect reply_with("needs_review aliases_conflict", "Raju @ Ramkumar", "Raju @ Ram").pairings
+    == raju_paired
+}
+
+test "a title in two capitals isn't paired with its long form, so a match takes two words" {
+  titles = Sides { left: ["KM"], right: ["KUMARI"] }
+  short = reply_with("needs_review too_few_full_words", "KM TARA", "KUMARI TARA")
+  expect short.pairings == [ShownPairing { left: ["TARA"], right: ["TARA"], how: "same" }]
+  expect short.titles == titles
+  expect reply_with(matched, "KM TARA VARNEKAR", "KUMARI TARA VARNEKAR").titles == titles
+}
+
+test "a slip can hide where two words are joined, or in a word that a name has in two forms" {
+  expect kinds_in(reply_with(matched, "Amita Ahuja", "Amitahuja").pairings) == "variant"
+  expect kinds_in(reply_with(matched, "Ramesh Rameshbhai", "Ramesh Rameshbai").pairings)
+    == "ending ending"
+}
+
+test "an abbreviation doesn't pair with its word if both have an ending" {
+  reply = reply_with("different parts_conflict", "Mohdbhai Varnekar", "Mohammedbhai Varnekar")
+  expect reply.unpaired == Sides { left: ["Mohdbhai"], right: ["Mohammedbhai"] }
+}
+
+test "if neither line can be read, the left one's error is given" {
+  expect ask_about("Meena 2", ".")
+    == `{"id":"7","error":"unsupported_writing","message":"the left name has a digit, a symbol `
+      + `or a letter that isn't from a to z"}`
+  expect ask_about(".", "Meena 2")
+    == `{"id":"7","error":"empty_name","message":"the left name has no letters"}`
+}
+
+test "an id's limit is in bytes, and not in characters" {
+  longest = "\u{e9}".repeat(32)
+  expect ask("\{\"id\":\"{longest}\",\"compare\":[\"Meena\",\"Meena\"]}")
+    .starts_with("\{\"id\":\"{longest}\",\"verdict\":\"match\"")
+  expect ask("\{\"id\":\"{longest}\u{e9}\",\"compare\":[\"Meena\",\"Meena\"]}")
+    .starts_with(`{"error":"bad_request"`)
+}
+
+test "a request gets no reply if it repeats a key, or isn't UTF-8" {
+  expect answer(shipped, `{"id":"1","id":"2","compare":["Ravi","Ravi"]}`) is none
+  expect answer(shipped, concat([`{"id":"1","compare":["Ra`, [0xff], `vi","Ravi"]}`])) is none
+}
