@@ -1,7 +1,6 @@
 // All of these names are invented.
-import json
 import random
-import ./helpers { Ending, Entry, Row, Rows, shipped }
+import ./helpers { Ending, Entries, Entry, Row, Rows, shipped, shipped_listing, written }
 
 // Judges the names both ways around.
 fn reason_with(tables: Tables, left_text: Str, right_text: Str) -> Reason {
@@ -377,7 +376,7 @@ test "a slip on top of another variation needs review" {
   expect paired(left, right) == shown
 }
 
-test "such a slip is counted without the spelling rules, and within the usual limits" {
+test "a slip in a variation is counted without the spelling rules, and within the usual limits" {
   expect reason_for("Sunita Sharma", "Sunita Verma") == :parts_conflict
   expect reason_for("Mohd Tanvir", "Mahmood Tanvir") == :parts_conflict
   expect reason_for("Tara De", "Tara Dev") == :parts_conflict
@@ -385,7 +384,7 @@ test "such a slip is counted without the spelling rules, and within the usual li
   expect reason_for("Mansur Ul Tanvir", "Manzorul Tanvir") == :parts_conflict
 }
 
-test "such a slip takes in no title, and no initials but two letters beside a word" {
+test "a slip in a variation takes in no title, and no initials but two letters beside a word" {
   expect reason_for("Kr Tanvir", "Umar Tanvir") == :parts_conflict
   expect reason_for("Zia U Tanvir", "Ziyau Tanvir") == :parts_conflict
   expect reason_for("Zia Ulk Tanvir", "Ziyaulk Tanvir") == :parts_conflict
@@ -395,7 +394,7 @@ test "such a slip takes in no title, and no initials but two letters beside a wo
   expect paired("Kumari Tara", "Kuma Ji Tara") == "Tara=Tara same"
 }
 
-test "parts that pair some other way aren't shown as such a slip" {
+test "parts that pair some other way aren't shown as a slip in a variation" {
   expect paired("Md", "Mohammod") == "Md=Mohammod possible_initials"
   expect paired("Zia Ul", "Ziaaul") == "Zia Ul=Ziaaul joined_initial"
 
@@ -553,8 +552,6 @@ test "an ending that's listed doesn't stop a first word from taking in its initi
 type Word = ravi | mohan | varnekar | tara | devi | om | tanvir | lakshmi | chatterjee
 type Words = List<Word> where 1 <= it.size <= names.max_parts
 
-fn written(name: [Word]) -> Text { name.map(word => word.name).join(" ") }
-
 test "a name matches itself in any order and in capitals" (name: Words, seed: u32) {
   var shuffled: List<Word> = name
   var rng = random.new(seed)
@@ -580,24 +577,18 @@ test "a respelled word that's joined to any neighbors is never different" (
   leading: Neighbors,
   trailing: Neighbors,
 ) {
-  first = leading.map(it => it.name)
-  last = trailing.map(it => it.name)
-  apart = "Kondal {first.join(" ")} {word.one} {last.join(" ")}"
-  joined = "Kondal {first.join("")}{word.other}{last.join("")}"
+  (first, last) = (written(leading), written(trailing))
+  apart = "Kondal {first} {word.one} {last}"
+  joined = "Kondal {first.replace(" ", "")}{word.other}{last.replace(" ", "")}"
 
   // With a surname on one side, the other can't have anything left over. No neighbor has its
   // initial.
   expect reason_for(apart, "{joined} Garnekar") == :extra_parts
 }
 
-fn shipped_titles() -> List<Text> {
-  lists = json.parse(helpers.shipped_file).root().at("titles").decode<Map<Text, List<Text>>>()
-  lists.values().flat_map(titles => titles)
-}
-
 test "any title matches if it's joined in front, and needs review if it's joined behind" {
   (word, spelling) = each(("raj", "raj"), ("laxmi", "lakshmi"), ("hussain", "hossain"))
-  for title in shipped_titles() {
+  for title in shipped_listing().all_titles() {
     for apart in ["{title} {word}", "{word}, {title}", "{word} ({title})"] {
       expect reason_for(apart, "{title}{spelling}") == :all_parts_agree
         or names.parse(shipped, title).parts[0].could_be_initials
@@ -610,7 +601,7 @@ test "any title matches if it's joined in front, and needs review if it's joined
 }
 
 test "no title pairs with its own letters as initials out of order, whatever the verdict" {
-  for title in shipped_titles() {
+  for title in shipped_listing().all_titles() {
     for cut in 1..title.size {
       initials = "{title[cut..]} {title[..cut]}".upper_ascii()
       if not names.parse(shipped, initials).parts.all(part => part.could_be_initials) { continue }
@@ -640,9 +631,10 @@ fn expect_to_hide_no_word(supplied: Tables, listed: Str) {
 }
 
 test "an abbreviation or a title matches several words only as capitals among small letters" {
-  file = json.parse(helpers.shipped_file)
-  abbreviations = file.root().at("abbreviations").decode<Map<Text, List<Text>>>()
-  for listed in abbreviations.keys() + shipped_titles() { expect_to_hide_no_word(shipped, listed) }
+  listing = shipped_listing()
+  for listed in listing.abbreviations.keys() + listing.all_titles() {
+    expect_to_hide_no_word(shipped, listed)
+  }
 }
 
 test "with any tables, an abbreviation or a title hides no word" (rows: Rows) {
@@ -703,8 +695,6 @@ test "a name of three letters matches, even in capitals" {
   expect reason_for(name, name) == :all_parts_agree
 }
 
-// The rest use tables that an operator could supply.
-
 test "with no tables, only the letters count" {
   empty = tables.parse("\{}")
   expect reason_with(empty, "Ravi M. Varnekar", "Varnekar Ravi Mohan") == :all_parts_agree
@@ -739,14 +729,12 @@ test "no table hides an initial" (rows: Rows) {
   }
 }
 
-type Entries = List<Entry> where 1 <= it.size <= 4
-
 test "with any tables, a name matches itself beside a word that they don't list" (
   rows: Rows,
   name: Entries,
 ) {
   supplied = helpers.tables_of(rows)
-  text = name.map(word => word.name).join(" ")
+  text = written(name)
   expect reason_with(supplied, "{text} Kondal", "{text} KONDAL") == :all_parts_agree
   expect reason_with(supplied, text, "{text} Kondal").verdict == :needs_review
 }
@@ -795,8 +783,7 @@ test "where two spellings match, the initial of one is never different from the 
     }
   }
 
-  rows = json.parse(helpers.shipped_file).root().at("variants").decode<List<List<Text>>>()
-  for spellings in rows + by_key.values() {
+  for spellings in shipped_listing().variants + by_key.values() {
     for one in spellings {
       for other in spellings { expect_initial_to_follow(shipped, one, other) }
     }
@@ -878,16 +865,15 @@ fn expect_slips_to_need_review(supplied: Tables, text: Str, word: Str) {
 }
 
 test "any slip in a form that the shipped tables give needs review" {
-  file = json.parse(helpers.shipped_file)
-  rows = file.root().at("variants").decode<List<List<Text>>>()
-  for row in rows {
+  listing = shipped_listing()
+  for row in listing.variants {
     for one in row {
       for other in row { expect_slips_to_need_review(shipped, one, other) }
     }
   }
 
-  for short, listed in file.root().at("abbreviations").decode<Map<Text, List<Text>>>() {
-    their_rows = rows.filter(row => row.any(word => listed.has(word)))
+  for short, listed in listing.abbreviations {
+    their_rows = listing.variants.filter(row => row.any(word => listed.has(word)))
     for form in listed + their_rows.flat_map(row => row) {
       expect_slips_to_need_review(shipped, short, form)
     }
@@ -896,7 +882,7 @@ test "any slip in a form that the shipped tables give needs review" {
 
 test "any slip in a word needs review against the word with an ending" {
   word = each("ramesh", "shankar", "vijay", "shanta")
-  for ending in ["bahen", "bai", "behn", "ben", "bhai", "rao"] {
+  for ending in shipped_listing().endings {
     expect_slips_to_need_review(shipped, "{word}{ending}", word)
   }
 }
@@ -946,7 +932,7 @@ test "a slip in one word never earns a match, whichever words stand beside it" {
   }
 }
 
-test "nor does it beside initials, whichever words they could stand for" {
+test "a slip never earns a match beside initials, whichever words they could stand for" {
   for word in edged_words {
     for slip in slips_at_the_edges(word) {
       for beside in [word[..1], word[..2], "{word[..1]}g", "{word[..1]} {word}"] {

@@ -38,13 +38,13 @@ test "the best pair is the one with the latest reason, wherever it's written" {
   }
 }
 
-test "next it has the fewest unpaired parts on either side, not counting titles" {
+test "of pairs with one reason, the best has the fewest unpaired parts, not counting titles" {
   expect best_of("Ravi Anil Mohan @ Late Dr. Prof. Ravi Anil", "Ravi") == (1, 0)
   expect best_of("Ravi @ Ravi Anil Mohan Kondal", "Ravi Anil Mohan") == (1, 0)
   expect best_of("Tara Kondal @ Tara Varnekar", "Meena Varnekar") == (1, 0)
 }
 
-test "a tie goes to the first on the left, and then on the right" {
+test "a tie between pairs goes to the first on the left, and then on the right" {
   expect best_of("Raju @ Rajendra", "Rajendra @ Raju") == (0, 1)
   expect best_of("Laxmi", "Tara @ Lakshmi @ Laxmi") == (0, 1)
 }

@@ -63,7 +63,7 @@ test "neither letter of a marker may belong to a longer word" {
   expect parse(shipped, "Kiran {marker} Dinesh") fails :unsupported_writing
 }
 
-test "any other slash or colon is refused" {
+test "a slash or a colon that isn't a marker's is refused" {
   rest = each(
     "H/O Tara",
     "S/D Tara",
@@ -114,7 +114,7 @@ test "a second marker, or an @ after a marker, comes before any error but the li
   expect parse(shipped, "{start}{rest}{" ".repeat(400)}") fails :name_too_long
 }
 
-test "the other errors come in written order" {
+test "the errors of a line's names come in written order" {
   expect parse(shipped, "@ Raju 2") fails :empty_name
   expect parse(shipped, "Raju 2 @") fails :unsupported_writing
   expect parse(shipped, "{"a@".repeat(12)}a S/O") fails :too_many_parts

@@ -1,5 +1,5 @@
 // Compares the endings with taking each off by hand, and asking with tables that list none.
-import ./helpers { Ending, Entry, Row, Rows, shipped }
+import ./helpers { Ending, Entry, Listing, Row, Rows, shipped, shipped_listing }
 
 fn kind_of(supplied: Tables, left: Str, right: Str) -> How? {
   found = candidates(supplied, names.parse(supplied, left), names.parse(supplied, right))
@@ -33,21 +33,24 @@ fn kind_by_hand(bare: Tables, endings: [Text], left: Str, right: Str) -> How? {
 }
 
 test "two words pair as they do with a shipped ending taken off by hand" {
-  (start, _) = helpers.shipped_file.utf8_lossy().cut_text(",\n  \"endings\"")
-  bare = tables.parse("{start}}")
-  endings: List<Text> = ["bahen", "bai", "behn", "ben", "bhai", "rao"]
+  listing = shipped_listing()
+  bare = Listing { ..listing, endings: [] }.to_tables()
   words =
     "b om aum ram rks abd abdul shri vijay bijoy shankar sankar ramesh rajesh mohd mohammod".words()
       .list()
       .flat_map(word => ["", "bai", "bhai", "rao", "raoben"].map(ending => "{word}{ending}"))
   for left in words {
     for right in words {
-      expect kind_of(shipped, left, right) == kind_by_hand(bare, endings, left, right)
+      expect kind_of(shipped, left, right) == kind_by_hand(bare, listing.endings, left, right)
     }
   }
 }
 
-test "the same holds with any tables" (rows: Rows, first: Ending, second: Ending) {
+test "with any tables, two words pair as they do with an ending taken off by hand" (
+  rows: Rows,
+  first: Ending,
+  second: Ending,
+) {
   others = rows.filter(row => row is not :ending(_))
   bare = helpers.tables_of(others)
   supplied = helpers.tables_of(others + [Row.ending(first), :ending(second)])

@@ -1,4 +1,4 @@
-import ./helpers { shipped }
+import ./helpers { shipped, written }
 
 fn ask(request: Str) -> Text { answer(shipped, request) else "no reply" }
 
@@ -60,15 +60,12 @@ type Word = ravi | mohan | ravimohan | rawi | rani | r | m | rm | md | mohammed 
 type Words = List<Word> where 1 <= it.size <= 6
 
 test "a reply shows each part exactly once" (left: Words, right: Words) {
-  left_words: List<Text> = left.map(word => "{word.name}")
-  right_words: List<Text> = right.map(word => "{word.name}")
-  request = Request { id: "7", compare: [left_words.join(" "), right_words.join(" ")] }
-  reply = json.decode<Reply>(ask(json.encode(request)))
+  reply = reply_about(written(left), written(right))
 
   shown_left = reply.pairings.flat_map(it => it.left) + reply.unpaired.left + reply.titles.left
   shown_right = reply.pairings.flat_map(it => it.right) + reply.unpaired.right + reply.titles.right
-  expect shown_left.sorted() == left_words.sorted()
-  expect shown_right.sorted() == right_words.sorted()
+  expect shown_left.sorted().join(" ") == written(left.sorted_by(word => word.name))
+  expect shown_right.sorted().join(" ") == written(right.sorted_by(word => word.name))
 }
 
 fn ask_about(left: Str, right: Str) -> Text {
@@ -410,7 +407,7 @@ test "a slip is shown as one, and needs review, even if the next word could hide
   expect reply.unpaired == nothing
 }
 
-test "such a slip is a conflict in a relative's name or an alias" {
+test "a slip that the next word could hide is a conflict in a relative's name or an alias" {
   _ = reply_with("needs_review relatives_conflict", "Ravi S/O Kamal Anil", "Ravi S/O Kamala Anil")
   _ = reply_with("needs_review aliases_conflict", "Raju @ Kamal Anil", "Raju @ Kamala Anil")
   _ = reply_with(matched, "Ravi S/O Ram Kumar", "Ravi S/O Raam Kumar Mishra")
@@ -488,7 +485,7 @@ test "initials need review if their words don't begin with them as they're writt
     == ["possible_initials", "same", "same"]
 }
 
-test "such initials are a conflict in a relative's name" {
+test "initials that don't begin their word are a conflict in a relative's name" {
   _ = reply_with(
     "needs_review relatives_conflict",
     "Ravi Varnekar S/O DR Kondal",

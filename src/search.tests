@@ -1,5 +1,5 @@
 // Compares the search with trying every alignment.
-import ./helpers { Entry, Rows, shipped }
+import ./helpers { Entries, Rows, shipped, written }
 import ./pairings
 import ./tables { Tables }
 
@@ -24,7 +24,7 @@ type Word =
 
 type Words = List<Word> where 1 <= it.size <= 4
 
-fn name_of(words: [Word]) -> Name { names.parse(shipped, words.map(word => word.name).join(" ")) }
+fn name_of(words: [Word]) -> Name { names.parse(shipped, written(words)) }
 
 fn shares_a_part(a: Pairing, b: Pairing) -> Bool {
   any position in 0..names.max_parts {
@@ -73,7 +73,7 @@ test "no alignment has a better verdict than the one that's found" (left: Words,
 }
 
 // Random names seldom come near a match, which is where the order of the costs matters.
-test "the same holds for all names of three words that are closely related" {
+test "the best alignment is found for all names of three words that are closely related" {
   set_time_limit(120s)
   related: List<Word> = [:ravi, :rani, :r, :mohan, :ravimohan, :sri]
   var all = List<Name>()
@@ -89,7 +89,7 @@ test "the same holds for all names of three words that are closely related" {
 }
 
 // "Kumari KM Tara" matches "Tara Kumari" only if it's "KM" that gets the partner.
-test "the same holds where titles in capitals compete for a partner" {
+test "the best alignment is found where titles in capitals compete for a partner" {
   related = ["KM", "KUMARI", "K M", "TARA", "KUMARITARA"]
   var all = List<Name>()
   for a in related {
@@ -103,7 +103,7 @@ test "the same holds where titles in capitals compete for a partner" {
   }
 }
 
-test "the same holds where parts may be regrouped, or be slips" {
+test "the best alignment is found where parts may be regrouped, or be slips" {
   related = ["Kamal Anita", "Kamala Nita", "Kamalani Ta", "Kamalanita", "Nita", "Kamal", "Sri"]
   all = related.flat_map(a => related.map(b => names.parse(shipped, "{a} {b}")))
   for at, left in all {
@@ -111,13 +111,7 @@ test "the same holds where parts may be regrouped, or be slips" {
   }
 }
 
-type Entries = List<Entry> where 1 <= it.size <= 4
-
-test "the same holds with any tables" (rows: Rows, left: Entries, right: Entries) {
+test "the best alignment is found with any tables" (rows: Rows, left: Entries, right: Entries) {
   supplied = helpers.tables_of(rows)
-  expect_best(
-    supplied,
-    names.parse(supplied, left.map(word => word.name).join(" ")),
-    names.parse(supplied, right.map(word => word.name).join(" ")),
-  )
+  expect_best(supplied, names.parse(supplied, written(left)), names.parse(supplied, written(right)))
 }
