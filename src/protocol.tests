@@ -1,4 +1,6 @@
 import ./helpers { shipped, written }
+import ./lines
+import ./replies { Aliases, Comparison, Relatives, ShownPairing, ShownRelative, Sides }
 
 fn ask(request: Str) -> Text { answer(shipped, request) else "no reply" }
 
