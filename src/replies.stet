@@ -37,7 +37,8 @@ pub data ShownRelative is Json { marker: Text, parts: List<Text> }
 pub data Relatives { left: ShownRelative?, right: ShownRelative?, comparison: Comparison? }
 pub Relatives is Json { writes_null = true }
 
-// The verdict and the reason are the lines', and the next three members are the best pair's.
+// The id is followed by the best pair's Comparison, with the lines' verdict and reason. Its members
+// are listed again because nothing can be proved of the JSON of a type that has a `format.Flat`.
 pub data Reply is Json {
   id: Id,
   verdict: Text,
@@ -47,6 +48,19 @@ pub data Reply is Json {
   titles: Sides,
   aliases: Aliases?,
   relatives: Relatives?,
+}
+
+fn Reply.new(id: Id, take comparison: Comparison) -> Reply {
+  claim result.comparison() == old comparison
+
+  Comparison { verdict, reason, pairings, unpaired, titles } = take comparison
+  Reply { id, verdict, reason, pairings, unpaired, titles, aliases: none, relatives: none }
+}
+
+// The members that are about the applicants.
+pub spec fn Reply.comparison(self) -> Comparison {
+  Reply { verdict, reason, pairings, unpaired, titles, .. } = self
+  Comparison { verdict, reason, pairings, unpaired, titles }
 }
 
 pub data Refusal is Json { id: Id?, error: Text, message: Text }
@@ -90,10 +104,7 @@ data LeftOver { unpaired: List<Text> = [], titles: List<Text> = [] }
 fn left_over(name: Name, is_paired: fn(Int) -> Bool) -> LeftOver {
   claim result.unpaired.is_empty()
     == every at, part in name.parts { part.is_title or is_paired(at) }
-  claim every word in result.titles {
-    name.parts.any(part => part.is_title and part.written == word)
-  }
-
+  claim are_titles_of(result.titles, name)
   claim every word: Text {
     result.unpaired.count_of(word) + result.titles.count_of(word)
       == range_list(0, name.parts.size)
@@ -135,28 +146,41 @@ pub spec fn shows_each_part_once(comparison: Comparison, left: Name, right: Name
   }
 }
 
-fn show(left: Name, right: Name, judgment: Judgment) -> Comparison {
+spec fn are_titles_of(words: [Text], name: Name) -> Bool {
+  every word in words {
+    name.parts.any(part => part.is_title and part.written == word)
+  }
+}
+
+// Whether this has the verdict and the reason, and shows how the judge paired these names.
+spec fn shows(
+  comparison: Comparison,
+  reason: Reason,
+  left: Name,
+  right: Name,
+  alignment: Alignment,
+) -> Bool {
+  comparison.verdict == reason.verdict.label
+    and comparison.reason == reason.name
+    and shows_each_part_once(comparison, left, right)
+    and comparison.unpaired.left.is_empty() == verdicts.covers_left(left, alignment)
+    and comparison.unpaired.right.is_empty() == verdicts.covers_right(right, alignment)
+    and are_titles_of(comparison.titles.left, left)
+    and are_titles_of(comparison.titles.right, right)
+    and every shown in comparison.pairings {
+      any pairing in alignment.pairings { is_shown_as(left, right, pairing, shown) }
+    }
+}
+
+fn show_comparison(left: Name, right: Name, judgment: Judgment) -> Comparison {
   proved require judgment.fits(left, right)
-  claim result.reason == judgment.reason.name
+  claim shows(result, judgment.reason, left, right, judgment.alignment)
+
+  // Terminals go by these words, so they're stated apart from the table of verdicts.
   claim result.verdict == match judgment.reason.verdict {
     :full_match => "match"
     :needs_review => "needs_review"
     :different => "different"
-  }
-
-  claim every shown in result.pairings {
-    any pairing in judgment.alignment.pairings { is_shown_as(left, right, pairing, shown) }
-  }
-
-  claim shows_each_part_once(result, left, right)
-  claim result.unpaired.left.is_empty() == verdicts.covers_left(left, judgment.alignment)
-  claim result.unpaired.right.is_empty() == verdicts.covers_right(right, judgment.alignment)
-  claim every word in result.titles.left {
-    left.parts.any(part => part.is_title and part.written == word)
-  }
-
-  claim every word in result.titles.right {
-    right.parts.any(part => part.is_title and part.written == word)
   }
 
   Judgment { reason, alignment } = judgment
@@ -198,12 +222,7 @@ fn show_relative(line: Line) -> ShownRelative? {
   ShownRelative { marker: relative.marker.label, parts: show_name(relative.name) }
 }
 
-pub spec fn shows_relatives(
-  shown: Comparison?,
-  left: Line,
-  right: Line,
-  relatives: Judgment?,
-) -> Bool {
+spec fn shows_relatives(shown: Comparison?, left: Line, right: Line, relatives: Judgment?) -> Bool {
   if left.relative is some(a) and right.relative is some(b) and relatives is some(judgment) {
     shown is some(comparison)
       and shows(comparison, judgment.reason, a.name, b.name, judgment.alignment)
@@ -212,11 +231,11 @@ pub spec fn shows_relatives(
   }
 }
 
-fn show_comparison(left: Line, right: Line, relatives: Judgment?) -> Comparison? {
+fn show_compared_relatives(left: Line, right: Line, relatives: Judgment?) -> Comparison? {
   proved require line_judge.fits_relatives(left, right, relatives)
   claim shows_relatives(result, left, right, relatives)
 
-  show((try left.relative).name, (try right.relative).name, try relatives)
+  show_comparison((try left.relative).name, (try right.relative).name, try relatives)
 }
 
 fn show_relatives(left: Line, right: Line, relatives: Judgment?) -> Relatives? {
@@ -226,26 +245,8 @@ fn show_relatives(left: Line, right: Line, relatives: Judgment?) -> Relatives? {
   Relatives {
     left: show_relative(left),
     right: show_relative(right),
-    comparison: show_comparison(left, right, relatives),
+    comparison: show_compared_relatives(left, right, relatives),
   }
-}
-
-// Whether this has the verdict and the reason, and shows how the judge paired these names.
-pub spec fn shows(
-  comparison: Comparison,
-  reason: Reason,
-  left: Name,
-  right: Name,
-  alignment: Alignment,
-) -> Bool {
-  comparison.verdict == reason.verdict.label
-    and comparison.reason == reason.name
-    and shows_each_part_once(comparison, left, right)
-    and comparison.unpaired.left.is_empty() == verdicts.covers_left(left, alignment)
-    and comparison.unpaired.right.is_empty() == verdicts.covers_right(right, alignment)
-    and every shown in comparison.pairings {
-      any pairing in alignment.pairings { is_shown_as(left, right, pairing, shown) }
-    }
 }
 
 pub fn reply_for_lines(tables: Tables, id: Id, left: Line, right: Line) -> Reply {
@@ -264,27 +265,11 @@ pub fn reply_for_lines(tables: Tables, id: Id, left: Line, right: Line) -> Reply
   )
 
   LineJudgment { reason, best, relatives } = line_judge.compare(tables, left, right)
-  shown =
-    show(left.names[best.left_at], right.names[best.right_at], Judgment { ..best.judgment, reason })
+  judgment = Judgment { ..best.judgment, reason }
+  comparison = show_comparison(left.names[best.left_at], right.names[best.right_at], judgment)
   Reply {
-    id,
-    verdict: shown.verdict,
-    reason: shown.reason,
-    pairings: shown.pairings,
-    unpaired: shown.unpaired,
-    titles: shown.titles,
+    ..Reply(id, comparison),
     aliases: show_aliases(left, right, best),
     relatives: show_relatives(left, right, relatives),
-  }
-}
-
-// The members that are about the applicants.
-pub spec fn Reply.comparison(self) -> Comparison {
-  Comparison {
-    verdict: @verdict,
-    reason: @reason,
-    pairings: @pairings,
-    unpaired: @unpaired,
-    titles: @titles,
   }
 }
