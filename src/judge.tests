@@ -1,31 +1,7 @@
-// All of these names are invented.
+// What holds of whole names, whatever their parts are. judging/ has the tests of each kind of part.
 import random
 import ./helpers { Ending, Entries, Entry, Row, Rows, shipped, shipped_listing, written }
-
-// Judges the names both ways around.
-fn reason_with(tables: Tables, left_text: Str, right_text: Str) -> Reason {
-  left = names.parse(tables, left_text)
-  right = names.parse(tables, right_text)
-  reason = compare(tables, left, right).reason
-  expect compare(tables, right, left).reason == reason
-  reason
-}
-
-fn reason_for(left_text: Str, right_text: Str) -> Reason {
-  reason_with(shipped, left_text, right_text)
-}
-
-fn words(parts: [names.Part]) -> Text { parts.map(part => part.written).join(" ") }
-
-// Describes the pairings in the order of the left name.
-fn paired(left_text: Str, right_text: Str) -> Text {
-  left = names.parse(shipped, left_text)
-  right = names.parse(shipped, right_text)
-  found = compare(shipped, left, right).alignment.pairings.sorted_by(pairing => pairing.left.start)
-  found
-    .map(it => "{words(it.left.parts_of(left))}={words(it.right.parts_of(right))} {it.how.name}")
-    .join(", ")
-}
+import ./judging/asking { Word, Words, paired, reason_for, reason_with }
 
 test "word order doesn't count" {
   expect reason_for("Meena Rani Varnekar", "VARNEKAR, Meena Rani") == :all_parts_agree
@@ -548,9 +524,6 @@ test "an ending that's listed doesn't stop a first word from taking in its initi
     expect reason_with(supplied, "Ramesh B.", "Rameshbhai") == :doubtful_pairing
   }
 }
-
-type Word = ravi | mohan | varnekar | tara | devi | om | tanvir | lakshmi | chatterjee
-type Words = List<Word> where 1 <= it.size <= names.max_parts
 
 test "a name matches itself in any order and in capitals" (name: Words, seed: u32) {
   var shuffled: List<Word> = name
