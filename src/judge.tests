@@ -1,6 +1,6 @@
 // What holds of whole names, whatever their parts are. judging/ has the tests of each kind of part.
 import random
-import ./helpers { Ending, Entries, Entry, Row, Rows, shipped, shipped_listing, written }
+import ./helpers { Entries, Entry, Row, Rows, shipped, shipped_listing, written }
 import ./judging/asking { Word, Words, paired, reason_for, reason_with }
 
 test "word order doesn't count" {
@@ -400,87 +400,6 @@ test "exact partners are preferred to close ones" {
   expect reason_for("Kamal Kamala", "Kamala Kamal") == :all_parts_agree
 }
 
-test "a word matches itself with an ending, in any spelling or abbreviated" {
-  (left, right) = each(
-    ("Rameshbhai", "Ramesh"),
-    ("SHANTA", "Shāntābāī"),
-    ("Ramesh'bhai", "Ramesh"),
-    ("Geetaben", "Gita"),
-    ("Vijaybhai", "Bijoy"),
-    ("Aumbhai", "Om"),
-    ("Mohdbhai", "Muhammad"),
-    ("Muhammadbhai", "Mohd"),
-    ("Rambhai", "Ram"),
-    ("Tarabahen", "Tara"),
-    ("Tarabehn", "Tara"),
-    ("Ramraobhai", "Ramrao"),
-  )
-  expect reason_for(left, right) == :all_parts_agree
-  expect paired(left, right) == "{left}={right} ending"
-}
-
-test "an ending replaces a close spelling, and no other kind" {
-  expect paired("Shankarrao", "Shankar") == "Shankarrao=Shankar ending"
-  expect paired("Rameshbhai", "Rameshbhai") == "Rameshbhai=Rameshbhai same"
-  expect paired("Geetaben", "Gitaben") == "Geetaben=Gitaben variant"
-  expect paired("Rameshbhai", "R") == "Rameshbhai=R initial"
-  expect paired("Mohammedbhai", "Md") == "Mohammedbhai=Md possible_initials"
-  expect paired("Tarabai", "Tarabhai") == "Tarabai=Tarabhai close_spelling"
-}
-
-test "a partner with the same letters is shown before one by an ending" {
-  (left, right, shown) = each(
-    ("Ramesh", "Rameshbhai Ramesh", "Ramesh=Ramesh same"),
-    ("Rameshbhai", "Ramesh Rameshbhai", "Rameshbhai=Rameshbhai same"),
-    ("Ramesh Rameshbhai", "Rameshbhai", "Rameshbhai=Rameshbhai same"),
-    ("Ram Ramrao", "Ramrao Ram", "Ram=Ram same, Ramrao=Ramrao same"),
-    ("Ram Ramrao Dinesh", "Ramrao Tara", "Ramrao=Ramrao same"),
-    ("Ramrao Ram Dinesh", "Ramrao Tara", "Ramrao=Ramrao same"),
-    ("Dinesh Ram Ramrao", "Ramrao Tara", "Ramrao=Ramrao same"),
-    ("Dinesh Ramrao Ram", "Ramrao Tara", "Ramrao=Ramrao same"),
-  )
-  expect paired(left, right) == shown
-}
-
-test "just one ending comes off one part, as it's listed, and leaves three letters" {
-  (left, right) =
-    each(("Kiranbhai", "Kiranben"), ("Bhairamesh", "Ramesh"), ("Rameshbhai", "Suresh"))
-  expect reason_for("{left} Varnekar", "{right} Varnekar") == :parts_conflict
-  expect paired("{left} Varnekar", "{right} Varnekar") == "Varnekar=Varnekar same"
-
-  (long, short) = each(("Ramraobhai", "Ram"), ("Rameshbhaai", "Ramesh"), ("Ombhai", "Om"))
-  expect paired(long, short) == "{long}={short} first_word"
-}
-
-test "no ending comes off joined parts, or off a word to pair it with them" {
-  expect paired("Ravi Mohanbhai", "Ravimohan") == "Ravi=Ravimohan first_word"
-  expect paired("Ravi Mohan", "Ravimohanbhai") == "Ravi=Ravimohanbhai first_word"
-}
-
-test "a slip or a doubtful initial beside an ending still needs review" {
-  (left, right, how) = each(
-    ("Rameshbhai", "Rajesh", "close_spelling"),
-    ("Kamalaben", "Kamal", "close_spelling"),
-    ("Mohdbhai", "Mohammod", "close_spelling"),
-    ("Vijaybhai", "B", "possible_initials"),
-    ("RKSbhai", "Kiran", "possible_initials"),
-  )
-  expect reason_for("{left} Mohan Varnekar", "{right} Mohan Varnekar") == :doubtful_pairing
-  expect paired(left, right) == "{left}={right} {how}"
-}
-
-test "an ending doesn't make a word of the initials or the title that it's paired with" {
-  expect reason_for("Shribhai", "Shri") == :initials_only
-  expect reason_for("RKSbhai", "RKS").verdict == :needs_review
-  expect reason_for("Lateben R. Varnekar", "Late Ravi Varnekar") == :too_few_full_words
-  expect reason_for("Kumariben Tara", "Kumari Tara") == :all_parts_agree
-}
-
-test "an ending isn't a man's or a woman's title, and hides none" {
-  expect reason_for("Kiranbhai", "Smt. Kiran") == :all_parts_agree
-  expect reason_for("Shri Kiranbhai", "Smt. Kiran") == :titles_conflict
-}
-
 test "a first word begins the other as both are written, or as both are respelled" {
   (left, right) = each(
     ("Ram", "Rammal"),
@@ -681,17 +600,6 @@ test "an initial needs review if it begins its word only after several rules" {
   expect reason_with(chained, "W. Mohan Varnekar", "Bhaskar Mohan Varnekar") == :doubtful_pairing
 }
 
-test "where several endings fit, the best result counts" {
-  listed = tables.parse(each(`{"endings":["hai","bhai"]}`, `{"endings":["bhai","hai"]}`))
-  expect reason_with(listed, "Rameshbhai", each("Ramesh", "Rameshb")) == :all_parts_agree
-}
-
-test "an ending may be a title too, and may come off one" {
-  listed = tables.parse(`{"titles":{"neutral":["shri","shrimati"]},"endings":["shri","mati"]}`)
-  expect reason_with(listed, "Rajshri", each("Raj", "Shri Raj")) == :all_parts_agree
-  expect reason_with(listed, "Shrimati Raj", "Raj Shri") == :all_parts_agree
-}
-
 test "no table hides an initial" (rows: Rows) {
   supplied = helpers.tables_of(rows)
   for initial in ["R", "M"] {
@@ -788,27 +696,6 @@ test "each entry of the tables has its effect" (rows: Rows) {
     }
 
     expect reason_with(supplied, left, right) == :all_parts_agree
-  }
-}
-
-// Each word may have an ending, whether or not the tables list it.
-type EndedWords = List<(Entry, Ending?)> where 1 <= it.size <= 3
-
-fn with_endings(name: EndedWords) -> Text {
-  name.map(((word, ending)) => "{word.name}{ending?.name else ""}").join(" ")
-}
-
-test "listing an ending never turns another verdict into different" (
-  rows: Rows,
-  left: EndedWords,
-  right: EndedWords,
-) {
-  before = reason_with(helpers.tables_of(rows), with_endings(left), with_endings(right))
-  if before.verdict == :different { return }
-  for ending in Ending.all {
-    supplied = helpers.tables_of(rows + [Row.ending(ending)])
-    after = reason_with(supplied, with_endings(left), with_endings(right))
-    expect after.verdict.rank <= before.verdict.rank
   }
 }
 

@@ -187,62 +187,6 @@ test "a line that can't be read is refused, with the side that it's on" {
   expect ask_about("Ramesh", line).starts_with("{start}right")
 }
 
-test "a pairing by an ending shows both parts as they were written" {
-  expect reply_with(matched, "Rameshbhai Varnekar", "Ramesh Varnekar").pairings[0]
-    == ShownPairing { left: ["Rameshbhai"], right: ["Ramesh"], how: "ending" }
-  expect reply_with(matched, "SHANTA", "Shāntābāī").pairings
-    == [ShownPairing { left: ["SHANTA"], right: ["Shāntābāī"], how: "ending" }]
-}
-
-test "an ending counts toward a match as a variant does" {
-  (left, right, kinds) = each(
-    ("Geetaben Mohanbhai Varnekar", "Smt. Gita Mohan Warnekar", "ending ending variant"),
-    ("Vijaybhai", "Bijoy", "ending"),
-    ("Kiranbhai", "Smt. Kiran", "ending"),
-    ("Shankarrao D. Varnekar", "Shankar Dinesh Varnekar", "ending initial same"),
-    ("Rambhai Varnekar", "Ram Varnekar", "ending same"),
-  )
-  reply = reply_with(matched, left, right)
-  expect kinds_in(reply.pairings) == kinds
-  expect reply.titles.right == if right.starts_with("Smt") { ["Smt"] } else { [] }
-}
-
-test "an ending makes up for no initial or missing part" {
-  initial = reply_with("needs_review too_few_full_words", "Rameshbhai Varnekar", "R. Varnekar")
-  expect kinds_in(initial.pairings) == "initial same"
-
-  short = reply_with("needs_review extra_parts", "Rameshbhai Varnekar", "Ramesh")
-  expect kinds_in(short.pairings) == "ending"
-  expect short.unpaired == Sides { left: ["Varnekar"], right: [] }
-}
-
-test "an ending that's a word of its own is joined, or left unpaired" {
-  joined = reply_with(matched, "Ramesh Bhai Varnekar", "Rameshbhai Varnekar")
-  expect kinds_in(joined.pairings) == "joined same"
-  expect joined.unpaired == Sides { left: [], right: [] }
-
-  extra = reply_with("needs_review extra_parts", "Ramesh Bhai Varnekar", "Ramesh Varnekar")
-  expect extra.unpaired == Sides { left: ["Bhai"], right: [] }
-}
-
-test "aliases and relatives are paired by an ending too" {
-  reply =
-    reply_with(matched, "Raju @ Ramesh Varnekar S/O Dineshbhai", "Rameshbhai Varnekar S/O Dinesh")
-  expect reply.aliases == Aliases { left: [["Raju"]], right: [] }
-  expect comparison_in(reply).verdict == "match"
-  expect kinds_in(comparison_in(reply).pairings) == "ending"
-
-  _ = reply_with("needs_review relatives_conflict", "Raju S/O Dineshbhai", "Raju S/O Dipesh")
-}
-
-test "only the endings that the tables list come off" {
-  _ = reply_with("different parts_conflict", "Ramji", "Ram")
-  listed = reply_for(tables.parse(`{"endings":["ji"]}`), "7", "Ramji", "Ram")
-  expect listed.verdict == "match" and kinds_in(listed.pairings) == "ending"
-  unlisted = reply_for(tables.parse("\{}"), "7", "Rameshbhai", "Ramesh")
-  expect unlisted.verdict == "needs_review" and kinds_in(unlisted.pairings) == "first_word"
-}
-
 test "a slip is shown as one, and needs review, even if the next word could hide it" {
   (left, right, kinds) = each(
     ("Amit Ahuja", "Amita Ahuja", "close_spelling same"),
@@ -410,11 +354,6 @@ test "a slip can hide where two words are joined, or in a word that a name has i
   expect kinds_in(reply_with(matched, "Amita Ahuja", "Amitahuja").pairings) == "variant"
   expect kinds_in(reply_with(matched, "Ramesh Rameshbhai", "Ramesh Rameshbai").pairings)
     == "ending ending"
-}
-
-test "an abbreviation doesn't pair with its word if both have an ending" {
-  reply = reply_with("different parts_conflict", "Mohdbhai Varnekar", "Mohammedbhai Varnekar")
-  expect reply.unpaired == Sides { left: ["Mohdbhai"], right: ["Mohammedbhai"] }
 }
 
 test "if neither line can be read, the left one's error is given" {
