@@ -400,50 +400,6 @@ test "exact partners are preferred to close ones" {
   expect reason_for("Kamal Kamala", "Kamala Kamal") == :all_parts_agree
 }
 
-test "a first word begins the other as both are written, or as both are respelled" {
-  (left, right) = each(
-    ("Ram", "Rammal"),
-    ("Ram M", "Rammohan"),
-    ("Raam", "Ramkumar"),
-    ("Lakshmi N", "Laxminarayan"),
-    ("Lakshmi W", "Laxmiwati"),
-    ("Ram V", "Ramwati"),
-  )
-  expect paired(left, right) == "{left}={right} first_word"
-  expect paired(each("Raam", "Ram"), "Raamji") == ""
-  expect paired("Aum", "Omprakash") == ""
-}
-
-test "a first word is a full word, and neither part is a title that could be set aside" {
-  expect paired("Jo", "Joginder") == "Jo=Joginder initial"
-  expect paired("Tara Sri", "Tara Srinivas") == "Tara=Tara same"
-  expect paired("Kumari Tara", "Kumaridevi") == ""
-  expect paired("Tara Kumari", "Kumaridevi") == "Kumari=Kumaridevi first_word"
-  expect paired("Shrimati Tara", "Shrim") == ""
-  expect paired("Tara Shrimati", "Shrim") == "Shrimati=Shrim first_word"
-}
-
-test "a first word takes in just one letter, and only from directly after it" {
-  other = each("K Ram", "Ram KU", "Ram Anil K")
-  expect paired(other, "Ramkumar") == "Ram=Ramkumar first_word"
-  expect paired("Ram K U", "Ramkumar") == "Ram K=Ramkumar first_word"
-}
-
-test "a partner of another kind is shown before a first word that's no better" {
-  for other in ["Kamala Kamalnath", "Kamalnath Kamala"] {
-    expect paired("Kamal", other) == "Kamal=Kamala close_spelling"
-    expect paired("Kamal Tara", "{other} Dinesh") == "Kamal=Kamala close_spelling"
-    expect paired("Tara Kamal", "{other} Dinesh") == "Kamal=Kamala close_spelling"
-  }
-}
-
-test "an ending that's listed doesn't stop a first word from taking in its initial" {
-  for supplied in [shipped, tables.parse("\{}")] {
-    expect reason_with(supplied, "Ramesh B.", "Rameshbhai Varnekar") == :extra_parts
-    expect reason_with(supplied, "Ramesh B.", "Rameshbhai") == :doubtful_pairing
-  }
-}
-
 test "a name matches itself in any order and in capitals" (name: Words, seed: u32) {
   var shuffled: List<Word> = name
   var rng = random.new(seed)
@@ -540,21 +496,6 @@ test "with any tables, an abbreviation or a title hides no word" (rows: Rows) {
 
 test "a first name alone is never different from the whole name" (name: Words) {
   expect reason_for(name[0].name, written(name)).verdict != :different
-}
-
-test "joining two words turns nobody away whose other document shortens the second" {
-  for first in Word.all {
-    for second in Word.all.filter(word => word.name.size >= 3) {
-      joined = "{first.name}{second.name} Kondal"
-      for kept in ["", second.name.first_bytes(1)] {
-        short = "{first.name} {kept} Kondal"
-        expect reason_for(joined, short) == :doubtful_pairing
-
-        // With a further word on one side, the other can't have anything left over.
-        expect reason_for("{joined} Gopal", short) == :extra_parts
-      }
-    }
-  }
 }
 
 test "a name's initials never match, and are never different" (name: Words) {

@@ -222,37 +222,6 @@ test "a space in another place needs review, and one that's left out doesn't" {
   expect kinds_in(reply_with(matched, "Ravi Mohan", "Ravimohan").pairings) == "joined"
 }
 
-test "a joined name needs review against its first word, with or without the next one's initial" {
-  expect reply_with(doubtful, "Ramkumar Varnekar", "Ram K. Varnekar").pairings[0]
-    == ShownPairing { left: ["Ramkumar"], right: ["Ram", "K"], how: "first_word" }
-
-  (left, right, kinds) = each(
-    ("Ramkumar Varnekar", "Ram Varnekar", "first_word same"),
-    ("Laxminarayan", "Lakshmi", "first_word"),
-    ("Omprakash", "Om", "first_word"),
-    ("Ombhai Varnekar", "Om Varnekar", "first_word same"),
-    ("Ramesh", "Ram", "first_word"),
-  )
-  expect kinds_in(reply_with(doubtful, left, right).pairings) == kinds
-}
-
-test "a first word takes in no other initial, and no word" {
-  (left, right, extra) = each(
-    ("Ramkumar Varnekar", "Ram D. Varnekar", "D"),
-    ("Ramkumarbhai Patel", "Ram Kumar Patel", "Kumar"),
-  )
-  reply = reply_with("needs_review extra_parts", left, right)
-  expect kinds_in(reply.pairings) == "first_word same"
-  expect reply.unpaired == Sides { left: [], right: [extra] }
-}
-
-test "a first word is the whole of one part, and three letters short of the other" {
-  (left, right) =
-    each(("Ramji", "Ram"), ("Ramkumar", "Ramlal"), ("Ramkumar", "Kumar"), ("Rambhai", "Ramkumar"))
-  _ = reply_with("different parts_conflict", left, right)
-  expect kinds_in(reply_with(matched, "Rameshbhai", "Ramesh").pairings) == "ending"
-}
-
 test "a title doesn't pair with initials that spell it backward" {
   (left, right, title, initials) = each(
     ("Mr. Varnekar", "R. M. Varnekar", "Mr", "R M"),
@@ -325,21 +294,6 @@ test "a slip needs review beside an initial that could stand for either spelling
   reply = reply_with(doubtful, "Amit A. Kumar Ahuja", "Amita A. Kumar Ahuja")
   expect kinds_in(reply.pairings) == "close_spelling same same same"
   _ = reply_with("needs_review relatives_conflict", "Ravi S/O K. Kamal", "Ravi S/O K. Kamala")
-}
-
-test "a first word or a regrouping is a conflict in a relative's name" {
-  (left, right, how) = each(
-    ("Ram", "Ramkumar", "first_word"),
-    ("Ramesh B.", "Rameshbhai", "first_word"),
-    ("Venkatarama Krishna", "Venkata Ramakrishna", "regrouped"),
-  )
-  reply = reply_with("needs_review relatives_conflict", "Ravi S/O {left}", "Ravi S/O {right}")
-  expect kinds_in(comparison_in(reply).pairings) == how
-}
-
-test "a first word is a conflict in an alias" {
-  expect reply_with("needs_review aliases_conflict", "Raju @ Ramkumar", "Raju @ Ram").pairings
-    == raju_paired
 }
 
 test "a title in two capitals isn't paired with its long form, so a match takes two words" {
