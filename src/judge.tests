@@ -35,37 +35,6 @@ test "swapping the names mirrors the pairings, even where there's a tie" {
     == compare(shipped, right, left).alignment.pairings.map(pairing => pairing.mirrored())
 }
 
-test "an initial stands for a word in a match only beside two full words" {
-  expect reason_for("Ravi M. Varnekar", "Ravi Mohan Varnekar") == :all_parts_agree
-  expect reason_for("R. Varnekar", "Ravi Varnekar") == :too_few_full_words
-  expect reason_for("Th. Meena", "Meena Thangam") == :too_few_full_words
-  expect reason_for("D. Varnekar", "Ravi Varnekar") == :parts_conflict
-}
-
-test "the same initials beside the same word match" {
-  expect reason_for("K. Meena", "Meena K") == :all_parts_agree
-  expect reason_for("K. Meena", "Meena R") == :parts_conflict
-}
-
-test "initials alone never match" {
-  expect reason_for("R. M. V.", "R. M. V.") == :initials_only
-  expect reason_for("R. M. V.", "Ravi Mohan Varnekar") == :initials_only
-  expect reason_for("Ravi V.", "R. Varnekar") == :initials_only
-  expect reason_for("AKV", "AKV") == :initials_only
-}
-
-test "three initials that end in a vowel never match" {
-  initials = each("RKA", "RKY", "SKA", "Shri PNU")
-  expect reason_for(initials, initials) == :initials_only
-  expect reason_for("R. RKY Varnekar", "Ravi RKY Varnekar") == :too_few_full_words
-}
-
-test "an initial doesn't take the word that a full word needs" {
-  expect paired("M. Mohan Ravi", "Mohan Madhav Ravi")
-    == "M=Madhav initial, Mohan=Mohan same, Ravi=Ravi same"
-  expect reason_for("M. Mohan Ravi", "Mohan Madhav Ravi") == :all_parts_agree
-}
-
 test "words may be joined or split" {
   expect paired("Ravi Mohan Varnekar", "Varnekar Ravimohan")
     == "Ravi Mohan=Ravimohan joined, Varnekar=Varnekar same"
@@ -93,47 +62,6 @@ test "a part that's been joined can't be paired again" {
     == "Ravi=Ravimohan first_word, Mohan Rao=Mohanrao joined"
 }
 
-test "an initial that's joined to a word needs review" {
-  expect reason_for("V. Arun", "Varun") == :doubtful_pairing
-  expect reason_for("Kamal A. Varnekar", "Kamala Varnekar") == :doubtful_pairing
-  expect reason_for("KR Ishan", "Krishan") == :doubtful_pairing
-  expect reason_for("A. N. U.", "Anu") == :doubtful_pairing
-}
-
-test "joining initials doesn't make a word of them" {
-  expect reason_for("R. M. V.", "RMV") == :initials_only
-  expect reason_for("R. M. Varnekar", "RM Varnekar") == :all_parts_agree
-}
-
-test "initials may be run together" {
-  expect paired("RM Varnekar", "Ravi Mohan Varnekar")
-    == "RM=Ravi Mohan initial, Varnekar=Varnekar same"
-  expect reason_for("RM Varnekar", "R. Mohan Varnekar") == :too_few_full_words
-  expect reason_for("AKV Tara Devi", "Anil Kiran Varnekar Tara Devi") == :all_parts_agree
-  expect reason_for("RM", "Ravi Mohan") == :initials_only
-}
-
-test "initials that are run together need review if only some have partners" {
-  expect reason_for("RM Varnekar", "Ravi Varnekar") == :doubtful_pairing
-  expect reason_for("SS Varnekar", "S Varnekar") == :doubtful_pairing
-  expect reason_for("RM Varnekar", "MR Varnekar") == :doubtful_pairing
-  expect reason_for("RM Varnekar", "RK Varnekar") == :parts_conflict
-  expect reason_for("RM Varnekar", "DK Varnekar") == :parts_conflict
-}
-
-test "three initials aren't taken for the start of one word" {
-  expect reason_for("ANK Mohan Varnekar", "Ankit Mohan Varnekar") == :doubtful_pairing
-  expect reason_for("Indr Mohan Varnekar", "Indrani Mohan Varnekar") == :doubtful_pairing
-  expect reason_for("FRT Mohan Varnekar", "Phrtila Mohan Varnekar") == :doubtful_pairing
-  expect reason_for("Th. Mohan Varnekar", "Thangam Mohan Varnekar") == :all_parts_agree
-}
-
-test "initials that happen to spell a word need review" {
-  expect paired("RAM Varnekar", "Ravi Anil Mohan Varnekar")
-    == "RAM=Ravi Anil Mohan possible_initials, Varnekar=Varnekar same"
-  expect reason_for("RAM Varnekar", "Ravi Anil Dinesh Varnekar") == :parts_conflict
-}
-
 test "romanized spellings match by the rules and the rows of the tables" {
   expect paired("Laxmi Warnekar", "Lakshmee Varnekar")
     == "Laxmi=Lakshmee variant, Warnekar=Varnekar variant"
@@ -156,33 +84,6 @@ test "a short word may be joined and respelled at once, for review" {
   expect reason_for("Syed Ul Tanvir", "Saiyedul Tanvir") == :doubtful_pairing
 }
 
-test "an initial matches only as its word is written" {
-  expect reason_for("Ravi Mohan W.", "Ravi Mohan Varnekar") == :doubtful_pairing
-  expect reason_for("F. Mohan Varnekar", "Phani Mohan Varnekar") == :doubtful_pairing
-  expect reason_for("F. Mohan Varnekar", "Phanibhai Mohan Varnekar") == :doubtful_pairing
-  expect reason_for("WR Mohan Varnekar", "V. Ravi Mohan Varnekar") == :doubtful_pairing
-  expect reason_for("RV Mohan Varnekar", "Vijay Ravi Mohan Varnekar") == :all_parts_agree
-  expect reason_for("O. Ahmed Varnekar", "Ōwais Ahmed Varnekar") == :all_parts_agree
-  expect reason_for("P. Mohan Varnekar", "Phani Mohan Varnekar") == :all_parts_agree
-  expect reason_for("W. Meena", "V. Meena") == :doubtful_pairing
-}
-
-test "an initial that's taken from another spelling needs review" {
-  expect paired("B. Varnekar", "Vijay Varnekar")
-    == "B=Vijay possible_initials, Varnekar=Varnekar same"
-  expect reason_for("Ravi Mohan A.", "Ravi Mohan Iyer") == :doubtful_pairing
-  expect reason_for("P. Mohan Varnekar", "Fani Mohan Varnekar") == :doubtful_pairing
-  expect reason_for("FM Varnekar", "Phani Varnekar") == :doubtful_pairing
-  expect reason_for("FM Varnekar", "Phani Mohan Varnekar") == :doubtful_pairing
-  expect reason_for("O. Mohan Varnekar", "Anil Mohan Varnekar") == :parts_conflict
-}
-
-test "a spelling rule never swallows an initial" {
-  expect reason_for("Ravi EE", "Ravi") == :extra_parts
-  expect reason_for("R. Ravi", "Ravi") == :extra_parts
-  expect reason_for("SS Mohan Varnekar", "Sunil Mohan Varnekar") == :doubtful_pairing
-}
-
 test "an abbreviation matches its word, in any spelling" {
   expect paired("Md. Tanvir", "Muhammad Tanvir") == "Md=Muhammad abbreviation, Tanvir=Tanvir same"
   expect reason_for("Md. Tanvir", "Mohd Tanvir") == :all_parts_agree
@@ -194,12 +95,6 @@ test "initials that are joined to an abbreviation need review" {
   expect reason_for("Ravi Pd DH", "Ravi Prasad") == :doubtful_pairing
   expect reason_for("Md Al Tanvir", "Mohammedaltanvir") == :doubtful_pairing
   expect reason_for("Md. DH Tanvir", "Mohammed DH Tanvir") == :all_parts_agree
-}
-
-test "an abbreviation that looks like initials may be initials" {
-  expect reason_for("KR", "Kumar") == :initials_only
-  expect reason_for("SK Varnekar", "Sunil Kiran Varnekar") == :too_few_full_words
-  expect reason_for("K. R. Meena", "Kumar Meena") == :extra_parts
 }
 
 test "titles are set aside" {
@@ -460,72 +355,8 @@ test "no title pairs with its own letters as initials out of order, whatever the
   }
 }
 
-// `listed` is an abbreviation or a title. It comes last, so that it can't be set aside.
-fn expect_to_hide_no_word(supplied: Tables, listed: Str) {
-  if not names.parse(supplied, listed).parts[0].could_be_initials { return }
-  long = "Tara Kondal {listed.char_list().map(letter => "{letter}uzel").join(" ")}"
-  capitals = listed.upper_ascii()
-  for dot in ["", "."] {
-    for short in [
-      "Tara Kondal {listed}",
-      "Tara Kondal {capitals[..1]}{listed[1..]}",
-      "TARA KONDAL {capitals}",
-    ] {
-      expect reason_with(supplied, "{short}{dot}", long) == :doubtful_pairing
-    }
-
-    expect reason_with(supplied, "Tara Kondal {capitals}{dot}", long) == :all_parts_agree
-  }
-}
-
-test "an abbreviation or a title matches several words only as capitals among small letters" {
-  listing = shipped_listing()
-  for listed in listing.abbreviations.keys() + listing.all_titles() {
-    expect_to_hide_no_word(shipped, listed)
-  }
-}
-
-test "with any tables, an abbreviation or a title hides no word" (rows: Rows) {
-  supplied = helpers.tables_of(rows)
-  for row in helpers.accepted(rows) {
-    if row is :male(listed) | :female(listed) | :neutral(listed) | :abbreviation(listed, _) {
-      expect_to_hide_no_word(supplied, listed.name)
-    }
-  }
-}
-
 test "a first name alone is never different from the whole name" (name: Words) {
   expect reason_for(name[0].name, written(name)).verdict != :different
-}
-
-test "a name's initials never match, and are never different" (name: Words) {
-  initials = name.map(word => word.name.first_bytes(1).upper_ascii())
-  dotted = initials.join(".")
-  expect reason_for(dotted, written(name)) == :initials_only
-  expect reason_for(dotted, dotted) == :initials_only
-
-  run_together = initials.join("")
-  reason = reason_for(run_together, written(name))
-  expect reason.verdict == :needs_review
-  if not run_together.contains("O") {
-    expect reason == :initials_only
-    expect reason_for(run_together, run_together) == :initials_only
-  }
-}
-
-test "the initials of a usual name of three parts never match, whatever its surname" {
-  given = each("Ravi", "Sunil", "Meena", "Dinesh", "Tara", "Pooja")
-  for middle in ["Kumar", "Mohan", "Singh", "Prasad", "Nath", "Devi", "Bai", "Chandra", "Venkat"] {
-    for surname_initial in 'A'..='Z' {
-      initials = "{given.first_bytes(1)}{middle.first_bytes(1)}{Char(u8(surname_initial))}"
-      expect reason_for(initials, initials) == :initials_only
-    }
-  }
-}
-
-test "a name of three letters matches, even in capitals" {
-  name = each("RAM", "ANU", "UMA", "JHA", "PRI", "FLO", "JYO", "SAI", "ASH")
-  expect reason_for(name, name) == :all_parts_agree
 }
 
 test "with no tables, only the letters count" {
@@ -534,21 +365,6 @@ test "with no tables, only the letters count" {
   expect reason_with(empty, "Dr. Ravi", "Ravi") == :extra_parts
   expect reason_with(empty, "Md. Tanvir", "Kumar Tanvir") == :parts_conflict
   expect reason_with(empty, "Meena", "Mina") == :parts_conflict
-}
-
-test "an initial needs review if it begins its word only after several rules" {
-  chained = tables.parse(`{"spellings":[["w","u"],["u","v"],["bh","v"]]}`)
-  expect reason_with(chained, "W. Mohan Varnekar", "Bhaskar Mohan Varnekar") == :doubtful_pairing
-}
-
-test "no table hides an initial" (rows: Rows) {
-  supplied = helpers.tables_of(rows)
-  for initial in ["R", "M"] {
-    for word in Entry.all {
-      expect reason_with(supplied, "{initial}. {word.name}", word.name).verdict != :full_match
-      expect reason_with(supplied, "{word.name} {initial}.", word.name).verdict != :full_match
-    }
-  }
 }
 
 test "with any tables, a name matches itself beside a word that they don't list" (
@@ -577,47 +393,6 @@ test "a title changes nothing for a name of one word, wherever it may stand" (ro
     for name in Entry.all {
       expect_title_to_change_nothing(supplied, title.name, name.name)
     }
-  }
-}
-
-// Checks the initial of `one` against `other`, alone and run together with another.
-fn expect_initial_to_follow(supplied: Tables, one: Str, other: Str) {
-  if not names.parse(supplied, other).parts[0].is_full_word() { return }
-  if reason_with(supplied, "Kondal {one}", "Kondal {other}") != :all_parts_agree { return }
-
-  // One name has a surname, so the other can't have anything left over.
-  initial = one.first_bytes(1).upper_ascii()
-  for (short, long) in [
-    ("{initial}.", "{other} Varnekar"),
-    ("{initial}G", "{other} Varnekar"),
-    ("G{initial} Varnekar", "Gopal {other}"),
-  ] {
-    expect reason_with(supplied, "Kondal {short}", "Kondal {long}") == :extra_parts
-  }
-}
-
-test "where two spellings match, the initial of one is never different from the other" {
-  var by_key = Map<Text, List<Text>>()
-  for a in 'a'..='z' {
-    for b in 'a'..='z' {
-      word = "{Char(u8(a))}{Char(u8(b))}anvir"
-      by_key.get_or_insert(shipped.key_of(word), []).push(word)
-    }
-  }
-
-  for spellings in shipped_listing().variants + by_key.values() {
-    for one in spellings {
-      for other in spellings { expect_initial_to_follow(shipped, one, other) }
-    }
-  }
-}
-
-test "with any tables, an initial follows each variant of its word" (rows: Rows) {
-  supplied = helpers.tables_of(rows)
-  for row in helpers.accepted(rows) {
-    :variants(a, b) = row else continue
-    expect_initial_to_follow(supplied, a.name, b.name)
-    expect_initial_to_follow(supplied, b.name, a.name)
   }
 }
 

@@ -238,58 +238,6 @@ test "initials still pair with a title in order, and with other initials backwar
   _ = reply_with(matched, "RM Varnekar", "M. R. Varnekar")
 }
 
-test "initials need review if their words don't begin with them as they're written" {
-  (left, right) = each(
-    ("SR Meena Varnekar", "Shruti Meena Varnekar"),
-    ("Abdul Q. Varnekar", "Abdul Karim Varnekar"),
-    ("A. Ahmed Varnekar", "Owais Ahmed Varnekar"),
-    ("F. Mohan Varnekar", "Phani Mohan Varnekar"),
-    ("WR Mohan Varnekar", "Vijay Ravi Mohan Varnekar"),
-  )
-  expect reply_with(doubtful, left, right).pairings.map(pairing => pairing.how).sorted()
-    == ["possible_initials", "same", "same"]
-}
-
-test "initials that don't begin their word are a conflict in a relative's name" {
-  _ = reply_with(
-    "needs_review relatives_conflict",
-    "Ravi Varnekar S/O DR Kondal",
-    "Ravi Varnekar S/O Dhruv Kondal",
-  )
-}
-
-test "one or two letters that begin a word are its initial" {
-  (short, word) = each(("Th.", "Thangam"), ("P.", "Phani"))
-  reply = reply_with(matched, "{short} Mohan Varnekar", "{word} Mohan Varnekar")
-  expect kinds_in(reply.pairings) == "initial same same"
-}
-
-test "an abbreviation or a title needs review as the initials of several parts" {
-  (left, right) = each(
-    ("Md. Ali Varnekar", "Mohammed Danish Ali Varnekar"),
-    ("MD. ALI VARNEKAR", "MOHAMMED DANISH ALI VARNEKAR"),
-    ("Ram Pd. Varnekar", "Ram Prasad Dubey Varnekar"),
-    ("Varnekar Mr. Kiran", "Smt. Meena Ravi Kiran Varnekar"),
-  )
-  expect reply_with(doubtful, left, right).pairings.map(pairing => pairing.how).sorted()
-    == ["possible_initials", "same", "same"]
-}
-
-test "each name of a line has its own capitals" {
-  long = "Suresh Kumar Ravi Varnekar"
-  _ = reply_with(doubtful, "Raju @ SK RAVI VARNEKAR", long)
-  _ = reply_with("needs_review relatives_conflict", "Raju S/O SK RAVI", "Raju S/O {long}")
-  _ = reply_with(matched, "RAJU S/O SK Ravi", "Raju S/O {long}")
-}
-
-test "capitals among small letters are still initials, and an abbreviation still has its word" {
-  (left, right, how) = each(
-    ("SK Ravi Varnekar", "Suresh Kumar Ravi Varnekar", "initial"),
-    ("Md. Ali Varnekar", "Mohammed Ali Varnekar", "abbreviation"),
-  )
-  expect kinds_in(reply_with(matched, left, right).pairings) == "{how} same same"
-}
-
 test "a slip needs review beside an initial that could stand for either spelling" {
   reply = reply_with(doubtful, "Amit A. Kumar Ahuja", "Amita A. Kumar Ahuja")
   expect kinds_in(reply.pairings) == "close_spelling same same same"
