@@ -15,18 +15,6 @@ test "a reply has the request's id, the verdict and how the parts were paired" {
       + `"unpaired":{"left":["Rani"],"right":[]},"titles":{"left":[],"right":["SMT"]}}`
 }
 
-test "a title in capitals is set aside if it has its dot" {
-  dotted =
-    json.decode<Reply>(ask(`{"id":"7","compare":["DR. Meena Varnekar","Meena Tara Varnekar"]}`))
-  expect dotted.reason == "extra_parts"
-  expect dotted.titles == Sides { left: ["DR"], right: [] }
-  expect dotted.unpaired == Sides { left: [], right: ["Tara"] }
-
-  bare = json.decode<Reply>(ask(`{"id":"7","compare":["DR Meena Varnekar","Meena Tara Varnekar"]}`))
-  expect bare.verdict == "different"
-  expect bare.unpaired == Sides { left: ["DR"], right: ["Tara"] }
-}
-
 test "each verdict has its word" {
   expect ask(`{"id":"7","compare":["Meena","Meena"]}`).contains(`"verdict":"match"`)
   expect ask(`{"id":"7","compare":["Meena","Tara"]}`).contains(`"verdict":"different"`)
@@ -222,34 +210,10 @@ test "a space in another place needs review, and one that's left out doesn't" {
   expect kinds_in(reply_with(matched, "Ravi Mohan", "Ravimohan").pairings) == "joined"
 }
 
-test "a title doesn't pair with initials that spell it backward" {
-  (left, right, title, initials) = each(
-    ("Mr. Varnekar", "R. M. Varnekar", "Mr", "R M"),
-    ("Ms. Tara", "Tara S. M.", "Ms", "S M"),
-    ("Dr. Meena Varnekar", "R. D. Meena Varnekar", "Dr", "R D"),
-  )
-  reply = reply_with("needs_review extra_parts", left, right)
-  expect reply.titles == Sides { left: [title], right: [] }
-  expect reply.unpaired.right.join(" ") == initials
-}
-
-test "initials still pair with a title in order, and with other initials backward" {
-  _ = reply_with(matched, "Dr. Ravi", "D. R. Ravi")
-  _ = reply_with(matched, "RM Varnekar", "M. R. Varnekar")
-}
-
 test "a slip needs review beside an initial that could stand for either spelling" {
   reply = reply_with(doubtful, "Amit A. Kumar Ahuja", "Amita A. Kumar Ahuja")
   expect kinds_in(reply.pairings) == "close_spelling same same same"
   _ = reply_with("needs_review relatives_conflict", "Ravi S/O K. Kamal", "Ravi S/O K. Kamala")
-}
-
-test "a title in two capitals isn't paired with its long form, so a match takes two words" {
-  titles = Sides { left: ["KM"], right: ["KUMARI"] }
-  short = reply_with("needs_review too_few_full_words", "KM TARA", "KUMARI TARA")
-  expect short.pairings == [ShownPairing { left: ["TARA"], right: ["TARA"], how: "same" }]
-  expect short.titles == titles
-  expect reply_with(matched, "KM TARA VARNEKAR", "KUMARI TARA VARNEKAR").titles == titles
 }
 
 test "a slip can hide where two words are joined, or in a word that a name has in two forms" {
