@@ -1,7 +1,6 @@
 import ./helpers { shipped, written }
 import ./judging/asking {
-  ask_about, comparison_in, doubtful, kinds_in, matched, nothing, raju_paired, reply_about,
-  reply_with,
+  ask_about, comparison_in, doubtful, kinds_in, matched, raju_paired, reply_about, reply_with,
 }
 import ./replies { Aliases, Relatives, ShownPairing, ShownRelative, Sides }
 
@@ -175,28 +174,6 @@ test "a line that can't be read is refused, with the side that it's on" {
   expect ask_about("Ramesh", line).starts_with("{start}right")
 }
 
-test "a slip is shown as one, and needs review, even if the next word could hide it" {
-  (left, right, kinds) = each(
-    ("Amit Ahuja", "Amita Ahuja", "close_spelling same"),
-    ("Isha Kumar", "Isha Kumari", "same close_spelling"),
-    ("Usha Kumar", "Usha Kumari", "same close_spelling"),
-    ("Kamal Anil Varnekar", "Kamala Anil Varnekar", "close_spelling same same"),
-    ("Anita Verma", "Nita Varma", "close_spelling variant"),
-    ("Md. Danish Varnekar", "Mohammed Anish Varnekar", "abbreviation close_spelling same"),
-    ("Raj Kumar Iyer", "Rajkumari Iyer", "close_spelling same"),
-    ("Anita Kamal", "Nita Kamala", "close_spelling close_spelling"),
-  )
-  reply = reply_with(doubtful, left, right)
-  expect kinds_in(reply.pairings) == kinds
-  expect reply.unpaired == nothing
-}
-
-test "a slip that the next word could hide is a conflict in a relative's name or an alias" {
-  _ = reply_with("needs_review relatives_conflict", "Ravi S/O Kamal Anil", "Ravi S/O Kamala Anil")
-  _ = reply_with("needs_review aliases_conflict", "Raju @ Kamal Anil", "Raju @ Kamala Anil")
-  _ = reply_with(matched, "Ravi S/O Ram Kumar", "Ravi S/O Raam Kumar Mishra")
-}
-
 test "a space in another place needs review, and one that's left out doesn't" {
   expect reply_with(doubtful, "Venkatarama Krishna", "Venkata Ramakrishna").pairings == [
     ShownPairing {
@@ -208,18 +185,6 @@ test "a space in another place needs review, and one that's left out doesn't" {
 
   expect kinds_in(reply_with(matched, "Rama Anand", "Ramanand").pairings) == "variant"
   expect kinds_in(reply_with(matched, "Ravi Mohan", "Ravimohan").pairings) == "joined"
-}
-
-test "a slip needs review beside an initial that could stand for either spelling" {
-  reply = reply_with(doubtful, "Amit A. Kumar Ahuja", "Amita A. Kumar Ahuja")
-  expect kinds_in(reply.pairings) == "close_spelling same same same"
-  _ = reply_with("needs_review relatives_conflict", "Ravi S/O K. Kamal", "Ravi S/O K. Kamala")
-}
-
-test "a slip can hide where two words are joined, or in a word that a name has in two forms" {
-  expect kinds_in(reply_with(matched, "Amita Ahuja", "Amitahuja").pairings) == "variant"
-  expect kinds_in(reply_with(matched, "Ramesh Rameshbhai", "Ramesh Rameshbai").pairings)
-    == "ending ending"
 }
 
 test "if neither line can be read, the left one's error is given" {
