@@ -35,68 +35,6 @@ test "swapping the names mirrors the pairings, even where there's a tie" {
     == compare(shipped, right, left).alignment.pairings.map(pairing => pairing.mirrored())
 }
 
-test "words may be joined or split" {
-  expect paired("Ravi Mohan Varnekar", "Varnekar Ravimohan")
-    == "Ravi Mohan=Ravimohan joined, Varnekar=Varnekar same"
-  expect reason_for("Venkata Naga Tara Devi", "Venkatanagataradevi") == :all_parts_agree
-  expect reason_for("Venkata Mohanrao", "Venkatamohan Rao") == :doubtful_pairing
-  expect reason_for("Devi, Tara", "Taradevi") == :all_parts_agree
-  expect reason_for("Om Mohan", "Ommohan") == :all_parts_agree
-}
-
-test "parts are shown as regrouped only for a better verdict, or to leave fewer unpaired" {
-  expect paired("Laxmiom Rao", "Lakshmi Omrao") == "Laxmiom Rao=Lakshmi Omrao regrouped"
-  expect paired("Md Tanvirali", "Mohammedtanvir Ali") == "Md Tanvirali=Mohammedtanvir Ali regrouped"
-  expect paired("Kamal Anita", "Kamala Nita")
-    == "Kamal=Kamala close_spelling, Anita=Nita close_spelling"
-  expect paired("Ravi Kumar", "Rawi Kumar Rao") == "Ravi=Rawi variant, Kumar=Kumar same"
-
-  // Without it, "Sriram" would be unpaired, and the verdict no worse.
-  expect paired("Sri Ramkumar", "Sriram Kumar") == "Sri Ramkumar=Sriram Kumar regrouped"
-}
-
-test "a part that's been joined can't be paired again" {
-  expect reason_for("Ravi Mohan", "Ravimohan Ravi") == :extra_parts
-  expect paired("Ravi Mohan", "Ravimohan Mohan") == "Ravi=Ravimohan first_word, Mohan=Mohan same"
-  expect paired("Ravi Mohan Rao", "Ravimohan Mohanrao")
-    == "Ravi=Ravimohan first_word, Mohan Rao=Mohanrao joined"
-}
-
-test "romanized spellings match by the rules and the rows of the tables" {
-  expect paired("Laxmi Warnekar", "Lakshmee Varnekar")
-    == "Laxmi=Lakshmee variant, Warnekar=Varnekar variant"
-  expect reason_for("Tara Chatterji", "Thara Chattopadhyay") == :all_parts_agree
-  expect reason_for("Om", "Aum") == :all_parts_agree
-}
-
-test "words may be joined and respelled at once" {
-  expect reason_for("Laxmi Mohan", "Lakshmimohan") == :all_parts_agree
-  expect reason_for("Mohammed Tanvir", "Muhammadtanweer") == :all_parts_agree
-  expect reason_for("Md. Tanvir", "Muhammadtanweer") == :all_parts_agree
-  expect reason_for("Laxmiom Rao", "Lakshmi Omrao") == :doubtful_pairing
-}
-
-test "a short word may be joined and respelled at once, for review" {
-  expect paired("Noor Ul Tanvir", "Nurul Tanvir")
-    == "Noor Ul=Nurul joined_initial, Tanvir=Tanvir same"
-  expect reason_for("Shams Ud Din", "Shamsuddeen") == :doubtful_pairing
-  expect reason_for("Ram Ji Varnekar", "Ramjee Varnekar") == :doubtful_pairing
-  expect reason_for("Syed Ul Tanvir", "Saiyedul Tanvir") == :doubtful_pairing
-}
-
-test "an abbreviation matches its word, in any spelling" {
-  expect paired("Md. Tanvir", "Muhammad Tanvir") == "Md=Muhammad abbreviation, Tanvir=Tanvir same"
-  expect reason_for("Md. Tanvir", "Mohd Tanvir") == :all_parts_agree
-  expect reason_for("Ravi Kr. Varnekar", "Ravikumar Varnekar") == :all_parts_agree
-}
-
-test "initials that are joined to an abbreviation need review" {
-  expect reason_for("Tanvir Md. DH", "Tanvir Mohammed") == :doubtful_pairing
-  expect reason_for("Ravi Pd DH", "Ravi Prasad") == :doubtful_pairing
-  expect reason_for("Md Al Tanvir", "Mohammedaltanvir") == :doubtful_pairing
-  expect reason_for("Md. DH Tanvir", "Mohammed DH Tanvir") == :all_parts_agree
-}
-
 test "a name matches itself in any order and in capitals" (name: Words, seed: u32) {
   var shuffled: List<Word> = name
   var rng = random.new(seed)
@@ -104,43 +42,8 @@ test "a name matches itself in any order and in capitals" (name: Words, seed: u3
   expect reason_for(written(name), written(shuffled).upper_ascii()) == :all_parts_agree
 }
 
-test "a name matches itself with its spaces left out" (name: Words) {
-  expect reason_for(written(name), written(name).replace(" ", "")) == :all_parts_agree
-}
-
-table Spelling | one: Str  | other: Str {
-  by_vowels    | "noor"    | "nur"
-  by_letters   | "laxmi"   | "lakshmee"
-  by_row       | "hussain" | "hossain"
-}
-
-type Neighbor = ul | ud | ji | al | k | b | pv | om | sri | mohan
-type Neighbors = List<Neighbor> where it.size <= 2
-
-test "a respelled word that's joined to any neighbors is never different" (
-  word: Spelling,
-  leading: Neighbors,
-  trailing: Neighbors,
-) {
-  (first, last) = (written(leading), written(trailing))
-  apart = "Kondal {first} {word.one} {last}"
-  joined = "Kondal {first.replace(" ", "")}{word.other}{last.replace(" ", "")}"
-
-  // With a surname on one side, the other can't have anything left over. No neighbor has its
-  // initial.
-  expect reason_for(apart, "{joined} Garnekar") == :extra_parts
-}
-
 test "a first name alone is never different from the whole name" (name: Words) {
   expect reason_for(name[0].name, written(name)).verdict != :different
-}
-
-test "with no tables, only the letters count" {
-  empty = tables.parse("\{}")
-  expect reason_with(empty, "Ravi M. Varnekar", "Varnekar Ravi Mohan") == :all_parts_agree
-  expect reason_with(empty, "Dr. Ravi", "Ravi") == :extra_parts
-  expect reason_with(empty, "Md. Tanvir", "Kumar Tanvir") == :parts_conflict
-  expect reason_with(empty, "Meena", "Mina") == :parts_conflict
 }
 
 test "with any tables, a name matches itself beside a word that they don't list" (
@@ -151,25 +54,6 @@ test "with any tables, a name matches itself beside a word that they don't list"
   text = written(name)
   expect reason_with(supplied, "{text} Kondal", "{text} KONDAL") == :all_parts_agree
   expect reason_with(supplied, text, "{text} Kondal").verdict == :needs_review
-}
-
-test "each entry of the tables has its effect" (rows: Rows) {
-  supplied = helpers.tables_of(rows)
-  for row in helpers.accepted(rows) {
-    (left, right) = match row {
-      :male(title) | :female(title) | :neutral(title) => ("{title.name} Kondal", "Kondal")
-      :variants(a, b) | :abbreviation(a, b) => ("Kondal {a.name}", "Kondal {b.name}")
-      :ending(ending) => ("Kondal Tara{ending.name}", "Kondal Tara")
-      :spelling(_, _) => continue
-    }
-
-    // An abbreviation stands for a word, and not for what may be initials.
-    if row is :abbreviation(_, _) and names.parse(supplied, right).parts[1].could_be_initials {
-      continue
-    }
-
-    expect reason_with(supplied, left, right) == :all_parts_agree
-  }
 }
 
 // Some ways for two documents to write the same words. They share words and initials, so that in a

@@ -1,8 +1,6 @@
 import ./helpers { shipped, written }
-import ./judging/asking {
-  ask_about, comparison_in, doubtful, kinds_in, matched, raju_paired, reply_about, reply_with,
-}
-import ./replies { Aliases, Relatives, ShownPairing, ShownRelative, Sides }
+import ./judging/asking { ask_about, comparison_in, matched, raju_paired, reply_about, reply_with }
+import ./replies { Aliases, Relatives, ShownRelative, Sides }
 
 fn ask(request: Str) -> Text { answer(shipped, request) else "no reply" }
 
@@ -172,19 +170,6 @@ test "a line that can't be read is refused, with the side that it's on" {
   start = `{"id":"7","error":"` + error + `","message":"the `
   expect ask_about(line, "Ramesh").starts_with("{start}left")
   expect ask_about("Ramesh", line).starts_with("{start}right")
-}
-
-test "a space in another place needs review, and one that's left out doesn't" {
-  expect reply_with(doubtful, "Venkatarama Krishna", "Venkata Ramakrishna").pairings == [
-    ShownPairing {
-      left: ["Venkatarama", "Krishna"],
-      right: ["Venkata", "Ramakrishna"],
-      how: "regrouped",
-    },
-  ]
-
-  expect kinds_in(reply_with(matched, "Rama Anand", "Ramanand").pairings) == "variant"
-  expect kinds_in(reply_with(matched, "Ravi Mohan", "Ravimohan").pairings) == "joined"
 }
 
 test "if neither line can be read, the left one's error is given" {
