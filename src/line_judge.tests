@@ -1,5 +1,7 @@
 // All of these names are invented.
 import ./helpers { shipped }
+import ./judging/asking { comparison_in, matched, raju_paired, reply_with }
+import ./replies { Aliases, Sides }
 
 // Judges the lines both ways around.
 fn judged(left_text: Str, right_text: Str) -> LineJudgment {
@@ -54,6 +56,18 @@ test "parts of two aliases never make one name" {
   expect reason_for("Ravi @ Mohan", "Ravimohan") == :doubtful_pairing
 }
 
+test "nobody passes on a relative's name" {
+  father =
+    reply_with("different parts_conflict", "Ramesh Varnekar S/O Dinesh Varnekar", "Dinesh Varnekar")
+  expect father.unpaired == Sides { left: ["Ramesh"], right: ["Dinesh"] }
+
+  initial = reply_with("needs_review extra_parts", "Senthil S/O Kandasamy", "K. Senthil")
+  expect initial.unpaired == Sides { left: [], right: ["K"] }
+
+  line = "R. K. S/O Dinesh Varnekar"
+  expect comparison_in(reply_with("needs_review initials_only", line, line)).verdict == "match"
+}
+
 test "the titles of all the applicant's names count together" {
   expect reason_for("Smt. Guddi @ Kiran", "Shri Kiran") == :titles_conflict
   expect reason_for("Smt. Kiran @ Kiran", "Shri Kiran") == :titles_conflict
@@ -66,6 +80,18 @@ test "S/O is a man's title, D/O and W/O are a woman's, and C/O is neither" {
   woman = each("Kiran D/O Dinesh", "Kiran W/O Dinesh", "Smt. Kiran")
   expect reason_for(man, woman) == :titles_conflict
   expect reason_for(each(man, woman), "Kiran C/O Dinesh") == :all_parts_agree
+}
+
+test "a marker's title or an alias's can conflict, though titles doesn't list it" {
+  conflict = "needs_review titles_conflict"
+  expect reply_with(conflict, "Kiran S/O Dinesh", "Kiran D/O Dinesh").titles
+    == Sides { left: [], right: [] }
+  expect reply_with(conflict, "Kiran S/O Dinesh", "Smt. Kiran").titles
+    == Sides { left: [], right: ["Smt"] }
+
+  aliased = reply_with(conflict, "Smt. Guddi @ Kiran Varnekar", "Shri Kiran Varnekar")
+  expect aliased.aliases == Aliases { left: [["Smt", "Guddi"]], right: [] }
+  expect aliased.titles == Sides { left: [], right: ["Shri"] }
 }
 
 test "a marker that both lines have doesn't tell them apart, and D/O and W/O are the same" {
@@ -88,12 +114,41 @@ test "aliases conflict only if each line has a name with no match" {
   expect reason_for("Laxmi @ Lakshmi", "Laxmi @ Guddi") == :all_parts_agree
 }
 
+test "a shared nickname needs review unless the other names match too" {
+  shared = reply_with(
+    "needs_review aliases_conflict",
+    "Raju@Rajendra Varnekar S/O Dinesh",
+    "Raju @ Mohan Kondal S/O Anil",
+  )
+  expect shared.pairings == raju_paired
+  expect comparison_in(shared).verdict == "different"
+
+  both = reply_with(matched, "Raju @ Rajendra", "Rajendra @ Raju")
+  expect both.pairings == raju_paired
+  expect both.aliases == Aliases { left: [["Rajendra"]], right: [["Rajendra"]] }
+}
+
 test "only two parents or two husbands are compared" {
   left = each("S", "D", "W", "C")
   right = each("S", "D", "W", "C")
   expect (judged("Kiran {left}/O Ravi", "Tara {right}/O Mohan").relatives is not none)
     == ("{left}{right}" is "SS" | "SD" | "DS" | "DD" | "WW")
   expect judged("Kiran {left}/O Ravi", "Kiran").relatives is none
+}
+
+test "a father's name tells two people with one name apart" {
+  line = "Ramesh Kumar S/O Dinesh Kumar"
+  conflict = "needs_review relatives_conflict"
+  other = comparison_in(reply_with(conflict, line, "Ramesh Kumar S/O Mohan Kumar"))
+  expect other.verdict == "different"
+
+  close = comparison_in(reply_with(conflict, line, "Ramesh Kumar S/O Dipesh"))
+  expect close.reason == "extra_parts"
+  expect close.pairings.map(pairing => pairing.how) == ["close_spelling"]
+
+  short = comparison_in(reply_with(matched, line, "Ramesh Kumar (s / o. Dinesh)"))
+  expect short.reason == "extra_parts"
+  expect short.unpaired == Sides { left: ["Kumar"], right: [] }
 }
 
 test "relatives conflict if they're different, or have a doubtful pairing of any kind" {
