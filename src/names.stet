@@ -34,7 +34,13 @@ pub fn Part.is_full_word(self) -> Bool {
 // The keys of the titles that are set aside, so that "Sree" is "Sri".
 pub data Titles is Ordered { male: List<Text>, female: List<Text> }
 
-pub data Name is Ordered { parts: List<Part>, titles: Titles } where 1 <= parts.size <= max_parts
+// The order of two names decides which of two equally good alignments is shown, so a change to the
+// order of these fields, or to a Part's, can change a reply.
+pub data Name is Ordered {
+  parts: List<Part>,
+  titles: Titles,
+  is_all_capitals: Bool,  // so capitals don't mark any of its parts as initials
+} where 1 <= parts.size <= max_parts
 
 fn separates_phrases(c: Char) -> Bool { c is ',' | '(' | ')' }
 
@@ -98,11 +104,24 @@ fn looks_like_initials(letters: Str) -> Bool {
 
 fn is_in_capitals(text: Str) -> Bool { text == unicode.upper(text) }
 
+// Marks a part by its own letters. Whether it's set aside as a title depends on where it stands.
+fn Part.new(tables: Tables, take letters: Text, written: Str) -> Part {
+  is_listed_name = tables.lists_as_name(letters)
+  Part {
+    could_be_initials: looks_like_initials(letters) and not is_listed_name,
+    could_be_title: tables.title_of(letters) is not none and not is_listed_name,
+    is_title: false,
+    is_two_capitals: letters.size == 2 and is_in_capitals(written),
+    letters,
+    written,
+  }
+}
+
 // Whether a part is a listed abbreviation or title that isn't marked as initials. Capitals mark
 // them in "SK Ravi" and "SK. Ravi", but not in "SK RAVI".
 pub fn Name.has_as_short_form(self, tables: Tables, part: Part) -> Bool {
   (tables.is_abbreviation(part.letters) or tables.title_of(part.letters) is not none)
-    and (not is_in_capitals(part.written) or @parts.all(it => is_in_capitals(it.written)))
+    and (@is_all_capitals or not is_in_capitals(part.written))
 }
 
 // The claims' own account of which short words are initials, from NOTES.md.
@@ -154,16 +173,12 @@ pub spec fn is_stem_of(tables: Tables, stem: Part, part: Part) -> Bool {
 pub fn Part.stems(self, tables: Tables) -> List<Part> {
   claim every stem in result { is_stem_of(tables, stem, self) }
 
-  tables.stems_of(@letters).map(letters => Part {
-    ..self,
-    letters,
-    could_be_initials: looks_like_initials(letters) and not tables.lists_as_name(letters),
-    could_be_title: tables.title_of(letters) is not none and not tables.lists_as_name(letters),
-  })
+  tables.stems_of(@letters)
+    .map(stem => Part { ..Part(tables, stem, @written), is_title: @is_title })
 }
 
 // A title has to lead its phrase, since "Kumari Tara" has one and "Tara Kumari" doesn't.
-fn parse_phrase(tables: Tables, phrase: Str, whole_name: Str) -> List<Part> fails Problem {
+fn parse_phrase(tables: Tables, phrase: Str, is_all_capitals: Bool) -> List<Part> fails Problem {
   spec is_plain_phrase = every c in phrase.bytes { c.is_letter() or c is ' ' | '.' | '-' }
   claim if is_plain_phrase { succeeds and are_the_words_of(result, phrase) }
   claim if succeeds {
@@ -182,24 +197,15 @@ fn parse_phrase(tables: Tables, phrase: Str, whole_name: Str) -> List<Part> fail
     proof if is_plain_phrase { words.letters_are_one_word(written) }
     letters = plain_letters(written)
     if letters.is_empty() { continue }
-    is_listed_title = tables.title_of(letters) is not none
-    is_listed_name = tables.lists_as_name(letters)
-    could_be_initials = looks_like_initials(letters) and not is_listed_name
-    could_be_title = is_listed_title and not is_listed_name
-    is_two_capitals = letters.size == 2 and is_in_capitals(written)
+    var part = Part(tables, letters, written)
 
     // In "MS Varnekar" the capitals mark initials, but not in "MS VARNEKAR" or "DR. Meena".
     has_dot = separators.get(at) == '.'
-    is_written_as_initials = is_two_capitals and not has_dot and not is_in_capitals(whole_name)
-    is_title = is_listed_title and parts.all(part => part.is_title) and not is_written_as_initials
-    parts.push(Part {
-      letters,
-      written,
-      could_be_initials,
-      could_be_title,
-      is_title,
-      is_two_capitals,
-    })
+    is_written_as_initials = part.is_two_capitals and not has_dot and not is_all_capitals
+    part.is_title = parts.all(it => it.is_title)
+      and tables.title_of(part.letters) is not none
+      and not is_written_as_initials
+    parts.push(part)
   }
 
   parts
@@ -261,7 +267,9 @@ pub fn parse(tables: Tables, text: Str) -> Name fails Problem {
 
   if text.size > max_bytes { fail :name_too_long }
 
-  var parts = List<Part>(), ending_name: Int? = none
+  is_all_capitals = is_in_capitals(text)
+  var parts = List<Part>()
+  var only_name_at: Int? = none  // the part to keep, should they all be titles
   phrases = words.split(text, c => separates_phrases(c))
   for at, phrase in phrases {
     invariant if is_plain(text) {
@@ -269,15 +277,15 @@ pub fn parse(tables: Tables, text: Str) -> Name fails Problem {
         and every part in parts { part.letters == part.written.lower_ascii() }
     }
 
-    parts.append(parse_phrase(tables, phrase, text))
-    if parts.last() is some(last) and not last.could_be_title { ending_name = parts.size - 1 }
+    parts.append(parse_phrase(tables, phrase, is_all_capitals))
+    if parts.last() is some(last) and not last.could_be_title { only_name_at = parts.size - 1 }
   }
 
   if parts.is_empty() { fail :empty_name }
   if parts.size > max_parts { fail :too_many_parts }
 
   // Someone's only name may be "Kumari", in "Smt. Kumari" or "Kumari (Smt.)", but not "Kumari Sri".
-  if parts.all(part => part.is_title) { parts[ending_name else (parts.size - 1)].is_title = false }
+  if parts.all(part => part.is_title) { parts[only_name_at else (parts.size - 1)].is_title = false }
 
   Name {
     parts,
@@ -285,6 +293,7 @@ pub fn parse(tables: Tables, text: Str) -> Name fails Problem {
       male: title_keys(tables, parts, :male),
       female: title_keys(tables, parts, :female),
     },
+    is_all_capitals,
   }
 }
 

@@ -149,6 +149,14 @@ test "only a letter adds letters to a name" {
   }
 }
 
+test "nothing outside a name's parts stops it from being all in capitals" {
+  for code in 0..0x20000 {
+    c = Char.of(u32(code)) else continue
+    if is_in_capitals("{c}") { continue }
+    expect not (separates_phrases(c) or separates_parts(c) or is_ignored(c))
+  }
+}
+
 // These are the accented letters that romanized Indian names commonly have.
 test "a single word with accents is a name" {
   for letter in "āīūēōṛṝḷḹḻṅñṭḍṇśṣḥṃṁṟṉé".chars {
