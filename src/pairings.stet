@@ -30,8 +30,8 @@ pub spec fn Pairing.fits(self, left: Name, right: Name) -> Bool {
   @left.end <= left.parts.size and @right.end <= right.parts.size
 }
 
-// Whether this pairs real words on both sides, and not just initials or titles.
-pub fn Pairing.is_written_out(self, left: Name, right: Name) -> Bool {
+// Whether this has a full word on each side, and not just initials or titles.
+pub fn Pairing.has_full_words(self, left: Name, right: Name) -> Bool {
   @how is not :initial
     and @left.parts_of(left).any(part => part.is_full_word())
     and @right.parts_of(right).any(part => part.is_full_word())

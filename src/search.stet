@@ -18,7 +18,7 @@ data Cost is Ordered {
   unpaired: Int = 0,   // parts of the left name, other than titles
   regrouped: Int = 0,  // these are doubts too, but one of them could hide two slips
   doubts: Int = 0,
-  written_out: Int = 0,  // negated, since more is better
+  full_words: Int = 0,   // the pairings that have them, negated, since more is better
   initials: Int = 0,     // that stand for words, or that the left name may have set aside as titles
   pairings: Int = 0,     // negated, since small pairings are the easiest to read
   endings: Int = 0,      // so that "Ram" is paired with "Ram" sooner than with "Ramrao"
@@ -30,7 +30,7 @@ fn Cost.plus(self, other: Cost) -> Cost {
     unpaired: @unpaired + other.unpaired,
     regrouped: @regrouped + other.regrouped,
     doubts: @doubts + other.doubts,
-    written_out: @written_out + other.written_out,
+    full_words: @full_words + other.full_words,
     initials: @initials + other.initials,
     pairings: @pairings + other.pairings,
     endings: @endings + other.endings,
@@ -50,7 +50,7 @@ fn Search.cost_of(self, pairing: Pairing) -> Cost {
   Cost {
     regrouped: if pairing.how is :regrouped { 1 } else { 0 },
     doubts: if pairing.how.is_doubtful { 1 } else { 0 },
-    written_out: if pairing.is_written_out(@left, @right) { -1 } else { 0 },
+    full_words: if pairing.has_full_words(@left, @right) { -1 } else { 0 },
     initials: if pairing.how is :initial { 1 } else { 0 },
     pairings: -1,
     endings: if pairing.how is :ending { 1 } else { 0 },

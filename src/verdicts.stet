@@ -175,17 +175,17 @@ pub fn decide(left: Name, right: Name, alignment: Alignment) -> Reason {
   if alignment.pairings.any(pairing => pairing.how.is_doubtful) { return :doubtful_pairing }
   if titles_conflict(left.titles, right.titles) { return :titles_conflict }
 
-  written_out = alignment.pairings.count(pairing => pairing.is_written_out(left, right))
-  if written_out == 0 { return :initials_only }
-  if written_out >= full_words_beside_an_initial { return :all_parts_agree }
+  full_words = alignment.pairings.count(pairing => pairing.has_full_words(left, right))
+  if full_words == 0 { return :initials_only }
+  if full_words >= full_words_beside_an_initial { return :all_parts_agree }
 
-  has_initial = alignment.pairings.any(pairing => pairing.how is :initial)
+  needs_two_words = alignment.pairings.any(pairing => pairing.how is :initial)
     or sets_initials_aside(left, right, position => alignment.uses_left(position))
     or sets_initials_aside(right, left, position => alignment.uses_right(position))
-  prove has_initial
+  prove needs_two_words
     == (alignment.pairings.any(pairing => pairing.how is :initial)
       or drops_left_capitals(left, right, alignment)
       or drops_right_capitals(left, right, alignment))
-  prove written_out == alignment.pairings.count(pairing => pairs_words(left, right, pairing))
-  if has_initial { :too_few_full_words } else { :all_parts_agree }
+  prove full_words == alignment.pairings.count(pairing => pairs_words(left, right, pairing))
+  if needs_two_words { :too_few_full_words } else { :all_parts_agree }
 }

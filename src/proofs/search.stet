@@ -18,7 +18,7 @@ spec fn Cost.score(self) -> Score {
     unpaired: @unpaired,
     regrouped: @regrouped,
     doubts: @doubts,
-    words: -@written_out,
+    words: -@full_words,
     initials: @initials,
   }
 }
@@ -28,7 +28,7 @@ spec fn Cost.is_within(self, limit: Int) -> Bool {
   0 <= @unpaired <= limit
     and 0 <= @regrouped <= limit
     and 0 <= @doubts <= limit
-    and -limit <= @written_out <= 0
+    and -limit <= @full_words <= 0
     and 0 <= @initials <= limit
     and -limit <= @pairings <= 0
     and 0 <= @endings <= limit
