@@ -1,6 +1,7 @@
 // Finds every way in which parts of one name could stand for parts of the other.
 
 import ./closeness { are_close }
+import ./initials
 import ./names { Name }
 import ./relations
 import ./runs { Run, Span }
@@ -35,74 +36,6 @@ pub fn Pairing.has_full_words(self, left: Name, right: Name) -> Bool {
   @how is not :initial
     and @left.parts_of(left).any(part => part.is_full_word())
     and @right.parts_of(right).any(part => part.is_full_word())
-}
-
-// Initials may be run together, as in "RM" for "Ravi Mohan". One may also have two letters, as
-// "Th." does for "Thangam".
-fn are_initials_of(short: Run, long: Run) -> Bool {
-  claim every tables: Tables {
-    if result and short.follows(tables) and long.follows(tables) {
-      relations.stand_for(short.parts, long.parts)
-    }
-  }
-
-  if not short.is_one_part() or not short.is_all_initials() or long.is_all_initials() {
-    return false
-  }
-
-  if not long.is_one_part() {
-    // "Md." is likelier to be just "Mohammed" than "Mohammed Danish".
-    return not short.is_short_form and short.letters == long.written_initials()
-  }
-
-  short.letters.size <= 2 and long.letters.starts_with(short.letters)
-}
-
-// Whether initials that are run together include the other side's, as "RM" does for "Ravi".
-fn include_initials_of(short: Run, long: Run) -> Bool {
-  if not short.is_one_part() or not short.is_all_initials() { return false }
-  long.initials.bytes.all(letter => {
-    long.initials.bytes.count(it => it == letter) <= short.initials.bytes.count(it => it == letter)
-  })
-}
-
-// "B." may be for "Vijay", which is also spelled "Bijay", but it's likelier to be for another name.
-fn are_respelled_initials_of(short: Run, long: Run) -> Bool {
-  claim every tables: Tables {
-    if result and short.follows(tables) and long.follows(tables) {
-      relations.may_stand_for(tables, short.parts, long.parts)
-    }
-  }
-
-  if not short.is_one_part() or not short.is_all_initials() { return false }
-  if long.is_one_part() {
-    return short.letters.bytes.any(letter => long.first_letters[0].has(letter))
-      or (short.letters.size <= 2
-        and not long.is_all_initials()
-        and long.key.starts_with(short.initials))
-  }
-
-  short.letters.size == long.parts.size
-    and every at, letters in long.first_letters { letters.has(short.letters[at]) }
-}
-
-// "RAM" is shaped like a word, but it may be "Ravi Anil Mohan".
-fn spells_initials_of(short: Run, long: Run) -> Bool {
-  short.is_one_part()
-    and short.letters.size == long.parts.size
-    and every at, part in long.parts { part.letters[0] == short.letters[at] }
-}
-
-fn may_be_initials_of(short: Run, long: Run) -> Bool {
-  claim every tables: Tables {
-    if result and short.follows(tables) and long.follows(tables) {
-      relations.may_stand_for(tables, short.parts, long.parts)
-    }
-  }
-
-  include_initials_of(short, long)
-    or are_respelled_initials_of(short, long)
-    or spells_initials_of(short, long)
 }
 
 // "Md" is short for "Mohammed", and for whatever "Mohd" is short for.
@@ -218,12 +151,7 @@ fn relate(left: Run, right: Run) -> How? {
 
   // A title may turn out to be a word of the name, as in "Sri Devi", but "Dr" isn't for "Drishti".
   if left.has_title() or right.has_title() { return none }
-  if are_initials_of(left, right) or are_initials_of(right, left) { return :initial }
-  if may_be_initials_of(left, right) or may_be_initials_of(right, left) {
-    return :possible_initials
-  }
-
-  none
+  initials.kind_for(left, right) else initials.kind_for(right, left)
 }
 
 // A last resort, for runs that `relate` finds nothing for.

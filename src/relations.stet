@@ -22,12 +22,12 @@ pub spec fn begin_as_written(letters: [u8], parts: [Part]) -> Bool {
   letters == written_initials(parts)
 }
 
-pub spec fn initials_in(tables: Tables, part: Part) -> List<u8> {
+pub spec fn respelled_initials_in(tables: Tables, part: Part) -> List<u8> {
   written_initials_in(part).flat_map(letter => tables.respelled([letter]))
 }
 
-pub spec fn initials(tables: Tables, parts: [Part]) -> List<u8> {
-  parts.flat_map(part => initials_in(tables, part))
+pub spec fn respelled_initials(tables: Tables, parts: [Part]) -> List<u8> {
+  parts.flat_map(part => respelled_initials_in(tables, part))
 }
 
 pub spec fn can_begin_with(tables: Tables, part: Part, letter: u8) -> Bool {
@@ -140,7 +140,7 @@ spec fn begin_key_of(tables: Tables, short: [Part], long: [Part]) -> Bool {
   long.size == 1
     and not are_initials(long)
     and joined(short).size <= 2
-    and initials(tables, short).is_prefix_of(tables.respelled(joined(long)))
+    and respelled_initials(tables, short).is_prefix_of(tables.respelled(joined(long)))
 }
 
 pub spec fn begin_spellings_of(tables: Tables, letters: [u8], long: [Part]) -> Bool {
@@ -152,7 +152,8 @@ pub spec fn begin_spellings_of(tables: Tables, letters: [u8], long: [Part]) -> B
 pub spec fn may_stand_for(tables: Tables, short: [Part], long: [Part]) -> Bool {
   short.size == 1
     and ((are_initials(short)
-        and initials(tables, long).all(letter => initials(tables, short).has(letter)))
+        and respelled_initials(tables, long)
+          .all(letter => respelled_initials(tables, short).has(letter)))
       or (are_initials(short) and begin_spellings_of(tables, joined(short), long))
       or stand_for(short, long)
       or (are_initials(short) and begin_key_of(tables, short, long))

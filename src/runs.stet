@@ -15,27 +15,32 @@ pub fn Span.parts_of(self, name: Name) -> [Part] { name.parts[@start..@end] }
 
 pub data Run {
   span: Span,
-  parts: List<Part>,  // in the order that they're joined
-  is_backward: Bool,  // whether that's the reverse of their written order
+  parts: List<Part>,    // in the order that they're joined
+  is_backward: Bool,    // whether that's the reverse of their written order
+  is_short_form: Bool,  // one abbreviation or title that its name doesn't mark as initials
   letters: Text,
-  key: Text,                              // the letters after the spelling rules
-  initials: Text,                         // "rmv" for both "Ravi Mohan Varnekar" and "RM Warnekar"
-  first_letters: List<List<u8>>,          // for each part, those that it has in any spelling
+  key: Text,  // the letters after the spelling rules
+
+  // Initials that fit only these two need review. A match goes by `written_initials`.
+  respelled_initials: Text,                  // "rmv" for "Ravi Mohan Varnekar" or "RM Warnekar"
+  initials_in_any_spelling: List<List<u8>>,  // for each part, such as "v", "w" and "b" for "Vijay"
+
   spellings: Set<Text> = Set(),           // the keys of the run and its variants
   expansions: Set<Text> = Set(),          // its keys with an abbreviation written out
   doubtful_spellings: Set<Text> = Set(),  // in place of `spellings`, for "Noor Ul" or "V. Arun"
   forms: List<Text> = [],                 // for a single word, its variants and what it abbreviates
   joins_initials: Bool = false,           // to an abbreviation, as "Md Al Amin" may
-  is_short_form: Bool = false,            // one abbreviation or title that isn't marked as initials
-} where not parts.is_empty(), first_letters.size == parts.size
+} where not parts.is_empty(), initials_in_any_spelling.size == parts.size
 
 // Whether what the run has worked out is true of its parts.
 pub spec fn Run.follows(self, tables: Tables) -> Bool {
   @letters.bytes == relations.joined(@parts)
     and @key.bytes == tables.respelled(@letters)
-    and @initials.bytes == relations.initials(tables, @parts)
+    and @respelled_initials.bytes == relations.respelled_initials(tables, @parts)
     and (every at, part in @parts {
-      every letter in @first_letters[at] { relations.can_begin_with(tables, part, letter) }
+      every letter in @initials_in_any_spelling[at] {
+        relations.can_begin_with(tables, part, letter)
+      }
     })
     and (every key in @spellings { relations.are_spelled(tables, @parts, key) })
     and (every key in @doubtful_spellings { relations.have_key(tables, @parts, key) })
@@ -60,8 +65,8 @@ fn letters_of(parts: [Part]) -> Text {
 }
 
 // Each letter is respelled alone, or a rule for "ss" would make one initial of two.
-fn initials_of(tables: Tables, parts: [Part]) -> Text {
-  claim result.bytes == relations.initials(tables, parts)
+fn respelled_initials_of(tables: Tables, parts: [Part]) -> Text {
+  claim result.bytes == relations.respelled_initials(tables, parts)
 
   var initials = ""
   for part in parts {
@@ -78,7 +83,7 @@ fn initials_of(tables: Tables, parts: [Part]) -> Text {
   initials
 }
 
-fn first_letters_of(tables: Tables, part: Part) -> List<u8> {
+fn initials_in_any_spelling_of(tables: Tables, part: Part) -> List<u8> {
   claim every letter in result { relations.can_begin_with(tables, part, letter) }
 
   if not part.could_be_initials { return tables.first_letters_of(part.letters) }
@@ -126,15 +131,28 @@ fn has_initials_beside_abbreviation(tables: Tables, parts: [Part]) -> Bool {
   }
 }
 
-fn Run.new(tables: Tables, span: Span, parts: [Part], is_backward: Bool = false) -> Run {
+// The caller gives `is_short_form`, since that depends on the capitals in the rest of the name.
+fn Run.new(
+  tables: Tables,
+  span: Span,
+  parts: [Part],
+  is_backward: Bool = false,
+  is_short_form: Bool = false,
+) -> Run {
   claim result.span == span and result.parts == parts and result.follows(tables)
   claim result.is_backward == is_backward
 
   letters = letters_of(parts)
-  initials = initials_of(tables, parts)
-  first_letters = parts.map(part => first_letters_of(tables, part))
-  key = tables.key_of(letters)
-  var run = Run { span, parts, is_backward, letters, key, initials, first_letters }
+  var run = Run {
+    span,
+    parts,
+    is_backward,
+    is_short_form,
+    letters,
+    key: tables.key_of(letters),
+    respelled_initials: respelled_initials_of(tables, parts),
+    initials_in_any_spelling: parts.map(part => initials_in_any_spelling_of(tables, part)),
+  }
 
   if not run.has_initials() {
     run.spellings = spellings_of(tables, parts)
@@ -154,7 +172,8 @@ fn Run.new(tables: Tables, span: Span, parts: [Part], is_backward: Bool = false)
   run
 }
 
-// Returns a run of one part without each ending that it has.
+// Returns a run of one part without each ending that it has. These are only tried against single
+// parts, where it makes no difference whether one is a short form.
 pub fn Run.stems(self, tables: Tables) -> List<Run> {
   require @is_one_part()
   claim every stem in result {
@@ -166,7 +185,7 @@ pub fn Run.stems(self, tables: Tables) -> List<Run> {
   @parts[0].stems(tables).map(stem => Run(tables, @span, [stem]))
 }
 
-// Unlike `initials`, these aren't respelled.
+// "rmw" for "Ravi Mohan Warnekar" or "RM Warnekar". Few runs are asked for it, so it isn't kept.
 pub fn Run.written_initials(self) -> Text {
   claim result.bytes == relations.written_initials(@parts)
 
@@ -211,9 +230,8 @@ pub fn all_in(tables: Tables, name: Name) -> List<Run> {
 
       span = Span { start, end }
       parts = span.parts_of(name)
-      var run = Run(tables, span, parts)
-      run.is_short_form = run.is_one_part() and name.has_as_short_form(tables, parts[0])
-      found.push(run)
+      is_short_form = parts.size == 1 and name.has_as_short_form(tables, parts[0])
+      found.push(Run(tables, span, parts, is_short_form: is_short_form))
       if parts.size == 2 {
         found.push(Run(tables, span, parts.reversed(), is_backward: true))
       }
