@@ -3,6 +3,7 @@
 part proofs/judge
 
 import ./alignments { Alignment }
+import ./candidates
 import ./names { Name, Part }
 import ./pairings { Pairing }
 import ./relations
@@ -38,9 +39,9 @@ fn compare_in_order(tables: Tables, left: Name, right: Name) -> Judgment {
     relations.is_true(tables, left, right, pairing)
   }
 
-  claim is_the_best(left, right, pairings.candidates(tables, left, right), result.reason)
+  claim is_the_best(left, right, candidates.find(tables, left, right), result.reason)
 
-  alignment = search.best_alignment(left, right, pairings.candidates(tables, left, right))
+  alignment = search.best_alignment(left, right, candidates.find(tables, left, right))
   Judgment { reason: verdicts.decide(left, right, alignment), alignment }
 }
 
@@ -56,9 +57,9 @@ pub fn compare(tables: Tables, left: Name, right: Name) -> Judgment {
 
   // Nobody gets a worse verdict because the parts were paired badly.
   claim if left <= right {
-    is_the_best(left, right, pairings.candidates(tables, left, right), result.reason)
+    is_the_best(left, right, candidates.find(tables, left, right), result.reason)
   } else {
-    is_the_best(right, left, pairings.candidates(tables, right, left), result.reason)
+    is_the_best(right, left, candidates.find(tables, right, left), result.reason)
   }
 
   // A match is never one that a person should have looked at.
@@ -222,11 +223,11 @@ pub proof fn leaving_out_words_is_never_different(
   claim if compare(tables, short, long) returns judgment { judgment.reason.verdict != :different }
 
   if short <= long {
-    if pairings.candidates(tables, short, long) returns found {
+    if candidates.find(tables, short, long) returns found {
       rival = word_for_word(short, long, places, places.size, true)
       prove search.is_drawn_from(rival, found) and search.rank_of(short, long, rival) < 2
     }
-  } else if pairings.candidates(tables, long, short) returns found {
+  } else if candidates.find(tables, long, short) returns found {
     rival = word_for_word(short, long, places, places.size, false)
     prove search.is_drawn_from(rival, found) and search.rank_of(long, short, rival) < 2
   }

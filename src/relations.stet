@@ -1,5 +1,5 @@
 // What each kind of pairing says about its parts. Only claims use this, so keep it apart from the
-// code in runs.stet and pairings.stet, which it checks.
+// code that it checks, in runs.stet, initials.stet, pairing_rules.stet and pairing_order.stet.
 
 import ./closeness { is_a_slip }
 import ./names { Name, Part }

@@ -1,6 +1,6 @@
 // Compares the search with trying every alignment.
+import ./candidates
 import ./helpers { Entries, Rows, shipped, written }
-import ./pairings
 import ./tables { Tables }
 
 // These are few, and related in every way, so that pairings compete for the same parts.
@@ -57,13 +57,13 @@ fn best_rank(left: Name, right: Name, chosen: Alignment, rest: [Pairing]) -> Ran
 }
 
 fn searched_rank(tables: Tables, left: Name, right: Name) -> Rank {
-  rank_by_hand(left, right, best_alignment(left, right, pairings.candidates(tables, left, right)))
+  rank_by_hand(left, right, best_alignment(left, right, candidates.find(tables, left, right)))
 }
 
 // The search is run from both sides, so the order that `judge.compare` picks can't be hiding a
 // rule that's lopsided.
 fn expect_best(tables: Tables, left: Name, right: Name) {
-  best = best_rank(left, right, Alignment.new(), pairings.candidates(tables, left, right))
+  best = best_rank(left, right, Alignment.new(), candidates.find(tables, left, right))
   expect searched_rank(tables, left, right) == best
   expect searched_rank(tables, right, left) == best
 }

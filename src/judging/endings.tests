@@ -1,8 +1,9 @@
 // Endings, such as "bhai".
+import ../candidates
 import ../end_to_end { reply_for }
 import ../helpers { Ending, Entry, Listing, Row, Rows, shipped, shipped_listing }
 import ../names
-import ../pairings { How, candidates }
+import ../pairings { How }
 import ../replies { Aliases, ShownPairing, Sides }
 import ../tables { Tables }
 import ./asking { comparison_in, kinds_in, matched, paired, reason_for, reason_with, reply_with }
@@ -182,7 +183,7 @@ test "listing an ending never turns another verdict into different" (
 }
 
 fn kind_of(supplied: Tables, left: Str, right: Str) -> How? {
-  found = candidates(supplied, names.parse(supplied, left), names.parse(supplied, right))
+  found = candidates.find(supplied, names.parse(supplied, left), names.parse(supplied, right))
   expect found.size <= 1
   found.first()?.how
 }
