@@ -2,7 +2,7 @@
 
 import ./hidden_slips
 import ./names { Name }
-import ./pairing_order
+import ./pairing_order { Finding, relate }
 import ./pairings { Pairing }
 import ./relations
 import ./runs { Span }
@@ -74,18 +74,11 @@ fn pair_runs(tables: Tables, left: Name, right: Name) -> List<Pairing> {
           and right_run.letters == right_run.parts[0].letters
       }
 
-      related = pairing_order.relate(left_run, right_run)
-      whole = related else pairing_order.relate_by_slip(left_run, right_run)
-      retried = pairing_order.retry_without_ending(tables, left_run, right_run, whole)
-      how = retried
-        else pairing_order.relate_by_first_word(tables, left_run, right_run)
-        else continue
-      if pairing_order.is_out_of_order(left_run, right_run, how) { continue }
-      if pairing_order.is_out_of_order(right_run, left_run, how) { continue }
+      Finding { how, is_last_resort } = relate(tables, left_run, right_run) else continue
       pairing = Pairing { left: left_run.span, right: right_run.span, how }
       prove relations.are_related(tables, how, left_run.parts, right_run.parts)
       prove relations.is_true(tables, left, right, pairing)
-      if related is none { last_resorts.push(pairing) } else { found.push(pairing) }
+      if is_last_resort { last_resorts.push(pairing) } else { found.push(pairing) }
     }
   }
 

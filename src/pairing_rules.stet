@@ -8,16 +8,28 @@ import ./runs { Run }
 import ./tables { Tables }
 
 // Runs that begin with the same part are paired piece by piece, and not as a whole.
-pub fn begin_alike(left: Run, right: Run) -> Bool {
+fn begin_alike(left: Run, right: Run) -> Bool {
   not left.is_one_part()
     and not right.is_one_part()
     and left.parts[0].letters == right.parts[0].letters
 }
 
-// Runs that agree as a whole may still be in doubt for the way that their parts were joined.
-pub fn doubt_joining(how: How, left: Run, right: Run) -> How {
-  if how.is_doubtful { return how }
+// Nobody writes "R. M." for "Mr.".
+fn are_backward_initials_against_title(run: Run, other: Run) -> Bool {
+  run.is_backward and run.is_all_initials() and other.has_title()
+}
 
+// Whether the runs are left apart, whatever their letters. A title that both names have is just set
+// aside in each.
+pub fn are_never_paired(left: Run, right: Run) -> Bool {
+  begin_alike(left, right)
+    or (left.is_all_titles() and right.is_all_titles())
+    or are_backward_initials_against_title(left, right)
+    or are_backward_initials_against_title(right, left)
+}
+
+// Runs that agree as a whole may still be in doubt for the way that their parts were joined.
+fn doubt_joining(how: How, left: Run, right: Run) -> How {
   // "Sri Devi" may well be "Sridevi", but "Rajshri" may be the wife of "Shri Raj".
   if left.has_title_behind() or right.has_title_behind() { return :joined_title }
 
@@ -25,13 +37,22 @@ pub fn doubt_joining(how: How, left: Run, right: Run) -> How {
   if left.is_one_part() or right.is_one_part() { how } else { :regrouped }
 }
 
-pub fn relate_same_letters(left: Run, right: Run) -> How {
+// The kind of pairing for runs that have the same letters.
+pub fn same_letters_kind(left: Run, right: Run) -> How {
   if left.is_one_part() and right.is_one_part() { return :same }
-  if left.is_all_initials() and right.is_all_initials() { return :joined }
 
   // "D Varna" may well be "D'Varna", but "V. Arun" is seldom "Varun".
-  if left.has_initials() or right.has_initials() { :joined_initial } else { :joined }
+  are_all_initials = left.is_all_initials() and right.is_all_initials()
+  if not are_all_initials and (left.has_initials() or right.has_initials()) {
+    return :joined_initial
+  }
+
+  doubt_joining(:joined, left, right)
 }
+
+pub fn are_variants(left: Run, right: Run) -> Bool { left.spellings.has_any(right.spellings) }
+
+pub fn variant_kind(left: Run, right: Run) -> How { doubt_joining(:variant, left, right) }
 
 // "Md" is short for "Mohammed", and for whatever "Mohd" is short for.
 pub fn abbreviates(short: Run, long: Run) -> Bool {
@@ -42,6 +63,12 @@ pub fn abbreviates(short: Run, long: Run) -> Bool {
   }
 
   short.expansions.has_any(long.spellings) or short.expansions.has_any(long.expansions)
+}
+
+pub fn abbreviation_kind(left: Run, right: Run) -> How {
+  // The spelling rules can swallow such initials, and make "Mohammed" of "Md DH".
+  if left.joins_initials or right.joins_initials { return :joined_initial }
+  doubt_joining(:abbreviation, left, right)
 }
 
 // "Noor Ul" is "Nurul". The other side has to be a single word, or "R. Ravi K." would be "Ravi K.".
@@ -103,12 +130,14 @@ fn goes_on_from(whole: Str, word: Str, initial: Str) -> Bool {
   rest.size >= min_letters_after_first_word and rest.starts_with(initial)
 }
 
-// "Ramkumar" may be written "Ram" or "Ram K.".
+// "Ramkumar" may be written "Ram" or "Ram K.", but "K. Ram" isn't that name cut short.
 pub fn is_first_word_of(tables: Tables, short: Run, long: Run) -> Bool {
+  claim if result { not short.is_backward and long.parts.size == 1 }
   claim if result and long.follows(tables) {
     relations.is_first_word_of(tables, short.parts, long.parts)
   }
 
+  if short.is_backward { return false }
   word = short.parts[0]
   if not word.is_full_word() or not long.is_one_part() or long.has_title() { return false }
   initial: Str = match short.parts[1..] {

@@ -242,9 +242,14 @@ pub spec fn readings(parts: [Part]) -> List<List<Part>> {
   if parts.size == 2 { [parts, parts.reversed()] } else { [parts] }
 }
 
+// Whether two parts that were joined backward, as `reading`, may pair like this with `other`.
+pub spec fn may_be_read_backward(reading: [Part], how: How, other: [Part]) -> Bool {
+  how != :first_word and not (are_initials(reading) and has_title(other))
+}
+
 // Whether the parts may be taken in the order of `reading` to pair like this with `other`.
 pub spec fn may_be_read(written: [Part], reading: [Part], how: How, other: [Part]) -> Bool {
-  reading == written or (how != :first_word and not (are_initials(reading) and has_title(other)))
+  reading == written or may_be_read_backward(reading, how, other)
 }
 
 // Whether the pairing's parts are in the names, and its `how` is true of them.

@@ -30,7 +30,10 @@ pub data Run {
   doubtful_spellings: Set<Text> = Set(),  // in place of `spellings`, for "Noor Ul" or "V. Arun"
   forms: List<Text> = [],                 // for a single word, its variants and what it abbreviates
   joins_initials: Bool = false,           // to an abbreviation, as "Md Al Amin" may
-} where not parts.is_empty(), initials_in_any_spelling.size == parts.size
+}
+  where not parts.is_empty(),
+    initials_in_any_spelling.size == parts.size,
+    not is_backward or parts.size == 2
 
 // Whether what the run has worked out is true of its parts.
 pub spec fn Run.follows(self, tables: Tables) -> Bool {
@@ -55,7 +58,7 @@ pub spec fn Run.follows(self, tables: Tables) -> Bool {
 pub spec fn Run.is_in(self, name: Name) -> Bool {
   @span.end <= name.parts.size
     and relations.readings(name.parts[@span.start..@span.end]).has(@parts)
-    and if @is_backward { @parts.size == 2 } else { @parts == name.parts[@span.start..@span.end] }
+    and (@is_backward or @parts == name.parts[@span.start..@span.end])
 }
 
 fn letters_of(parts: [Part]) -> Text {
@@ -139,6 +142,7 @@ fn Run.new(
   is_backward: Bool = false,
   is_short_form: Bool = false,
 ) -> Run {
+  proved require not is_backward or parts.size == 2
   claim result.span == span and result.parts == parts and result.follows(tables)
   claim result.is_backward == is_backward
 
