@@ -23,6 +23,7 @@ pub spec fn has_pairing_of(all: [Pairing], left_at: Int, right_at: Int) -> Bool 
       and pairing.right.start == right_at
       and pairing.right.end == right_at + 1
       and pairing.how == :same
+      and not pairing.is_last_resort
   }
 }
 
@@ -45,16 +46,14 @@ fn pair_runs(tables: Tables, left: Name, right: Name) -> List<Pairing> {
 
   left_runs = runs.all_in(tables, left)
   right_runs = runs.all_in(tables, right)
-  var found = List<Pairing>(), last_resorts = List<Pairing>()
+  var found = List<Pairing>()
   for left_done, left_run in left_runs {
-    invariant every it in last_resorts { relations.is_true(tables, left, right, it) }
     invariant every it in found { relations.is_true(tables, left, right, it) }
     invariant every a in left_runs[..left_done] {
       every b in right_runs { is_found_if_same(found, left, right, a.span, b.span) }
     }
 
     for right_done, right_run in right_runs {
-      invariant every it in last_resorts { relations.is_true(tables, left, right, it) }
       invariant every it in found { relations.is_true(tables, left, right, it) }
       invariant every a in left_runs[..left_done] {
         every b in right_runs { is_found_if_same(found, left, right, a.span, b.span) }
@@ -75,16 +74,14 @@ fn pair_runs(tables: Tables, left: Name, right: Name) -> List<Pairing> {
       }
 
       Finding { how, is_last_resort } = relate(tables, left_run, right_run) else continue
-      pairing = Pairing { left: left_run.span, right: right_run.span, how }
+      pairing = Pairing { left: left_run.span, right: right_run.span, how, is_last_resort }
       prove relations.are_related(tables, how, left_run.parts, right_run.parts)
       prove relations.is_true(tables, left, right, pairing)
-      if is_last_resort { last_resorts.push(pairing) } else { found.push(pairing) }
+      found.push(pairing)
     }
   }
 
-  // Two parts may be a slip in one order, and pair better in the other. The search keeps the first
-  // of candidates that cost the same, so the last resorts go last.
-  found + last_resorts
+  found
 }
 
 pub fn find(tables: Tables, left: Name, right: Name) -> List<Pairing> {

@@ -19,9 +19,14 @@ pub table How       | is_doubtful: Bool {
   first_word        | true
 }
 
-pub data Pairing { left: Span, right: Span, how: How }
+pub data Pairing {
+  left: Span,
+  right: Span,
+  how: How,
+  is_last_resort: Bool = false,  // so it loses a tie in the search
+}
 
-pub fn Pairing.mirrored(self) -> Pairing { Pairing { left: @right, right: @left, how: @how } }
+pub fn Pairing.mirrored(self) -> Pairing { Pairing { ..self, left: @right, right: @left } }
 
 pub spec fn Pairing.fits(self, left: Name, right: Name) -> Bool {
   @left.end <= left.parts.size and @right.end <= right.parts.size

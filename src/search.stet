@@ -14,6 +14,7 @@ import ./verdicts
 
 // Costs are compared field by field. Of two drafts that take the same parts of the right name, the
 // cheaper must never end with a worse verdict, so this order has to follow `verdicts.decide`.
+// `best_alignment` breaks the ties that are left.
 data Cost is Ordered {
   unpaired: Int = 0,   // parts of the left name, other than titles
   regrouped: Int = 0,  // these are doubts too, but one of them could hide two slips
@@ -207,6 +208,28 @@ pub fn best_alignment(left: Name, right: Name, candidates: [Pairing]) -> Alignme
   claim is_drawn_from(result, candidates)
 
   // No other choice of pairings has a better verdict.
+  claim every rival: Alignment {
+    if is_drawn_from(rival, candidates) {
+      rank_of(left, right, result) <= rank_of(left, right, rival)
+    }
+  }
+
+  // This order breaks the ties that Cost leaves. Two parts may be a slip in one order and pair
+  // better in the other, as "La Lal" does with "Lalla", so the last resorts go last. Counting them
+  // in Cost would change which pairings are shown in other ties.
+  ordered = candidates.sorted_by(pairing => pairing.is_last_resort)
+  prove every rival: Alignment {
+    is_drawn_from(rival, ordered) == is_drawn_from(rival, candidates)
+  }
+
+  first_best_alignment(left, right, ordered)
+}
+
+// Of drafts that cost the same, this keeps the first that it finds.
+fn first_best_alignment(left: Name, right: Name, candidates: [Pairing]) -> Alignment {
+  proved require every pairing in candidates { pairing.fits(left, right) }
+  claim never panics
+  claim is_drawn_from(result, candidates)
   claim every rival: Alignment {
     if is_drawn_from(rival, candidates) {
       rank_of(left, right, result) <= rank_of(left, right, rival)

@@ -65,6 +65,11 @@ test "parts that pair some other way aren't shown as a slip in a variation" {
   expect paired("La Lal", "Lalla") == "La Lal=Lalla joined_initial"
 }
 
+test "a last resort breaks some ties between slips, but isn't counted as a cost" {
+  expect paired("Mohammod", "Mohd Mohammud") == "Mohammod=Mohammud close_spelling"
+  expect paired("Kamala Kamalaben", "Kamalani") == "Kamalaben=Kamalani close_spelling"
+}
+
 test "two edits from a long variant are a slip, even if they spell a neighbor" {
   expect paired("Kondal pv hussain", "Kondal pvhossain Varnekar")
     == "Kondal=Kondal same, pv=Varnekar possible_initials, hussain=pvhossain close_spelling"
