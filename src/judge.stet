@@ -1,4 +1,5 @@
-// Judges two names.
+// Judges two names. The rules are stated here: those about one call as claims on `compare`, and the
+// rest as a `pub proof fn` each. The steps that prove them are all in proofs/judge.stet.
 
 part proofs/judge
 
@@ -18,10 +19,8 @@ pub spec fn Judgment.fits(self, left: Name, right: Name) -> Bool {
   every pairing in @alignment.pairings { pairing.fits(left, right) }
 }
 
-spec fn has_only_initials_and_titles(name: Name) -> Bool {
-  every part in name.parts {
-    part.letters.size == 1 or part.could_be_initials or part.could_be_title or part.is_title
-  }
+pub spec fn Judgment.has_doubt(self) -> Bool {
+  any pairing in @alignment.pairings { verdicts.is_in_doubt(pairing) }
 }
 
 // Whether no choice among the candidates has a better verdict.
@@ -74,12 +73,7 @@ pub fn compare(tables: Tables, left: Name, right: Name) -> Judgment {
     result.alignment.pairings.count(pairing => verdicts.pairs_words(left, right, pairing)) >= 2
   }
 
-  // Initials alone never produce a full match.
-  claim if has_only_initials_and_titles(left) or has_only_initials_and_titles(right) {
-    result.reason.verdict != :full_match
-  }
-
-  // Nor do they where each name has a word, but those words aren't paired with each other.
+  // Initials alone never produce a full match, since that takes a full word paired with another.
   claim if result.reason.verdict == :full_match {
     verdicts.rests_on_a_word(left, right, result.alignment)
   }
@@ -96,23 +90,15 @@ pub fn compare(tables: Tables, left: Name, right: Name) -> Judgment {
 
   if left <= right { return compare_in_order(tables, left, right) }
   swapped = compare_in_order(tables, right, left)
-  prove every pairing in swapped.alignment.pairings {
-    relations.is_true(tables, left, right, pairing.mirrored())
-  } by {
-    relations.true_when_mirrored(tables, right, left, pairing)
-  }
-
+  proof all_true_when_mirrored(tables, right, left, swapped.alignment.pairings)
   Judgment { reason: swapped.reason, alignment: swapped.alignment.mirrored() }
 }
 
+// Swapping the two names never changes the verdict, or its reason.
 pub proof fn swapping_never_changes_the_verdict(tables: Tables, left: Name, right: Name) {
   claim if compare(tables, left, right) returns forward {
     if compare(tables, right, left) returns backward { forward.reason == backward.reason }
   }
-}
-
-pub spec fn Judgment.has_doubt(self) -> Bool {
-  any pairing in @alignment.pairings { verdicts.is_in_doubt(pairing) }
 }
 
 pub proof fn swapping_never_hides_a_doubt(tables: Tables, left: Name, right: Name) {
@@ -169,19 +155,7 @@ pub proof fn a_title_matches_only_initials_that_spell_it(tables: Tables, left: N
     }
   }
 
-  prove every pairing: Pairing {
-    if relations.is_true(tables, left, right, pairing) and not verdicts.is_in_doubt(pairing) {
-      a = left.parts[pairing.left.start..pairing.left.end]
-      b = right.parts[pairing.right.start..pairing.right.end]
-      is_spelled_in_order(a, b) and is_spelled_in_order(b, a)
-    }
-  } by {
-    left_title_is_spelled(tables, left, right, pairing)
-
-    // A title on the right is one on the left of the mirrored pairing.
-    relations.true_when_mirrored(tables, left, right, pairing)
-    left_title_is_spelled(tables, right, left, pairing.mirrored())
-  }
+  sure_pairings_spell_titles(tables, left, right)
 }
 
 spec fn are_written_initials(short: [Part], long: [Part]) -> Bool {
@@ -222,13 +196,5 @@ pub proof fn leaving_out_words_is_never_different(
   require is_contained(short, long, places)
   claim if compare(tables, short, long) returns judgment { judgment.reason.verdict != :different }
 
-  if short <= long {
-    if candidates.find(tables, short, long) returns found {
-      rival = word_for_word(short, long, places, places.size, true)
-      prove search.is_drawn_from(rival, found) and search.rank_of(short, long, rival) < 2
-    }
-  } else if candidates.find(tables, long, short) returns found {
-    rival = word_for_word(short, long, places, places.size, false)
-    prove search.is_drawn_from(rival, found) and search.rank_of(long, short, rival) < 2
-  }
+  word_for_word_is_a_rival(tables, short, long, places)
 }

@@ -213,6 +213,15 @@ pub proof fn swapping_never_changes_the_verdict(tables: Tables, left: Line, righ
     judge.swapping_never_changes_the_verdict(tables, a.name, b.name)
     judge.swapping_never_hides_a_doubt(tables, a.name, b.name)
   }
+
+  // The best pairs have one reason, and the same names are left without a match.
+  if compare(tables, left, right) returns forward {
+    if compare(tables, right, left) returns backward {
+      prove forward.best.judgment.reason == backward.best.judgment.reason
+      prove each_has_an_unmatched_name(tables, left.names, right.names)
+        == each_has_an_unmatched_name(tables, right.names, left.names)
+    }
+  }
 }
 
 // Nobody is turned away for giving more aliases, wherever they're written, or for any relative.

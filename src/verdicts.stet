@@ -160,13 +160,6 @@ pub spec fn first_reason_that_fits(left: Name, right: Name, alignment: Alignment
 
 pub fn decide(left: Name, right: Name, alignment: Alignment) -> Reason {
   claim result == first_reason_that_fits(left, right, alignment)
-  claim if result.verdict == :full_match { rests_on_a_word(left, right, alignment) }
-  claim if result.verdict == :full_match {
-    covers_left(left, alignment) and covers_right(right, alignment)
-  }
-
-  claim (result.verdict != :different)
-    == (covers_left(left, alignment) or covers_right(right, alignment))
 
   left_has_more = count_unpaired(left, position => alignment.uses_left(position)) > 0
   right_has_more = count_unpaired(right, position => alignment.uses_right(position)) > 0

@@ -1,5 +1,14 @@
 part of judge
 
+// The steps that prove the rules in judge.stet.
+
+proof fn all_true_when_mirrored(tables: Tables, left: Name, right: Name, all: [Pairing]) {
+  require every pairing in all { relations.is_true(tables, left, right, pairing) }
+  claim every pairing in all { relations.is_true(tables, right, left, pairing.mirrored()) } by {
+    relations.true_when_mirrored(tables, left, right, pairing)
+  }
+}
+
 spec fn pairing_of(left_at: Int, right_at: Int) -> Pairing {
   require 0 <= left_at < 12, 0 <= right_at < 12
 
@@ -42,6 +51,38 @@ spec fn word_for_word(
   before.with_added(
     if is_short_left { pairing_of(at, places[at]) } else { pairing_of(places[at], at) }
   )
+}
+
+// Pairing each word with itself leaves nothing of `short` over, and the search can't do worse.
+proof fn word_for_word_is_a_rival(tables: Tables, short: Name, long: Name, places: [Int]) {
+  require is_contained(short, long, places)
+  claim if compare(tables, short, long) returns judgment { judgment.reason.verdict != :different }
+
+  if short <= long {
+    if candidates.find(tables, short, long) returns found {
+      rival = word_for_word(short, long, places, places.size, true)
+      prove search.is_drawn_from(rival, found) and search.rank_of(short, long, rival) < 2
+    }
+  } else if candidates.find(tables, long, short) returns found {
+    rival = word_for_word(short, long, places, places.size, false)
+    prove search.is_drawn_from(rival, found) and search.rank_of(long, short, rival) < 2
+  }
+}
+
+proof fn sure_pairings_spell_titles(tables: Tables, left: Name, right: Name) {
+  claim every pairing: Pairing {
+    if relations.is_true(tables, left, right, pairing) and not verdicts.is_in_doubt(pairing) {
+      a = left.parts[pairing.left.start..pairing.left.end]
+      b = right.parts[pairing.right.start..pairing.right.end]
+      is_spelled_in_order(a, b) and is_spelled_in_order(b, a)
+    }
+  } by {
+    left_title_is_spelled(tables, left, right, pairing)
+
+    // A title on the right is one on the left of the mirrored pairing.
+    relations.true_when_mirrored(tables, left, right, pairing)
+    left_title_is_spelled(tables, right, left, pairing.mirrored())
+  }
 }
 
 proof fn left_title_is_spelled(tables: Tables, left: Name, right: Name, pairing: Pairing) {
