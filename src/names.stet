@@ -106,10 +106,9 @@ fn is_in_capitals(text: Str) -> Bool { text == unicode.upper(text) }
 
 // Marks a part by its own letters. Whether it's set aside as a title depends on where it stands.
 fn Part.new(tables: Tables, take letters: Text, written: Str) -> Part {
-  is_listed_name = tables.lists_as_name(letters)
   Part {
-    could_be_initials: looks_like_initials(letters) and not is_listed_name,
-    could_be_title: tables.title_of(letters) is not none and not is_listed_name,
+    could_be_initials: looks_like_initials(letters) and not tables.lists_as_name(letters),
+    could_be_title: tables.title_of(letters) is not none and not tables.lists_as_name(letters),
     is_title: false,
     is_two_capitals: letters.size == 2 and is_in_capitals(written),
     letters,
