@@ -103,39 +103,74 @@ compared, `comparison` has their `verdict`, `reason`, `pairings`, `unpaired` and
 
 ## What a clerk should know
 
-Type "@" for "alias" or "urf", and S/O, D/O, W/O or C/O for "son of", "daughter of", "wife of" or
-"care of". Those words are read as parts of the name, since Alias is also a given name. If a
-document has two relatives, or a relative's alias, type just one of those names.
+A verdict is about the writing alone, and the writing can mislead. These are the known limits.
 
-The writing can't always tell a title, initials and a word apart, so simple rules decide.
+**Aliases and relatives**
 
-- Initials that read as a word, such as "MAK", are taken as one. So "MAK" matches "MAK", whoever
-  they stand for.
-- Two capitals that spell a title are read as one if a dot directly follows, or if the whole name is
-  in capitals, even where they were meant as initials. So "DR. Meena Varnekar" matches
-  "Meena Varnekar", and "DR. Meena Tara" is different from "Devi Rani Meena".
+- Type "@" for "alias" or "urf", and S/O, D/O, W/O or C/O for "son of", "daughter of", "wife of" or
+  "care of". Those words are read as parts of the name, since Alias is also a given name. So
+  "Ravi son of Dinesh" matches "Dinesh son of Ravi".
+- If a document has two relatives, or a relative's alias, type just one of those names.
+- A nickname is enough if it's all that one document has, so "Raju" matches "Raju @ Rajesh Kondal".
+  But an alias that's shaped like initials matches nothing, so "AJ @ Ajay Varnekar" needs review
+  even against itself.
+- A husband is never compared with a father, so "Tara W/O Dinesh" matches "Tara D/O Dinesh".
+- Part of a relative's name can be taken for initials, and then it needs review. That happens to
+  "Ram" against "Ram Avtar Mishra", and to "Md. Danish" against "Md. Danish Mirza".
+
+**Titles**
+
+- A title is set aside only at the start of a name, or after a comma, a bracket or another title. So
+  type "Varnekar, Smt. Kiran" with its comma. Without one, it's different from
+  "Kiran Dinesh Varnekar", and "Varnekar Mrs. Kiran" matches "Mr. S. Kiran Varnekar".
+- A title that only one name has is no evidence. So "Mrs. Ravi Varnekar" matches "Ravi Varnekar",
+  who may be her husband, and "Shree Dinesh Varnekar" matches "Dinesh Varnekar", even if Shree is
+  her given name.
+- A title may pair with the same word anywhere in the other name. So "Shri Raj" matches "Raj Shri",
+  who may be his wife, since the writing can't tell that from "Kumari Tara" and "Tara Kumari".
+- No initial stands for a title, so "Kumari Tara Varnekar" is different from "K. Tara".
+
+**Two capitals that spell a title**
+
+- They're read as a title if a dot directly follows, or if the whole name is in capitals, even where
+  they were meant as initials. So "DR. Meena Varnekar" matches "Meena Varnekar", and
+  "DR. Meena Tara" is different from "Devi Rani Meena".
 - With no dot, in a name that has small letters, they're read as initials, even where they were
   meant as a title. So "DR Meena Varnekar" is different from "Meena Tara Varnekar".
 - A match leaves out such a title only beside two full words, or if the other name has the same two
-  letters. So "MS VARNEKAR" and "KM VARNEKAR" need review, but so do "MR RAVI" and "RAVI". And
-  "MS KIRAN VARNEKAR" matches "KM KIRAN VARNEKAR", though those may be two people's initials.
+  letters. So "MS VARNEKAR" and "KM VARNEKAR" need review, but so do "MR RAVI" and "RAVI", and
+  "KM TARA" and "KUMARI TARA". And "MS KIRAN VARNEKAR" matches "KM KIRAN VARNEKAR", though those may
+  be two people's initials.
+
+**Initials**
+
+- Initials that read as a word, such as "MAK", are taken as one. So "MAK" matches "MAK", whoever
+  they stand for. In the same way, "SK Varnekar" matches "Shaikh Varnekar" as an abbreviation.
 - A listed abbreviation or title matches several words as their initials only if it's in capitals in
-  a name that has small letters. So "SK Ravi Varnekar" matches "Suresh Kumar Ravi Varnekar", but
-  "SK RAVI VARNEKAR" needs review. And "MD. Ali Varnekar" matches "Mohammed Danish Ali Varnekar",
-  even where it was meant as just Mohammed.
-- An initial doesn't hide a slip, so "Amit A. Kumar Ahuja" and "Amita A. Kumar Ahuja" need review.
-  But both match "Anil A. Kumar Ahuja", since each "A." may stand for the other's given name.
-- A title may pair with the same word anywhere in the other name. So "Shri Raj" matches "Raj Shri",
-  who may be his wife, since the writing can't tell that from "Kumari Tara" and "Tara Kumari".
+  a name that has small letters, with or without a dot. So "SK Ravi Varnekar" matches
+  "Suresh Kumar Ravi Varnekar", but "SK RAVI VARNEKAR" needs review. And "MD. Ali Varnekar" matches
+  "Mohammed Danish Ali Varnekar", even where it was meant as just Mohammed.
+- "Amit A. Kumar Ahuja" matches "Anil A. Kumar Ahuja", who may be his brother, since each "A." may
+  stand for the other's given name.
+
+**Endings**
+
 - An ending isn't a man's or a woman's title, since a woman's middle name is often her father's or
-  her husband's. So "Kiranbhai" matches "Smt. Kiran".
+  her husband's. So "Kiranbhai" matches "Smt. Kiran", and "Kiranben" matches "Kiran S/O Dinesh".
+- What's left without one may pair with a title, so "Shreeben Varnekar" matches "Shri Varnekar".
+- An ending never comes off both words. So "Kiranbhai" and "Kiranben" are different, but so are
+  "Ushaben" and "Ushabai", and "Mohdbhai" and "Mohammedbhai".
 
-Nor can it always tell where one word ends and the next begins.
+**Slips, spaces and changed words**
 
+- A changed surname makes two names different, as with "Sunita Sharma" and "Sunita Verma".
+- A slip in spelling needs review, even beside an initial, as in "Amit A. Kumar Ahuja" and
+  "Amita A. Kumar Ahuja". But a word that a name has twice, in two forms, can hide one. So
+  "Ramesh Rameshbhai" matches "Ramesh Rameshbai", and "Kr. Kumar Ravi Varnekar" matches
+  "Kr. Krumar Ravi Varnekar".
 - A space in another place looks like a slip, so several parts never match several others as a
   whole. "Venkatarama Krishna" and "Venkata Ramakrishna" need review, though they may well be one
-  person. That's shown as `regrouped` only if it gives a better verdict or leaves fewer unpaired.
-  A title counts as a part here, so "KM TARA" and "KUMARI TARA" need review.
+  person.
 - One word can still match several, and a letter can be lost where they join. So "Rama Anand"
   matches "Ramanand", but "Amita Ahuja" also matches "Amitahuja".
 - A word that begins another needs review if three or more letters follow, whether or not they're a
