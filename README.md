@@ -1,16 +1,22 @@
 # Name Variation Verdicts
 
-A stateless UDP server that judges whether two written names could be the same. It allows for word
-order, initials, joined words, titles, abbreviations, endings such as "bhai" and romanized
-spellings. It replies `match`, `needs_review` or `different`, and shows how the parts were paired.
-Each side may be a document's whole name line, with aliases and a relative.
+People who apply to an identity program can be turned away because two documents write their name
+differently. This program is a stateless UDP server that helps a clerk to decide such cases. The
+clerk's terminal sends both spellings. The server replies `match`, `needs_review` or `different`,
+and shows how it paired the parts of the two names.
+
+It allows for word order, initials, joined words, titles, abbreviations, endings such as "bhai" and
+romanized spellings. Each side may be a document's whole name line, with aliases and a relative.
 
 ## Running it
+
+Build the server and start it from the top of the project:
 
     stet build
     tmp/main --listen 127.0.0.1:9000 --tables tables.json
 
-Then ask it, here from bash:
+It prints `listening on 127.0.0.1:9000`, and keeps that terminal until you stop it with Ctrl-C or
+SIGTERM. So open a second terminal, and ask it from bash:
 
     exec 3<>/dev/udp/127.0.0.1/9000
     printf '{"id":"7","compare":["Smt. Laxmi R. Warnekar","VARNEKAR Lakshmi Ravi"]}' >&3
@@ -24,9 +30,12 @@ The reply is this, on one line:
     {"left":["Warnekar"],"right":["VARNEKAR"],"how":"variant"}],
     "unpaired":{"left":[],"right":[]},"titles":{"left":["Smt"],"right":[]}}
 
-Keep it on a private network. It doesn't check senders, names travel unencrypted, and a reply can be
-about ten times the size of its request. A few hundred crafted requests a second from one sender
-can keep the rest waiting. SIGTERM stops it. A bad option or table exits with 2.
+If an option or a table is wrong, the server says why and exits with 2.
+
+Keep it on a private network. It doesn't check or limit senders, names travel unencrypted, and a
+reply can be about ten times the size of its request. A usual request takes about 0.15 ms. But the
+worst names that could be crafted took about 0.1 s, and twice that with such relatives too, so a few
+hundred crafted requests a second from one sender can keep the rest waiting.
 
 ## The protocol
 
@@ -34,18 +43,25 @@ A request is one datagram of JSON, with an `id` of 1 to 64 bytes and the two lin
 reply repeats the id. If none comes in two seconds, send the request again. A datagram that isn't a
 JSON object with a `compare`, in UTF-8 and with no key repeated, gets no reply.
 
-For two names, the server finds the pairing of parts with the best verdict. The first `reason` that
-fits is given:
+The server splits each name into *parts*, which are its words, initials and titles. A *pairing* says
+that some parts of one name stand for some of the other. A *full word* is a part of two or more
+letters that's neither shaped like initials, as "RK" and "APJ" are, nor listed as a title. A word
+that the tables list among the variants counts as one even so, unless it stands as a title.
+
+Of all the ways to pair two names, the server chooses one with the best verdict. It gives the first
+`reason` that fits:
 
 | `verdict` | `reason` | When |
 |-|-|-|
 | `different` | `parts_conflict` | Each name has a part with no partner |
 | `needs_review` | `extra_parts` | Just one has, as when a surname is missing |
-| `needs_review` | `doubtful_pairing` | A pairing is one of the last six kinds below |
+| `needs_review` | `doubtful_pairing` | A pairing is of a doubtful kind |
 | `needs_review` | `titles_conflict` | One has a man's title, and the other a woman's, besides any that they share |
-| `needs_review` | `initials_only` | No pairing has a full word, rather than initials or a title, on both sides |
+| `needs_review` | `initials_only` | No pairing has a full word on both sides |
 | `needs_review` | `too_few_full_words` | Only one pairing has full words, and either an initial stands for a word, or a title in two capitals has no partner and isn't in the other name |
 | `match` | `all_parts_agree` | None of those |
+
+Each pairing has a `how`, which is its kind. The last six are *doubtful*.
 
 | `how` | For example |
 |-|-|
@@ -192,100 +208,116 @@ the region's names should review. Each table is optional, and its entries are in
   should count as a word of a name.
 - `endings` lists what one document may add to a word, such as "bhai". An ending has two or more
   letters. Two single parts that don't pair, or only as `close_spelling`, are tried again with one
-  ending off one of them. It has to be spelled as it's listed, and leave three letters. It's never
-  taken off both, so "Kiranbhai" and "Kiranben" are different. What's left may still be a slip or
-  have a doubtful initial, and then it needs review, as it would without the ending.
+  ending off one of them. It has to be spelled as it's listed, and leave three letters. What's left
+  may still be a slip or have a doubtful initial, and then it needs review, as it would without the
+  ending.
 
 ## What's proved, and what's tested
 
-The proofs hold for any tables that the server accepts. A *plain* name has only the letters a to z
-in either case, spaces, dots, commas, hyphens and round brackets. A *full word* has two or more
-letters, and is neither shaped like initials nor listed as a title, unless the variants list it.
-NOTES.md gives those shapes, and "MAK" doesn't have one.
+`stet prove --thorough` checks the proofs, which hold for any tables that the server accepts.
+`stet test --thorough --scripts` runs the tests.
 
-Proved of plain names, from the text that the clerk typed:
+### Proved
 
-- The parts are the name's words, with none dropped or changed.
-- A name of 1 to 12 words and up to 400 bytes is never refused, so having no surname is no error.
-- Initials and titles alone never match. In a match, each name has a full word.
+**The four rules of SPEC.md**
 
-Proved of all lines, in terms of the names that they were split into:
+- Swapping the two lines changes neither the verdict nor its reason, nor whether they're refused.
+- Initials and titles alone never match, since a match pairs a full word with a full word.
+- Having no surname is never an error. A *plain* name of 1 to 12 words and up to 400 bytes is never
+  refused, and its parts are just the words that were typed. A plain name has only the letters a to
+  z in either case, spaces, dots, commas, hyphens and round brackets.
+- Each part of the two names is used in at most one pairing. The reply shows it exactly once: in a
+  pairing, or unpaired, or as a title.
 
-- Swapping the lines changes neither the verdict nor its reason, nor whether they're refused.
-- Nobody passes on a relative's name. The reply pairs one applicant's name from each line, and gives
-  the reason that those two get alone, except that a match may drop to review. No other such pair
-  has a better reason, which means one that's later in the first table.
-- A match drops with the first of the three conflicts that fits, and otherwise stands.
+**Nobody is turned away for how the parts were paired**
+
+- Two names get the first reason in the table that fits. So they're different just when each has a
+  part with no partner, other than a title.
+- No other choice among the pairings that the server found has a better verdict.
+- A name is never called different from one that has all of its words, in any order.
+- The step that tries two parts again without an ending never loses a pairing that they had, and
+  changes none but from `close_spelling` to `ending`. It does nothing to joined parts, or if no
+  endings are listed. Parts are only tried as `first_word` after that step.
+
+**A match rests on enough**
+
+- A match leaves only titles unpaired, and has no doubtful pairing. Only a listed title is ever set
+  aside, and never a single letter.
+- It has two pairings of full words if an initial stands for a word. The same goes if it leaves out
+  a title in two plain capitals, such as "MS", whose letters the other name doesn't have as a part.
+- It never pairs several parts of one name with several of the other.
+- It never joins a title behind a word, as "Rajshri" would for "Shri Raj". It pairs a title with
+  several initials only if they spell it in order. Both are about a title that stands where it could
+  be set aside.
+- A name with a man's title never matches one with a woman's, if both titles could be set aside and
+  neither is also in the other name, in any spelling.
+
+**The reply is true**
+
+- Each pairing's `how` is true of its parts and the tables, as src/relations.stet defines it.
+- An `initial` begins its word as that word is written. Two words may be in either order, so "MR"
+  can stand for "Ravi Mohan".
+- An `ending` pairs two single parts. With one listed ending off one of them, which leaves three
+  letters or more, they're the same word, variants, or the same once an abbreviation is written out.
+
+**Aliases and relatives**
+
+- Nobody passes on a relative's name. The reply is about one applicant's name from each line, and no
+  other two get a reason that's later in the first table. What's said above of two names is about
+  those two.
+- The lines get the reason that those names get alone, except that a match drops to review with the
+  first of the three conflicts that fits.
 - Adding an alias or a relative never turns another verdict into `different`.
 - Two parents or two husbands are compared as if sent alone, and no other relatives are.
 - Two texts with no "@" or slash are judged as two names, and get no `aliases` or `relatives`.
 
-Proved of any two names, once they're split into parts. For lines, these are about the best pair,
-before any conflict drops its match to review:
+**The server**
 
-- A match has a pairing with a full word on each side.
-- It has two of those if any pairing is `initial`. An `abbreviation` needs no second one, so
-  "SK Varnekar" matches "Shaikh Varnekar".
-- It also has two if it leaves out a title that's two capitals from A to Z, such as "MS", and the
-  other name has no part with those letters.
-- Only a listed title is ever set aside, and never a single letter.
-- A name with a man's title never matches one with a woman's, if both titles were set aside and
-  neither is also in the other name, in any spelling.
-- A match never rests on a title joined behind a part that isn't one. That means a title that could
-  be set aside, so not the last word of "Raj Shri".
-- In a match, such a title is paired with several initials only if they spell it in written order.
-- No pairing in a match has several parts on both sides.
-- The reply shows each part exactly once: in one pairing, or unpaired, or as a title.
-- Each pairing's `how` is true of its parts and the tables, as src/relations.stet defines it.
-- In a pairing that's `initial`, each word begins, as it's written, with the letter or letters that
-  stand for it. Two words may be in either order, so "MR" can stand for "Ravi Mohan".
-- Parts that are paired by `ending` are two single parts. With one listed ending off one of them,
-  which leaves three letters or more, they're the same word, variants, or the same once an
-  abbreviation is written out. Being close isn't enough.
-- The reason is the first in the first table that fits. So a match leaves only titles unpaired, and
-  has no doubtful pairing and no titles that conflict. Names are different just when the reply shows
-  an unpaired part of each.
-- No other choice among the possible pairings that were found has a better verdict.
-- A name is never called different from one that has all of its words, in any order.
+- Working out the answer to any datagram ends, and doesn't crash, unless it runs out of memory, time
+  or stack.
+- What's sent is that answer, and it goes only to the sender. Handling it logs and saves nothing.
 
-Proved of the step that tries parts again without an ending, which comes before `first_word`:
+### Only tested
 
-- It takes no possible pairing away, and changes none but from `close_spelling` to `ending`.
-- It adds or changes no possible pairing of joined parts, and none at all if no endings are listed.
-
-Proved of the server:
-
-- Working out the answer to any datagram ends, and doesn't panic. That leaves out running out of
-  memory, time or stack.
-- What's sent is that answer, and goes only to the sender. Handling it logs and saves nothing.
-
-The rest is only tested:
-
-- How a name that isn't plain is split, or refused. So for a name with accents or an apostrophe,
-  it's only tested that one word is enough, that no word is dropped, and that two capitals are seen.
-- How a line with an "@" or a slash is split into names, or refused.
-- That the code ranks the reasons in the first table's order, which of several pairs with the same
-  reason is shown, and the names and markers that `aliases` and `relatives` list.
-- Which of a name's listed titles are set aside, that a repeated one counts twice, and how the
-  tables' file is read.
-- That every possible pairing is found, other than of a word with itself. This is tested with the
-  shipped tables and with generated ones, and on names of up to twelve parts.
-- That an abbreviation or a title matches several words as initials only if it's in capitals in a
-  name that has small letters.
-- That a slip in one word earns no match where both names write their words apart, whichever words
-  or initials stand beside it. NOTES.md has one exception, for a word that a name has twice.
-- That the pairings shown leave the fewest parts unpaired, and are `regrouped` only where needed.
-- That listing an ending never turns a whole verdict into `different`. It can change which pairings
-  are shown for the relatives, and so, rarely, drop a match to review.
-- How a request's JSON is read, that a request gets its reply, and starting and stopping.
-
-A usual request takes about 0.15 ms. The worst names that could be crafted took about 0.1 s, and
-lines whose relatives are such names too take twice as long.
+- **Reading names.** Tests cover how a name that isn't plain is split or refused, such as one with
+  accents or an apostrophe, and how a line with an "@" or a slash is split into names. They also
+  cover which of a name's listed titles are set aside, and that a repeated one counts twice. The
+  proofs about verdicts start from the parts that were read.
+- **Finding pairings.** It's proved that a word is found to pair with itself, but only tested that
+  every other pairing is found. The tests use the shipped tables and generated ones, and names of up
+  to twelve parts.
+- **Slips and short forms.** Tests show that a slip in one word earns no match where both names
+  write their words apart, unless a name has that word twice in two forms. They also show when an
+  abbreviation or a title may match several words as their initials.
+- **Choosing what to show.** Tests show that the pairings leave the fewest parts unpaired, and are
+  `regrouped` only where that's needed. They cover the order of the reasons, which of two equally
+  good pairs of names is shown, and what `aliases` and `relatives` list.
+- **Listing an ending.** Tests show that this never turns a verdict into `different`. It can change
+  which pairings are shown for the relatives, and so, rarely, drop a match to review.
+- **Running.** Tests cover how the tables' file and a request's JSON are read, that a request gets
+  its reply, and how the server starts and stops.
 
 ## The code
 
-A request goes through these files in src/: main (the socket), protocol (JSON), lines, names and
-words (splitting), and line_judge, which gives each pair of names to judge. That finds the
-candidates with runs, pairings and closeness, chooses among them with search and alignments, and
-decides with verdicts. Only the claims use relations and src/proofs/. The top-level proofs/ has
-searches that `stet prove` saved. NOTES.md has the finer rules.
+A request goes through these files in src/. NOTES.md has the finer rules that they follow.
+
+| Files | What they do |
+|-|-|
+| main, protocol | They receive a datagram, read its JSON and send the reply. |
+| end_to_end | It takes two typed lines to their reply, and has the claims about that whole way. |
+| tables, lines, names, words | They read the tables, and split a line into names and parts. |
+| line_judge, judge | They judge two lines, and each pair of names. |
+| candidates, runs, pairings | They list each pairing that two names could have. |
+| pairing_order | It has the order in which the kinds of pairing are tried. |
+| pairing_rules, initials, closeness | They have the test for each kind. |
+| hidden_slips | It doubts the initials that could hide a slip. |
+| search, alignments | They choose the best pairings, and break ties. |
+| verdicts, replies | They give those pairings their reason, and lay out the reply. |
+
+The claims on `reply_for` in end_to_end.stet say that initials alone never match, and that having no
+surname is no error. `swapping_never_changes_the_reply` is below them, and the claims on `Alignment`
+say that no part is used twice. Only claims use relations.stet and the lemmas in src/proofs/. The
+top-level proofs/ has searches that `stet prove` saved.
+
+A module's tests are beside it, and src/judging/ has those that go by subject, such as initials or
+endings. test/run.stet tries the built server over a real socket. Every name in a test is invented.
