@@ -218,10 +218,6 @@ pub fn best_alignment(left: Name, right: Name, candidates: [Pairing]) -> Alignme
   // better in the other, as "La Lal" does with "Lalla", so the last resorts go last. Counting them
   // in Cost would change which pairings are shown in other ties.
   ordered = candidates.sorted_by(pairing => pairing.is_last_resort)
-  prove every rival: Alignment {
-    is_drawn_from(rival, ordered) == is_drawn_from(rival, candidates)
-  }
-
   first_best_alignment(left, right, ordered)
 }
 

@@ -79,8 +79,10 @@ proof fn sure_pairings_spell_titles(tables: Tables, left: Name, right: Name) {
   } by {
     left_title_is_spelled(tables, left, right, pairing)
 
-    // A title on the right is one on the left of the mirrored pairing.
+    // The mirrored pairing is just as true.
     relations.true_when_mirrored(tables, left, right, pairing)
+
+    // A title on the right is on the left of that one.
     left_title_is_spelled(tables, right, left, pairing.mirrored())
   }
 }
