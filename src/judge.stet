@@ -173,6 +173,8 @@ pub proof fn an_initial_begins_its_word(tables: Tables, left: Name, right: Name)
       pairing.how != :initial or are_written_initials(a, b) or are_written_initials(b, a)
     }
   }
+
+  true_initials_are_written(tables, left, right)
 }
 
 // Whether `places` says where each part of `short` is in `long`. Titles needn't be there.

@@ -102,3 +102,26 @@ proof fn left_title_is_spelled(tables: Tables, left: Name, right: Name, pairing:
     prove other[0].could_be_initials and other[1].could_be_initials
   }
 }
+
+proof fn true_initials_are_written(tables: Tables, left: Name, right: Name) {
+  claim every pairing: Pairing {
+    if relations.is_true(tables, left, right, pairing) and pairing.how == :initial {
+      a = left.parts[pairing.left.start..pairing.left.end]
+      b = right.parts[pairing.right.start..pairing.right.end]
+      are_written_initials(a, b) or are_written_initials(b, a)
+    }
+  } by {
+    // An initial is found as the parts are written, or with an ending off one of them.
+    a = left.parts[pairing.left.start..pairing.left.end]
+    b = right.parts[pairing.right.start..pairing.right.end]
+    prove every x in relations.readings(a) {
+      every y in relations.readings(b) {
+        if relations.are_related(tables, :initial, x, y) {
+          are_written_initials(x, b) or are_written_initials(y, a)
+        }
+      }
+    } by {
+      cases relations.are_related_whole(tables, :initial, x, y)
+    }
+  }
+}
